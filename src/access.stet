@@ -6,6 +6,7 @@ import keys
 import sql { Row }
 import server/auth
 import server/http { SignedIn }
+import server/row_ids
 import server/tables
 import server/verbs
 
@@ -56,3 +57,23 @@ Partners is tables.Shared { name = "partner" }
 
 pub fn partners(_: SignedIn<Text>) -> sql.Rows<Partners> { Partners.rows().read_only() }
 pub fn editable_partners(_: Director) -> Table<Partners> { Partners.rows() }
+
+pub type Semesters {}
+Semesters is tables.Shared { name = "semester" }
+
+// A change can then reply with an Id, and the reply isn't repeated once its row has been deleted.
+pub Semesters is row_ids.Table {
+  fn column() -> row_ids.Column { Semesters.whole().ids_in("id") }
+}
+
+pub fn semesters(_: SignedIn<Text>) -> sql.Rows<Semesters> { Semesters.rows().read_only() }
+pub fn editable_semesters(_: Director) -> Table<Semesters> { Semesters.rows() }
+
+pub type SemesterShares {}
+SemesterShares is tables.Shared { name = "semester_share" }
+
+pub fn semester_shares(_: SignedIn<Text>) -> sql.Rows<SemesterShares> {
+  SemesterShares.rows().read_only()
+}
+
+pub fn editable_semester_shares(_: Director) -> Table<SemesterShares> { SemesterShares.rows() }

@@ -1,5 +1,6 @@
 // The tables, and the rules that the database itself keeps.
 import server/db
+import server/db_rules
 import server/idempotency_sql
 
 pub type Migrations {}
@@ -23,5 +24,27 @@ pub Migrations is db.Schema {
         """,
     ),
     db.step("create_partner", "create table partner (id text primary key, name text not null)"),
+    db.step(
+      "create_semester",
+      """
+        create table semester (
+          id text primary key,
+          first_night date not null,
+          last_night date not null,
+          moonless_weight numeric(4, 2) not null check (moonless_weight > 1),
+          constraint semesters_apart
+            exclude using gist (daterange(first_night, last_night, '[]') with &&));
+        create table semester_share (
+          semester text references semester on delete cascade,
+          partner text collate "C" constraint known_partner references partner,
+          percent numeric(5, 2) not null check (percent > 0),
+          primary key (semester, partner))
+        """,
+    ),
+    db_rules.always(
+      "semester_is_shared_out",
+      "semester",
+      "100 = (select coalesce(sum(percent), 0) from semester_share s where s.semester = semester.id)",
+    ),
   ]
 }

@@ -13,10 +13,13 @@ import ./access { Role }
 import ./accounts
 import ./database
 import ./partners
+import ./refusals
+import ./semesters
 
 fn add_routes(edit router: http.Router<Text>) {
   accounts.add_routes(edit router)
   partners.add_routes(edit router)
+  semesters.add_routes(edit router)
   router.health("/healthz", () => true)
 }
 
@@ -49,7 +52,7 @@ fn main() {
         port,
         http_config,
         request => access.sign_in(request, admin_token),
-        http.json_errors,
+        refusals.respond,
         add_routes,
       )
     }

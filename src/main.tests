@@ -2,7 +2,7 @@
 import json
 import keys { FakeKeys }
 import server/db { Schema }
-import server/scenarios { TestClient, anonymous, as_user }
+import server/scenarios { Reply, TestClient, anonymous, as_user }
 import server/test_db
 
 with scenarios
@@ -50,5 +50,67 @@ test "the director adds and renames a partner" {
     expect director().put("/partners/north", `{"name":"North"}`).status() == 204
     expect ann.put("/partners/north", `{"name":"Mine"}`).status() == 403
     expect ann.get("/partners").json_at("items") == `[{"id":"north","name":"North"}]`
+  })
+}
+
+// ## Semesters
+
+const sixty_forty: Str = `[{"partner":"north","percent":60.00},{"partner":"south","percent":40.00}]`
+
+fn add_partners() {
+  for id in ["north", "south", "west"] {
+    expect director().put("/partners/{id}", `{"name":"An institute"}`).status() == 204
+  }
+}
+
+fn add_semester(
+  id: Str,
+  first: Str,
+  last: Str,
+  shares: Str = sixty_forty,
+  weight: Str = "1.5",
+) -> Reply {
+  body = json.object()
+    .put("id", id)
+    .put("first_night", first)
+    .put("last_night", last)
+    .put("moonless_weight", json.parse(weight).root().tree())
+    .put("shares", json.parse(shares).root().tree())
+  director().post("/semesters", body.finish())
+}
+
+fn is_refused(reply: Reply, code: Str) -> Bool {
+  reply.status() == 409 and reply.text_at("code") == code
+}
+
+test "a semester keeps its terms, until it's deleted" {
+  with_server(() => {
+    add_partners()
+    expect add_semester("2026B", "2026-08-01", "2027-01-31").status() == 201
+    shown = director().get("/semesters/2026B")
+    expect shown.json_at("shares") == sixty_forty and shown.json_at("moonless_weight") == "1.50"
+    expect director().get("/semesters").text_at("items.0.last_night") == "2027-01-31"
+
+    expect director().delete("/semesters/2026B").status() == 204
+    expect director().get("/semesters/2026B").status() == 404
+  })
+}
+
+test "a semester with bad terms is refused" {
+  with_server(() => {
+    add_partners()
+    expect add_semester("2026B", "2026-08-01", "2027-01-31").status() == 201
+    expect is_refused(add_semester("2026B", "2027-02-01", "2027-07-31"), "id_taken")
+    expect is_refused(add_semester("2027A", "2027-01-31", "2027-07-31"), "overlap")
+
+    (first, last) = ("2027-02-01", "2027-07-31")
+    unknown = `[{"partner":"east","percent":100}]`
+    expect is_refused(add_semester("2027A", first, last, unknown), "unknown_partner")
+    expect add_semester("2027A", first, last, `[{"partner":"west","percent":99}]`).status() == 400
+    expect add_semester("2027A", first, last, weight: "1").status() == 400
+    expect add_semester("2027A", last, first).status() == 400
+    expect add_semester("2027A", first, "2028-02-02").status() == 400
+    expect add_semester("2027A", "0000-01-01", "0000-02-01").status() == 400
+    expect director().get("/semesters").int_at("items.size") == 1
   })
 }

@@ -1,0 +1,23 @@
+// The database's constraints refuse most bad writes. This says why, in a caller's words.
+import error
+import server/http
+
+pub fn respond(request: http.Request, failure: error.Error) -> http.Response {
+  if failure.cause is :duplicate(constraint) | :foreign_key(constraint)
+      and explain(constraint) is some(explained) {
+    return http.json_errors(request, explained)
+  }
+
+  http.json_errors(request, failure)
+}
+
+fn explain(constraint: Str) -> error.Error? {
+  match constraint {
+    "semester_pkey" => error.conflict("A semester has that id already.", code: "id_taken")
+    "semesters_apart" =>
+      error.conflict("Another semester has some of those nights.", code: "overlap")
+    "known_partner" =>
+      error.conflict("A share is for a partner that doesn't exist.", code: "unknown_partner")
+    else => none
+  }
+}

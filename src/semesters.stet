@@ -1,0 +1,77 @@
+// A semester fixes the partners' shares and the weight of moonless time, for a run of nights.
+import error
+import format
+import json { Json }
+import sql { Row }
+import time { Date }
+import server/db { Page, Tx }
+import server/http { Created, SignedIn }
+import server/owned
+import server/row
+import server/row_ids { Id }
+import server/verbs { Verbs }
+import ./access { Director, Semesters }
+import ./names { Code }
+import ./shares { Share, Shares }
+import ./weights { Weight }
+
+pub fn add_routes(edit router: http.Router<Text>) {
+  router.query("GET /semesters", list_semesters)
+  router.query("GET /semesters/:id", show_semester)
+  router.change("POST /semesters", add_semester)
+  router.change("DELETE /semesters/:id", delete_semester)
+}
+
+pub const max_nights = 366
+
+pub data Semester { id: Code, first_night: Date, last_night: Date, moonless_weight: Weight }
+  where 0 <= time.days_between(first_night, last_night) < max_nights,
+    "must have from 1 to 366 nights"
+
+pub Semester is Json
+pub Semester is Row
+
+data Terms is Json { semester: format.Flat<Semester>, shares: Shares }
+
+pub fn find(user: SignedIn<Text>, edit tx: Tx, id: Str) -> Semester? {
+  tx.find<Semester>(access.semesters(user), id)
+}
+
+pub fn shares_of(user: SignedIn<Text>, edit tx: Tx, id: Str) -> Shares {
+  stored = tx.all<Share>(
+    "select * from {access.semester_shares(user)} where semester = {id} order by partner"
+  )
+  Shares.of(stored) else panic("the database keeps a semester's shares whole")
+}
+
+fn list_semesters(user: SignedIn<Text>, edit tx: Tx, paging: owned.Wanted<100>) -> Page<Semester> {
+  tx.page<Semester>(access.semesters(user), "first_night, id", paging.page())
+}
+
+fn show_semester(user: SignedIn<Text>, edit tx: Tx, id: Code) -> Terms {
+  semester = error.found(find(user, edit tx, id))
+  Terms { semester: format.Flat(semester), shares: shares_of(user, edit tx, id) }
+}
+
+data Added is Json, Row { id: Id<Semesters> }
+data SemesterShare is Row { semester: Code, share: Share }
+
+fn add_semester(director: Director, edit tx: Tx, terms: Terms) -> Created<Added> {
+  new = terms.semester.value
+  added = row.required(tx.execute_one<Added>("""
+    insert into {access.editable_semesters(director)} (id, first_night, last_night, moonless_weight)
+    values ({new.id}, {new.first_night}, {new.last_night}, {new.moonless_weight})
+    returning id
+    """))
+
+  _ = tx.insert_all(
+    access.editable_semester_shares(director),
+    terms.shares.map(share => SemesterShare { semester: new.id, share }),
+  )
+  Created(added)
+}
+
+// Its terms are fixed, so this is the way to mend a mistake in them.
+fn delete_semester(director: Director, edit tx: Tx, id: Code) {
+  tx.must_change("delete from {access.editable_semesters(director)} where id = {id}")
+}
