@@ -5,7 +5,7 @@ import json { Json }
 import keys
 import sql { Row }
 import server/auth
-import server/http { SignedIn }
+import server/http { MaybeStaff, SignedIn }
 import server/row_ids
 import server/tables
 import server/verbs
@@ -43,6 +43,10 @@ pub fn sign_in(request: http.SignInRequest, admin_token: keys.Key) -> auth.SignI
   })
 }
 
+fn account_id(user: SignedIn<Text>) -> Int {
+  user.id.to_int() else panic("sign_in names a caller by their account's id")
+}
+
 // ## Tables
 
 pub type Table<T> = sql.Writable<T, sql.Everyone>
@@ -77,3 +81,44 @@ pub fn semester_shares(_: SignedIn<Text>) -> sql.Rows<SemesterShares> {
 }
 
 pub fn editable_semester_shares(_: Director) -> Table<SemesterShares> { SemesterShares.rows() }
+
+pub type Programs {}
+
+Programs is tables.Shared {
+  name = "program"
+  fixed = ["semester"]
+}
+
+pub Programs is row_ids.Table {
+  fn column() -> row_ids.Column { Programs.whole().ids_in("id") }
+}
+
+// Operators and directors see every program, and an astronomer only those whose team they're on.
+pub fn visible_programs(user: MaybeStaff<Text>) -> sql.Rows<Programs> {
+  if user.staff is not none { return Programs.rows().read_only() }
+
+  me = account_id(user.caller)
+  Programs.rows()
+    .where("id in (select team.program from {Teams.rows()} team where team.account = {me})")
+    .read_only()
+}
+
+pub fn editable_programs(_: Director) -> Table<Programs> { Programs.rows() }
+
+pub type ProgramShares {}
+ProgramShares is tables.Shared { name = "program_share" }
+
+pub fn visible_program_shares(user: MaybeStaff<Text>) -> sql.Rows<ProgramShares> {
+  ProgramShares.rows().where("program in (select p.id from {visible_programs(user)} p)").read_only()
+}
+
+pub fn editable_program_shares(_: Director) -> Table<ProgramShares> { ProgramShares.rows() }
+
+pub type Teams {}
+Teams is tables.Shared { name = "team_member" }
+
+pub fn visible_teams(user: MaybeStaff<Text>) -> sql.Rows<Teams> {
+  Teams.rows().where("program in (select p.id from {visible_programs(user)} p)").read_only()
+}
+
+pub fn editable_teams(_: Director) -> Table<Teams> { Teams.rows() }

@@ -46,5 +46,36 @@ pub Migrations is db.Schema {
       "semester",
       "100 = (select coalesce(sum(percent), 0) from semester_share s where s.semester = semester.id)",
     ),
+    db.step(
+      "create_program",
+      """
+        create table program (
+          id text primary key,
+          semester text not null constraint semester_of_program references semester,
+          title text not null,
+          allocation numeric(10, 2) not null check (allocation >= 0),
+          unique (semester, id));
+        create table program_share (
+          program text,
+          semester text not null,
+          partner text collate "C",
+          percent numeric(5, 2) not null check (percent > 0),
+          primary key (program, partner),
+          foreign key (semester, program) references program (semester, id) on delete cascade,
+          constraint partner_has_share
+            foreign key (semester, partner) references semester_share on delete cascade);
+        create index on program_share (semester, partner);
+        create table team_member (
+          program text references program on delete cascade,
+          account bigint constraint known_account references account,
+          primary key (program, account));
+        create index on team_member (account)
+        """,
+    ),
+    db_rules.always(
+      "program_is_shared_out",
+      "program",
+      "100 = (select coalesce(sum(percent), 0) from program_share s where s.program = program.id)",
+    ),
   ]
 }

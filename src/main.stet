@@ -13,6 +13,7 @@ import ./access { Role }
 import ./accounts
 import ./database
 import ./partners
+import ./programs
 import ./refusals
 import ./semesters
 
@@ -20,6 +21,7 @@ fn add_routes(edit router: http.Router<Text>) {
   accounts.add_routes(edit router)
   partners.add_routes(edit router)
   semesters.add_routes(edit router)
+  programs.add_routes(edit router)
   router.health("/healthz", () => true)
 }
 

@@ -114,3 +114,69 @@ test "a semester with bad terms is refused" {
     expect director().get("/semesters").int_at("items.size") == 1
   })
 }
+
+// ## Programs
+
+const all_north: Str = `[{"partner":"north","percent":100.00}]`
+const all_south: Str = `[{"partner":"south","percent":100.00}]`
+const halves: Str = `[{"partner":"north","percent":50.00},{"partner":"south","percent":50.00}]`
+
+fn set_up_semester() {
+  add_partners()
+  expect add_semester("2026B", "2026-08-01", "2027-01-31").status() == 201
+}
+
+fn grant(
+  shares: Str,
+  astronomers: [Int],
+  allocation: Int = 600,
+  title: Str = "A survey",
+) -> json.Writer {
+  json.object()
+    .put("title", title)
+    .put("allocation", allocation)
+    .put("astronomers", astronomers)
+    .put("shares", json.parse(shares).root().tree())
+}
+
+fn add_program(id: Str, shares: Str, astronomers: [Int] = [], semester: Str = "2026B") -> Reply {
+  director()
+    .post("/semesters/{semester}/programs", grant(shares, astronomers).put("id", id).finish())
+}
+
+test "an astronomer sees a program only while they're on its team" {
+  with_server(() => {
+    set_up_semester()
+    (ann, bo) = (add_person("ann", :astronomer), add_person("bo", :astronomer))
+    expect add_program("stars", halves, [ann.id, ann.id]).status() == 201
+    expect ann.client.get("/programs/stars").json_at("shares") == halves
+    expect ann.client.get("/programs/stars").json_at("astronomers") == "[{ann.id}]"
+    expect ann.client.get("/programs?semester=2026B").int_at("items.size") == 1
+    expect ann.client.get("/programs?semester=2027A").int_at("items.size") == 0
+    expect bo.client.get("/programs/stars").status() == 404
+    expect bo.client.get("/programs").int_at("items.size") == 0
+    expect add_person("olga", :operator).client.get("/programs/stars").status() == 200
+
+    handed_over = grant(all_south, [bo.id], allocation: 90).finish()
+    expect ann.client.put("/programs/stars", handed_over).status() == 403
+    expect director().put("/programs/stars", handed_over).status() == 204
+    expect ann.client.get("/programs/stars").status() == 404
+    expect bo.client.get("/programs/stars").json_at("allocation") == "90.00"
+    expect bo.client.get("/programs/stars").json_at("shares") == all_south
+  })
+}
+
+test "a program needs its semester, its partners and its astronomers" {
+  with_server(() => {
+    set_up_semester()
+    expect add_program("stars", all_north, semester: "2030A").status() == 404
+    expect is_refused(add_program("stars", `[{"partner":"west","percent":100}]`), "unknown_partner")
+    expect is_refused(add_program("stars", all_north, [99]), "unknown_account")
+    expect add_program("stars", all_north).status() == 201
+    expect is_refused(add_program("stars", all_north), "id_taken")
+
+    expect is_refused(director().delete("/semesters/2026B"), "in_use")
+    expect director().delete("/programs/stars").status() == 204
+    expect director().delete("/semesters/2026B").status() == 204
+  })
+}

@@ -18,6 +18,11 @@ fn explain(constraint: Str) -> error.Error? {
       error.conflict("Another semester has some of those nights.", code: "overlap")
     "known_partner" =>
       error.conflict("A share is for a partner that doesn't exist.", code: "unknown_partner")
+    "program_pkey" => error.conflict("A program has that id already.", code: "id_taken")
+    "semester_of_program" => error.conflict("The semester still has programs.", code: "in_use")
+    "partner_has_share" =>
+      error.conflict("A partner has no share of the semester.", code: "unknown_partner")
+    "known_account" => error.conflict("An astronomer has no account.", code: "unknown_account")
     else => none
   }
 }

@@ -1,0 +1,112 @@
+// A program is time that's granted to some astronomers for a semester, by one partner or several.
+import error
+import format
+import json { Json }
+import sql { Row }
+import server/db { Page, Tx }
+import server/http { Created, MaybeStaff }
+import server/owned
+import server/row
+import server/row_ids { Id }
+import server/verbs { Verbs }
+import ./access { Director, Programs }
+import ./names { Code, Name }
+import ./semesters
+import ./shares { Share, Shares }
+import ./weights { WeightedMinutes }
+
+pub fn add_routes(edit router: http.Router<Text>) {
+  router.read("GET /programs", list_programs)
+  router.query("GET /programs/:id", show_program)
+  router.change("POST /semesters/:semester/programs", add_program)
+  router.change("PUT /programs/:id", replace_grant)
+  router.change("DELETE /programs/:id", delete_program)
+}
+
+// ## Reading
+
+data Summary is Json, Row { id: Code, semester: Code, title: Name, allocation: WeightedMinutes }
+
+fn summaries(user: MaybeStaff<Text>) -> sql.Rows<Summary> {
+  "select id, semester, title, allocation from {access.visible_programs(user)}"
+}
+
+data Filter is http.Query { semester: Code? = none }
+
+fn list_programs(
+  user: MaybeStaff<Text>,
+  filter: Filter,
+  paging: owned.Wanted<100>,
+) -> Page<Summary> {
+  var rows = summaries(user)
+  if filter.semester is some(semester) { rows = rows.where("semester = {semester}") }
+  db.page<Summary>(rows, "id", paging.page())
+}
+
+data Program is Json { summary: format.Flat<Summary>, shares: List<Share>, astronomers: List<Int> }
+
+fn show_program(user: MaybeStaff<Text>, edit tx: Tx, id: Code) -> Program {
+  Program {
+    summary: format.Flat(error.found(tx.find<Summary>(summaries(user), id))),
+    shares: tx.all<Share>(
+      "select * from {access.visible_program_shares(user)} where program = {id} order by partner"
+    ),
+    astronomers: tx.all<Int>(
+      "select account from {access.visible_teams(user)} where program = {id} order by account"
+    ),
+  }
+}
+
+// ## Granting time
+
+// The most is more than a year of moonless minutes at the highest weight.
+type Allocation = WeightedMinutes where 0 <= it <= 10_000_000
+type Team = List<Int> where it.size <= 200, "must have at most 200 accounts"
+
+data Grant is Json { title: Name, allocation: Allocation, shares: Shares, astronomers: Team }
+data NewProgram is Json { id: Code, grant: format.Flat<Grant> }
+data Added is Json, Row { id: Id<Programs> }
+
+fn add_program(director: Director, edit tx: Tx, semester: Code, new: NewProgram) -> Created<Added> {
+  _ = error.found(semesters.find(director.caller, edit tx, semester))
+  grant = new.grant.value
+  added = row.required(tx.execute_one<Added>("""
+    insert into {access.editable_programs(director)} (id, semester, title, allocation)
+    values ({new.id}, {semester}, {grant.title}, {grant.allocation})
+    returning id
+    """))
+
+  add_shares_and_team(director, edit tx, new.id, semester, grant)
+  Created(added)
+}
+
+// New shares apply to all of the program's charges, including those that it already has.
+fn replace_grant(director: Director, edit tx: Tx, id: Code, grant: Grant) {
+  semester = error.found(tx.execute_one<Text>("""
+    update {access.editable_programs(director)}
+    set title = {grant.title}, allocation = {grant.allocation}
+    where id = {id} returning semester
+    """))
+
+  tx.execute("delete from {access.editable_program_shares(director)} where program = {id}")
+  tx.execute("delete from {access.editable_teams(director)} where program = {id}")
+  add_shares_and_team(director, edit tx, id, semester, grant)
+}
+
+data ProgramShare is Row { program: Text, semester: Text, share: Share }
+data TeamMember is Row { program: Text, account: Int }
+
+fn add_shares_and_team(director: Director, edit tx: Tx, program: Str, semester: Str, grant: Grant) {
+  _ = tx.insert_all(
+    access.editable_program_shares(director),
+    grant.shares.map(share => ProgramShare { program, semester, share }),
+  )
+  _ = tx.insert_all(
+    access.editable_teams(director),
+    Set.of(grant.astronomers).keys().map(account => TeamMember { program, account }),
+  )
+}
+
+fn delete_program(director: Director, edit tx: Tx, id: Code) {
+  tx.must_change("delete from {access.editable_programs(director)} where id = {id}")
+}
