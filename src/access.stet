@@ -122,3 +122,13 @@ pub fn visible_teams(user: MaybeStaff<Text>) -> sql.Rows<Teams> {
 }
 
 pub fn editable_teams(_: Director) -> Table<Teams> { Teams.rows() }
+
+pub type Nights {}
+
+Nights is tables.Shared {
+  name = "night"
+  fixed = ["semester"]
+}
+
+pub fn nights(_: SignedIn<Text>) -> sql.Rows<Nights> { Nights.rows().read_only() }
+pub fn editable_nights(_: Director) -> Table<Nights> { Nights.rows() }

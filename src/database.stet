@@ -77,5 +77,19 @@ pub Migrations is db.Schema {
       "program",
       "100 = (select coalesce(sum(percent), 0) from program_share s where s.program = program.id)",
     ),
+    db.step(
+      "create_night",
+      """
+        create table night (
+          date date primary key,
+          semester text not null references semester on delete cascade,
+          dusk timestamptz not null,
+          dawn timestamptz not null check (dawn > dusk),
+          moonlight jsonb not null,
+          constraint nights_apart
+            exclude using gist (tstzrange(dusk, dawn) with &&) deferrable initially deferred);
+        create index on night (semester, date)
+        """,
+    ),
   ]
 }

@@ -11,6 +11,7 @@ import server/db { Db, Tx }
 import server/http
 import ./access { Role }
 import ./accounts
+import ./almanac
 import ./database
 import ./partners
 import ./programs
@@ -22,6 +23,7 @@ fn add_routes(edit router: http.Router<Text>) {
   partners.add_routes(edit router)
   semesters.add_routes(edit router)
   programs.add_routes(edit router)
+  almanac.add_routes(edit router)
   router.health("/healthz", () => true)
 }
 

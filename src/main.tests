@@ -180,3 +180,67 @@ test "a program needs its semester, its partners and its astronomers" {
     expect director().delete("/semesters/2026B").status() == 204
   })
 }
+
+// ## The almanac
+
+// A time in UTC, from a day of December 2026 and a time of day, as in "01 20:00".
+fn december(day_and_time: Str) -> Text { "2026-12-{day_and_time.replace(" ", "T")}:00Z" }
+
+fn span(from: Str, to: Str) -> json.Writer {
+  json.object().put("starts_at", december(from)).put("ends_at", december(to))
+}
+
+fn night(date: Str, dusk: Str, dawn: Str, moonlight: Str = "") -> Text {
+  json.object()
+    .put("date", date)
+    .put("dusk", december(dusk))
+    .put("dawn", december(dawn))
+    .put("moonlight", json.parse("[{moonlight}]").root().tree())
+    .finish()
+}
+
+fn supply(nights: [Text], semester: Str = "2026B") -> Reply {
+  director().post("/semesters/{semester}/almanac", `{"nights":[` + nights.join(",") + "]}")
+}
+
+// Ten hours, of which the first four are moonlit. That's 240 + 360 × 1.5 = 780 weighted minutes.
+fn first_night() -> Text {
+  night("2026-12-01", "01 20:00", "02 06:00", span("01 13:00", "02 00:00").finish())
+}
+
+// Ten moonless hours, or 900 weighted minutes.
+fn second_night() -> Text { night("2026-12-02", "02 20:00", "03 06:00") }
+
+test "the almanac takes new nights and corrections" {
+  with_server(() => {
+    set_up_semester()
+    expect supply([second_night(), night("2026-12-01", "01 19:00", "02 05:00")]).status() == 204
+    expect supply([first_night()]).status() == 204
+    expect director().get("/semesters/2026B/almanac").json_at("nights")
+      == "[{first_night()},{second_night()}]"
+  })
+}
+
+test "an almanac with one bad night is refused whole" {
+  with_server(() => {
+    set_up_semester()
+    expect supply([first_night()], "2030A").status() == 404
+    expect is_refused(
+      supply([first_night(), night("2026-12-02", "02 05:59", "02 09:00")]),
+      "overlap",
+    )
+    for bad in [
+      first_night(),
+      night("2026-12-02", "02 20:00", "02 20:00"),
+      night("2026-12-02", "02 20:00", "03 20:01"),
+      night("2026-12-02", "12 20:00", "13 06:00"),
+      night("2026-12-02", "02 20:00", "03 06:00", span("03 01:00", "02 23:00").finish()),
+    ] {
+      expect supply([first_night(), bad]).status() == 400
+    }
+
+    expect add_semester("2027A", "2027-02-01", "2027-07-31").status() == 201
+    expect is_refused(supply([first_night()], "2027A"), "outside_semester")
+    expect director().get("/semesters/2026B/almanac").int_at("nights.size") == 0
+  })
+}

@@ -23,6 +23,7 @@ fn explain(constraint: Str) -> error.Error? {
     "partner_has_share" =>
       error.conflict("A partner has no share of the semester.", code: "unknown_partner")
     "known_account" => error.conflict("An astronomer has no account.", code: "unknown_account")
+    "nights_apart" => error.conflict("Two nights would have a minute in common.", code: "overlap")
     else => none
   }
 }

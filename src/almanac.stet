@@ -1,0 +1,72 @@
+// The supplied tables of twilight and moonlight.
+import error
+import json { Json }
+import sql { Row }
+import time { Date }
+import server/db { Tx }
+import server/http { SignedIn }
+import server/verbs { Verbs }
+import ./access { Director }
+import ./minutes { Minute }
+import ./names { Code }
+import ./semesters { max_nights }
+import ./sky { Moonlight, Night }
+
+pub fn add_routes(edit router: http.Router<Text>) {
+  router.query("GET /semesters/:semester/almanac", show_almanac)
+  router.with(http.Options { max_body: 1 << 20 }, group => {
+    group.change("POST /semesters/:semester/almanac", supply_almanac)
+  })
+}
+
+pub data NightRow {
+  date: Date,
+  semester: Code,
+  dusk: Minute,
+  dawn: Minute,
+  moonlight: json.AsText<Moonlight>,
+}
+
+pub NightRow is Row { keyed_by = ["date"] }
+
+pub fn NightRow.night(self) -> Night {
+  Night { date: @date, dusk: @dusk, dawn: @dawn, moonlight: @moonlight.value }
+}
+
+fn NightRow.of(semester: Code, night: Night) -> NightRow {
+  Night { date, dusk, dawn, moonlight } = night
+  NightRow { date, semester, dusk, dawn, moonlight: json.AsText(moonlight) }
+}
+
+type Nights = List<Night>
+  where it.size <= max_nights and Set.of(it.map(night => night.date)).size == it.size,
+    "must have at most 366 nights, and each date once"
+
+data Almanac is Json { nights: Nights }
+
+fn show_almanac(user: SignedIn<Text>, edit tx: Tx, semester: Code) -> Almanac {
+  _ = error.found(semesters.find(user, edit tx, semester))
+  rows = tx.all<NightRow>(
+    "select * from {access.nights(user)} where semester = {semester} order by date"
+  )
+  Almanac { nights: rows.map(row => row.night()) }
+}
+
+// Adds nights, or corrects them. The semester's other nights stay as they are.
+fn supply_almanac(director: Director, edit tx: Tx, semester: Code, almanac: Almanac) {
+  terms = error.found(semesters.find(director.caller, edit tx, semester))
+  for at, night in almanac.nights {
+    if not (terms.first_night <= night.date <= terms.last_night) {
+      fail error.conflict("nights[{at}] isn't in the semester.", code: "outside_semester")
+    }
+  }
+
+  _ = tx.insert_all(
+    access.editable_nights(director),
+    almanac.nights.map(night => NightRow.of(semester, night)),
+    on_conflict: """
+      (date) do update
+      set dusk = excluded.dusk, dawn = excluded.dawn, moonlight = excluded.moonlight
+      """,
+  )
+}

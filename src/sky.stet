@@ -1,0 +1,19 @@
+// One row of the almanac: when a night is dark, and when the moon is up.
+import json { Json }
+import time { Date }
+import ./minutes { Minute, Span, minutes_per_day }
+
+pub type Moonlight = List<Span> where it.size <= 10, "must have at most 10 spans"
+
+// The date is the evening's, at the telescope. Dusk is the end of evening twilight, and dawn is the
+// start of the morning's. Moonlight may reach outside the night.
+pub data Night { date: Date, dusk: Minute, dawn: Minute, moonlight: Moonlight }
+  where is_plausible(date, dusk, dawn),
+    "must have dusk within a day of its date, and dawn up to 24 hours later"
+
+pub Night is Json
+
+fn is_plausible(date: Date, dusk: Minute, dawn: Minute) -> Bool {
+  0 < Int(dawn) - Int(dusk) <= minutes_per_day
+    and time.days_between(date, time.date(dusk.moment())).abs() <= 1
+}
