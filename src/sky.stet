@@ -2,6 +2,7 @@
 import json { Json }
 import time { Date }
 import ./minutes { Minute, Span, minutes_per_day }
+import ./weights { Weight, WeightedMinutes }
 
 pub type Moonlight = List<Span> where it.size <= 10, "must have at most 10 spans"
 
@@ -16,4 +17,16 @@ pub Night is Json
 fn is_plausible(date: Date, dusk: Minute, dawn: Minute) -> Bool {
   0 < Int(dawn) - Int(dusk) <= minutes_per_day
     and time.days_between(date, time.date(dusk.moment())).abs() <= 1
+}
+
+pub fn Night.length(self) -> Int { Int(@dawn) - Int(@dusk) }
+
+pub fn Night.cost_of(self, minute: Minute, moonless_weight: Weight) -> WeightedMinutes {
+  claim if every span in @moonlight { minute < span.starts_at or minute >= span.ends_at } {
+    result == moonless_weight and result > 1
+  } else {
+    result == 1
+  }
+
+  if @moonlight.any(span => span.covers(minute)) { 1 } else { moonless_weight }
 }

@@ -1,0 +1,233 @@
+// Accounts for one night: which category each minute lands in, and what each log entry costs.
+import json { Json }
+import sql { Row }
+import ./entries { Entry, holder_of, is_interrupted, is_lost }
+import ./minutes { Minute }
+import ./sky { Night }
+import ./weights { Weight, WeightedMinutes }
+
+// Overhead is setup for no program, and a minute is idle if nothing was logged for it.
+pub table Category | is_charged: Bool | is_usable: Bool {
+  observation      | true             | true
+  interruption     | true             | true
+  setup            | true             | true
+  calibration      | true             | true
+  overhead         | false            | true
+  idle             | false            | true
+  weather          | false            | false
+  fault            | false            | false
+}
+
+pub Category is Json
+pub Category is Row
+
+fn category_of(entry: Entry) -> Category {
+  match entry.kind {
+    :observation => :observation
+    :interruption => :interruption
+    :setup => if entry.programs.is_empty() { :overhead } else { :setup }
+    :calibration => :calibration
+    :weather => :weather
+    :fault => :fault
+  }
+}
+
+// One minute of the night. Its holder is the position of the entry that got it.
+data Slot { minute: Minute, cost: WeightedMinutes, holder: Size?, category: Category }
+
+fn slot_at(night: Night, weight: Weight, entries: [Entry], minute: Minute) -> Slot {
+  holder = holder_of(entries, minute)
+  category: Category = if holder is some(at) { category_of(entries[at]) } else { :idle }
+  Slot { minute, cost: night.cost_of(minute, weight), holder, category }
+}
+
+fn slots_of(night: Night, weight: Weight, entries: [Entry]) -> List<Slot> {
+  claim result.size == Int(night.dawn) - Int(night.dusk)
+  claim every at, slot in result { Int(slot.minute) == Int(night.dusk) + at }
+  claim every slot in result {
+    slot.cost == night.cost_of(slot.minute, weight)
+      and slot.cost >= 1
+      and slot.holder == holder_of(entries, slot.minute)
+  }
+
+  claim every slot in result {
+    if slot.holder is some(at) {
+      at < entries.size and slot.category.is_charged == not entries[at].programs.is_empty()
+    } else {
+      slot.category is :idle
+    }
+  }
+
+  claim every slot in result { slot.category.is_usable == not is_lost(entries, slot.minute) }
+
+  List.filled_by(
+    night.length(),
+    at => slot_at(night, weight, entries, Minute(Int(night.dusk) + at)),
+  )
+}
+
+// ## Totals
+
+pub data Total { category: Category, minutes: Int, weighted: WeightedMinutes }
+pub Total is Json
+pub Total is Row
+
+fn total_of(slots: [Slot], category: Category) -> Total {
+  Total {
+    category,
+    minutes: slots.count(slot => slot.category == category),
+    weighted: slots.sum(slot => if slot.category == category { slot.cost } else { 0 }),
+  }
+}
+
+fn totals_of(slots: [Slot]) -> List<Total> {
+  claim result.map(total => total.category) == Category.all
+  claim result.sum(total => total.minutes) == slots.size
+  claim result.sum(total => if total.category.is_charged { total.weighted } else { 0 })
+    == slots.sum(slot => if slot.category.is_charged { slot.cost } else { 0 })
+  claim result.sum(total => if total.category.is_usable { total.weighted } else { 0 })
+    == slots.sum(slot => if slot.category.is_usable { slot.cost } else { 0 })
+
+  var totals = List<Total>()
+  for at, category in Category.all {
+    invariant totals.size == at and every i in 0..at { totals[i].category == Category.all[i] }
+    invariant totals.sum(total => total.minutes) == slots.count(slot => Int(slot.category) < at)
+    invariant totals.sum(total => if total.category.is_charged { total.weighted } else { 0 })
+      == slots.sum(slot => if Int(slot.category) < at and slot.category.is_charged {
+        slot.cost
+      } else {
+        0
+      })
+
+    invariant totals.sum(total => if total.category.is_usable { total.weighted } else { 0 })
+      == slots.sum(slot => if Int(slot.category) < at and slot.category.is_usable {
+        slot.cost
+      } else {
+        0
+      })
+
+    totals.push(total_of(slots, category))
+  }
+
+  totals
+}
+
+// ## Bills
+
+// The minutes that an entry got, and what each of its programs pays, in the entry's order.
+pub data Bill { minutes: Int, amounts: List<WeightedMinutes> }
+
+// Each of the entry's programs pays less than a hundredth from an equal part.
+spec fn is_shared_equally(bill: Bill, entry: Entry) -> Bool {
+  payers = entry.programs.size
+  bill.amounts.size == payers and every amount in bill.amounts {
+    -payers < amount.units * payers - bill.amounts.sum(each => each.units) < payers
+  }
+}
+
+fn bill_of(slots: [Slot], entries: [Entry], at: Size) -> Bill {
+  require at < entries.size
+  claim is_shared_equally(result, entries[at])
+  claim result.amounts.sum()
+    == if entries[at].programs.is_empty() {
+      0
+    } else {
+      slots.sum(slot => if slot.holder == at { slot.cost } else { 0 })
+    }
+
+  minutes = slots.count(slot => slot.holder == at)
+  payers = entries[at].programs.size
+  if payers == 0 { return Bill { minutes, amounts: [] } }
+
+  cost = slots.sum(slot => if slot.holder == at { slot.cost } else { 0 })
+  Bill { minutes, amounts: weights.divide(cost, List.filled(payers, 1)) }
+}
+
+// ## The whole night
+
+// There's a total for each category, and a bill for each entry.
+pub data Ledger { totals: List<Total>, bills: List<Bill> }
+
+// Whether the entry really had the telescope in that minute.
+spec fn may_pay_for(entries: [Entry], entry: Entry, minute: Minute) -> Bool {
+  entry.span.covers(minute)
+    and not is_lost(entries, minute)
+    and not is_interrupted(entries, entry, minute)
+}
+
+// Whether the entry at `at` had the telescope, and has interrupted any other that covers the
+// minute.
+spec fn must_pay_for(entries: [Entry], at: Int, minute: Minute) -> Bool {
+  entry = entries.get(at) else return false
+  entry.span.covers(minute)
+    and not entry.programs.is_empty()
+    and not is_lost(entries, minute)
+    and every other_at, other in entries {
+      if other_at != at and other.span.covers(minute) {
+        entry.kind is :interruption
+          and (other.kind is not :interruption or other.span.starts_at < entry.span.starts_at)
+      }
+    }
+}
+
+pub fn account_for(night: Night, weight: Weight, entries: [Entry]) -> Ledger {
+  // Every minute lands in exactly one category.
+  claim result.totals.map(total => total.category) == Category.all
+  claim result.totals.sum(total => total.minutes) == Int(night.dawn) - Int(night.dusk)
+
+  // Usable time is all that wasn't lost.
+  claim result.totals.sum(total => if total.category.is_usable { total.weighted } else { 0 })
+    == slots_of(night, weight, entries)
+      .sum(slot => if is_lost(entries, slot.minute) { 0 } else { slot.cost })
+
+  // The bills are shared equally, and add up to the time in the categories that are charged.
+  claim result.bills.size == entries.size
+  claim every at, entry in entries { is_shared_equally(result.bills[at], entry) }
+  claim result.bills.sum(bill => bill.amounts.sum())
+    == result.totals.sum(total => if total.category.is_charged { total.weighted } else { 0 })
+
+  // Nobody pays for weather, a fault or another's interruption.
+  claim every at, entry in entries {
+    result.bills[at].amounts.sum()
+      <= slots_of(night, weight, entries)
+        .sum(slot => if may_pay_for(entries, entry, slot.minute) { slot.cost } else { 0 })
+  }
+
+  // An interruption pays for all that it took, and other work for all that it had to itself.
+  claim every at in 0..entries.size {
+    result.bills[at].amounts.sum()
+      >= slots_of(night, weight, entries)
+        .sum(slot => if must_pay_for(entries, at, slot.minute) { slot.cost } else { 0 })
+  }
+
+  slots = slots_of(night, weight, entries)
+  var bills = List<Bill>()
+  for at in 0..entries.size {
+    invariant bills.size == at
+    invariant every done in 0..at { is_shared_equally(bills[done], entries[done]) }
+    invariant bills.sum(bill => bill.amounts.sum())
+      == slots.sum(slot => if slot.holder is some(held) and held < at and slot.category.is_charged {
+        slot.cost
+      } else {
+        0
+      })
+
+    invariant every done in 0..at {
+      bills[done].amounts.sum()
+        <= slots.sum(slot => if may_pay_for(entries, entries[done], slot.minute) {
+          slot.cost
+        } else {
+          0
+        })
+    }
+
+    invariant every done in 0..at {
+      bills[done].amounts.sum()
+        >= slots.sum(slot => if must_pay_for(entries, done, slot.minute) { slot.cost } else { 0 })
+    }
+
+    bills.push(bill_of(slots, entries, at))
+  }
+
+  Ledger { totals: totals_of(slots), bills }
+}
