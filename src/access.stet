@@ -5,14 +5,15 @@ import json { Json }
 import keys
 import sql { Row }
 import server/auth
-import server/http { MaybeStaff, SignedIn }
+import server/http { MaybeStaff, SignedIn, Staff }
 import server/row_ids
 import server/tables
 import server/verbs
 
 // ## Callers
 
-// In order of rank, since the library knows a role by its number.
+// In order of rank, since the library knows a role by its number. Operators and directors are
+// Staff.
 pub type Role = astronomer | operator | director
 pub Role is Json
 pub Role is Row
@@ -43,8 +44,8 @@ pub fn sign_in(request: http.SignInRequest, admin_token: keys.Key) -> auth.SignI
   })
 }
 
-fn account_id(user: SignedIn<Text>) -> Int {
-  user.id.to_int() else panic("sign_in names a caller by their account's id")
+pub fn account_id(caller_id: Str) -> Int {
+  caller_id.to_int() else panic("sign_in names a caller by their account's id")
 }
 
 // ## Tables
@@ -97,7 +98,7 @@ pub Programs is row_ids.Table {
 pub fn visible_programs(user: MaybeStaff<Text>) -> sql.Rows<Programs> {
   if user.staff is not none { return Programs.rows().read_only() }
 
-  me = account_id(user.caller)
+  me = account_id(user.caller.id)
   Programs.rows()
     .where("id in (select team.program from {Teams.rows()} team where team.account = {me})")
     .read_only()
@@ -132,3 +133,14 @@ Nights is tables.Shared {
 
 pub fn nights(_: SignedIn<Text>) -> sql.Rows<Nights> { Nights.rows().read_only() }
 pub fn editable_nights(_: Director) -> Table<Nights> { Nights.rows() }
+
+pub type Entries {}
+Entries is tables.Shared { name = "entry" }
+
+pub fn entries(_: Staff<Text>) -> Table<Entries> { Entries.rows() }
+
+pub type EntryPrograms {}
+EntryPrograms is tables.Shared { name = "entry_program" }
+
+pub fn entry_programs(_: Staff<Text>) -> Table<EntryPrograms> { EntryPrograms.rows() }
+pub fn logged_programs(_: Director) -> sql.Rows<EntryPrograms> { EntryPrograms.rows().read_only() }

@@ -91,5 +91,32 @@ pub Migrations is db.Schema {
         create index on night (semester, date)
         """,
     ),
+    db.step(
+      "create_entry",
+      """
+        create table entry (
+          id bigserial primary key,
+          kind text not null,
+          starts_at timestamptz not null,
+          ends_at timestamptz not null check (ends_at > starts_at),
+          note text not null,
+          logged_by bigint not null references account,
+          constraint work_apart exclude using gist (tstzrange(starts_at, ends_at) with &&)
+            where (kind in ('observation', 'setup', 'calibration')));
+        create unique index interruptions_in_order on entry (starts_at) where kind = 'interruption';
+        create index on entry (starts_at, id);
+        create index on entry (ends_at, starts_at);
+        create table entry_program (
+          entry bigint references entry on delete cascade,
+          program text collate "C" constraint known_program references program,
+          primary key (entry, program));
+        create index on entry_program (program)
+        """,
+    ),
+    db_rules.always(
+      "losses_have_no_program",
+      "entry",
+      "kind not in ('weather', 'fault') or not exists (select 1 from entry_program p where p.entry = entry.id)",
+    ),
   ]
 }

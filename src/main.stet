@@ -13,6 +13,7 @@ import ./access { Role }
 import ./accounts
 import ./almanac
 import ./database
+import ./logbook
 import ./partners
 import ./programs
 import ./refusals
@@ -24,6 +25,7 @@ fn add_routes(edit router: http.Router<Text>) {
   semesters.add_routes(edit router)
   programs.add_routes(edit router)
   almanac.add_routes(edit router)
+  logbook.add_routes(edit router)
   router.health("/healthz", () => true)
 }
 

@@ -4,6 +4,7 @@ import keys { FakeKeys }
 import server/db { Schema }
 import server/scenarios { Reply, TestClient, anonymous, as_user }
 import server/test_db
+import ./entries { Kind }
 
 with scenarios
 
@@ -242,5 +243,85 @@ test "an almanac with one bad night is refused whole" {
     expect add_semester("2027A", "2027-02-01", "2027-07-31").status() == 201
     expect is_refused(supply([first_night()], "2027A"), "outside_semester")
     expect director().get("/semesters/2026B/almanac").int_at("nights.size") == 0
+  })
+}
+
+// ## The log
+
+// North has the program "stars", south has "burst", and they share "joint". Returns an operator.
+fn set_up_observatory(astronomers_of_stars: [Int] = []) -> TestClient {
+  set_up_semester()
+  expect add_program("stars", all_north, astronomers_of_stars).status() == 201
+  expect add_program("burst", all_south).status() == 201
+  expect add_program("joint", halves).status() == 201
+  expect supply([first_night(), second_night()]).status() == 204
+  add_person("olga", :operator).client
+}
+
+fn report(kind: Kind, from: Str, to: Str, programs: [Str] = []) -> Text {
+  span(from, to).put("kind", kind).put("programs", programs).finish()
+}
+
+fn log(operator: TestClient, kind: Kind, from: Str, to: Str, programs: [Str] = []) -> Int {
+  operator.post("/log", report(kind, from, to, programs)).int_at("id")
+}
+
+test "operators keep the log, and astronomers can't reach it" {
+  with_server(() => {
+    olga = set_up_observatory()
+    flats = log(olga, :calibration, "01 20:00", "01 20:30", ["stars"])
+    cloud = log(olga, :weather, "02 22:00", "02 23:00")
+    corrected = report(:calibration, "01 20:00", "01 20:20", ["stars", "joint"])
+    expect olga.put("/log/{flats}", corrected).status() == 204
+    expect olga.get("/log").json_at("items.0.programs") == `["joint","stars"]`
+    expect olga.get("/log?from={december("01 20:20")}").int_at("items.0.id") == cloud
+    expect olga.get("/log?to={december("02 22:00")}").int_at("items.size") == 1
+    expect is_refused(director().delete("/programs/joint"), "in_use")
+
+    ann = add_person("ann", :astronomer).client
+    expect ann.get("/log").status() == 403 and ann.delete("/log/{flats}").status() == 403
+    expect olga.delete("/log/{flats}").status() == 204
+    expect olga.delete("/log/{flats}").status() == 404
+    expect olga.put("/log/{flats}", corrected).status() == 404
+  })
+}
+
+test "the telescope does one piece of work at a time" {
+  with_server(() => {
+    olga = set_up_observatory()
+    _ = log(olga, :observation, "01 21:00", "01 22:00", ["stars"])
+    _ = log(olga, :setup, "01 22:00", "01 22:10", ["joint"])
+    _ = log(olga, :interruption, "01 21:30", "01 21:40", ["burst"])
+    for clash in [
+      report(:observation, "01 20:00", "01 21:01", ["joint"]),
+      report(:calibration, "01 22:09", "01 23:00", ["joint"]),
+      report(:interruption, "01 21:30", "01 21:50", ["joint"]),
+    ] {
+      expect is_refused(olga.post("/log", clash), "overlap")
+    }
+  })
+}
+
+test "an entry that makes no sense is refused" {
+  with_server(() => {
+    olga = set_up_observatory()
+    for bad in [
+      report(:weather, "01 21:00", "01 22:00", ["stars"]),
+      report(:fault, "01 21:00", "01 22:00", ["stars"]),
+      report(:interruption, "01 21:00", "01 22:00"),
+      report(:observation, "01 21:00", "01 22:00", ["stars", "joint"]),
+      report(:calibration, "01 21:00", "01 22:00", ["stars", "stars"]),
+      report(:setup, "01 21:00", "01 21:00"),
+      report(:observation, "01 21:00", "02 21:01", ["stars"]),
+      `{"kind":"fault","starts_at":"2026-12-01T21:00:00Z","ends_at":"2027-12-02T21:01:00Z"}`,
+      `{"kind":"fault","starts_at":"2026-12-01T21:00:30Z","ends_at":"2026-12-01T22:00:00Z"}`,
+      `{"kind":"fault","starts_at":"2027-03-01T21:00:00Z","ends_at":"2027-03-01T22:00:00Z"}`,
+    ] {
+      expect olga.post("/log", bad).status() == 400
+    }
+
+    unknown = report(:observation, "01 21:00", "01 22:00", ["comets"])
+    expect is_refused(olga.post("/log", unknown), "unknown_program")
+    expect olga.get("/log").int_at("items.size") == 0
   })
 }

@@ -108,5 +108,10 @@ fn add_shares_and_team(director: Director, edit tx: Tx, program: Str, semester: 
 }
 
 fn delete_program(director: Director, edit tx: Tx, id: Code) {
+  if tx.one<Int>("select 1 from {access.logged_programs(director)} where program = {id} limit 1")
+      is not none {
+    fail error.conflict("The program is in the log.", code: "in_use")
+  }
+
   tx.must_change("delete from {access.editable_programs(director)} where id = {id}")
 }

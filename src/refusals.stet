@@ -24,6 +24,10 @@ fn explain(constraint: Str) -> error.Error? {
       error.conflict("A partner has no share of the semester.", code: "unknown_partner")
     "known_account" => error.conflict("An astronomer has no account.", code: "unknown_account")
     "nights_apart" => error.conflict("Two nights would have a minute in common.", code: "overlap")
+    "work_apart" => error.conflict("Other work is logged for some of that time.", code: "overlap")
+    "interruptions_in_order" =>
+      error.conflict("Another interruption starts in that minute.", code: "overlap")
+    "known_program" => error.conflict("A program doesn't exist.", code: "unknown_program")
     else => none
   }
 }

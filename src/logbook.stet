@@ -1,0 +1,121 @@
+// The operators' log. An entry isn't tied to one night, so a long fault is logged just once.
+import error
+import json { Json }
+import sql { Row }
+import server/db { Page, Tx }
+import server/http { Created, Staff }
+import server/owned
+import server/row
+import server/verbs { Verbs }
+import ./access
+import ./entries { Kind }
+import ./minutes { Minute, Span, minutes_per_day }
+import ./names { Code }
+
+pub fn add_routes(edit router: http.Router<Text>) {
+  router.read("GET /log", list_entries)
+  router.change("POST /log", add_entry)
+  router.change("PUT /log/:id", correct_entry)
+  router.change("DELETE /log/:id", delete_entry)
+}
+
+// ## Reading
+
+data Logged is Json, Row {
+  id: Int,
+  kind: Kind,
+  starts_at: Minute,
+  ends_at: Minute,
+  programs: List<Code>,
+  note: Text,
+  logged_by: Int,
+}
+
+data Filter is http.Query { from: Minute? = none, to: Minute? = none }
+
+fn list_entries(staff: Staff<Text>, filter: Filter, paging: owned.Wanted<100>) -> Page<Logged> {
+  var rows: sql.Rows<Logged> = """
+    select id, kind, starts_at, ends_at, note, logged_by, array(
+      select program from {access.entry_programs(staff)} where entry_program.entry = entry.id
+      order by program) as programs
+    from {access.entries(staff)}
+    """
+  if filter.from is some(from) { rows = rows.where("ends_at > {from}") }
+  if filter.to is some(to) { rows = rows.where("starts_at < {to}") }
+  db.page<Logged>(rows, "starts_at, id", paging.page())
+}
+
+// ## Writing
+
+type Note = Text where it.char_count() <= 2000
+
+data Report is Json {
+  kind: Kind,
+  starts_at: Minute,
+  ends_at: Minute,
+  programs: List<Code> = [],
+  note: Note = "",
+}
+
+// Returns the time that the report covers, or fails with what's wrong with it.
+fn Report.checked_span(self, now: Moment) -> Span {
+  (kind, count) = (@kind, @programs.size)
+  error.check(count >= kind.least_programs, "An entry for {kind} needs a program.")
+  error.check(
+    count <= kind.most_programs,
+    "An entry for {kind} has too many programs. The most is {kind.most_programs}.",
+  )
+  error.check(Set.of(@programs).size == count, "An entry can't name a program twice.")
+
+  if @ends_at <= @starts_at { fail error.bad_request("An entry must end after it starts.") }
+  span = Span { starts_at: @starts_at, ends_at: @ends_at }
+  error.check(@starts_at.moment() <= now, "An entry can't start in the future.")
+  if kind.is_loss() {
+    error.check(
+      span.length() <= 366 * minutes_per_day,
+      "Weather or a fault lasts at most 366 days.",
+    )
+  } else {
+    error.check(span.length() <= minutes_per_day, "Work lasts at most 24 hours.")
+  }
+
+  span
+}
+
+data Added is Json { id: Int }
+
+fn add_entry(staff: Staff<Text>, edit tx: Tx, report: Report) -> Created<Added> {
+  span = report.checked_span(Clock.now())
+  id = row.required(tx.execute_one<Int>("""
+    insert into {access.entries(staff)} (kind, starts_at, ends_at, note, logged_by)
+    values ({report.kind}, {span.starts_at}, {span.ends_at}, {report.note}, {access.account_id(staff.id)})
+    returning id
+    """))
+
+  add_programs(staff, edit tx, id, report.programs)
+  Created(Added { id })
+}
+
+fn correct_entry(staff: Staff<Text>, edit tx: Tx, id: Int, report: Report) {
+  span = report.checked_span(Clock.now())
+  tx.must_change("""
+    update {access.entries(staff)}
+    set kind = {report.kind}, starts_at = {span.starts_at}, ends_at = {span.ends_at},
+      note = {report.note}, logged_by = {access.account_id(staff.id)}
+    where id = {id}
+    """)
+
+  tx.execute("delete from {access.entry_programs(staff)} where entry = {id}")
+  add_programs(staff, edit tx, id, report.programs)
+}
+
+fn delete_entry(staff: Staff<Text>, edit tx: Tx, id: Int) {
+  tx.must_change("delete from {access.entries(staff)} where id = {id}")
+}
+
+data EntryProgram is Row { entry: Int, program: Code }
+
+fn add_programs(staff: Staff<Text>, edit tx: Tx, entry: Int, programs: [Code]) {
+  rows = programs.map(program => EntryProgram { entry, program })
+  _ = tx.insert_all(access.entry_programs(staff), rows)
+}
