@@ -132,6 +132,7 @@ Nights is tables.Shared {
 }
 
 pub fn nights(_: SignedIn<Text>) -> sql.Rows<Nights> { Nights.rows().read_only() }
+pub fn nights_for_staff(_: Staff<Text>) -> sql.Rows<Nights> { Nights.rows().read_only() }
 pub fn editable_nights(_: Director) -> Table<Nights> { Nights.rows() }
 
 pub type Entries {}
@@ -144,3 +145,34 @@ EntryPrograms is tables.Shared { name = "entry_program" }
 
 pub fn entry_programs(_: Staff<Text>) -> Table<EntryPrograms> { EntryPrograms.rows() }
 pub fn logged_programs(_: Director) -> sql.Rows<EntryPrograms> { EntryPrograms.rows().read_only() }
+
+pub type NightTotals {}
+NightTotals is tables.Shared { name = "night_total" }
+
+pub fn night_totals(_: Staff<Text>) -> sql.Rows<NightTotals> { NightTotals.rows().read_only() }
+
+pub type Charges {}
+Charges is tables.Shared { name = "charge" }
+
+pub fn all_charges(_: Staff<Text>) -> sql.Rows<Charges> { Charges.rows().read_only() }
+
+pub data Books {
+  semesters: sql.Rows<Semesters>,
+  nights: sql.Rows<Nights>,
+  entries: sql.Rows<Entries>,
+  entry_programs: sql.Rows<EntryPrograms>,
+  totals: Table<NightTotals>,
+  charges: Table<Charges>,
+}
+
+// The only way to write totals and charges. package.stet lets only books.stet call this.
+pub fn books() -> Books {
+  Books {
+    semesters: Semesters.rows().read_only(),
+    nights: Nights.rows().read_only(),
+    entries: Entries.rows().read_only(),
+    entry_programs: EntryPrograms.rows().read_only(),
+    totals: NightTotals.rows(),
+    charges: Charges.rows(),
+  }
+}

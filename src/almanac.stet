@@ -7,6 +7,7 @@ import server/db { Tx }
 import server/http { SignedIn }
 import server/verbs { Verbs }
 import ./access { Director }
+import ./books
 import ./minutes { Minute }
 import ./names { Code }
 import ./semesters { max_nights }
@@ -69,4 +70,5 @@ fn supply_almanac(director: Director, edit tx: Tx, semester: Code, almanac: Alma
       set dusk = excluded.dusk, dawn = excluded.dawn, moonlight = excluded.moonlight
       """,
   )
+  books.settle(edit tx, almanac.nights.map(night => night.date))
 }

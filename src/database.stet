@@ -118,5 +118,47 @@ pub Migrations is db.Schema {
       "entry",
       "kind not in ('weather', 'fault') or not exists (select 1 from entry_program p where p.entry = entry.id)",
     ),
+    db.step(
+      "create_books",
+      """
+        create index on night (dusk);
+        create table night_total (
+          night date references night on delete cascade,
+          category text,
+          minutes int not null check (minutes >= 0),
+          weighted numeric(10, 2) not null,
+          primary key (night, category));
+        create table charge (
+          night date references night,
+          semester text not null,
+          entry bigint,
+          program text collate "C",
+          minutes int not null,
+          amount numeric(10, 2) not null check (amount >= 0),
+          primary key (night, entry, program),
+          foreign key (entry, program) references entry_program on delete cascade,
+          constraint program_in_semester
+            foreign key (semester, program) references program (semester, id));
+        create index on charge (entry, program);
+        create index on charge (program, night, entry)
+        """,
+    ),
+    db_rules.always(
+      "night_is_accounted_for",
+      "night",
+      """
+        extract(epoch from dawn - dusk)
+          = 60 * (select coalesce(sum(minutes), 0) from night_total t where t.night = night.date)
+        """,
+    ),
+    db_rules.always(
+      "charges_add_up",
+      "night",
+      """
+        (select coalesce(sum(amount), 0) from charge c where c.night = night.date)
+          = (select coalesce(sum(weighted), 0) from night_total t where t.night = night.date
+            and t.category in ('observation', 'interruption', 'setup', 'calibration'))
+        """,
+    ),
   ]
 }

@@ -24,6 +24,8 @@ pub fn Kind.is_loss(self) -> Bool { self is :weather | :fault }
 pub data Entry { kind: Kind, span: Span, programs: List<Code> }
   where kind.least_programs <= programs.size <= kind.most_programs
 
+pub Entry is Row
+
 // Of two interruptions, the later has interrupted the earlier.
 fn Entry.outranks(self, other: Entry) -> Bool {
   if @kind.rank != other.kind.rank { return @kind.rank > other.kind.rank }

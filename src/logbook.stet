@@ -2,12 +2,14 @@
 import error
 import json { Json }
 import sql { Row }
+import time { Date }
 import server/db { Page, Tx }
 import server/http { Created, Staff }
 import server/owned
 import server/row
 import server/verbs { Verbs }
 import ./access
+import ./books
 import ./entries { Kind }
 import ./minutes { Minute, Span, minutes_per_day }
 import ./names { Code }
@@ -86,6 +88,7 @@ data Added is Json { id: Int }
 
 fn add_entry(staff: Staff<Text>, edit tx: Tx, report: Report) -> Created<Added> {
   span = report.checked_span(Clock.now())
+  nights = nights_to_log(edit tx, span)
   id = row.required(tx.execute_one<Int>("""
     insert into {access.entries(staff)} (kind, starts_at, ends_at, note, logged_by)
     values ({report.kind}, {span.starts_at}, {span.ends_at}, {report.note}, {access.account_id(staff.id)})
@@ -93,12 +96,15 @@ fn add_entry(staff: Staff<Text>, edit tx: Tx, report: Report) -> Created<Added> 
     """))
 
   add_programs(staff, edit tx, id, report.programs)
+  books.settle(edit tx, nights)
   Created(Added { id })
 }
 
 fn correct_entry(staff: Staff<Text>, edit tx: Tx, id: Int, report: Report) {
   span = report.checked_span(Clock.now())
-  tx.must_change("""
+  before = error.found(tx.one<Span>("select * from {access.entries(staff)} where id = {id}"))
+  nights = books.nights_in(edit tx, before) + nights_to_log(edit tx, span)
+  tx.execute("""
     update {access.entries(staff)}
     set kind = {report.kind}, starts_at = {span.starts_at}, ends_at = {span.ends_at},
       note = {report.note}, logged_by = {access.account_id(staff.id)}
@@ -107,10 +113,25 @@ fn correct_entry(staff: Staff<Text>, edit tx: Tx, id: Int, report: Report) {
 
   tx.execute("delete from {access.entry_programs(staff)} where entry = {id}")
   add_programs(staff, edit tx, id, report.programs)
+  books.settle(edit tx, nights)
 }
 
 fn delete_entry(staff: Staff<Text>, edit tx: Tx, id: Int) {
-  tx.must_change("delete from {access.entries(staff)} where id = {id}")
+  span = error.found(
+    tx.execute_one<Span>("delete from {access.entries(staff)} where id = {id} returning *")
+  )
+  nights = books.nights_in(edit tx, span)
+  books.settle(edit tx, nights)
+}
+
+// An entry that's in no night would count for nothing, so its date is probably wrong.
+fn nights_to_log(edit tx: Tx, span: Span) -> List<Date> {
+  nights = books.nights_in(edit tx, span)
+  if nights.is_empty() {
+    fail error.conflict("The almanac has no night at that time.", code: "outside_nights")
+  }
+
+  nights
 }
 
 data EntryProgram is Row { entry: Int, program: Code }

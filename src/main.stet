@@ -14,6 +14,7 @@ import ./accounts
 import ./almanac
 import ./database
 import ./logbook
+import ./nights
 import ./partners
 import ./programs
 import ./refusals
@@ -26,6 +27,7 @@ fn add_routes(edit router: http.Router<Text>) {
   programs.add_routes(edit router)
   almanac.add_routes(edit router)
   logbook.add_routes(edit router)
+  nights.add_routes(edit router)
   router.health("/healthz", () => true)
 }
 

@@ -325,3 +325,84 @@ test "an entry that makes no sense is refused" {
     expect olga.get("/log").int_at("items.size") == 0
   })
 }
+
+// ## The books
+
+// Lists the categories that have minutes, and then the programs' charges, as in "idle 540, stars
+// 60.00".
+fn books_of(date: Str) -> Text {
+  shown = json.parse(director().get("/nights/{date}").body)
+  var parts = List<Text>()
+  for total in shown.at("totals").items() {
+    minutes = total.at("minutes").int()
+    if minutes > 0 { parts.push("{total.at("category").text()} {minutes}") }
+  }
+
+  for charge in shown.at("charges").items() {
+    parts.push("{charge.at("program").text()} {charge.at("amount").json()}")
+  }
+
+  parts.join(", ")
+}
+
+fn log_busy_night(olga: TestClient) {
+  _ = log(olga, :calibration, "01 19:30", "01 20:10", ["stars", "joint", "burst"])
+  _ = log(olga, :setup, "01 20:10", "01 20:30", ["stars"])
+  _ = log(olga, :interruption, "01 23:30", "02 00:30", ["burst"])
+  _ = log(olga, :observation, "01 20:30", "02 02:00", ["stars"])
+  _ = log(olga, :fault, "02 00:20", "02 01:00")
+  _ = log(olga, :setup, "02 02:00", "02 02:20")
+  _ = log(olga, :observation, "02 02:30", "02 06:30", ["joint"])
+  _ = log(olga, :weather, "02 05:00", "02 07:00")
+}
+
+test "a busy night's minutes each land in one category" {
+  with_server(() => {
+    olga = set_up_observatory()
+    expect books_of("2026-12-01") == "idle 600"
+    log_busy_night(olga)
+    expect books_of("2026-12-01")
+      == "observation 390, interruption 50, setup 20, calibration 10, overhead 20, idle 10, "
+        + "weather 60, fault 40, burst 63.34, joint 228.33, stars 293.33"
+    expect olga.get("/nights/2026-12-03").status() == 404
+  })
+}
+
+test "the books follow each correction to the log or the almanac" {
+  with_server(() => {
+    olga = set_up_observatory()
+    run = log(olga, :observation, "01 20:00", "01 22:00", ["stars"])
+    fault = log(olga, :fault, "01 21:00", "03 21:00")
+    expect books_of("2026-12-01") == "observation 60, fault 540, stars 60.00"
+    expect books_of("2026-12-02") == "fault 600"
+
+    expect supply([
+      night("2026-12-01", "01 20:30", "02 06:00"),
+      night("2026-12-03", "03 20:00", "04 06:00"),
+    ]).status() == 204
+    expect books_of("2026-12-01") == "observation 30, fault 540, stars 45.00"
+    expect books_of("2026-12-03") == "idle 540, fault 60"
+
+    expect olga.delete("/log/{fault}").status() == 204
+    expect books_of("2026-12-01") == "observation 90, idle 480, stars 135.00"
+    expect books_of("2026-12-03") == "idle 600"
+
+    expect olga.put("/log/{run}", report(:observation, "02 20:00", "02 22:00", ["joint"])).status()
+      == 204
+    expect books_of("2026-12-01") == "idle 570"
+    expect books_of("2026-12-02") == "observation 120, idle 480, joint 180.00"
+  })
+}
+
+test "an entry needs a night in its programs' semester" {
+  with_server(() => {
+    olga = set_up_observatory()
+    expect is_refused(olga.post("/log", report(:weather, "02 06:00", "02 20:00")), "outside_nights")
+
+    expect add_semester("2027A", "2027-02-01", "2027-07-31").status() == 201
+    expect add_program("later", all_north, semester: "2027A").status() == 201
+    early = report(:calibration, "01 20:00", "01 21:00", ["stars", "later"])
+    expect is_refused(olga.post("/log", early), "wrong_semester")
+    expect olga.get("/log").int_at("items.size") == 0
+  })
+}

@@ -28,6 +28,10 @@ fn explain(constraint: Str) -> error.Error? {
     "interruptions_in_order" =>
       error.conflict("Another interruption starts in that minute.", code: "overlap")
     "known_program" => error.conflict("A program doesn't exist.", code: "unknown_program")
+    "program_in_semester" => error.conflict(
+      "A program can't be charged for another semester's night.",
+      code: "wrong_semester",
+    )
     else => none
   }
 }

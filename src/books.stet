@@ -1,0 +1,100 @@
+// Stores each night's ledger. Any change to the log or the almanac settles the nights that it
+// touches in its own transaction, and that works them out again from the start.
+//
+// Overlaps are tested with < and >, and not with ranges. A range would be read through a GiST
+// index, where a serializable transaction can miss a conflict.
+import error
+import json
+import sql { Row }
+import time { Date }
+import server/db { Tx }
+import ./access
+import ./entries { Entry }
+import ./ledger { Total }
+import ./minutes { Minute, Span }
+import ./names { Code }
+import ./sky { Moonlight, Night }
+import ./weights { Weight, WeightedMinutes }
+
+const max_entries_per_night = 1000
+
+// Returns the dates of the nights that have a minute in the span.
+pub fn nights_in(edit tx: Tx, span: Span) -> List<Date> {
+  tx.all<Date>("""
+    select date from {access.books().nights}
+    where dusk < {span.ends_at} and dawn > {span.starts_at}
+      and dusk > {span.starts_at.moment() - 24h}
+    """)
+}
+
+data Terms is Row {
+  date: Date,
+  dusk: Minute,
+  dawn: Minute,
+  moonlight: json.AsText<Moonlight>,
+  semester: Code,
+  moonless_weight: Weight,
+}
+
+pub fn settle(edit tx: Tx, dates: [Date]) {
+  books = access.books()
+  nights = tx.all<Terms>("""
+    select date, dusk, dawn, moonlight, semester, moonless_weight
+    from {books.nights} join {books.semesters} on semester.id = night.semester
+    where date = any({dates}::date[]) order by date
+    """)
+
+  for terms in nights { settle_night(edit tx, terms) }
+}
+
+data Logged is Row { id: Int, entry: Entry }
+
+// Programs are in order of their ids, which decides who pays a calibration's odd hundredths.
+fn log_of(edit tx: Tx, night: Night) -> List<Logged> {
+  books = access.books()
+  log = tx.all<Logged>("""
+    select id, kind, starts_at, ends_at, array(
+      select program from {books.entry_programs} where entry_program.entry = entry.id
+      order by program) as programs
+    from {books.entries} where starts_at < {night.dawn} and ends_at > {night.dusk}
+    """)
+
+  if log.size > max_entries_per_night {
+    fail error.conflict("A night has at most {max_entries_per_night} entries.", code: "night_full")
+  }
+
+  log
+}
+
+data NightTotal is Row { night: Date, total: Total }
+
+data Charge is Row {
+  night: Date,
+  semester: Code,
+  entry: Int,
+  program: Code,
+  minutes: Int,
+  amount: WeightedMinutes,
+}
+
+fn settle_night(edit tx: Tx, terms: Terms) {
+  Terms { date, dusk, dawn, moonlight, semester, moonless_weight } = terms
+  night = Night { date, dusk, dawn, moonlight: moonlight.value }
+  log = log_of(edit tx, night)
+  settled = ledger.account_for(night, moonless_weight, log.map(logged => logged.entry))
+
+  var charges = List<Charge>()
+  for at, logged in log {
+    bill = settled.bills[at]
+    for payer, program in logged.entry.programs {
+      (minutes, amount) = (bill.minutes, bill.amounts[payer])
+      charges.push(Charge { night: date, semester, entry: logged.id, program, minutes, amount })
+    }
+  }
+
+  books = access.books()
+  tx.execute("delete from {books.totals} where night = {date}")
+  tx.execute("delete from {books.charges} where night = {date}")
+  _ = tx.insert_all(books.totals, settled.totals.map(total => NightTotal { night: date, total }))
+  _ = tx.insert_all(books.charges, charges)
+}

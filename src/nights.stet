@@ -1,0 +1,38 @@
+// Shows an operator where a night's minutes went.
+import error
+import format
+import json { Json }
+import sql { Row }
+import time { Date }
+import server/db { Tx }
+import server/http { Staff }
+import server/verbs { Verbs }
+import ./access
+import ./ledger { Total }
+import ./minutes { Minute }
+import ./names { Code }
+import ./weights { WeightedMinutes }
+
+pub fn add_routes(edit router: http.Router<Text>) { router.query("GET /nights/:date", show_night) }
+
+data Heading is Json, Row { date: Date, semester: Code, dusk: Minute, dawn: Minute }
+data ProgramCharge is Json, Row { program: Code, amount: WeightedMinutes }
+
+data NightReport is Json {
+  heading: format.Flat<Heading>,
+  totals: List<Total>,
+  charges: List<ProgramCharge>,
+}
+
+fn show_night(staff: Staff<Text>, edit tx: Tx, date: Date) -> NightReport {
+  heading = tx.one<Heading>("select * from {access.nights_for_staff(staff)} where date = {date}")
+  totals = tx.all<Total>("select * from {access.night_totals(staff)} where night = {date}")
+  NightReport {
+    heading: format.Flat(error.found(heading)),
+    totals: totals.sorted_by(total => Int(total.category)),
+    charges: tx.all<ProgramCharge>("""
+      select program, sum(amount) as amount from {access.all_charges(staff)} where night = {date}
+      group by program order by program
+      """),
+  }
+}
