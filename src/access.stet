@@ -156,6 +156,15 @@ Charges is tables.Shared { name = "charge" }
 
 pub fn all_charges(_: Staff<Text>) -> sql.Rows<Charges> { Charges.rows().read_only() }
 
+pub fn visible_charges(user: MaybeStaff<Text>) -> sql.Rows<Charges> {
+  Charges.rows().where("program in (select p.id from {visible_programs(user)} p)").read_only()
+}
+
+// The log's entries that those charges are for.
+pub fn charged_entries(user: MaybeStaff<Text>) -> sql.Rows<Entries> {
+  Entries.rows().where("id in (select c.entry from {visible_charges(user)} c)").read_only()
+}
+
 pub data Books {
   semesters: sql.Rows<Semesters>,
   nights: sql.Rows<Nights>,

@@ -406,3 +406,25 @@ test "an entry needs a night in its programs' semester" {
     expect olga.get("/log").int_at("items.size") == 0
   })
 }
+
+test "an astronomer sees what they have left, and what they were charged for" {
+  with_server(() => {
+    ann = add_person("ann", :astronomer)
+    olga = set_up_observatory([ann.id])
+    expect ann.client.get("/programs/stars").json_at("remaining") == "600.00"
+
+    log_busy_night(olga)
+    expect ann.client.get("/programs/stars").json_at("charged") == "293.33"
+    expect ann.client.get("/programs").json_at("items.0.remaining") == "306.67"
+    charges = ann.client.get("/programs/stars/charges")
+    expect charges.int_at("items.size") == 3 and charges.json_at("items.0.amount") == "3.33"
+    expect charges.text_at("items.2.kind") == "observation"
+    expect charges.int_at("items.2.minutes") == 240
+      and charges.json_at("items.2.amount") == "270.00"
+    expect ann.client.get("/programs/burst/charges").status() == 404
+
+    // The log records what happened, so an overrun isn't refused.
+    _ = log(olga, :observation, "02 20:00", "03 00:00", ["stars"])
+    expect ann.client.get("/programs/stars").json_at("remaining") == "-53.33"
+  })
+}

@@ -3,6 +3,7 @@ import error
 import format
 import json { Json }
 import sql { Row }
+import time { Date }
 import server/db { Page, Tx }
 import server/http { Created, MaybeStaff }
 import server/owned
@@ -10,6 +11,8 @@ import server/row
 import server/row_ids { Id }
 import server/verbs { Verbs }
 import ./access { Director, Programs }
+import ./entries { Kind }
+import ./minutes { Minute }
 import ./names { Code, Name }
 import ./semesters
 import ./shares { Share, Shares }
@@ -18,6 +21,7 @@ import ./weights { WeightedMinutes }
 pub fn add_routes(edit router: http.Router<Text>) {
   router.read("GET /programs", list_programs)
   router.query("GET /programs/:id", show_program)
+  router.query("GET /programs/:id/charges", list_charges)
   router.change("POST /semesters/:semester/programs", add_program)
   router.change("PUT /programs/:id", replace_grant)
   router.change("DELETE /programs/:id", delete_program)
@@ -25,10 +29,23 @@ pub fn add_routes(edit router: http.Router<Text>) {
 
 // ## Reading
 
-data Summary is Json, Row { id: Code, semester: Code, title: Name, allocation: WeightedMinutes }
+// What remains is negative if the program has overrun.
+data Summary is Json, Row {
+  id: Code,
+  semester: Code,
+  title: Name,
+  allocation: WeightedMinutes,
+  charged: WeightedMinutes,
+  remaining: WeightedMinutes,
+}
 
 fn summaries(user: MaybeStaff<Text>) -> sql.Rows<Summary> {
-  "select id, semester, title, allocation from {access.visible_programs(user)}"
+  """
+    select id, semester, title, allocation, charged, allocation - charged as remaining
+    from {access.visible_programs(user)}, lateral (
+      select coalesce(sum(amount), 0) as charged from {access.visible_charges(user)}
+      where charge.program = program.id) as total
+    """
 }
 
 data Filter is http.Query { semester: Code? = none }
@@ -55,6 +72,32 @@ fn show_program(user: MaybeStaff<Text>, edit tx: Tx, id: Code) -> Program {
       "select account from {access.visible_teams(user)} where program = {id} order by account"
     ),
   }
+}
+
+// The times are the whole entry's, and `minutes` is how many of them it got in this night.
+data Charge is Json, Row {
+  night: Date,
+  entry: Int,
+  kind: Kind,
+  starts_at: Minute,
+  ends_at: Minute,
+  minutes: Int,
+  amount: WeightedMinutes,
+}
+
+fn list_charges(
+  user: MaybeStaff<Text>,
+  edit tx: Tx,
+  id: Code,
+  paging: owned.Wanted<100>,
+) -> Page<Charge> {
+  _ = error.found(tx.one<Text>("select id from {access.visible_programs(user)} where id = {id}"))
+  rows: sql.Rows<Charge> = """
+    select night, charge.entry, kind, starts_at, ends_at, minutes, amount
+    from {access.visible_charges(user)} join {access.charged_entries(user)} on entry.id = charge.entry
+    where program = {id}
+    """
+  tx.page<Charge>(rows, "night, starts_at, entry", paging.page())
 }
 
 // ## Granting time
