@@ -150,11 +150,13 @@ pub type NightTotals {}
 NightTotals is tables.Shared { name = "night_total" }
 
 pub fn night_totals(_: Staff<Text>) -> sql.Rows<NightTotals> { NightTotals.rows().read_only() }
+pub fn audited_totals(_: Director) -> sql.Rows<NightTotals> { NightTotals.rows().read_only() }
 
 pub type Charges {}
 Charges is tables.Shared { name = "charge" }
 
 pub fn all_charges(_: Staff<Text>) -> sql.Rows<Charges> { Charges.rows().read_only() }
+pub fn audited_charges(_: Director) -> sql.Rows<Charges> { Charges.rows().read_only() }
 
 pub fn visible_charges(user: MaybeStaff<Text>) -> sql.Rows<Charges> {
   Charges.rows().where("program in (select p.id from {visible_programs(user)} p)").read_only()

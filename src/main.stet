@@ -19,6 +19,7 @@ import ./partners
 import ./programs
 import ./refusals
 import ./semesters
+import ./standings
 
 fn add_routes(edit router: http.Router<Text>) {
   accounts.add_routes(edit router)
@@ -28,6 +29,7 @@ fn add_routes(edit router: http.Router<Text>) {
   almanac.add_routes(edit router)
   logbook.add_routes(edit router)
   nights.add_routes(edit router)
+  standings.add_routes(edit router)
   router.health("/healthz", () => true)
 }
 

@@ -2,7 +2,7 @@
 import json
 import keys { FakeKeys }
 import server/db { Schema }
-import server/scenarios { Reply, TestClient, anonymous, as_user }
+import server/scenarios { Reply, TestClient, anonymous, as_user, kill, start, wait }
 import server/test_db
 import ./entries { Kind }
 
@@ -426,5 +426,70 @@ test "an astronomer sees what they have left, and what they were charged for" {
     // The log records what happened, so an overrun isn't refused.
     _ = log(olga, :observation, "02 20:00", "03 00:00", ["stars"])
     expect ann.client.get("/programs/stars").json_at("remaining") == "-53.33"
+  })
+}
+
+// ## Standings
+
+// Lists the partners by priority, with their running balances, as in "south -10.00, north 5.00".
+fn priorities(semester: Str) -> Text {
+  shown = json.parse(director().get("/semesters/{semester}/standings").body)
+  var parts = List<Text>()
+  for standing in shown.at("partners").items() {
+    expect standing.at("priority").int() == parts.size + 1
+    parts.push("{standing.at("partner").text()} {standing.at("running").at("balance").json()}")
+  }
+
+  parts.join(", ")
+}
+
+test "priority goes to the partner furthest below its share of usable time" {
+  with_server(() => {
+    olga = set_up_observatory()
+    log_busy_night(olga)
+    _ = log(olga, :weather, "02 20:00", "03 06:00")
+
+    // Of 630 usable, north's share is 378 and south's 252. Their halves of "joint" are 114.17 and
+    // 114.16.
+    expect priorities("2026B") == "south -74.50, north 29.50"
+    shown = director().get("/semesters/2026B/standings")
+    expect shown.json_at("partners.1.this_semester")
+      == `{"entitled":378.00,"used":407.50,"balance":29.50}`
+    expect shown.json_at("totals.6") == `{"category":"weather","minutes":660,"weighted":990.00}`
+    expect olga.get("/semesters/2026B/standings").status() == 403
+
+    expect director().put("/programs/stars", grant(all_south, []).finish()).status() == 204
+    expect priorities("2026B") == "north -263.83, south 218.83"
+  })
+}
+
+// The clock starts on 2027-03-01, just after 09:00.
+test "balances carry into the next semester, whose nights count once they've ended" {
+  with_server(() => {
+    olga = set_up_observatory()
+    _ = log(olga, :observation, "01 20:00", "02 06:00", ["stars"])
+    _ = log(olga, :observation, "02 20:00", "03 06:00", ["joint"])
+    expect priorities("2026B") == "south -222.00, north 222.00"
+
+    // West takes south's place, and moonless time now counts double.
+    new_shares = `[{"partner":"north","percent":25},{"partner":"west","percent":75}]`
+    expect add_semester("2027A", "2027-02-01", "2027-07-31", new_shares, "2").status() == 201
+    expect add_program("later", all_north, semester: "2027A").status() == 201
+    tonight = `{"date":"2027-02-28","dusk":"2027-03-01T08:00:00Z","dawn":"2027-03-01T12:00:00Z","moonlight":[]}`
+    expect supply([tonight], "2027A").status() == 204
+    run = `{"kind":"observation","starts_at":"2027-03-01T08:00:00Z","ends_at":"2027-03-01T09:00:00Z","programs":["later"]}`
+    expect olga.post("/log", run).status() == 201
+    expect olga.get("/programs/later").json_at("charged") == "120.00"
+    expect priorities("2027A") == "south -222.00, west 0.00, north 222.00"
+
+    kill()
+    wait(3h)
+    start([])
+    expect priorities("2027A") == "west -360.00, south -222.00, north 222.00"
+    expect priorities("2026B") == "south -222.00, north 222.00"
+    shown = director().get("/semesters/2027A/standings")
+    expect shown.json_at("partners.2.this_semester")
+      == `{"entitled":120.00,"used":120.00,"balance":0.00}`
+    expect shown.json_at("totals.0") == `{"category":"observation","minutes":60,"weighted":120.00}`
   })
 }

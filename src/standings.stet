@@ -1,0 +1,109 @@
+// The director's view of a semester: where its time went, and who has priority in the next one.
+import error
+import json { Json }
+import sql { Row }
+import server/db { Tx }
+import server/http
+import server/verbs { Verbs }
+import ./access { Director }
+import ./balances { Account, Pool }
+import ./ledger { Category, Total }
+import ./names { Code }
+import ./semesters { Semester }
+import ./shares { Shares }
+import ./weights { WeightedMinutes }
+
+pub fn add_routes(edit router: http.Router<Text>) {
+  router.query("GET /semesters/:id/standings", show_standings)
+}
+
+data Figures is Json { entitled: WeightedMinutes, used: WeightedMinutes, balance: WeightedMinutes }
+
+fn Figures.of(account: Account) -> Figures {
+  Figures { entitled: account.entitled, used: account.used, balance: account.balance() }
+}
+
+// `running` adds up this semester and all earlier ones. A partner that has no share of this
+// semester has only that.
+data Standing is Json { priority: Int, partner: Code, running: Figures, this_semester: Figures? }
+
+data Standings is Json { semester: Code, totals: List<Total>, partners: List<Standing> }
+
+fn show_standings(director: Director, edit tx: Tx, id: Code) -> Standings {
+  semester = error.found(semesters.find(director.caller, edit tx, id))
+  nights = counted_nights(director, semester, Clock.now())
+  usable = usable_time(director, edit tx, semester, nights)
+  charged = charged_time(director, edit tx, nights)
+
+  running = balances.accounts_of(pools(usable), pools(charged))
+  latest = balances.accounts_of(pools(usable, only: id), pools(charged, only: id))
+  var partners = List<Standing>()
+  for at, account in balances.by_priority(running) {
+    in_latest = latest.first_where(each => each.partner == account.partner)
+    partners.push(Standing {
+      priority: at + 1,
+      partner: account.partner,
+      running: Figures.of(account),
+      this_semester: in_latest.map(each => Figures.of(each)),
+    })
+  }
+
+  Standings { semester: id, totals: totals_of(director, edit tx, id, nights), partners }
+}
+
+type CountedNights = sql.Rows<access.Nights>
+
+// Only nights that have ended count, or the rest of the almanac would look like idle time.
+fn counted_nights(director: Director, through: Semester, now: Moment) -> CountedNights {
+  access.nights(director.caller).where("date <= {through.last_night} and dawn <= {now}")
+}
+
+data PoolRow is Row { semester: Code, amount: WeightedMinutes, shares: json.AsText<Shares> }
+
+fn pools(rows: [PoolRow], only: Str? = none) -> List<Pool> {
+  rows
+    .filter(row => only is none or only == row.semester[..])
+    .map(row => Pool { amount: row.amount, shares: row.shares.value })
+}
+
+// A row for each semester. Shares are in order of their partners, which decides who gets the odd
+// hundredths.
+fn usable_time(
+  director: Director,
+  edit tx: Tx,
+  through: Semester,
+  nights: CountedNights,
+) -> List<PoolRow> {
+  usable = Category.all.filter(category => category.is_usable)
+  tx.all<PoolRow>("""
+    select id as semester,
+      (select coalesce(sum(weighted), 0)
+        from {nights} join {access.audited_totals(director)} on night_total.night = night.date
+        where night.semester = semester.id and category = any({usable})) as amount,
+      to_json(array(select json_build_object('partner', partner, 'percent', percent)
+        from {access.semester_shares(director.caller)} where semester_share.semester = semester.id
+        order by partner)) as shares
+    from {access.semesters(director.caller)} where first_night <= {through.first_night}
+    """)
+}
+
+// A row for each program. Its total is divided, and not each charge, so rounding doesn't build up.
+fn charged_time(director: Director, edit tx: Tx, nights: CountedNights) -> List<PoolRow> {
+  tx.all<PoolRow>("""
+    select charge.semester, sum(amount) as amount,
+      to_json(array(select json_build_object('partner', partner, 'percent', percent)
+        from {access.editable_program_shares(director)} where program_share.program = charge.program
+        order by partner)) as shares
+    from {nights} join {access.audited_charges(director)} on charge.night = night.date
+    group by charge.semester, charge.program
+    """)
+}
+
+fn totals_of(director: Director, edit tx: Tx, semester: Str, nights: CountedNights) -> List<Total> {
+  totals = tx.all<Total>("""
+    select category, sum(minutes) as minutes, sum(weighted) as weighted
+    from {nights} join {access.audited_totals(director)} on night_total.night = night.date
+    where night.semester = {semester} group by category
+    """)
+  totals.sorted_by(total => Int(total.category))
+}
