@@ -5,6 +5,7 @@ import server/db { Schema }
 import server/scenarios { Reply, TestClient, anonymous, as_user, kill, start, wait }
 import server/test_db
 import ./entries { Kind }
+import ./model { Activity, Line, Model, Sky }
 
 with scenarios
 
@@ -491,5 +492,111 @@ test "balances carry into the next semester, whose nights count once they've end
     expect shown.json_at("partners.2.this_semester")
       == `{"entitled":120.00,"used":120.00,"balance":0.00}`
     expect shown.json_at("totals.0") == `{"category":"observation","minutes":60,"weighted":120.00}`
+  })
+}
+
+// ## The server against a plain model
+// Time is a few minutes from 23:00, with two short nights in them, so that entries often overlap.
+
+type Tick = Int where 0 <= it <= 24
+type Ticks = Int where 1 <= it <= 16
+type Payers = first | second | all
+data Draft { activity: Activity, from: Tick, length: Ticks, payers: Payers }
+
+type Action = add(Draft) | correct(u8, Draft) | delete(u8) | move_sky(Tick, Tick)
+type Actions = List<Action> where it.size <= 10
+
+fn Draft.line(self, id: Int) -> Line {
+  programs: List<Text> = match (@activity, @payers) {
+    (:weather | :fault, _) | (:setup, :all) => []
+    (:calibration, :all) => ["stars", "joint", "burst"]
+    (_, :first) => ["stars"]
+    (_, :second) => ["joint"]
+    (_, :all) => ["burst"]
+  }
+
+  Line { id, activity: @activity, from: @from, to: @from + @length, programs }
+}
+
+fn tick(minute: Int) -> Text { "01 23:{minute.zero_pad(2)}" }
+
+fn Line.report(self) -> Text {
+  span(tick(@from), tick(@to)).put("kind", @activity.name).put("programs", @programs).finish()
+}
+
+fn supply_sky(model: Model) {
+  var rows = List<Text>()
+  for at, sky in model.nights {
+    moon = span("01 12:00", tick(sky.moonset)).finish()
+    rows.push(night("2026-12-0{at + 1}", tick(sky.dusk), tick(sky.dawn), moon))
+  }
+
+  expect supply(rows).status() == 204
+}
+
+fn Model.act(edit self, olga: TestClient, action: Action) {
+  match action {
+    :add(draft) => {
+      reply = olga.post("/log", draft.line(0).report())
+      expect reply.status() == if @accepts(draft.line(0)) { 201 } else { 409 }
+      if reply.status() == 201 { @lines.push(draft.line(reply.int_at("id"))) }
+    }
+    :correct(pick, draft) => if not @lines.is_empty() {
+      at = Int(pick) % @lines.size
+      line = draft.line(@lines[at].id)
+      expect olga.put("/log/{line.id}", line.report()).status()
+        == if @accepts(line) { 204 } else { 409 }
+      if @accepts(line) { @lines[at] = line }
+    }
+    :delete(pick) => if not @lines.is_empty() {
+      line = @lines.remove(Int(pick) % @lines.size)
+      expect olga.delete("/log/{line.id}").status() == 204
+    }
+    :move_sky(dawn, moonset) => {
+      @nights = [
+        Sky { dusk: 1, dawn: dawn + 2, moonset },
+        Sky { dusk: dawn + 2 + moonset % 3, dawn: 30, moonset },
+      ]
+      supply_sky(self)
+    }
+  }
+}
+
+type Amount = Decimal(2)
+
+fn hundredths(amount: Int) -> Text { Amount.units(amount).text() }
+
+fn expect_server_matches(model: Model) {
+  outcome = model.outcome()
+  standings = json.parse(director().get("/semesters/2026B/standings").body)
+  for total in standings.at("totals").items() {
+    expect total.at("minutes").int() == (outcome.minutes.get(total.at("category").text()) else 0)
+  }
+
+  programs = json.parse(director().get("/programs").body)
+  for program in programs.at("items").items() {
+    expect program.at("charged").json()
+      == hundredths(outcome.charged.get(program.at("id").text()) else 0)
+  }
+
+  expect priorities("2026B")
+    == outcome.priorities()
+      .map(((partner, balance)) => "{partner} {hundredths(balance)}")
+      .join(", ")
+}
+
+test "the server agrees with a plain model" (first: [Draft; 4], then: Actions) {
+  set_time_limit(5m)
+  with_server(() => {
+    olga = set_up_observatory()
+    var model = Model {
+      nights: [Sky { dusk: 2, dawn: 14, moonset: 7 }, Sky { dusk: 16, dawn: 28, moonset: 20 }],
+    }
+
+    supply_sky(model)
+    for action in first.map(draft => Action.add(draft)) + then {
+      model.act(olga, action)
+      expect_server_matches(model)
+    }
   })
 }
