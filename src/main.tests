@@ -1,8 +1,9 @@
 // These tests run the real server beside an empty database, on a simulated network and clock.
 import json
 import keys { FakeKeys }
+import tasks
 import server/db { Schema }
-import server/scenarios { Reply, TestClient, anonymous, as_user, kill, start, wait }
+import server/scenarios { Reply, TestClient, anonymous, as_user, becomes_true, kill, start, wait }
 import server/test_db
 import ./entries { Kind }
 import ./model { Activity, Line, Model, Sky }
@@ -597,6 +598,68 @@ test "the server agrees with a plain model" (first: [Draft; 4], then: Actions) {
     for action in first.map(draft => Action.add(draft)) + then {
       model.act(olga, action)
       expect_server_matches(model)
+    }
+  })
+}
+
+// ## Races and faults
+
+test "when two operators log work for the same time at once, only one is charged" {
+  with_server(() => {
+    operators = [set_up_observatory(), add_person("omar", :operator).client]
+    statuses = tasks.map_index(2, at => {
+      operators[at].post("/log", report(:observation, "01 20:00", "01 21:00", ["stars"])).status()
+    })
+
+    expect statuses.sorted() == [201, 409]
+    expect books_of("2026-12-01") == "observation 60, idle 540, stars 60.00"
+  })
+}
+
+test "work, weather and a new night that are sent at once all reach the books" {
+  with_server(() => {
+    olga = set_up_observatory()
+    statuses = tasks.map_index(4, at => match at {
+      0 => olga.post("/log", report(:observation, "02 20:00", "03 00:00", ["stars"])).status()
+      1 => olga.post("/log", report(:interruption, "02 21:00", "02 22:00", ["burst"])).status()
+      2 => olga.post("/log", report(:weather, "02 23:00", "03 22:00")).status()
+      else => supply([night("2026-12-03", "03 20:00", "04 06:00")]).status()
+    })
+
+    expect statuses == [201, 201, 201, 204]
+    expect books_of("2026-12-02")
+      == "observation 120, interruption 60, weather 420, burst 90.00, stars 180.00"
+    expect books_of("2026-12-03") == "idle 480, weather 120"
+  })
+}
+
+test "an entry that's sent again is charged once, whatever went wrong the first time" {
+  set_time_limit(5m)
+  with_server(() => {
+    olga = set_up_observatory().with_header("idempotency-key", "k")
+    run = report(:observation, "01 20:00", "01 21:00", ["stars"])
+    _ = simulate(() => olga.post("/log", run))
+    expect becomes_true(5m, () => olga.post("/log", run).end is :status(201))
+    expect books_of("2026-12-01") == "observation 60, idle 540, stars 60.00"
+  })
+}
+
+test "the database refuses books that don't add up, whoever writes them" {
+  with_server(() => {
+    log_busy_night(set_up_observatory())
+    with db.Pool = db.new_pool(), db.Db = test_db.of_scene() {
+      expect db.transaction(
+        tx => tx.execute("update night_total set minutes = minutes + 1 where category = 'idle'")
+      ) fails _
+      expect db.transaction(tx => tx.execute("update charge set amount = amount + 0.01")) fails _
+      expect db.transaction(
+        tx => tx.execute("update entry set kind = 'weather' where kind = 'observation'")
+      ) fails _
+      expect db.transaction(tx => tx.execute("update semester_share set percent = 60")) fails _
+      expect db.transaction(
+        tx => tx.execute("delete from program_share where partner = 'south'")
+      ) fails _
+      db.transaction(tx => tx.execute("update entry set note = 'A write that breaks no rule.'"))
     }
   })
 }
