@@ -2,6 +2,7 @@
 import json
 import keys { FakeKeys }
 import tasks
+import server/access_test { Customer }
 import server/db { Schema }
 import server/scenarios { Reply, TestClient, anonymous, as_user, becomes_true, kill, start, wait }
 import server/test_db
@@ -23,6 +24,10 @@ fn with_token(name: Str, token: Str) -> TestClient {
 }
 
 fn director() -> TestClient { with_token("director", admin_token) }
+
+fn tree(text: Str) -> json.Tree {
+  json.parse(text).root().tree() catch e { panic("the test wrote bad JSON: {e}") }
+}
 
 data Person { id: Int, client: TestClient }
 
@@ -77,8 +82,8 @@ fn add_semester(
     .put("id", id)
     .put("first_night", first)
     .put("last_night", last)
-    .put("moonless_weight", json.parse(weight).root().tree())
-    .put("shares", json.parse(shares).root().tree())
+    .put("moonless_weight", tree(weight))
+    .put("shares", tree(shares))
   director().post("/semesters", body.finish())
 }
 
@@ -139,7 +144,7 @@ fn grant(
     .put("title", title)
     .put("allocation", allocation)
     .put("astronomers", astronomers)
-    .put("shares", json.parse(shares).root().tree())
+    .put("shares", tree(shares))
 }
 
 fn add_program(id: Str, shares: Str, astronomers: [Int] = [], semester: Str = "2026B") -> Reply {
@@ -198,7 +203,7 @@ fn night(date: Str, dusk: Str, dawn: Str, moonlight: Str = "") -> Text {
     .put("date", date)
     .put("dusk", december(dusk))
     .put("dawn", december(dawn))
-    .put("moonlight", json.parse("[{moonlight}]").root().tree())
+    .put("moonlight", tree("[{moonlight}]"))
     .finish()
 }
 
@@ -662,4 +667,58 @@ test "the database refuses books that don't add up, whoever writes them" {
       db.transaction(tx => tx.execute("update entry set note = 'A write that breaks no rule.'"))
     }
   })
+}
+
+// ## Who may reach what
+
+fn with_observatory(scene: fn()) {
+  with_server(() => {
+    _ = set_up_observatory()
+    scene()
+  })
+}
+
+// Each astronomer has two programs, with two charges on the first.
+fn set_up_astronomer(name: Str) -> Customer {
+  (astronomer, operator) = (add_person(name, :astronomer), add_person("operator", :operator).client)
+  for id in [name, "{name}-2"] {
+    new = grant(halves, [astronomer.id], title: "The survey of {name}").put("id", id).finish()
+    expect director().post("/semesters/2026B/programs", new).status() == 201
+  }
+
+  hour = 20 + (access_test.names.find(name) else panic("that's one of the names"))
+  _ = log(operator, :setup, "01 {hour}:00", "01 {hour}:10", [name])
+  _ = log(operator, :observation, "01 {hour}:10", "01 {hour}:50", [name])
+  for path in ["/programs", "/programs/{name}/charges"] {
+    _ = astronomer.client.get(
+      "{path}?after={astronomer.client.get("{path}?limit=1").text_at("next")}"
+    )
+  }
+
+  _ = astronomer.client.get("/programs?semester=2026B")
+  _ = operator.get("/log?from={december("01 20:00")}&to={december("02 06:00")}")
+
+  Customer {
+    people: [astronomer.client],
+    staff: [director(), operator],
+    staff_only: [
+      "POST /*", "PUT /*", "DELETE /*", "/log/*", "/nights/*", "/semesters/:id/standings",
+    ],
+    refused: [
+      (astronomer.client, "POST PUT DELETE /*"),
+      (operator, "POST PUT DELETE /* except /log/*"),
+      (operator, "GET /semesters/:id/standings"),
+    ],
+  }
+}
+
+// This finds each route by itself, and fails if one astronomer can reach another's program.
+test "each route keeps astronomers apart, and keeps to its roles" {
+  set_time_limit(5m)
+  access_test.run(with_observatory, set_up_astronomer, [
+    :shared("GET /partners"),
+    :shared("GET /semesters"),
+    :shared("GET /semesters/:id"),
+    :shared("GET /semesters/:semester/almanac"),
+  ])
 }
