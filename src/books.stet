@@ -92,9 +92,25 @@ fn settle_night(edit tx: Tx, terms: Terms) {
     }
   }
 
-  books = access.books()
-  tx.execute("delete from {books.totals} where night = {date}")
-  tx.execute("delete from {books.charges} where night = {date}")
-  _ = tx.insert_all(books.totals, settled.totals.map(total => NightTotal { night: date, total }))
-  _ = tx.insert_all(books.charges, charges)
+  store_totals(edit tx, date, settled.totals)
+  store_charges(edit tx, date, Set.of(charges))
+}
+
+fn store_totals(edit tx: Tx, night: Date, totals: [Total]) {
+  rows = access.books().totals
+  tx.execute("delete from {rows} where night = {night}")
+  _ = tx.insert_all(rows, totals.map(total => NightTotal { night, total }))
+}
+
+// A new entry leaves most of a night's charges as they were, so only the difference is written.
+fn store_charges(edit tx: Tx, night: Date, charges: Set<Charge>) {
+  rows = access.books().charges
+  stored = Set.of(tx.all<Charge>("select * from {rows} where night = {night}"))
+  stale = stored.difference(charges).keys()
+  (entry_ids, programs) = (stale.map(charge => charge.entry), stale.map(charge => charge.program))
+  tx.execute("""
+    delete from {rows} where night = {night}
+      and (entry, program) in (select * from unnest({entry_ids}::bigint[], {programs}::text[]))
+    """)
+  _ = tx.insert_all(rows, charges.difference(stored).keys())
 }
