@@ -1,0 +1,159 @@
+#!/usr/bin/env python3
+"""Runs two copies of the built server on one database, with racing operators and the largest inputs."""
+import datetime
+import json
+import os
+import subprocess
+import time
+import urllib.error
+import urllib.request
+from concurrent.futures import ThreadPoolExecutor
+from decimal import Decimal
+
+TOKEN = "a-token-for-this-script-only"
+PORTS = [int(os.environ["PORT"]), int(os.environ["PORT"]) + 1]
+START = datetime.datetime(2020, 1, 1)
+DAY = 1440
+PARTNERS = [f"partner-{n}" for n in range(100)]
+PROGRAMS = [f"program-{n}" for n in range(100)]
+SHARES = [{"partner": partner, "percent": 1} for partner in PARTNERS]
+
+
+def call(method, path, body=None, expect=200, copy=0):
+    request = urllib.request.Request(
+        f"http://127.0.0.1:{PORTS[copy]}{path}",
+        method=method,
+        data=None if body is None else json.dumps(body).encode(),
+        headers={"authorization": f"Bearer {TOKEN}", "content-type": "application/json"},
+    )
+    try:
+        reply = urllib.request.urlopen(request, timeout=60)
+    except urllib.error.HTTPError as refusal:
+        reply = refusal
+    text = reply.read()
+    assert reply.status == expect, (method, path, reply.status, text)
+    return json.loads(text, parse_float=Decimal) if text else None
+
+
+def timed(what, action):
+    began = time.monotonic()
+    result = action()
+    print(f"{what}: {time.monotonic() - began:.2f} s", flush=True)
+    return result
+
+
+def at(minute):
+    return (START + datetime.timedelta(minutes=minute)).isoformat() + "Z"
+
+
+def span(start, end):
+    return {"starts_at": at(start), "ends_at": at(end)}
+
+
+def log(kind, start, end, programs=(), **options):
+    entry = {"kind": kind, "programs": list(programs), **span(start, end)}
+    return call("POST", "/log", entry, **{"expect": 201, **options})
+
+
+def minutes_of(report):
+    return {total["category"]: total["minutes"] for total in report["totals"] if total["minutes"]}
+
+
+def wait_until_up(copy):
+    for _ in range(600):
+        try:
+            return call("GET", "/partners", copy=copy)
+        except OSError:
+            time.sleep(0.1)
+    raise TimeoutError("the server didn't start")
+
+
+def supply_almanac():
+    """366 nights of 24 hours. Each has ten moonlit hours, so it's worth 600 + 840 * 2 = 2280."""
+    nights = [
+        {
+            "date": at(day)[:10],
+            "dusk": at(day),
+            "dawn": at(day + DAY),
+            "moonlight": [span(day + 120 * n, day + 120 * n + 60) for n in range(10)],
+        }
+        for day in range(0, 366 * DAY, DAY)
+    ]
+    call("POST", "/semesters/2020/almanac", {"nights": nights}, 204)
+
+
+def set_up():
+    for partner in PARTNERS:
+        call("PUT", f"/partners/{partner}", {"name": partner}, 204)
+    terms = {"first_night": "2020-01-01", "last_night": "2020-12-31", "moonless_weight": 2}
+    call("POST", "/semesters", {"id": "2020", "shares": SHARES, **terms}, 201)
+    for program in PROGRAMS:
+        grant = {"title": program, "allocation": 600, "shares": SHARES, "astronomers": [1]}
+        call("POST", "/semesters/2020/programs", {"id": program, **grant}, 201)
+    timed("the largest almanac", supply_almanac)
+
+
+def race():
+    """Four operators log one night through both copies. Each ten minutes loses one to weather."""
+    def observe(n):
+        log("observation", 10 * n, 10 * n + 10, [PROGRAMS[n]], copy=n % 2)
+        log("weather", 10 * n, 10 * n + 1, copy=n % 2)
+
+    with ThreadPoolExecutor(4) as operators:
+        list(operators.map(observe, range(40)))
+    report = call("GET", "/nights/2020-01-01")
+    assert minutes_of(report) == {"observation": 360, "weather": 40, "idle": 1040}, report
+
+
+def fill_a_night():
+    """The most entries that a night can have, of which some are the largest calibrations."""
+    for n in range(1000):
+        programs = PROGRAMS if n >= 980 else [PROGRAMS[n % 100]]
+        log("calibration", DAY + n, DAY + n + 1, programs)
+    assert log("fault", DAY, DAY + 1, expect=409)["code"] == "night_full"
+    assert minutes_of(call("GET", "/nights/2020-01-02")) == {"calibration": 1000, "idle": 440}
+
+
+def check_standings():
+    standings = timed("the standings", lambda: call("GET", "/semesters/2020/standings"))
+    assert sum(minutes_of(standings).values()) == 366 * DAY
+    balances = [partner["running"]["balance"] for partner in standings["partners"]]
+    assert len(balances) == 100 and balances == sorted(balances)
+    idle = next(total for total in standings["totals"] if total["category"] == "idle")
+    assert sum(balances) == -idle["weighted"]
+
+    programs = timed("a page of programs", lambda: call("GET", "/programs"))["items"]
+    used = sum(partner["running"]["used"] for partner in standings["partners"])
+    assert used == sum(program["charged"] for program in programs)
+
+
+def main():
+    servers = [
+        subprocess.Popen(
+            [os.environ["PROGRAM"]],
+            env={**os.environ, "PORT": str(port), "ADMIN_TOKEN": TOKEN},
+            stderr=open(f"server-{port}.log", "w"),
+        )
+        for port in PORTS
+    ]
+    try:
+        for copy in range(2):
+            wait_until_up(copy)
+        set_up()
+        timed("racing operators", race)
+        fault = timed("the longest fault", lambda: log("fault", 0, 366 * DAY))
+        assert minutes_of(call("GET", "/nights/2020-12-31")) == {"fault": DAY}
+        call("DELETE", f"/log/{fault['id']}", expect=204)
+        timed("the fullest night", fill_a_night)
+        timed("the largest almanac again", supply_almanac)
+        check_standings()
+        assert len(call("GET", "/semesters/2020/almanac")["nights"]) == 366
+        assert len(timed("a page of the log", lambda: call("GET", "/log"))["items"]) == 100
+        timed("a page of charges", lambda: call("GET", "/programs/program-0/charges"))
+    finally:
+        for server in servers:
+            server.terminate()
+            server.wait()
+
+
+main()
