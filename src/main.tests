@@ -51,6 +51,15 @@ test "only the director hands out tokens, and a new token ends the last one" {
   })
 }
 
+test "the director can look up accounts, without their tokens" {
+  with_server(() => {
+    olga = add_person("olga", :operator)
+    expect director().get("/accounts").json_at("items.1")
+      == `{"id":2,"name":"olga","role":"operator"}`
+    expect olga.client.get("/accounts").status() == 403
+  })
+}
+
 test "the director adds and renames a partner" {
   with_server(() => {
     ann = add_person("ann", :astronomer).client
