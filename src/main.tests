@@ -1,6 +1,7 @@
 // These tests run the real server beside an empty database, on a simulated network and clock.
 import json
 import keys { FakeKeys }
+import random
 import tasks
 import server/access_test { Customer }
 import server/db { Schema }
@@ -515,7 +516,7 @@ test "balances carry into the next semester, whose nights count once they've end
 
 type Tick = Int where 0 <= it <= 24
 type Ticks = Int where 1 <= it <= 16
-type Payers = first | second | all
+type Payers = first | second | other
 data Draft { activity: Activity, from: Tick, length: Ticks, payers: Payers }
 
 type Action = add(Draft) | correct(u8, Draft) | delete(u8) | move_sky(Tick, Tick)
@@ -523,11 +524,11 @@ type Actions = List<Action> where it.size <= 10
 
 fn Draft.line(self, id: Int) -> Line {
   programs: List<Text> = match (@activity, @payers) {
-    (:weather | :fault, _) | (:setup, :all) => []
-    (:calibration, :all) => ["stars", "joint", "burst"]
+    (:weather | :fault, _) | (:setup, :other) => []
+    (:calibration, :other) => ["stars", "joint", "burst"]
     (_, :first) => ["stars"]
     (_, :second) => ["joint"]
-    (_, :all) => ["burst"]
+    (_, :other) => ["burst"]
   }
 
   Line { id, activity: @activity, from: @from, to: @from + @length, programs }
@@ -600,8 +601,7 @@ fn expect_server_matches(model: Model) {
       .join(", ")
 }
 
-test "the server agrees with a plain model" (first: [Draft; 4], then: Actions) {
-  set_time_limit(5m)
+fn compare_with_model(actions: [Action]) {
   with_server(() => {
     olga = set_up_observatory()
     var model = Model {
@@ -609,11 +609,39 @@ test "the server agrees with a plain model" (first: [Draft; 4], then: Actions) {
     }
 
     supply_sky(model)
-    for action in first.map(draft => Action.add(draft)) + then {
+    for action in actions {
       model.act(olga, action)
       expect_server_matches(model)
     }
   })
+}
+
+test "the server agrees with a plain model" (first: [Draft; 4], then: Actions) {
+  set_time_limit(5m)
+  compare_with_model(first.map(draft => Action.add(draft)) + then)
+}
+
+fn random_action(edit rng: random.Rng) -> Action {
+  draft = Draft {
+    activity: Activity.all[rng.below(Activity.all.size)],
+    from: rng.below(25),
+    length: 1 + rng.below(8),
+    payers: Payers.all[rng.below(Payers.all.size)],
+  }
+
+  match rng.below(10) {
+    0..=3 => :add(draft)
+    4 | 5 => :correct(u8(rng.below(256)), draft)
+    6..=8 => :delete(u8(rng.below(256)))
+    else => :move_sky(rng.below(25), rng.below(25))
+  }
+}
+
+// Generated inputs are short, and a quick run tries few of them, so they miss most overlaps.
+test "the server agrees with a plain model over a long run" {
+  set_time_limit(5m)
+  var rng = random.new(each(1, 2, 3))
+  compare_with_model(List.filled_by(200, _ => random_action(edit rng)))
 }
 
 // ## Races and faults
