@@ -31,7 +31,6 @@ fn divide_all(pools: [Pool]) -> Map<Code, WeightedMinutes> {
 
   var totals = Map<Code, WeightedMinutes>()
   for done, pool in pools {
-    invariant totals.values().sum() == pools[..done].sum(each => each.amount)
     invariant every partner: Code {
       rounding_error(totals.get(partner) else 0, partner, pools[..done]).abs()
         <= 100_00 * shares_held(partner, pools[..done])

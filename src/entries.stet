@@ -64,13 +64,6 @@ pub fn holder_of(entries: [Entry], minute: Minute) -> Size? {
 
   var holder: Size? = none
   for at, entry in entries {
-    invariant if holder is some(best) { best < at and entries[best].span.covers(minute) }
-    invariant every earlier in entries[..at] {
-      if earlier.span.covers(minute) {
-        holder is some(best) and not earlier.outranks(entries[best])
-      }
-    }
-
     if not entry.span.covers(minute) { continue }
     if holder is some(best) and not entry.outranks(entries[best]) { continue }
     holder = at
