@@ -22,6 +22,7 @@ spec fn shares_held(partner: Str, pools: [Pool]) -> Int {
 // Returns how much of all the pools falls to each partner.
 fn divide_all(pools: [Pool]) -> Map<Code, WeightedMinutes> {
   claim result.values().sum() == pools.sum(pool => pool.amount)
+  claim every pool in pools { pool.shares.all(share => result.has(share.partner)) }
 
   // A partner gets its exact percent, to within a hundredth for each share that it holds.
   claim every partner: Code {
@@ -31,6 +32,9 @@ fn divide_all(pools: [Pool]) -> Map<Code, WeightedMinutes> {
 
   var totals = Map<Code, WeightedMinutes>()
   for done, pool in pools {
+    // The proof needs a long search without these first two.
+    invariant totals.values().sum() == pools[..done].sum(each => each.amount)
+    invariant every each in pools[..done] { each.shares.all(share => totals.has(share.partner)) }
     invariant every partner: Code {
       rounding_error(totals.get(partner) else 0, partner, pools[..done]).abs()
         <= 100_00 * shares_held(partner, pools[..done])
@@ -45,6 +49,11 @@ fn divide_all(pools: [Pool]) -> Map<Code, WeightedMinutes> {
 fn add_parts(edit totals: Map<Code, WeightedMinutes>, pool: Pool) {
   claim totals.values().sum() == (old totals).values().sum() + pool.amount
   claim every partner: Code {
+    totals.has(partner)
+      == ((old totals).has(partner) or pool.shares.any(share => share.partner == partner))
+  }
+
+  claim every partner: Code {
     added = (totals.get(partner) else 0).units - ((old totals).get(partner) else 0).units
     (added * 100_00 - exact_part(pool.amount, partner, pool.shares)).abs()
       <= 100_00 * pool.shares.count(share => share.partner == partner)
@@ -53,6 +62,11 @@ fn add_parts(edit totals: Map<Code, WeightedMinutes>, pool: Pool) {
   parts = weights.divide(pool.amount, pool.shares.map(share => share.percent.units))
   for at, share in pool.shares {
     invariant totals.values().sum() == (old totals).values().sum() + parts[..at].sum()
+    invariant every partner: Code {
+      totals.has(partner)
+        == ((old totals).has(partner) or pool.shares[..at].any(each => each.partner == partner))
+    }
+
     invariant every partner: Code {
       added = (totals.get(partner) else 0).units - ((old totals).get(partner) else 0).units
       (added * 100_00 - exact_part(pool.amount, partner, pool.shares[..at])).abs()
