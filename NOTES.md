@@ -18,3 +18,25 @@ SPEC.md is a short brief. Each of these was decided, and a different answer woul
 5. Priority goes to the partner that's furthest below its share of usable time.
 6. The charges always agree with the log and the almanac as they now stand, whatever was corrected, retried or sent at the same time.
 7. An astronomer sees only their own programs, and only the director sees the standings or hands out time.
+
+## Other rules
+**The log**
+- Times are whole minutes from 1900 on, with any offset. An entry has the minute that it starts at, and not the one that it ends at.
+- An entry can't start in the future, but may end in it. It needs a minute in some night of the almanac, and counts in every night that it reaches.
+- Work lasts at most 24 hours, and weather or a fault 366 days. A night has at most 1,000 entries, and a calibration 100 programs.
+- Of two interruptions, the one that started later gets the minutes that both cover. Two can't start in the same minute. An interruption's own setup is logged as part of it.
+- A program can only be logged on a night of its own semester.
+- An overrun isn't refused. The program's `remaining` goes below zero, and its partners are charged in full.
+- Any operator may correct or delete any entry, however old. It then shows who wrote it last, and no history is kept.
+
+**Standings**
+- A night counts once its dawn has passed, even if nothing was logged for it. A program's own balance includes a night that's under way.
+- A balance is what a partner used minus what it was entitled to, so a negative one is owed time. Ties go in order of the partners' ids.
+- A partner that has no share of a later semester keeps its balance, and its place in the order.
+- Amounts are kept to 0.01. A calibration's odd hundredths go to the first programs by id. A partner's go by largest remainder, and then by id.
+
+**Setting up**
+- A semester has up to 366 nights and 100 partners, and can't overlap another. Its terms can't be changed, but it can be deleted, with its almanac, while it has no programs.
+- A night lasts at most 24 hours, has at most 10 spans of moonlight, and can't overlap another. Its dusk, in UTC, is on its date or on the day before or after.
+- A program's partners must have shares of its semester. Changing its shares also redivides what it has already been charged. It has at most 200 astronomers, and can't be deleted while the log names it.
+- An account can't be deleted or given another role. To shut someone out, issue them a new token and throw it away.
