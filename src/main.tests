@@ -739,7 +739,8 @@ fn set_up_astronomer(name: Str) -> Customer {
     people: [astronomer.client],
     staff: [director(), operator],
     staff_only: [
-      "POST /*", "PUT /*", "DELETE /*", "/log/*", "/nights/*", "/semesters/:id/standings",
+      "/accounts/*", "POST /*", "PUT /*", "DELETE /*", "/log/*", "/nights/*",
+      "/semesters/:id/standings",
     ],
     refused: [
       (astronomer.client, "POST PUT DELETE /*"),
