@@ -38,6 +38,31 @@ pub spec fn is_lost(entries: [Entry], minute: Minute) -> Bool {
   }
 }
 
+pub spec fn is_logged(entries: [Entry], kind: Kind, minute: Minute) -> Bool {
+  any entry in entries { entry.kind == kind and entry.span.covers(minute) }
+}
+
+spec fn is_plain_work(entry: Entry) -> Bool { entry.kind is :observation | :setup | :calibration }
+
+// Whether the log says who had the telescope: no two pieces of plain work overlap, and no two
+// interruptions start together. The database's work_apart and interruptions_in_order keep it so.
+pub spec fn is_unambiguous(entries: [Entry]) -> Bool {
+  every at, entry in entries {
+    every other_at, other in entries { at == other_at or not clashes(entry, other) }
+  }
+}
+
+spec fn clashes(a: Entry, b: Entry) -> Bool {
+  if a.kind is :interruption and b.kind is :interruption {
+    return a.span.starts_at == b.span.starts_at
+  }
+
+  is_plain_work(a)
+    and is_plain_work(b)
+    and a.span.starts_at < b.span.ends_at
+    and b.span.starts_at < a.span.ends_at
+}
+
 // Whether an interruption has taken the minute from this entry.
 pub spec fn is_interrupted(entries: [Entry], entry: Entry, minute: Minute) -> Bool {
   any urgent in entries {
@@ -55,6 +80,10 @@ pub fn holder_of(entries: [Entry], minute: Minute) -> Size? {
   // A lost minute goes to weather or a fault, and no program pays for those.
   claim if result is some(at) and is_lost(entries, minute) {
     entries[at].kind is :weather | :fault and entries[at].programs.is_empty()
+  }
+
+  claim if result is some(at) and is_logged(entries, :weather, minute) {
+    entries[at].kind is :weather
   }
 
   // Any other goes to the latest interruption, if there is one.

@@ -1,7 +1,7 @@
 // Accounts for one night: which category each minute lands in, and what each log entry costs.
 import json { Json }
 import sql { Row }
-import ./entries { Entry, holder_of, is_interrupted, is_lost }
+import ./entries { Entry, holder_of, is_interrupted, is_logged, is_lost, is_unambiguous }
 import ./minutes { Minute }
 import ./sky { Night }
 import ./weights { Weight, WeightedMinutes }
@@ -32,10 +32,28 @@ fn category_of(entry: Entry) -> Category {
   }
 }
 
+// Where README.md says that a minute lands. It's written without the ranks or `category_of`.
+spec fn due_category(entries: [Entry], minute: Minute) -> Category {
+  if is_logged(entries, :weather, minute) { return :weather }
+  if is_logged(entries, :fault, minute) { return :fault }
+  if is_logged(entries, :interruption, minute) { return :interruption }
+  if is_logged(entries, :observation, minute) { return :observation }
+  if is_logged(entries, :calibration, minute) { return :calibration }
+  if not is_logged(entries, :setup, minute) { return :idle }
+
+  is_for_a_program = any entry in entries {
+    entry.kind is :setup and entry.span.covers(minute) and not entry.programs.is_empty()
+  }
+
+  if is_for_a_program { :setup } else { :overhead }
+}
+
 // One minute of the night. Its holder is the position of the entry that got it.
 data Slot { minute: Minute, cost: WeightedMinutes, holder: Size?, category: Category }
 
 fn slot_at(night: Night, weight: Weight, entries: [Entry], minute: Minute) -> Slot {
+  claim if is_unambiguous(entries) { result.category == due_category(entries, minute) }
+
   holder = holder_of(entries, minute)
   category: Category = if holder is some(at) { category_of(entries[at]) } else { :idle }
   Slot { minute, cost: night.cost_of(minute, weight), holder, category }
@@ -59,6 +77,9 @@ fn slots_of(night: Night, weight: Weight, entries: [Entry]) -> List<Slot> {
   }
 
   claim every slot in result { slot.category.is_usable == not is_lost(entries, slot.minute) }
+  claim if is_unambiguous(entries) {
+    every slot in result { slot.category == due_category(entries, slot.minute) }
+  }
 
   List.filled_by(
     night.length(),
@@ -72,6 +93,23 @@ pub data Total { category: Category, minutes: Int, weighted: WeightedMinutes }
 pub Total is Json
 pub Total is Row
 
+spec fn adds_up(total: Total, slots: [Slot]) -> Bool {
+  total.minutes == slots.count(slot => slot.category == total.category)
+    and total.weighted
+      == slots.sum(slot => if slot.category == total.category { slot.cost } else { 0 })
+}
+
+// Whether the total has just the minutes that belong in its category, at what they cost.
+spec fn is_due(total: Total, slots: [Slot], entries: [Entry]) -> Bool {
+  total.minutes == slots.count(slot => due_category(entries, slot.minute) == total.category)
+    and total.weighted
+      == slots.sum(slot => if due_category(entries, slot.minute) == total.category {
+        slot.cost
+      } else {
+        0
+      })
+}
+
 fn total_of(slots: [Slot], category: Category) -> Total {
   Total {
     category,
@@ -82,6 +120,7 @@ fn total_of(slots: [Slot], category: Category) -> Total {
 
 fn totals_of(slots: [Slot]) -> List<Total> {
   claim result.map(total => total.category) == Category.all
+  claim every total in result { adds_up(total, slots) }
   claim result.sum(total => total.minutes) == slots.size
   claim result.sum(total => if total.category.is_charged { total.weighted } else { 0 })
     == slots.sum(slot => if slot.category.is_charged { slot.cost } else { 0 })
@@ -91,6 +130,7 @@ fn totals_of(slots: [Slot]) -> List<Total> {
   var totals = List<Total>()
   for at, category in Category.all {
     invariant totals.size == at and every i in 0..at { totals[i].category == Category.all[i] }
+    invariant every total in totals { adds_up(total, slots) }
     invariant totals.sum(total => total.minutes) == slots.count(slot => Int(slot.category) < at)
     invariant totals.sum(total => if total.category.is_charged { total.weighted } else { 0 })
       == slots.sum(slot => if Int(slot.category) < at and slot.category.is_charged {
@@ -174,6 +214,11 @@ pub fn account_for(night: Night, weight: Weight, entries: [Entry]) -> Ledger {
   // Every minute lands in exactly one category.
   claim result.totals.map(total => total.category) == Category.all
   claim result.totals.sum(total => total.minutes) == Int(night.dawn) - Int(night.dusk)
+
+  // It's the right category.
+  claim if is_unambiguous(entries) {
+    every total in result.totals { is_due(total, slots_of(night, weight, entries), entries) }
+  }
 
   // Usable time is all that wasn't lost.
   claim result.totals.sum(total => if total.category.is_usable { total.weighted } else { 0 })
