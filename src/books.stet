@@ -10,7 +10,7 @@ import time { Date }
 import server/db { Tx }
 import ./access
 import ./entries { Entry }
-import ./ledger { Total }
+import ./ledger { Bill, Total }
 import ./minutes { Minute, Span }
 import ./names { Code }
 import ./sky { Moonlight, Night }
@@ -82,18 +82,44 @@ fn settle_night(edit tx: Tx, terms: Terms) {
   night = Night { date, dusk, dawn, moonlight: moonlight.value }
   log = log_of(edit tx, night)
   settled = ledger.account_for(night, moonless_weight, log.map(logged => logged.entry))
+  store_totals(edit tx, date, settled.totals)
+  store_charges(edit tx, date, Set.of(charges_of(date, semester, log, settled.bills)))
+}
 
-  var charges = List<Charge>()
-  for at, logged in log {
-    bill = settled.bills[at]
-    for payer, program in logged.entry.programs {
-      (minutes, amount) = (bill.minutes, bill.amounts[payer])
-      charges.push(Charge { night: date, semester, entry: logged.id, program, minutes, amount })
+// Whether the charge is what the bill asks of the entry's program at position `payer`.
+spec fn is_for(charge: Charge, logged: Logged, bill: Bill, payer: Int) -> Bool {
+  charge.entry == logged.id
+    and logged.entry.programs.get(payer) == charge.program
+    and charge.minutes == bill.minutes
+    and bill.amounts.get(payer) == charge.amount
+}
+
+fn charges_of(night: Date, semester: Code, log: [Logged], bills: [Bill]) -> List<Charge> {
+  require bills.size == log.size
+
+  // Each of an entry's programs gets its own part of that entry's bill, and nobody else gets any.
+  claim every at, logged in log {
+    every payer in 0..logged.entry.programs.size {
+      any charge in result { is_for(charge, logged, bills[at], payer) }
     }
   }
 
-  store_totals(edit tx, date, settled.totals)
-  store_charges(edit tx, date, Set.of(charges))
+  claim every charge in result {
+    charge.night == night and charge.semester == semester and any at, logged in log {
+      any payer in 0..logged.entry.programs.size { is_for(charge, logged, bills[at], payer) }
+    }
+  }
+
+  var charges = List<Charge>()
+  for at, logged in log {
+    bill = bills[at]
+    for payer, program in logged.entry.programs {
+      (minutes, amount) = (bill.minutes, bill.amounts[payer])
+      charges.push(Charge { night, semester, entry: logged.id, program, minutes, amount })
+    }
+  }
+
+  charges
 }
 
 fn store_totals(edit tx: Tx, night: Date, totals: [Total]) {

@@ -167,6 +167,7 @@ spec fn is_shared_equally(bill: Bill, entry: Entry) -> Bool {
 
 fn bill_of(slots: [Slot], entries: [Entry], at: Size) -> Bill {
   require at < entries.size
+  claim result.minutes == slots.count(slot => slot.holder == at)
   claim is_shared_equally(result, entries[at])
   claim result.amounts.sum()
     == if entries[at].programs.is_empty() {
@@ -210,6 +211,13 @@ spec fn must_pay_for(entries: [Entry], at: Int, minute: Minute) -> Bool {
     }
 }
 
+// Whether the bill is for just the minutes in which its entry had the telescope, at what they cost.
+spec fn is_exact(bill: Bill, entry: Entry, slots: [Slot], entries: [Entry]) -> Bool {
+  bill.minutes == slots.count(slot => may_pay_for(entries, entry, slot.minute))
+    and bill.amounts.sum()
+      == slots.sum(slot => if may_pay_for(entries, entry, slot.minute) { slot.cost } else { 0 })
+}
+
 pub fn account_for(night: Night, weight: Weight, entries: [Entry]) -> Ledger {
   // Every minute lands in exactly one category.
   claim result.totals.map(total => total.category) == Category.all
@@ -245,6 +253,13 @@ pub fn account_for(night: Night, weight: Weight, entries: [Entry]) -> Ledger {
         .sum(slot => if must_pay_for(entries, at, slot.minute) { slot.cost } else { 0 })
   }
 
+  // So a program's bill has exactly the minutes that its entry had, and their cost.
+  claim every at, entry in entries {
+    if is_unambiguous(entries) and not entry.programs.is_empty() {
+      is_exact(result.bills[at], entry, slots_of(night, weight, entries), entries)
+    }
+  }
+
   slots = slots_of(night, weight, entries)
   var bills = List<Bill>()
   for at in 0..entries.size {
@@ -269,6 +284,18 @@ pub fn account_for(night: Night, weight: Weight, entries: [Entry]) -> Ledger {
     invariant every done in 0..at {
       bills[done].amounts.sum()
         >= slots.sum(slot => if must_pay_for(entries, done, slot.minute) { slot.cost } else { 0 })
+    }
+
+    invariant every done in 0..at {
+      if is_unambiguous(entries) and not entries[done].programs.is_empty() {
+        is_exact(bills[done], entries[done], slots, entries)
+      }
+    }
+
+    prove if is_unambiguous(entries) and not entries[at].programs.is_empty() {
+      every slot in slots {
+        (slot.holder == at) == may_pay_for(entries, entries[at], slot.minute)
+      }
     }
 
     bills.push(bill_of(slots, entries, at))
