@@ -19,25 +19,32 @@ spec fn shares_held(partner: Str, pools: [Pool]) -> Int {
   pools.sum(pool => pool.shares.count(share => share.partner == partner))
 }
 
+pub spec fn has_share(partner: Str, pools: [Pool]) -> Bool {
+  any pool in pools { pool.shares.any(share => share.partner == partner) }
+}
+
+// Whether `got` is the partner's percent of the pools, to within a hundredth for each of its
+// shares.
+pub spec fn is_its_part(got: WeightedMinutes, partner: Str, pools: [Pool]) -> Bool {
+  rounding_error(got, partner, pools).abs() <= 100_00 * shares_held(partner, pools)
+}
+
 // Returns how much of all the pools falls to each partner.
 fn divide_all(pools: [Pool]) -> Map<Code, WeightedMinutes> {
   claim result.values().sum() == pools.sum(pool => pool.amount)
   claim every pool in pools { pool.shares.all(share => result.has(share.partner)) }
+  claim every partner, _ in result { has_share(partner, pools) }
 
-  // A partner gets its exact percent, to within a hundredth for each share that it holds.
-  claim every partner: Code {
-    rounding_error(result.get(partner) else 0, partner, pools).abs()
-      <= 100_00 * shares_held(partner, pools)
-  }
+  claim every partner: Code { is_its_part(result.get(partner) else 0, partner, pools) }
 
   var totals = Map<Code, WeightedMinutes>()
   for done, pool in pools {
     // The proof needs a long search without these first two.
     invariant totals.values().sum() == pools[..done].sum(each => each.amount)
     invariant every each in pools[..done] { each.shares.all(share => totals.has(share.partner)) }
+    invariant every partner, _ in totals { has_share(partner, pools[..done]) }
     invariant every partner: Code {
-      rounding_error(totals.get(partner) else 0, partner, pools[..done]).abs()
-        <= 100_00 * shares_held(partner, pools[..done])
+      is_its_part(totals.get(partner) else 0, partner, pools[..done])
     }
 
     add_parts(edit totals, pool)
@@ -83,6 +90,12 @@ pub data Account { partner: Code, entitled: WeightedMinutes, used: WeightedMinut
 // This is positive for a surplus, and negative if the partner is owed time.
 pub fn Account.balance(self) -> WeightedMinutes { @used - @entitled }
 
+pub spec fn lists_each_once(accounts: [Account]) -> Bool {
+  every later in 0..accounts.size {
+    every earlier in 0..later { accounts[earlier].partner != accounts[later].partner }
+  }
+}
+
 // Each of `usable` is a semester's usable time, and each of `charged` is a program's charges.
 pub fn accounts_of(usable: [Pool], charged: [Pool]) -> List<Account> {
   claim every account in result {
@@ -91,17 +104,44 @@ pub fn accounts_of(usable: [Pool], charged: [Pool]) -> List<Account> {
   }
 
   // Nobody who has a share is left out.
-  claim every partner, _ in divide_all(usable) { result.any(account => account.partner == partner) }
+  claim every partner: Code {
+    if has_share(partner, usable) or has_share(partner, charged) {
+      result.any(account => account.partner == partner)
+    }
+  }
+
+  // Nobody else is listed, and nobody twice.
+  claim every account in result {
+    has_share(account.partner, usable) or has_share(account.partner, charged)
+  }
+
+  claim lists_each_once(result)
+
+  // The accounts have all of the time, and each has its own part.
+  claim result.sum(account => account.entitled) == usable.sum(pool => pool.amount)
+  claim result.sum(account => account.used) == charged.sum(pool => pool.amount)
+  claim every account in result {
+    is_its_part(account.entitled, account.partner, usable)
+      and is_its_part(account.used, account.partner, charged)
+  }
 
   (entitled, used) = (divide_all(usable), divide_all(charged))
-  Set.of(entitled.keys() + used.keys()).keys().map(partner => Account {
+  partners = Set.of(entitled.keys() + used.keys()).keys()
+
+  // Without these steps, the proof of the totals takes a minute.
+  proof sum_of_all(partners, entitled)
+  proof sum_of_all(partners, used)
+  prove every partner: Code {
+    partners.has(partner) == (has_share(partner, usable) or has_share(partner, charged))
+  }
+
+  partners.map(partner => Account {
     partner,
     entitled: entitled.get(partner) else 0,
     used: used.get(partner) else 0,
   })
 }
 
-// Partners that are owed the same go in order of their ids.
 pub fn by_priority(accounts: [Account]) -> List<Account> {
   claim is_permutation(result, accounts)
   claim every later in 0..result.size {
@@ -110,5 +150,56 @@ pub fn by_priority(accounts: [Account]) -> List<Account> {
     }
   }
 
+  // Partners that are owed the same go in order of their ids.
+  claim every later in 0..result.size {
+    every earlier in 0..later {
+      if result[earlier].entitled - result[earlier].used
+          == result[later].entitled - result[later].used {
+        result[earlier].partner <= result[later].partner
+      }
+    }
+  }
+
+  claim if lists_each_once(accounts) { lists_each_once(result) }
+
   accounts.sorted_by(account => (account.balance(), account.partner[..]))
+}
+
+// ## Lemmas
+
+spec fn are_distinct(partners: [Code]) -> Bool {
+  every later in 0..partners.size {
+    every earlier in 0..later { partners[earlier] != partners[later] }
+  }
+}
+
+proof fn sum_of_all(partners: [Code], totals: Map<Code, WeightedMinutes>) {
+  require are_distinct(partners), every partner, _ in totals { partners.has(partner) }
+  claim partners.sum(partner => totals.get(partner) else 0) == totals.values().sum()
+
+  sum_of_listed(partners, totals)
+}
+
+// Looking up some partners, once each, gives all that the map has for them.
+proof fn sum_of_listed(partners: [Code], totals: Map<Code, WeightedMinutes>) {
+  require are_distinct(partners)
+  claim partners.sum(partner => totals.get(partner) else 0)
+    == totals.entry_list().sum(entry => if partners.has(entry.key) { entry.value } else { 0 })
+
+  last = partners.last() else return
+  rest = partners[..partners.size - 1]
+  sum_of_listed(rest, totals)
+  map_sum_without(totals.entry_list(), last, entry => if entry.key == last {
+    entry.value.units
+  } else {
+    0
+  })
+
+  prove totals.entry_list().sum(entry => if entry.key == last { entry.value } else { 0 })
+    == (totals.get(last) else 0)
+  prove every entry in totals.entry_list() {
+    partners.has(entry.key) == (rest.has(entry.key) or entry.key == last)
+  }
+
+  prove not rest.has(last)
 }

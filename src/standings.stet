@@ -6,7 +6,7 @@ import server/db { Tx }
 import server/http
 import server/verbs { Verbs }
 import ./access { Director }
-import ./balances { Account, Pool }
+import ./balances { Account, Pool, has_share, is_its_part }
 import ./ledger { Category, Total }
 import ./names { Code }
 import ./semesters { Semester }
@@ -34,11 +34,73 @@ fn show_standings(director: Director, edit tx: Tx, id: Code) -> Standings {
   nights = counted_nights(director, semester, Clock.now())
   usable = usable_time(director, edit tx, semester, nights)
   charged = charged_time(director, edit tx, nights)
+  Standings {
+    semester: id,
+    totals: totals_of(director, edit tx, id, nights),
+    partners: standings_of(usable, charged, id),
+  }
+}
+
+// Whether the figures are the partner's part of the usable time and of the charges.
+spec fn are_right(figures: Figures, partner: Str, usable: [Pool], charged: [Pool]) -> Bool {
+  is_its_part(figures.entitled, partner, usable)
+    and is_its_part(figures.used, partner, charged)
+    and figures.balance == figures.used - figures.entitled
+}
+
+spec fn takes_part(partner: Str, usable: [Pool], charged: [Pool]) -> Bool {
+  has_share(partner, usable) or has_share(partner, charged)
+}
+
+spec fn goes_before(a: Standing, b: Standing) -> Bool {
+  a.running.balance < b.running.balance
+    or (a.running.balance == b.running.balance and a.partner < b.partner)
+}
+
+// The rows are for `semester` and all earlier ones.
+fn standings_of(usable: [PoolRow], charged: [PoolRow], semester: Str) -> List<Standing> {
+  // It lists just the partners that have had a share, and each of them once.
+  claim every partner: Code {
+    result.any(standing => standing.partner == partner)
+      == takes_part(partner, pools(usable), pools(charged))
+  }
+
+  claim every later in 0..result.size {
+    every earlier in 0..later { result[earlier].partner != result[later].partner }
+  }
+
+  // Priority 1 is owed the most, and ties go by id.
+  claim every at, standing in result { standing.priority == at + 1 }
+  claim every later in 0..result.size {
+    every earlier in 0..later { goes_before(result[earlier], result[later]) }
+  }
+
+  claim every standing in result {
+    are_right(standing.running, standing.partner, pools(usable), pools(charged))
+  }
+
+  claim every standing in result {
+    (its_usable, its_charged) = (pools(usable, only: semester), pools(charged, only: semester))
+    if standing.this_semester is some(figures) {
+      takes_part(standing.partner, its_usable, its_charged)
+        and are_right(figures, standing.partner, its_usable, its_charged)
+    } else {
+      not takes_part(standing.partner, its_usable, its_charged)
+    }
+  }
+
+  // No time is lost or made up.
+  claim result.sum(standing => standing.running.entitled) == usable.sum(row => row.amount)
+  claim result.sum(standing => standing.running.used) == charged.sum(row => row.amount)
 
   running = balances.accounts_of(pools(usable), pools(charged))
-  latest = balances.accounts_of(pools(usable, only: id), pools(charged, only: id))
+  latest = balances.accounts_of(pools(usable, only: semester), pools(charged, only: semester))
   var partners = List<Standing>()
-  for at, account in balances.by_priority(running) {
+  ranked = balances.by_priority(running)
+  for at, account in ranked {
+    invariant partners.sum(each => each.running.entitled) == ranked[..at].sum(each => each.entitled)
+    invariant partners.sum(each => each.running.used) == ranked[..at].sum(each => each.used)
+
     in_latest = latest.first_where(each => each.partner == account.partner)
     partners.push(Standing {
       priority: at + 1,
@@ -48,7 +110,7 @@ fn show_standings(director: Director, edit tx: Tx, id: Code) -> Standings {
     })
   }
 
-  Standings { semester: id, totals: totals_of(director, edit tx, id, nights), partners }
+  partners
 }
 
 type CountedNights = sql.Rows<access.Nights>
@@ -61,6 +123,11 @@ fn counted_nights(director: Director, through: Semester, now: Moment) -> Counted
 data PoolRow is Row { semester: Code, amount: WeightedMinutes, shares: json.AsText<Shares> }
 
 fn pools(rows: [PoolRow], only: Str? = none) -> List<Pool> {
+  claim result
+    == rows
+      .filter(row => if only is some(semester) { row.semester == semester } else { true })
+      .map(row => Pool { amount: row.amount, shares: row.shares.value })
+
   rows
     .filter(row => only is none or only == row.semester[..])
     .map(row => Pool { amount: row.amount, shares: row.shares.value })
