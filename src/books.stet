@@ -1,5 +1,6 @@
 // Stores each night's ledger. Any change to the log or the almanac settles the nights that it
-// touches in its own transaction, and that works them out again from the start.
+// touches in its own transaction, and that works them out again from the start. The database
+// deletes a touched night's totals, and won't commit without them, so that can't be forgotten.
 //
 // Overlaps are tested with < and >, and not with ranges. A range would be read through a GiST
 // index, where a serializable transaction can miss a conflict.

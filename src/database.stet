@@ -160,5 +160,51 @@ pub Migrations is db.Schema {
             and t.category in ('observation', 'interruption', 'setup', 'calibration'))
         """,
     ),
+    db.step(
+      "limit_night_length",
+      "alter table night add constraint night_is_short check (dawn - dusk <= interval '24 hours')",
+    ),
+    // A write to anything that a night's books are worked out from deletes that night's totals. So
+    // night_is_accounted_for refuses the commit, unless the night was settled after that write.
+    db.step(
+      "void_stale_totals",
+      """
+        create function void_totals_in(starts_at timestamptz, ends_at timestamptz) returns void
+        language plpgsql as $$ begin
+          delete from night_total where night = any(array(
+            select date from night
+            where dusk < ends_at and dawn > starts_at and dusk > starts_at - interval '24 hours'));
+        end $$;
+
+        create function void_totals_of_entry() returns trigger language plpgsql as $$ begin
+          if tg_op <> 'INSERT' then perform void_totals_in(old.starts_at, old.ends_at); end if;
+          if tg_op <> 'DELETE' then perform void_totals_in(new.starts_at, new.ends_at); end if;
+          return null;
+        end $$;
+        create trigger void_totals after insert or delete or update of kind, starts_at, ends_at
+          on entry for each row execute function void_totals_of_entry();
+
+        create function void_totals_of_payer() returns trigger language plpgsql as $$ begin
+          perform void_totals_in(starts_at, ends_at) from entry where id in (old.entry, new.entry);
+          return null;
+        end $$;
+        create trigger void_totals after insert or delete or update
+          on entry_program for each row execute function void_totals_of_payer();
+
+        create function void_totals_of_night() returns trigger language plpgsql as $$ begin
+          delete from night_total where night = new.date;
+          return null;
+        end $$;
+        create trigger void_totals after update
+          on night for each row execute function void_totals_of_night();
+
+        create function void_totals_of_semester() returns trigger language plpgsql as $$ begin
+          delete from night_total where night in (select date from night where semester = new.id);
+          return null;
+        end $$;
+        create trigger void_totals after update of moonless_weight
+          on semester for each row execute function void_totals_of_semester()
+        """,
+    ),
   ]
 }

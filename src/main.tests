@@ -1,12 +1,16 @@
 // These tests run the real server beside an empty database, on a simulated network and clock.
+import error
 import json
 import keys { FakeKeys }
 import random
+import sql
 import tasks
+import time { Date }
 import server/access_test { Customer }
 import server/db { Schema }
 import server/scenarios { Reply, TestClient, anonymous, as_user, becomes_true, kill, start, wait }
 import server/test_db
+import ./books
 import ./entries { Kind }
 import ./model { Activity, Line, Model, Sky }
 
@@ -686,22 +690,99 @@ test "an entry that's sent again is charged once, whatever went wrong the first 
   })
 }
 
+// ## The database's own rules
+
+// Writes to the database without the server, and then settles the given nights. Returns the name
+// of the rule that refused the commit, or "saved".
+fn outcome_of(write: sql.Statement, settling: [Date] = []) -> Text {
+  with db.Pool = db.new_pool(), db.Db = test_db.of_scene() {
+    db.transaction(tx => {
+      tx.execute(write)
+      books.settle(edit tx, settling)
+    }) catch e {
+      return "{e.log_tag()}"
+    }
+  }
+
+  "saved"
+}
+
 test "the database refuses books that don't add up, whoever writes them" {
   with_server(() => {
     log_busy_night(set_up_observatory())
+    expect outcome_of("update night_total set minutes = minutes + 1 where category = 'idle'")
+      == "night_is_accounted_for"
+    expect outcome_of("update charge set amount = amount + 0.01") == "charges_add_up"
+    expect outcome_of("update entry set kind = 'weather' where kind = 'observation'")
+      == "losses_have_no_program"
+    expect outcome_of("update semester_share set percent = 60") == "semester_is_shared_out"
+    expect outcome_of("delete from program_share where partner = 'south'")
+      == "program_is_shared_out"
+    expect outcome_of("update entry set note = 'A write that breaks no rule.'") == "saved"
+  })
+}
+
+const december_1 = Date { year: 2026, month: 12, day: 1 }
+const december_2 = Date { year: 2026, month: 12, day: 2 }
+
+// The write leaves totals and charges that agree with each other, but not with the log or the sky.
+fn expect_needs_settling(write: sql.Statement, nights: [Date]) {
+  for forgotten in nights {
+    expect outcome_of(write, settling: nights.filter(date => date != forgotten))
+      == "night_is_accounted_for"
+  }
+
+  expect outcome_of(write, settling: nights) == "saved"
+}
+
+test "the database refuses a change that leaves a night's books out of date" {
+  with_server(() => {
+    olga = set_up_observatory()
+    log_busy_night(olga)
+    (first, both) = ([december_1], [december_1, december_2])
+    expect_needs_settling("update entry set kind = 'weather' where kind = 'fault'", first)
+    expect_needs_settling("delete from entry where kind = 'weather'", first)
+    expect_needs_settling(
+      "delete from entry where kind = 'setup' and starts_at < '2026-12-02'",
+      first,
+    )
+    expect_needs_settling(
+      "insert into entry_program select id, 'joint' from entry where kind = 'setup'",
+      first,
+    )
+    expect_needs_settling(
+      "update entry set ends_at = ends_at - interval '5 minutes' where kind = 'interruption'",
+      first,
+    )
+    expect_needs_settling(
+      "update entry set starts_at = '2026-12-02T21:00Z', ends_at = '2026-12-02T21:30Z' where kind = 'interruption'",
+      both,
+    )
+    expect_needs_settling(
+      """
+        insert into entry (kind, starts_at, ends_at, note, logged_by)
+        values ('fault', '2026-12-02T05:59Z', '2026-12-02T20:01Z', '', 1)
+        """,
+      both,
+    )
+    expect_needs_settling("update night set moonlight = '[]' where date = '2026-12-01'", first)
+    expect_needs_settling(
+      "update night set dusk = dusk + interval '5 minutes', dawn = dawn + interval '5 minutes'",
+      both,
+    )
+    expect_needs_settling("update semester set moonless_weight = 2", both)
+    expect books_of("2026-12-02") == "interruption 30, idle 570, burst 60.00"
+  })
+}
+
+test "the database refuses books that were settled before the last change" {
+  with_server(() => {
+    log_busy_night(set_up_observatory())
     with db.Pool = db.new_pool(), db.Db = test_db.of_scene() {
-      expect db.transaction(
-        tx => tx.execute("update night_total set minutes = minutes + 1 where category = 'idle'")
-      ) fails _
-      expect db.transaction(tx => tx.execute("update charge set amount = amount + 0.01")) fails _
-      expect db.transaction(
-        tx => tx.execute("update entry set kind = 'weather' where kind = 'observation'")
-      ) fails _
-      expect db.transaction(tx => tx.execute("update semester_share set percent = 60")) fails _
-      expect db.transaction(
-        tx => tx.execute("delete from program_share where partner = 'south'")
-      ) fails _
-      db.transaction(tx => tx.execute("update entry set note = 'A write that breaks no rule.'"))
+      expect db.transaction(tx => {
+        books.settle(edit tx, [december_1])
+        tx.execute("delete from entry where kind = 'fault'")
+      }) fails error.Error { cause: :rejected, .. }
     }
   })
 }
