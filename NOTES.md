@@ -9,6 +9,7 @@ SPEC.md is a short brief. Each of these was decided, and a different answer woul
 4. **Is twilight part of the night?** No. A night runs from the end of evening twilight to the start of morning twilight, so work in twilight is free.
 5. **Who pays for setup?** The program that it was for. Setup for no program is the observatory's overhead.
 6. **How is a calibration shared?** Equally among the programs that the operator lists as its users, however long each of them observed.
+7. **What if a change to the almanac would leave a log entry in no night?** It's refused, with the code `entry_stranded`, until someone corrects or deletes the entry. So is deleting a semester whose nights are an entry's only ones. Otherwise a mistyped dusk would wipe out charges unnoticed, and a forgotten fault would come back with the next almanac. The price is that a true correction of twilight has to wait for that too.
 
 ## What must always hold
 1. Every minute of a night lands in exactly one category.
@@ -18,11 +19,13 @@ SPEC.md is a short brief. Each of these was decided, and a different answer woul
 5. Priority goes to the partner that's furthest below its share of usable time.
 6. The charges always agree with the log and the almanac as they now stand, whatever was corrected, retried or sent at the same time.
 7. An astronomer sees only their own programs, and only the director sees the standings or hands out time.
+8. No change leaves a log entry without a minute in some night of the almanac.
 
 ## Other rules
 **The log**
 - Times are whole minutes from 1900 on, with any offset. An entry has the minute that it starts at, and not the one that it ends at.
-- An entry can't start in the future, but may end in it. It needs a minute in some night of the almanac, and counts in every night that it reaches.
+- An entry can't start in the future, but may end in it. It counts in every night that it reaches.
+- An entry that an earlier version left in no night stays in the log, and counts for nothing until a night reaches it. It can be corrected or deleted.
 - Work lasts at most 24 hours, and weather or a fault 366 days. A night has at most 1,000 entries, and a calibration 100 programs.
 - Of two interruptions, the one that started later gets the minutes that both cover. Two can't start in the same minute. An interruption's own setup is logged as part of it.
 - A program can only be logged on a night of its own semester.
@@ -36,7 +39,7 @@ SPEC.md is a short brief. Each of these was decided, and a different answer woul
 - Amounts are kept to 0.01. A calibration's odd hundredths go to the first programs by id. A partner's go by largest remainder, and then by id.
 
 **Setting up**
-- A semester has up to 366 nights and 100 partners, and can't overlap another. Its terms can't be changed, but it can be deleted, with its almanac, while it has no programs.
+- A semester has up to 366 nights and 100 partners, and can't overlap another. Its terms can't be changed, but it can be deleted, with its almanac, while it has no programs and no entry needs its nights.
 - A night lasts at most 24 hours, has at most 10 spans of moonlight, and can't overlap another. Its dusk, in UTC, is on its date or on the day before or after.
 - A program's partners must have shares of its semester. Changing its shares also redivides what it has already been charged. It has at most 200 astronomers, and can't be deleted while the log names it.
 - An account can't be deleted or given another role. To shut someone out, issue them a new token and throw it away.

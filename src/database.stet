@@ -206,5 +206,35 @@ pub Migrations is db.Schema {
           on semester for each row execute function void_totals_of_semester()
         """,
     ),
+    // These two aren't an `always` on the log, which would read all of it for each change to a
+    // night, and would stop at an entry that an earlier version had left in no night.
+    // A message marks a rule that an honest request can break. refusals.stet has the full one.
+    db_rules.on_update(
+      "moved_night_keeps_entries",
+      "night",
+      """
+        (new.dusk <= old.dusk and new.dawn >= old.dawn) or not exists (
+          select 1 from entry e
+          where e.starts_at < old.dawn and e.ends_at > old.dusk
+            and (e.starts_at >= new.dawn or e.ends_at <= new.dusk)
+            and not exists (
+              select 1 from night n where n.dusk < e.ends_at and n.dawn > e.starts_at
+                and n.dusk > e.starts_at - interval '24 hours'))
+        """,
+      message: "A log entry needs the night.",
+    ),
+    db_rules.on_delete(
+      "deleted_night_keeps_entries",
+      "night",
+      """
+        not exists (
+          select 1 from entry e
+          where e.starts_at < old.dawn and e.ends_at > old.dusk
+            and not exists (
+              select 1 from night n where n.dusk < e.ends_at and n.dawn > e.starts_at
+                and n.dusk > e.starts_at - interval '24 hours'))
+        """,
+      message: "A log entry needs the night.",
+    ),
   ]
 }

@@ -428,6 +428,59 @@ test "an entry needs a night in its programs' semester" {
   })
 }
 
+test "a correction to the almanac can't leave an entry in no night" {
+  with_server(() => {
+    olga = set_up_observatory()
+    run = log(olga, :observation, "01 20:00", "01 21:00", ["stars"])
+    expect is_refused(supply([night("2026-12-01", "01 21:00", "02 06:00")]), "entry_stranded")
+    expect is_refused(supply([night("2026-12-01", "01 12:00", "01 20:00")]), "entry_stranded")
+    expect books_of("2026-12-01") == "observation 60, idle 540, stars 60.00"
+
+    // One minute is enough, and it may be another night's.
+    expect supply([night("2026-12-01", "01 20:59", "02 06:00")]).status() == 204
+    expect books_of("2026-12-01") == "observation 1, idle 540, stars 1.50"
+    expect supply([
+      night("2026-12-01", "01 21:00", "02 06:00"),
+      night("2026-11-30", "01 12:00", "01 20:30"),
+    ]).status() == 204
+    expect books_of("2026-11-30") == "observation 30, idle 480, stars 45.00"
+
+    expect olga.delete("/log/{run}").status() == 204
+    expect supply([night("2026-11-30", "01 12:00", "01 20:00")]).status() == 204
+  })
+}
+
+test "a semester can't be deleted while an entry is only in its nights" {
+  with_server(() => {
+    olga = set_up_observatory()
+    expect add_semester("2027A", "2027-02-01", "2027-07-31").status() == 201
+    later = `{"date":"2027-02-01","dusk":"2027-02-01T20:00:00Z","dawn":"2027-02-02T06:00:00Z","moonlight":[]}`
+    expect supply([later], "2027A").status() == 204
+    fault = `{"kind":"fault","starts_at":"2027-02-01T21:00:00Z","ends_at":"2027-02-01T22:00:00Z"}`
+    id = olga.post("/log", fault).int_at("id")
+    expect is_refused(director().delete("/semesters/2027A"), "entry_stranded")
+    expect books_of("2027-02-01") == "idle 540, fault 60"
+
+    // Now the fault begins in the semester before, so it still has a night.
+    expect olga.put("/log/{id}", fault.replace("2027-02-01T21", "2026-12-03T05")).status() == 204
+    expect director().delete("/semesters/2027A").status() == 204
+    expect books_of("2026-12-02") == "idle 540, fault 60"
+  })
+}
+
+test "an entry that an earlier version left in no night can still be deleted" {
+  stranded: Sql = """
+    insert into entry (kind, starts_at, ends_at, note, logged_by)
+    values ('fault', '2026-12-05T21:00Z', '2026-12-05T22:00Z', '', 1)
+    """
+  first_release = database.Migrations.steps[..14]
+  test_db.run(main, first_release, inserts: [stranded], () => {
+    olga = set_up_observatory()
+    expect supply([night("2026-12-02", "02 21:00", "03 06:00")]).status() == 204
+    expect olga.delete("/log/1").status() == 204
+  })
+}
+
 test "an astronomer sees what they have left, and what they were charged for" {
   with_server(() => {
     ann = add_person("ann", :astronomer)
@@ -544,14 +597,14 @@ fn Line.report(self) -> Text {
   span(tick(@from), tick(@to)).put("kind", @activity.name).put("programs", @programs).finish()
 }
 
-fn supply_sky(model: Model) {
+fn supply_sky(nights: [Sky]) -> Reply {
   var rows = List<Text>()
-  for at, sky in model.nights {
+  for at, sky in nights {
     moon = span("01 12:00", tick(sky.moonset)).finish()
     rows.push(night("2026-12-0{at + 1}", tick(sky.dusk), tick(sky.dawn), moon))
   }
 
-  expect supply(rows).status() == 204
+  supply(rows)
 }
 
 fn Model.act(edit self, olga: TestClient, action: Action) {
@@ -573,11 +626,13 @@ fn Model.act(edit self, olga: TestClient, action: Action) {
       expect olga.delete("/log/{line.id}").status() == 204
     }
     :move_sky(dawn, moonset) => {
-      @nights = [
+      nights: List<Sky> = [
         Sky { dusk: 1, dawn: dawn + 2, moonset },
         Sky { dusk: dawn + 2 + moonset % 3, dawn: 30, moonset },
       ]
-      supply_sky(self)
+      is_accepted = @accepts_sky(nights)
+      expect supply_sky(nights).status() == if is_accepted { 204 } else { 409 }
+      if is_accepted { @nights = nights }
     }
   }
 }
@@ -612,7 +667,7 @@ fn compare_with_model(actions: [Action]) {
       nights: [Sky { dusk: 2, dawn: 14, moonset: 7 }, Sky { dusk: 16, dawn: 28, moonset: 20 }],
     }
 
-    supply_sky(model)
+    expect supply_sky(model.nights).status() == 204
     for action in actions {
       model.act(olga, action)
       expect_server_matches(model)
@@ -676,6 +731,21 @@ test "work, weather and a new night that are sent at once all reach the books" {
     expect books_of("2026-12-02")
       == "observation 120, interruption 60, weather 420, burst 90.00, stars 180.00"
     expect books_of("2026-12-03") == "idle 480, weather 120"
+  })
+}
+
+test "when a night is moved as an entry is logged in it, one of them is refused" {
+  with_server(() => {
+    olga = set_up_observatory()
+    statuses = simulate(only: [], () => tasks.map_index(2, at => match at {
+      0 => olga.post("/log", report(:observation, "01 20:00", "01 21:00", ["stars"])).status()
+      else => supply([night("2026-12-01", "01 21:00", "02 06:00")]).status()
+    }))
+
+    expect (statuses, books_of("2026-12-01")) is (
+      [201, 409],
+      "observation 60, idle 540, stars 60.00",
+    ) | ([409, 204], "idle 540")
   })
 }
 

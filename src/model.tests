@@ -20,8 +20,14 @@ pub fn Model.accepts(self, new: Line) -> Bool {
           and new.activity is :interruption
           and line.from == new.from))
   )
-  not clashes and @nights.any(sky => sky.dusk < new.to and new.from < sky.dawn)
+  not clashes and new.is_in(@nights)
 }
+
+fn Line.is_in(self, nights: [Sky]) -> Bool {
+  nights.any(sky => sky.dusk < @to and @from < sky.dawn)
+}
+
+pub fn Model.accepts_sky(self, nights: [Sky]) -> Bool { @lines.all(line => line.is_in(nights)) }
 
 pub data Outcome {
   minutes: Map<Text, Int> = Map(),  // by category

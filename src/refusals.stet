@@ -3,12 +3,13 @@ import error
 import server/http
 
 pub fn respond(request: http.Request, failure: error.Error) -> http.Response {
-  if failure.cause is :duplicate(constraint) | :foreign_key(constraint)
-      and explain(constraint) is some(explained) {
-    return http.json_errors(request, explained)
+  explained = match failure.cause {
+    :duplicate(constraint) | :foreign_key(constraint) => explain(constraint)
+    :rejected => explain("{failure.log_tag()}")  // The tag is the name of one of the db_rules.
+    else => none
   }
 
-  http.json_errors(request, failure)
+  http.json_errors(request, explained else failure)
 }
 
 fn explain(constraint: Str) -> error.Error? {
@@ -24,6 +25,10 @@ fn explain(constraint: Str) -> error.Error? {
       error.conflict("A partner has no share of the semester.", code: "unknown_partner")
     "known_account" => error.conflict("An astronomer has no account.", code: "unknown_account")
     "nights_apart" => error.conflict("Two nights would have a minute in common.", code: "overlap")
+    "moved_night_keeps_entries" | "deleted_night_keeps_entries" => error.conflict(
+      "A log entry would be left in no night. Correct or delete it first.",
+      code: "entry_stranded",
+    )
     "work_apart" => error.conflict("Other work is logged for some of that time.", code: "overlap")
     "interruptions_in_order" =>
       error.conflict("Another interruption starts in that minute.", code: "overlap")
