@@ -11,8 +11,8 @@ import server/db { Schema }
 import server/scenarios { Reply, TestClient, anonymous, as_user, becomes_true, kill, start, wait }
 import server/test_db
 import ./books
+import ./comparison { Action, Draft, Season }
 import ./entries { Kind }
-import ./model { Activity, Line, Model, Sky }
 
 with scenarios
 
@@ -569,138 +569,30 @@ test "balances carry into the next semester, whose nights count once they've end
 }
 
 // ## The server against a plain model
-// Time is a few minutes from 23:00, with two short nights in them, so that entries often overlap.
 
-type Tick = Int where 0 <= it <= 24
-type Ticks = Int where 1 <= it <= 16
-type Payers = first | second | other
-data Draft { activity: Activity, from: Tick, length: Ticks, payers: Payers }
-
-type Action = add(Draft) | correct(u8, Draft) | delete(u8) | move_sky(Tick, Tick)
 type Actions = List<Action> where it.size <= 10
 
-fn Draft.line(self, id: Int) -> Line {
-  programs: List<Text> = match (@activity, @payers) {
-    (:weather | :fault, _) | (:setup, :other) => []
-    (:calibration, :other) => ["stars", "joint", "burst"]
-    (_, :first) => ["stars"]
-    (_, :second) => ["joint"]
-    (_, :other) => ["burst"]
-  }
-
-  Line { id, activity: @activity, from: @from, to: @from + @length, programs }
-}
-
-fn tick(minute: Int) -> Text { "01 23:{minute.zero_pad(2)}" }
-
-fn Line.report(self) -> Text {
-  span(tick(@from), tick(@to)).put("kind", @activity.name).put("programs", @programs).finish()
-}
-
-fn supply_sky(nights: [Sky]) -> Reply {
-  var rows = List<Text>()
-  for at, sky in nights {
-    moon = span("01 12:00", tick(sky.moonset)).finish()
-    rows.push(night("2026-12-0{at + 1}", tick(sky.dusk), tick(sky.dawn), moon))
-  }
-
-  supply(rows)
-}
-
-fn Model.act(edit self, olga: TestClient, action: Action) {
-  match action {
-    :add(draft) => {
-      reply = olga.post("/log", draft.line(0).report())
-      expect reply.status() == if @accepts(draft.line(0)) { 201 } else { 409 }
-      if reply.status() == 201 { @lines.push(draft.line(reply.int_at("id"))) }
-    }
-    :correct(pick, draft) => if not @lines.is_empty() {
-      at = Int(pick) % @lines.size
-      line = draft.line(@lines[at].id)
-      expect olga.put("/log/{line.id}", line.report()).status()
-        == if @accepts(line) { 204 } else { 409 }
-      if @accepts(line) { @lines[at] = line }
-    }
-    :delete(pick) => if not @lines.is_empty() {
-      line = @lines.remove(Int(pick) % @lines.size)
-      expect olga.delete("/log/{line.id}").status() == 204
-    }
-    :move_sky(dawn, moonset) => {
-      nights: List<Sky> = [
-        Sky { dusk: 1, dawn: dawn + 2, moonset },
-        Sky { dusk: dawn + 2 + moonset % 3, dawn: 30, moonset },
-      ]
-      is_accepted = @accepts_sky(nights)
-      expect supply_sky(nights).status() == if is_accepted { 204 } else { 409 }
-      if is_accepted { @nights = nights }
-    }
-  }
-}
-
-type Amount = Decimal(2)
-
-fn hundredths(amount: Int) -> Text { Amount.units(amount).text() }
-
-fn expect_server_matches(model: Model) {
-  outcome = model.outcome()
-  standings = json.parse(director().get("/semesters/2026B/standings").body)
-  for total in standings.at("totals").items() {
-    expect total.at("minutes").int() == (outcome.minutes.get(total.at("category").text()) else 0)
-  }
-
-  programs = json.parse(director().get("/programs").body)
-  for program in programs.at("items").items() {
-    expect program.at("charged").json()
-      == hundredths(outcome.charged.get(program.at("id").text()) else 0)
-  }
-
-  expect priorities("2026B")
-    == outcome.priorities()
-      .map(((partner, balance)) => "{partner} {hundredths(balance)}")
-      .join(", ")
-}
-
-fn compare_with_model(actions: [Action]) {
+fn compare_with_model(season: Season, actions: [Action]) {
   with_server(() => {
-    olga = set_up_observatory()
-    var model = Model {
-      nights: [Sky { dusk: 2, dawn: 14, moonset: 7 }, Sky { dusk: 16, dawn: 28, moonset: 20 }],
-    }
-
-    expect supply_sky(model.nights).status() == 204
-    for action in actions {
-      model.act(olga, action)
-      expect_server_matches(model)
-    }
+    add_partners()
+    comparison.run(director(), add_person("olga", :operator).client, season, actions)
   })
 }
 
-test "the server agrees with a plain model" (first: [Draft; 4], then: Actions) {
+test "the server agrees with a plain model" (season: Season, first: [Draft; 4], then: Actions) {
   set_time_limit(5m)
-  compare_with_model(first.map(draft => Action.add(draft)) + then)
-}
-
-fn random_action(edit rng: random.Rng) -> Action {
-  draft = Draft {
-    activity: Activity.all[rng.below(Activity.all.size)],
-    from: rng.below(25),
-    length: 1 + rng.below(8),
-    payers: Payers.all[rng.below(Payers.all.size)],
-  }
-
-  match rng.below(10) {
-    0..=3 => :add(draft)
-    4 | 5 => :correct(u8(rng.below(256)), draft)
-    6..=8 => :delete(u8(rng.below(256)))
-    else => :move_sky(rng.below(25), rng.below(25))
-  }
+  compare_with_model(season, first.map(draft => Action.add(draft)) + then)
 }
 
 // Generated inputs are short, and a quick run tries few of them, so they miss most overlaps.
 test "the server agrees with a plain model over a long run" {
   set_time_limit(5m)
-  var rng = random.new(each(1, 2, 3))
-  compare_with_model(List.filled_by(200, _ => random_action(edit rng)))
+  seed = each(0..4)
+  var rng = random.new(seed)
+  compare_with_model(
+    comparison.random_season(seed),
+    List.filled_by(200, _ => comparison.random_action(edit rng)),
+  )
 }
 
 // ## Races and faults

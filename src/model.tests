@@ -1,92 +1,153 @@
-// A plain version of the rules, which main.tests compares the server with. It paints the log onto
-// the minutes one layer at a time, and calls none of the server's code. Amounts are in hundredths.
+// A plain version of the rules, which comparison.tests holds the server to. It paints the log onto
+// the minutes one layer at a time, and calls none of the server's code. Amounts and percents are in
+// hundredths.
 
 pub type Activity = observation | setup | calibration | interruption | fault | weather
 
+pub data Stake { partner: Text, percent: Int }
+pub data Term { id: Text, weight: Int, stakes: List<Stake> }
+pub data Grant { id: Text, term: Text, allocation: Int, stakes: List<Stake> }
+pub data Sky { date: Text, term: Text, dusk: Int, dawn: Int, moonlight: List<(Int, Int)> }
 pub data Line { id: Int, activity: Activity, from: Int, to: Int, programs: List<Text> }
-pub data Sky { dusk: Int, dawn: Int, moonset: Int }
-pub data Model { nights: List<Sky>, lines: List<Line> = [] }
+
+// The terms are in order of time.
+pub data Model {
+  terms: List<Term> = [],
+  grants: List<Grant> = [],
+  nights: List<Sky> = [],
+  lines: List<Line> = [],
+}
+
+// ## What's allowed
 
 fn Line.is_plain_work(self) -> Bool { @activity is :observation | :setup | :calibration }
 
-pub fn Model.accepts(self, new: Line) -> Bool {
-  clashes = @lines.any(
-    line => line.id != new.id
-      and ((line.is_plain_work()
-          and new.is_plain_work()
-          and line.from < new.to
-          and new.from < line.to)
-        or (line.activity is :interruption
-          and new.activity is :interruption
-          and line.from == new.from))
-  )
-  not clashes and new.is_in(@nights)
+fn Line.reaches(self, sky: Sky) -> Bool { sky.dusk < @to and @from < sky.dawn }
+
+fn Line.clashes_with(self, other: Line) -> Bool {
+  if @is_plain_work() and other.is_plain_work() { return @from < other.to and other.from < @to }
+  @activity is :interruption and other.activity is :interruption and @from == other.from
 }
 
-fn Line.is_in(self, nights: [Sky]) -> Bool {
-  nights.any(sky => sky.dusk < @to and @from < sky.dawn)
+fn Model.may_be_charged(self, program: Str, sky: Sky) -> Bool {
+  @grants.any(grant => grant.id == program and grant.term == sky.term)
 }
 
-pub fn Model.accepts_sky(self, nights: [Sky]) -> Bool { @lines.all(line => line.is_in(nights)) }
+// The server has to accept just the changes that leave this true.
+pub fn Model.is_allowed(self) -> Bool {
+  for a in @nights {
+    if @nights.any(b => a.date != b.date and a.dusk < b.dawn and b.dusk < a.dawn) { return false }
+  }
 
-pub data Outcome {
-  minutes: Map<Text, Int> = Map(),  // by category
-  charged: Map<Text, Int> = Map(),  // by program
-  usable: Int = 0,
+  @lines.all(line => {
+    reached = @nights.filter(sky => line.reaches(sky))
+    not reached.is_empty()
+      and reached.all(sky => line.programs.all(program => @may_be_charged(program, sky)))
+      and not @lines.any(other => other.id != line.id and line.clashes_with(other))
+  })
 }
 
-pub fn Model.outcome(self) -> Outcome {
+// ## One night
+
+pub const categories: List<Text> = [
+  "observation", "interruption", "setup", "calibration", "overhead", "idle", "weather", "fault",
+]
+
+// One minute of a night. `line` is the id of the line that's on top there.
+pub data Cell { category: Text, cost: Int, line: Int? }
+
+pub data Charge { sky: Sky, line: Line, program: Text, minutes: Int, amount: Int }
+
+fn Model.cells_of(self, sky: Sky) -> List<Cell> {
+  term = @terms.first_where(term => term.id == sky.term) else panic("a night has a term")
   layers = @lines.filter(line => line.is_plain_work())
     + @lines.filter(line => line.activity is :interruption).sorted_by(line => line.from)
     + @lines.filter(line => line.activity is :fault)
     + @lines.filter(line => line.activity is :weather)
-  var top = Map<Int, Line>()
-  for line in layers {
-    for minute in line.from..line.to { top[minute] = line }
-  }
 
-  var outcome = Outcome {}
-  for sky in @nights {
-    var costs = Map<Int, Int>()  // by line
-    for minute in sky.dusk..sky.dawn {
-      cost = if minute < sky.moonset { 100 } else { 150 }
-      var category = "idle"
-      if top.get(minute) is some(line) {
-        category = if line.activity is :setup and line.programs.is_empty() {
-          "overhead"
-        } else {
-          line.activity.name
-        }
-
-        costs.get_or_insert(line.id, 0) += cost
-      }
-
-      outcome.minutes.increment(category)
-      if category != "weather" and category != "fault" { outcome.usable += cost }
+  var cells = List<Cell>()
+  for minute in sky.dusk..sky.dawn {
+    is_moonlit = sky.moonlight.any(((rise, set)) => rise <= minute < set)
+    var cell = Cell {
+      category: "idle",
+      cost: if is_moonlit { 100 } else { term.weight },
+      line: none,
     }
 
-    // Each line's cost is dealt out a hundredth at a time.
-    for line in @lines.filter(line => not line.programs.is_empty()) {
-      payers = line.programs.sorted()
-      for turn in 0..(costs.get(line.id) else 0) {
-        outcome.charged.increment(payers[turn % payers.size])
-      }
+    for line in layers.filter(line => line.from <= minute < line.to) {
+      is_overhead = line.activity is :setup and line.programs.is_empty()
+      cell.category = if is_overhead { "overhead" } else { line.activity.name }
+      cell.line = line.id
     }
+
+    cells.push(cell)
   }
 
-  outcome
+  cells
 }
 
-// North has 60% of the telescope, "stars" and half of "joint". South has the rest, and "burst".
-pub fn Outcome.priorities(self) -> List<(Text, Int)> {
-  (stars, burst, joint) =
-    (@charged.get("stars") else 0, @charged.get("burst") else 0, @charged.get("joint") else 0)
-  north_share = (@usable * 60 + 50) / 100
-  north = stars + (joint + 1) / 2 - north_share
-  south = burst + joint / 2 - (@usable - north_share)
-  if north <= south {
-    [("north", north), ("south", south)]
-  } else {
-    [("south", south), ("north", north)]
+pub fn Model.cells(self, nights: [Sky]) -> List<Cell> { nights.flat_map(sky => @cells_of(sky)) }
+
+// Each line's cost is dealt out to its programs a hundredth at a time.
+pub fn Model.charges(self, nights: [Sky]) -> List<Charge> {
+  var charges = List<Charge>()
+  for sky in nights {
+    cells = @cells_of(sky)
+    for line in @lines.filter(line => line.reaches(sky) and not line.programs.is_empty()) {
+      held = cells.filter(cell => cell.line == line.id)
+      var dealt = line.programs.sorted()
+        .map(program => Charge { sky, line, program, minutes: held.size, amount: 0 })
+      for turn in 0..held.sum(cell => cell.cost) { dealt[turn % line.programs.size].amount += 1 }
+      charges.append(dealt)
+    }
   }
+
+  charges
+}
+
+// ## Partners
+
+// Each gets its percent, rounded down. What's left goes a hundredth at a time to whoever is
+// furthest short, and then to the first by id.
+fn deal(amount: Int, stakes: [Stake]) -> Map<Text, Int> {
+  var got = Map.of(stakes, stake => (stake.partner, amount * stake.percent / 100_00))
+  while got.values().sum() < amount {
+    by_need = stakes.sorted_by(
+      stake => (
+        (got.get(stake.partner) else 0) * 100_00 - amount * stake.percent,
+        stake.partner[..],
+      )
+    )
+    got.increment(by_need[0].partner)
+  }
+
+  got
+}
+
+pub fn Model.counted_nights(self, term: Term) -> List<Sky> {
+  @nights.filter(sky => sky.term == term.id)
+}
+
+pub data Tally { partner: Text, entitled: Int = 0, used: Int = 0 }
+
+// Returns a tally for each partner that has a stake in one of the terms, in order of priority.
+pub fn Model.tallies(self, terms: [Term]) -> List<Tally> {
+  var tallies = Map<Text, Tally>()
+  for term in terms {
+    nights = @counted_nights(term)
+    usable = @cells(nights).filter(cell => cell.category != "weather" and cell.category != "fault")
+    for partner, part in deal(usable.sum(cell => cell.cost), term.stakes) {
+      tallies.get_or_insert(partner, Tally { partner }).entitled += part
+    }
+
+    charges = @charges(nights)
+    for grant in @grants.filter(grant => grant.term == term.id) {
+      charged = charges.filter(charge => charge.program == grant.id).sum(charge => charge.amount)
+      for partner, part in deal(charged, grant.stakes) {
+        tallies.get_or_insert(partner, Tally { partner }).used += part
+      }
+    }
+  }
+
+  tallies.values().sorted_by(tally => (tally.used - tally.entitled, tally.partner[..]))
 }

@@ -1,0 +1,395 @@
+// Sends the same actions to a running server and to the model, and compares every figure that the
+// server shows after each. There are three nights of about ten minutes, so entries often overlap.
+import json
+import random
+import server/scenarios { Reply, TestClient }
+import ./model { Activity, Cell, Charge, Grant, Line, Model, Sky, Stake, Tally, Term }
+
+// ## What's generated
+
+type Tick = Int where 0 <= it <= 38
+type Ticks = Int where 1 <= it <= 16
+type Part = Int where 0 <= it <= 4
+type Weight = Int where 101 <= it <= 1000
+type Jitter = Int where -2 <= it <= 2
+type Moonlight = List<(Tick, Ticks)> where it.size <= 3
+
+// Partners' shares are in proportion to these parts, and one with 0 has none.
+type Split = [Part; 3]
+
+pub data SkyDraft { dusk: Jitter, dawn: Jitter, moonlight: Moonlight }
+
+// A night, and the terms of the semester that it begins, unless it's in the last night's.
+pub data NightPlan {
+  is_in_last_semester: Bool,
+  weight: Weight,
+  shares: Split,
+  programs: [Split; 3],
+  sky: SkyDraft,
+}
+
+pub type Season = [NightPlan; 3]
+
+pub type Payers = first | second | other | of_another_semester
+pub data Draft { activity: Activity, from: Tick, length: Ticks, payers: Payers }
+
+pub type Action =
+  | add(Draft)
+  | correct(u8, Draft)
+  | delete(u8)
+  | supply([SkyDraft?; 3])
+  | regrant(u8, Split)
+
+fn random_split(edit rng: random.Rng) -> Split { [rng.below(5), rng.below(5), rng.below(5)] }
+
+fn random_sky(edit rng: random.Rng) -> SkyDraft {
+  moonlight = List.filled_by(rng.below(4), _ => (Tick(rng.below(39)), Ticks(1 + rng.below(16))))
+  SkyDraft { dusk: rng.below(5) - 2, dawn: rng.below(5) - 2, moonlight }
+}
+
+fn random_plan(edit rng: random.Rng, is_in_last_semester: Bool) -> NightPlan {
+  NightPlan {
+    is_in_last_semester,
+    weight: 101 + rng.below(900),
+    shares: random_split(edit rng),
+    programs: [random_split(edit rng), random_split(edit rng), random_split(edit rng)],
+    sky: random_sky(edit rng),
+  }
+}
+
+// The seeds from 0 to 3 give each way of dividing the nights into semesters.
+pub fn random_season(seed: Int) -> Season {
+  var rng = random.new(seed)
+  [
+    random_plan(edit rng, false),
+    random_plan(edit rng, seed % 2 == 1),
+    random_plan(edit rng, seed % 4 >= 2),
+  ]
+}
+
+fn maybe_sky(edit rng: random.Rng) -> SkyDraft? {
+  if rng.below(2) == 0 { random_sky(edit rng) } else { none }
+}
+
+pub fn random_action(edit rng: random.Rng) -> Action {
+  draft = Draft {
+    activity: Activity.all[rng.below(Activity.all.size)],
+    from: rng.below(39),
+    length: 1 + rng.below(8),
+    payers: if rng.below(12) == 0 { :of_another_semester } else { Payers.all[rng.below(3)] },
+  }
+
+  pick = u8(rng.below(256))
+  match rng.below(14) {
+    0..=5 => :add(draft)
+    6 | 7 => :correct(pick, draft)
+    8..=10 => :delete(pick)
+    11 | 12 => :supply([maybe_sky(edit rng), maybe_sky(edit rng), maybe_sky(edit rng)])
+    else => :regrant(pick, random_split(edit rng))
+  }
+}
+
+// ## From drafts to the model's values
+
+// These are out of alphabetical order, so the server has to do any sorting.
+const partners: List<Text> = ["south", "west", "north"]
+const term_ids: List<Text> = ["winter", "autumn", "spring"]
+const program_names: List<Text> = ["stars", "joint", "burst"]
+
+// Each is within a day of the dusks, which are all on the second.
+const dates: List<Text> = ["2027-02-28", "2027-03-01", "2027-03-02"]
+
+fn stakes_of(split: Split, among: [Text]) -> List<Stake> {
+  whole = split[..among.size].sum()
+  if whole == 0 { return [Stake { partner: among[0], percent: 100_00 }] }
+
+  var stakes = List<Stake>()
+  for at, partner in among {
+    if split[at] > 0 {
+      stakes.push(Stake { partner, percent: 100_00 * split[at] / whole })
+    }
+  }
+
+  stakes[0].percent += 100_00 - stakes.sum(stake => stake.percent)
+  stakes
+}
+
+fn Term.stakes_for(self, split: Split) -> List<Stake> {
+  stakes_of(split, @stakes.map(stake => stake.partner))
+}
+
+// With their jitter, two nights may be apart, touch or overlap.
+fn SkyDraft.sky(self, night: Int, term: Str) -> Sky {
+  Sky {
+    date: dates[night],
+    term,
+    dusk: 12 * night + 3 + @dusk,
+    dawn: 12 * night + 13 + @dawn,
+    moonlight: @moonlight.map(((rise, length)) => (Int(rise), rise + length)),
+  }
+}
+
+// ## Requests
+
+type Amount = Decimal(2)
+
+fn amount(hundredths: Int) -> Amount { Amount.units(hundredths) }
+
+fn time_of(tick: Int) -> Text { "2027-03-01T08:{tick.zero_pad(2)}:00Z" }
+
+fn span(from: Int, to: Int) -> json.Writer {
+  json.object().put("starts_at", time_of(from)).put("ends_at", time_of(to))
+}
+
+fn listed(items: [Text]) -> Text { "[{items.join(",")}]" }
+
+fn array(items: [Text]) -> json.Tree {
+  json.parse(listed(items)).root().tree() catch e { panic("the test wrote bad JSON: {e}") }
+}
+
+fn shares(stakes: [Stake]) -> json.Tree {
+  array(
+    stakes.map(
+      stake => json.object()
+        .put("partner", stake.partner)
+        .put("percent", amount(stake.percent))
+        .finish()
+    )
+  )
+}
+
+fn Grant.body(self) -> json.Writer {
+  json.object()
+    .put("title", "A survey")
+    .put("allocation", amount(@allocation))
+    .put("astronomers", array([]))
+    .put("shares", shares(@stakes))
+}
+
+fn Line.body(self) -> Text {
+  span(@from, @to).put("kind", @activity.name).put("programs", @programs).finish()
+}
+
+fn Sky.body(self) -> Text {
+  json.object()
+    .put("date", @date)
+    .put("dusk", time_of(@dusk))
+    .put("dawn", time_of(@dawn))
+    .put("moonlight", array(@moonlight.map(((rise, set)) => span(rise, set).finish())))
+    .finish()
+}
+
+// `term_of_night` has the position of each night's semester among the model's terms.
+data Run { director: TestClient, operator: TestClient, model: Model, term_of_night: List<Int> }
+
+fn Run.set_up(edit self, season: Season) {
+  for night, plan in season {
+    if night == 0 or not plan.is_in_last_semester {
+      later = season[night + 1..]
+      more_nights = later.find_where(next => not next.is_in_last_semester) else later.size
+      @add_semester(plan, dates[night], dates[night + more_nights])
+    }
+
+    @term_of_night.push(@model.terms.size - 1)
+
+    // One that overlaps the last is refused, so a later action may be the first to supply it.
+    var drafts: [SkyDraft?; 3] = [none, none, none]
+    drafts[night] = plan.sky
+    @supply(drafts)
+  }
+}
+
+fn Run.add_semester(edit self, plan: NightPlan, first_night: Str, last_night: Str) {
+  id = term_ids[@model.terms.size]
+  term = Term { id, weight: plan.weight, stakes: stakes_of(plan.shares, partners) }
+  body = json.object()
+    .put("id", id)
+    .put("first_night", first_night)
+    .put("last_night", last_night)
+    .put("moonless_weight", amount(term.weight))
+    .put("shares", shares(term.stakes))
+  expect @director.post("/semesters", body.finish()).status() == 201
+
+  for at, name in program_names {
+    grant = Grant {
+      id: "{id}-{name}",
+      term: id,
+      allocation: 10_00,
+      stakes: term.stakes_for(plan.programs[at]),
+    }
+
+    expect @director.post("/semesters/{id}/programs", grant.body().put("id", grant.id).finish())
+        .status()
+      == 201
+    @model.grants.push(grant)
+  }
+
+  @model.terms.push(term)
+}
+
+// Moves the model on to `changed` if that's allowed, and expects the server to have done the same.
+fn Run.follow(edit self, changed: Model, reply: Reply, success: Int) {
+  expect reply.status() == if changed.is_allowed() { success } else { 409 }
+  if changed.is_allowed() { @model = changed }
+}
+
+fn Run.supply(edit self, drafts: [SkyDraft?; 3]) {
+  for at, term in copy @model.terms {
+    var nights = List<Sky>()
+    for night, of_term in @term_of_night {
+      if of_term == at and drafts[night] is some(draft) { nights.push(draft.sky(night, term.id)) }
+    }
+
+    if nights.is_empty() { continue }
+    body = json.object().put("nights", array(nights.map(sky => sky.body()))).finish()
+    kept = @model.nights.filter(sky => nights.all(new => new.date != sky.date))
+    changed = Model { ..@model, nights: (kept + nights).sorted_by(sky => sky.date[..]) }
+    @follow(changed, @director.post("/semesters/{term.id}/almanac", body), 204)
+  }
+}
+
+fn Run.line(self, draft: Draft, id: Int) -> Line {
+  names: List<Text> = match (draft.activity, draft.payers) {
+    (:weather | :fault, _) | (:setup, :other) => []
+    (:calibration, :other) => program_names
+    (:calibration, :second) => ["joint", "burst"]
+    (_, :first | :of_another_semester) => ["stars"]
+    (_, :second) => ["joint"]
+    (_, :other) => ["burst"]
+  }
+
+  own = @term_of_night[min(draft.from / 13, 2)]
+  term = if draft.payers is :of_another_semester { (own + 1) % @model.terms.size } else { own }
+  programs = names.map(name => "{term_ids[term]}-{name}")
+  Line { id, activity: draft.activity, from: draft.from, to: draft.from + draft.length, programs }
+}
+
+fn Run.act(edit self, action: Action) {
+  var changed = copy @model
+  match action {
+    :add(draft) => {
+      reply = @operator.post("/log", @line(draft, 0).body())
+      changed.lines.push(@line(draft, if reply.status() == 201 { reply.int_at("id") } else { 0 }))
+      @follow(changed, reply, 201)
+    }
+    :correct(pick, draft) => if not changed.lines.is_empty() {
+      at = Int(pick) % changed.lines.size
+      line = @line(draft, changed.lines[at].id)
+      changed.lines[at] = line
+      @follow(changed, @operator.put("/log/{line.id}", line.body()), 204)
+    }
+    :delete(pick) => if not changed.lines.is_empty() {
+      line = changed.lines.remove(Int(pick) % changed.lines.size)
+      @follow(changed, @operator.delete("/log/{line.id}"), 204)
+    }
+    :supply(drafts) => @supply(drafts)
+    :regrant(pick, split) => {
+      at = Int(pick) % changed.grants.size
+      term = changed.terms[at / program_names.size]
+      grant = Grant {
+        ..changed.grants[at],
+        allocation: 7 * Int(pick),
+        stakes: term.stakes_for(split),
+      }
+
+      changed.grants[at] = grant
+      @follow(changed, @director.put("/programs/{grant.id}", grant.body().finish()), 204)
+    }
+  }
+}
+
+// ## What the server has to show
+
+fn totals(cells: [Cell]) -> Text {
+  if cells.is_empty() { return "[]" }
+  listed(model.categories.map(category => {
+    its = cells.filter(cell => cell.category == category)
+    json.object()
+      .put("category", category)
+      .put("minutes", its.size)
+      .put("weighted", amount(its.sum(cell => cell.cost)))
+      .finish()
+  }))
+}
+
+fn Run.check_night(self, sky: Sky) {
+  shown = @operator.get("/nights/{sky.date}")
+  expect shown.json_at("totals") == totals(@model.cells([sky]))
+
+  var charged = Map<Text, Int>()
+  for charge in @model.charges([sky]) { charged.get_or_insert(charge.program, 0) += charge.amount }
+  expect shown.json_at("charges") == listed(charged.keys().sorted().map(program => {
+    json.object()
+      .put("program", program)
+      .put("amount", amount(charged.get(program) else 0))
+      .finish()
+  }))
+}
+
+fn Charge.shown(self) -> Text {
+  json.object()
+    .put("night", @sky.date)
+    .put("entry", @line.id)
+    .put("kind", @line.activity.name)
+    .put("starts_at", time_of(@line.from))
+    .put("ends_at", time_of(@line.to))
+    .put("minutes", @minutes)
+    .put("amount", amount(@amount))
+    .finish()
+}
+
+fn Run.check_programs(self) {
+  all_charges = @model.charges(@model.nights)
+    .sorted_by(charge => (charge.sky.date[..], charge.line.from, charge.line.id))
+  summaries = @operator.get("/programs")
+  expect summaries.int_at("items.size") == @model.grants.size
+  for at, grant in @model.grants.sorted_by(grant => grant.id[..]) {
+    charges = all_charges.filter(charge => charge.program == grant.id)
+    charged = charges.sum(charge => charge.amount)
+    expect summaries.json_at("items.{at}.charged") == amount(charged).text()
+    expect summaries.json_at("items.{at}.remaining") == amount(grant.allocation - charged).text()
+    expect @operator.get("/programs/{grant.id}/charges").json_at("items")
+      == listed(charges.map(charge => charge.shown()))
+  }
+}
+
+fn Tally.shown(self) -> json.Writer {
+  json.object()
+    .put("entitled", amount(@entitled))
+    .put("used", amount(@used))
+    .put("balance", amount(@used - @entitled))
+}
+
+fn Run.check_standings(self, through: Int) {
+  term = @model.terms[through]
+  shown = @director.get("/semesters/{term.id}/standings")
+  expect shown.json_at("totals") == totals(@model.cells(@model.counted_nights(term)))
+
+  latest = @model.tallies([term])
+  var standings = List<Text>()
+  for at, tally in @model.tallies(@model.terms[..through + 1]) {
+    var standing = json.object()
+      .put("priority", at + 1)
+      .put("partner", tally.partner)
+      .object("running", tally.shown())
+    if latest.first_where(each => each.partner == tally.partner) is some(own) {
+      standing = standing.object("this_semester", own.shown())
+    }
+
+    standings.push(standing.finish())
+  }
+
+  expect shown.json_at("partners") == listed(standings)
+}
+
+// The server has to have the partners already, and no semester.
+pub fn run(director: TestClient, operator: TestClient, season: Season, actions: [Action]) {
+  var both = Run { director, operator, model: Model {}, term_of_night: [] }
+  both.set_up(season)
+  for action in actions {
+    both.act(action)
+    for sky in both.model.nights { both.check_night(sky) }
+    both.check_programs()
+    for through in 0..both.model.terms.size { both.check_standings(through) }
+  }
+}
