@@ -1,8 +1,10 @@
 // Sends the same actions to a running server and to the model, and compares every figure that the
 // server shows after each. There are three nights of about ten minutes, so entries often overlap.
+// The clock moves through them, so a night may be over, under way or still to come.
 import json
 import random
-import server/scenarios { Reply, TestClient }
+import time
+import server/scenarios { Reply, TestClient, wait }
 import ./model { Activity, Cell, Charge, Grant, Line, Model, Sky, Stake, Tally, Term }
 
 // ## What's generated
@@ -28,7 +30,7 @@ pub data NightPlan {
   sky: SkyDraft,
 }
 
-pub type Season = [NightPlan; 3]
+pub data Season { nights: [NightPlan; 3], now: Tick }
 
 pub type Payers = first | second | other | of_another_semester
 pub data Draft { activity: Activity, from: Tick, length: Ticks, payers: Payers }
@@ -39,6 +41,7 @@ pub type Action =
   | delete(u8)
   | supply([SkyDraft?; 3])
   | regrant(u8, Split)
+  | wait(Ticks)
 
 fn random_split(edit rng: random.Rng) -> Split { [rng.below(5), rng.below(5), rng.below(5)] }
 
@@ -60,11 +63,13 @@ fn random_plan(edit rng: random.Rng, is_in_last_semester: Bool) -> NightPlan {
 // The seeds from 0 to 3 give each way of dividing the nights into semesters.
 pub fn random_season(seed: Int) -> Season {
   var rng = random.new(seed)
-  [
+  nights = [
     random_plan(edit rng, false),
     random_plan(edit rng, seed % 2 == 1),
     random_plan(edit rng, seed % 4 >= 2),
   ]
+
+  Season { nights, now: 8 }
 }
 
 fn maybe_sky(edit rng: random.Rng) -> SkyDraft? {
@@ -80,12 +85,13 @@ pub fn random_action(edit rng: random.Rng) -> Action {
   }
 
   pick = u8(rng.below(256))
-  match rng.below(14) {
+  match rng.below(15) {
     0..=5 => :add(draft)
     6 | 7 => :correct(pick, draft)
     8..=10 => :delete(pick)
     11 | 12 => :supply([maybe_sky(edit rng), maybe_sky(edit rng), maybe_sky(edit rng)])
-    else => :regrant(pick, random_split(edit rng))
+    13 => :regrant(pick, random_split(edit rng))
+    else => :wait(1 + rng.below(5))
   }
 }
 
@@ -135,7 +141,10 @@ type Amount = Decimal(2)
 
 fn amount(hundredths: Int) -> Amount { Amount.units(hundredths) }
 
-fn time_of(tick: Int) -> Text { "2027-03-01T08:{tick.zero_pad(2)}:00Z" }
+// A scene begins just after 09:00.
+fn time_of(tick: Int) -> Text { "2027-03-01T{10 + tick / 60}:{(tick % 60).zero_pad(2)}:00Z" }
+
+fn moment_of(tick: Int) -> Moment { time.parse(time_of(tick)) else panic("that's a time") }
 
 fn span(from: Int, to: Int) -> json.Writer {
   json.object().put("starts_at", time_of(from)).put("ends_at", time_of(to))
@@ -183,9 +192,10 @@ fn Sky.body(self) -> Text {
 data Run { director: TestClient, operator: TestClient, model: Model, term_of_night: List<Int> }
 
 fn Run.set_up(edit self, season: Season) {
-  for night, plan in season {
+  @wait_until(season.now)
+  for night, plan in season.nights {
     if night == 0 or not plan.is_in_last_semester {
-      later = season[night + 1..]
+      later = season.nights[night + 1..]
       more_nights = later.find_where(next => not next.is_in_last_semester) else later.size
       @add_semester(plan, dates[night], dates[night + more_nights])
     }
@@ -197,6 +207,11 @@ fn Run.set_up(edit self, season: Season) {
     drafts[night] = plan.sky
     @supply(drafts)
   }
+}
+
+fn Run.wait_until(edit self, tick: Int) {
+  wait(moment_of(tick) - Clock.now())
+  @model.now = tick
 }
 
 fn Run.add_semester(edit self, plan: NightPlan, first_night: Str, last_night: Str) {
@@ -229,8 +244,16 @@ fn Run.add_semester(edit self, plan: NightPlan, first_night: Str, last_night: St
 
 // Moves the model on to `changed` if that's allowed, and expects the server to have done the same.
 fn Run.follow(edit self, changed: Model, reply: Reply, success: Int) {
-  expect reply.status() == if changed.is_allowed() { success } else { 409 }
-  if changed.is_allowed() { @model = changed }
+  status = if changed.is_ahead_of_time() {
+    400
+  } else if changed.is_allowed() {
+    success
+  } else {
+    409
+  }
+
+  expect reply.status() == status
+  if status == success { @model = changed }
 }
 
 fn Run.supply(edit self, drafts: [SkyDraft?; 3]) {
@@ -258,10 +281,12 @@ fn Run.line(self, draft: Draft, id: Int) -> Line {
     (_, :other) => ["burst"]
   }
 
-  own = @term_of_night[min(draft.from / 13, 2)]
+  // It may start in the next minute, which is too soon, and no later.
+  from = draft.from % (@model.now + 2)
+  own = @term_of_night[min(from / 13, 2)]
   term = if draft.payers is :of_another_semester { (own + 1) % @model.terms.size } else { own }
   programs = names.map(name => "{term_ids[term]}-{name}")
-  Line { id, activity: draft.activity, from: draft.from, to: draft.from + draft.length, programs }
+  Line { id, activity: draft.activity, from, to: from + draft.length, programs }
 }
 
 fn Run.act(edit self, action: Action) {
@@ -283,6 +308,7 @@ fn Run.act(edit self, action: Action) {
       @follow(changed, @operator.delete("/log/{line.id}"), 204)
     }
     :supply(drafts) => @supply(drafts)
+    :wait(ticks) => @wait_until(@model.now + ticks)
     :regrant(pick, split) => {
       at = Int(pick) % changed.grants.size
       term = changed.terms[at / program_names.size]
@@ -384,12 +410,13 @@ fn Run.check_standings(self, through: Int) {
 
 // The server has to have the partners already, and no semester.
 pub fn run(director: TestClient, operator: TestClient, season: Season, actions: [Action]) {
-  var both = Run { director, operator, model: Model {}, term_of_night: [] }
+  var both = Run { director, operator, model: Model { now: 0 }, term_of_night: [] }
   both.set_up(season)
   for action in actions {
     both.act(action)
     for sky in both.model.nights { both.check_night(sky) }
     both.check_programs()
     for through in 0..both.model.terms.size { both.check_standings(through) }
+    expect Clock.now() < moment_of(both.model.now + 1)  // The requests haven't used up the minute.
   }
 }

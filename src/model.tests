@@ -10,8 +10,9 @@ pub data Grant { id: Text, term: Text, allocation: Int, stakes: List<Stake> }
 pub data Sky { date: Text, term: Text, dusk: Int, dawn: Int, moonlight: List<(Int, Int)> }
 pub data Line { id: Int, activity: Activity, from: Int, to: Int, programs: List<Text> }
 
-// The terms are in order of time.
+// The terms are in order of time, and `now` is the minute that's under way.
 pub data Model {
+  now: Int,
   terms: List<Term> = [],
   grants: List<Grant> = [],
   nights: List<Sky> = [],
@@ -33,7 +34,9 @@ fn Model.may_be_charged(self, program: Str, sky: Sky) -> Bool {
   @grants.any(grant => grant.id == program and grant.term == sky.term)
 }
 
-// The server has to accept just the changes that leave this true.
+pub fn Model.is_ahead_of_time(self) -> Bool { @lines.any(line => line.from > @now) }
+
+// Apart from that, the server has to accept just the changes that leave this true.
 pub fn Model.is_allowed(self) -> Bool {
   for a in @nights {
     if @nights.any(b => a.date != b.date and a.dusk < b.dawn and b.dusk < a.dawn) { return false }
@@ -125,7 +128,7 @@ fn deal(amount: Int, stakes: [Stake]) -> Map<Text, Int> {
 }
 
 pub fn Model.counted_nights(self, term: Term) -> List<Sky> {
-  @nights.filter(sky => sky.term == term.id)
+  @nights.filter(sky => sky.term == term.id and sky.dawn <= @now)
 }
 
 pub data Tally { partner: Text, entitled: Int = 0, used: Int = 0 }
