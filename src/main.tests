@@ -758,7 +758,33 @@ fn with_observatory(scene: fn()) {
   })
 }
 
-// Each astronomer has two programs, with two charges on the first.
+// The forms of staff's bodies that the access test can't make up by itself.
+fn send_rarer_bodies(operator: TestClient, name: Str, astronomer: Int, hour: Int) {
+  both = grant(halves, [astronomer, 1]).put("id", "{name}-3").finish()
+  expect director().post("/semesters/2026B/programs", both).status() == 201
+  expect supply([first_night(), second_night()]).status() == 204
+  _ = director().get("/accounts?after={director().get("/accounts?limit=1").text_at("next")}")
+
+  (from, to) = ("02 {hour}:00", "02 {hour}:10")
+  programs: [Str] = [name, "{name}-3"]
+  _ = log(operator, :weather, from, to)
+  _ = log(operator, :fault, from, to)
+  id = log(operator, :calibration, from, to, programs)
+  for body in [
+    report(:weather, from, to),
+    report(:fault, from, to),
+    report(:interruption, from, to, [name]),
+    span(from, to)
+      .put("kind", "calibration")
+      .put("programs", programs)
+      .put("note", "Flats")
+      .finish(),
+  ] {
+    expect operator.put("/log/{id}", body).status() == 204
+  }
+}
+
+// Each astronomer has several programs, with several charges on the first.
 fn set_up_astronomer(name: Str) -> Customer {
   (astronomer, operator) = (add_person(name, :astronomer), add_person("operator", :operator).client)
   for id in [name, "{name}-2"] {
@@ -769,6 +795,7 @@ fn set_up_astronomer(name: Str) -> Customer {
   hour = 20 + (access_test.names.find(name) else panic("that's one of the names"))
   _ = log(operator, :setup, "01 {hour}:00", "01 {hour}:10", [name])
   _ = log(operator, :observation, "01 {hour}:10", "01 {hour}:50", [name])
+  send_rarer_bodies(operator, name, astronomer.id, hour)
   for path in ["/programs", "/programs/{name}/charges"] {
     _ = astronomer.client.get(
       "{path}?after={astronomer.client.get("{path}?limit=1").text_at("next")}"
@@ -789,6 +816,7 @@ fn set_up_astronomer(name: Str) -> Customer {
       (astronomer.client, "POST PUT DELETE /*"),
       (operator, "POST PUT DELETE /* except /log/*"),
       (operator, "GET /semesters/:id/standings"),
+      (operator, "GET /accounts"),
     ],
   }
 }
@@ -802,4 +830,21 @@ test "each route keeps astronomers apart, and keeps to its roles" {
     :shared("GET /semesters/:id"),
     :shared("GET /semesters/:semester/almanac"),
   ])
+}
+
+// The access test notes that it didn't send this form, even if its set-up does.
+test "only the director supplies a night with two spans of moonlight" {
+  with_server(() => {
+    olga = set_up_observatory()
+    moons = [span("01 13:00", "01 21:00").finish(), span("02 05:00", "02 09:00").finish()].join(",")
+    body = `{"nights":[` + night("2026-12-01", "01 20:00", "02 06:00", moons) + "]}"
+    expect anonymous().post("/semesters/2026B/almanac", body).status() == 401
+    for other in [olga, add_person("ann", :astronomer).client] {
+      expect other.post("/semesters/2026B/almanac", body).status() == 403
+    }
+
+    expect olga.get("/nights/2026-12-01").json_at("totals.5.weighted") == "780.00"
+    expect director().post("/semesters/2026B/almanac", body).status() == 204
+    expect olga.get("/nights/2026-12-01").json_at("totals.5.weighted") == "840.00"
+  })
 }
