@@ -10,6 +10,7 @@ import server/access_test { Customer }
 import server/db { Schema }
 import server/scenarios { Reply, TestClient, anonymous, as_user, becomes_true, kill, start, wait }
 import server/test_db
+import server/two_worlds
 import ./books
 import ./comparison { Action, Draft, Season }
 import ./entries { Kind }
@@ -847,4 +848,70 @@ test "only the director supplies a night with two spans of moonlight" {
     expect director().post("/semesters/2026B/almanac", body).status() == 204
     expect olga.get("/nights/2026-12-01").json_at("totals.5.weighted") == "840.00"
   })
+}
+
+// ## What an astronomer can infer
+// These play a scene in two worlds, and fail if Ann is sent anything different in them.
+
+data Rivals { ann: Person, bo: Person, olga: TestClient }
+
+// Ann has "stars", which has observed all of the first night.
+fn set_up_rivals() -> Rivals {
+  (ann, bo) = (add_person("ann", :astronomer), add_person("bo", :astronomer))
+  olga = set_up_observatory([ann.id])
+  _ = log(olga, :observation, "01 20:00", "02 06:00", ["stars"])
+  Rivals { ann, bo, olga }
+}
+
+test "an astronomer can't tell that another's program exists, or has observed" {
+  set_time_limit(5m)
+  two_worlds.run(with_server, worlds => {
+    Rivals { ann, bo, olga } = set_up_rivals()
+    _ = worlds.secretly(owner: bo.client, outsiders: [ann.client, anonymous()], () => {
+      added = add_program("rival", halves, [bo.id])
+      _ = log(olga, :observation, "02 20:00", "03 06:00", ["rival"])
+      added
+    })
+
+    worlds.also_get([
+      "/programs?limit=1", "/programs?semester=2026B", "/programs/stars/charges?limit=1",
+    ])
+  })
+}
+
+test "an astronomer can't tell which program interrupted theirs" {
+  set_time_limit(5m)
+  two_worlds.run(with_server, worlds => {
+    Rivals { ann, bo, olga } = set_up_rivals()
+    expect add_program("rival", halves, [bo.id]).status() == 201
+    _ = worlds.secretly_either(
+      owner: bo.client,
+      outsiders: [ann.client],
+      () => olga.post("/log", report(:interruption, "01 21:00", "01 22:00", ["rival"])),
+      () => olga.post("/log", report(:interruption, "01 21:00", "01 22:00", ["burst"])),
+    )
+  })
+}
+
+test "an astronomer can't tell who shared their calibration, or what the operator noted" {
+  set_time_limit(5m)
+  two_worlds.run(with_server, worlds => {
+    Rivals { ann, bo, olga } = set_up_rivals()
+    expect add_program("rival", halves, [bo.id]).status() == 201
+    _ = worlds.secretly_either(
+      owner: bo.client,
+      outsiders: [ann.client],
+      () => olga.post("/log", calibration_with("rival")),
+      () => olga.post("/log", calibration_with("burst")),
+    )
+  })
+}
+
+fn calibration_with(other: Str) -> Text {
+  programs: [Str] = ["stars", other]
+  span("02 20:00", "02 20:10")
+    .put("kind", "calibration")
+    .put("programs", programs)
+    .put("note", "Flats for {other}")
+    .finish()
 }
