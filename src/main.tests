@@ -8,6 +8,7 @@ import tasks
 import time { Date }
 import server/access_test { Customer }
 import server/db { Schema }
+import server/request_search
 import server/scenarios { Reply, TestClient, anonymous, as_user, becomes_true, kill, start, wait }
 import server/test_db
 import server/two_worlds
@@ -848,6 +849,25 @@ test "only the director supplies a night with two spans of moonlight" {
     expect director().post("/semesters/2026B/almanac", body).status() == 204
     expect olga.get("/nights/2026-12-01").json_at("totals.5.weighted") == "840.00"
   })
+}
+
+// ## Any request at all
+
+// The search sends its requests as `people`, and only staff can write.
+fn set_up_staff(name: Str) -> Customer {
+  customer = set_up_astronomer(name)
+  expect add_semester(name, "2027-02-01", "2027-07-31").status() == 201
+  expect director().delete("/semesters/{name}").status() == 204
+  expect add_program("{name}-4", halves).status() == 201
+  expect director().put("/programs/{name}-4", grant(all_north, []).finish()).status() == 204
+  expect director().delete("/programs/{name}-4").status() == 204
+  Customer { people: customer.staff + customer.people }
+}
+
+// As a parameter, the seed would take all of its 128 values in the gate, at several seconds each.
+test "no request breaks one of the database's rules, or gets a 500" {
+  set_time_limit(5m)
+  request_search.run(with_observatory, each(0, 1, 2, 3), set_up_staff, requests: 300)
 }
 
 // ## What an astronomer can infer
