@@ -628,6 +628,26 @@ test "work, weather and a new night that are sent at once all reach the books" {
   })
 }
 
+test "corrections that are sent at once all reach the books" {
+  with_server(() => {
+    olga = set_up_observatory()
+    run = log(olga, :observation, "01 20:00", "01 22:00", ["stars"])
+    cloud = log(olga, :weather, "02 20:00", "02 21:00")
+    statuses = simulate(only: [], () => tasks.map_index(4, at => match at {
+      0 => olga.put("/log/{run}", report(:observation, "02 20:00", "02 22:00", ["joint"])).status()
+      1 => olga.delete("/log/{cloud}").status()
+      2 => olga.post("/log", report(:fault, "01 21:00", "02 20:30")).status()
+      else => supply([
+        night("2026-12-02", "02 20:10", "03 06:00", span("02 21:00", "03 09:00").finish()),
+      ]).status()
+    }))
+
+    expect statuses == [204, 204, 201, 204]
+    expect books_of("2026-12-01") == "idle 60, fault 540"
+    expect books_of("2026-12-02") == "observation 90, idle 480, fault 20, joint 105.00"
+  })
+}
+
 test "when a night is moved as an entry is logged in it, one of them is refused" {
   with_server(() => {
     olga = set_up_observatory()
@@ -651,6 +671,22 @@ test "an entry that's sent again is charged once, whatever went wrong the first 
     _ = simulate(() => olga.post("/log", run))
     expect becomes_true(5m, () => olga.post("/log", run).end is :status(201))
     expect books_of("2026-12-01") == "observation 60, idle 540, stars 60.00"
+  })
+}
+
+test "a correction that's cut short changes both of its nights, or neither" {
+  set_time_limit(5m)
+  with_server(() => {
+    olga = set_up_observatory()
+    run = log(olga, :observation, "01 20:00", "01 21:00", ["stars"])
+    moved = report(:observation, "02 20:00", "02 21:00", ["joint"])
+    reply = simulate(() => olga.put("/log/{run}", moved))
+    expect becomes_true(5m, () => olga.get("/log").end is :status(200))
+
+    shown = director().get("/programs")
+    (joint, stars) = (shown.json_at("items.1.charged"), shown.json_at("items.2.charged"))
+    expect (joint, stars) == ("90.00", "0.00")
+      or ((joint, stars) == ("0.00", "60.00") and reply.end is not :status(204))
   })
 }
 
