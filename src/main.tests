@@ -309,6 +309,19 @@ test "operators keep the log, and astronomers can't reach it" {
   })
 }
 
+test "any operator corrects an entry, which then shows who wrote it last" {
+  with_server(() => {
+    (olga, omar) = (set_up_observatory(), add_person("omar", :operator))
+    cloud = log(olga, :weather, "01 21:00", "01 22:00")
+    expect olga.get("/log").int_at("items.0.logged_by") != omar.id
+
+    corrected = span("01 21:00", "01 21:30").put("kind", "fault").put("note", "The dome stuck")
+    expect omar.client.put("/log/{cloud}", corrected.finish()).status() == 204
+    expect olga.get("/log").int_at("items.0.logged_by") == omar.id
+    expect olga.get("/log").text_at("items.0.note") == "The dome stuck"
+  })
+}
+
 test "the telescope does one piece of work at a time" {
   with_server(() => {
     olga = set_up_observatory()
@@ -346,6 +359,54 @@ test "an entry that makes no sense is refused" {
     unknown = report(:observation, "01 21:00", "01 22:00", ["comets"])
     expect is_refused(olga.post("/log", unknown), "unknown_program")
     expect olga.get("/log").int_at("items.size") == 0
+  })
+}
+
+// ## Limits
+// test/largest.py reaches most of them. These are the rest, and the first value past each.
+
+test "a weight, a night and its moonlight are refused just past their limits" {
+  with_server(() => {
+    set_up_semester()
+    expect add_semester("2027A", "2027-02-01", "2027-07-31", weight: "10.01").status() == 400
+    expect add_semester("2027A", "2027-02-01", "2027-07-31", weight: "10").status() == 201
+
+    moons = List.filled(11, span("01 21:00", "01 22:00").finish())
+    expect supply([night("2026-12-01", "01 20:00", "02 06:00", moons.join(","))]).status() == 400
+    expect supply([night("2026-12-01", "03 00:00", "03 06:00")]).status() == 400
+    expect supply([night("2026-12-03", "01 23:59", "02 06:00")]).status() == 400
+    expect supply([night("2026-12-01", "02 23:59", "03 06:00")]).status() == 204
+  })
+}
+
+test "a team, a list of shares and a calibration are refused just past their limits" {
+  with_server(() => {
+    olga = set_up_observatory()
+    expect add_program("crowd", halves, List.filled(201, 1)).status() == 400
+    expect add_program("crowd", halves, List.filled(200, 1)).status() == 201
+
+    shares = List.filled_by(101, n => {
+      json.object()
+        .put("partner", "p{n}")
+        .put("percent", tree(if n < 2 { "0.5" } else { "1" }))
+        .finish()
+    })
+
+    expect add_program("split", "[{shares.join(",")}]").status() == 400
+
+    users = List.filled_by(101, n => "p{n}")
+    flats = span("01 20:00", "01 20:10").put("kind", "calibration").put("programs", users)
+    expect olga.post("/log", flats.finish()).status() == 400
+  })
+}
+
+test "work and a night may each last a whole day, and its last minute counts" {
+  with_server(() => {
+    olga = set_up_observatory()
+    expect supply([night("2026-12-05", "05 12:00", "06 12:00")]).status() == 204
+    _ = log(olga, :observation, "05 12:00", "06 12:00", ["stars"])
+    _ = log(olga, :fault, "06 11:59", "06 13:00")
+    expect books_of("2026-12-05") == "observation 1439, fault 1, stars 2158.50"
   })
 }
 
@@ -498,6 +559,10 @@ test "an astronomer sees what they have left, and what they were charged for" {
     expect charges.int_at("items.2.minutes") == 240
       and charges.json_at("items.2.amount") == "270.00"
     expect ann.client.get("/programs/burst/charges").status() == 404
+
+    next = ann.client.get("/programs/stars/charges?limit=2").text_at("next")
+    expect ann.client.get("/programs/stars/charges?after={next}").json_at("items")
+      == "[{charges.json_at("items.2")}]"
 
     // The log records what happened, so an overrun isn't refused.
     _ = log(olga, :observation, "02 20:00", "03 00:00", ["stars"])
