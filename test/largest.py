@@ -68,18 +68,18 @@ def wait_until_up(copy):
     raise TimeoutError("the server didn't start")
 
 
-def supply_almanac():
+def supply_almanac(length=DAY, expect=204):
     """366 nights of 24 hours. Each has ten moonlit hours, so it's worth 600 + 840 * 2 = 2280."""
     nights = [
         {
             "date": at(day)[:10],
             "dusk": at(day),
-            "dawn": at(day + DAY),
+            "dawn": at(day + length),
             "moonlight": [span(day + 120 * n, day + 120 * n + 60) for n in range(10)],
         }
         for day in range(0, 366 * DAY, DAY)
     ]
-    call("POST", "/semesters/2020/almanac", {"nights": nights}, 204)
+    return call("POST", "/semesters/2020/almanac", {"nights": nights}, expect)
 
 
 def set_up():
@@ -127,6 +127,14 @@ def check_standings():
     assert used == sum(program["charged"] for program in programs)
 
 
+def shorten_every_night():
+    """The fullest night's last entry is in its 1000th minute."""
+    assert supply_almanac(999, expect=409)["code"] == "entry_stranded"
+    assert minutes_of(call("GET", "/nights/2020-12-31")) == {"idle": DAY}
+    supply_almanac(1000)
+    assert minutes_of(call("GET", "/nights/2020-01-02")) == {"calibration": 1000}
+
+
 def main():
     servers = [
         subprocess.Popen(
@@ -150,6 +158,7 @@ def main():
         assert len(call("GET", "/semesters/2020/almanac")["nights"]) == 366
         assert len(timed("a page of the log", lambda: call("GET", "/log"))["items"]) == 100
         timed("a page of charges", lambda: call("GET", "/programs/program-0/charges"))
+        timed("shortening every night, twice", shorten_every_night)
     finally:
         for server in servers:
             server.terminate()
