@@ -38,8 +38,11 @@ SPEC.md is a short brief. Each of these was decided, and a different answer woul
 - A partner that has no share of a later semester keeps its balance, and its place in the order.
 - Amounts are kept to 0.01. A calibration's odd hundredths go to the first programs by id. A partner's go by largest remainder, and then by id.
 
+**What an astronomer can work out**
+- Their charges show the entries' ids, whose gaps count the log's other entries. They also show how many minutes an entry lost, though not to what, and roughly how many programs shared a calibration.
+
 **Setting up**
 - A semester has up to 366 nights and 100 partners, and can't overlap another. Its terms can't be changed, but it can be deleted, with its almanac, while it has no programs and no entry needs its nights.
 - A night lasts at most 24 hours, has at most 10 spans of moonlight, and can't overlap another. Its dusk, in UTC, is on its date or on the day before or after.
 - A program's partners must have shares of its semester. Changing its shares also redivides what it has already been charged. It has at most 200 astronomers, and can't be deleted while the log names it.
-- An account can't be deleted or given another role. To shut someone out, issue them a new token and throw it away.
+- An account can't be deleted or given another role. To shut someone out, issue them a new token and throw it away. That doesn't end `ADMIN_TOKEN`, which has to be changed in the settings.

@@ -52,7 +52,7 @@ Each role can also do what's listed above it. Lists are paged by `limit` and `af
 | director | `GET /accounts`, `POST /accounts`, `POST /accounts/:id/token` | A new token ends the last one |
 | | `PUT /partners/:id` | Adds or renames a partner |
 | | `POST /semesters`, `DELETE /semesters/:id` | |
-| | `POST /semesters/:id/almanac` | Adds or corrects nights |
+| | `POST /semesters/:id/almanac` | Adds or corrects nights. It can't leave a log entry in no night |
 | | `POST /semesters/:id/programs`, `PUT /programs/:id`, `DELETE /programs/:id` | `PUT` takes the same body without its `id` |
 | | `GET /semesters/:id/standings` | Partners' balances through that semester, in order of priority for the next |
 
@@ -74,10 +74,26 @@ Where entries overlap, the minute goes to the one that's highest here. The last 
 - A minute costs 1 if the almanac has the moon up, and otherwise the moonless weight.
 - The bills add up to the charged categories, and each of a calibration's programs pays within 0.01 of an equal part.
 
-**Proved,** for any amounts and shares (src/balances.stet):
-- Dividing time among partners keeps its total, and gives each its percent to within 0.01 for each program or semester.
-- Every partner with a share is listed, and none comes after one that's owed less.
+**Proved,** as long as observations, setup and calibrations don't overlap, and no two interruptions start together. The database refuses any other log.
+- Each category has exactly the minutes that the table above gives it, at what they cost.
+- The bill for a program's entry has exactly the minutes that the entry had the telescope, and their cost.
 
-**Checked by the database at each commit:** shares add up to 100, a night's minutes add up to its length, its charges add up to its charged categories, and weather and faults name no program.
+**Proved,** for any bills (src/books.stet): each of an entry's programs gets a charge with that bill's minutes and its own part of the amount, and no other program gets one.
 
-**Only tested:** finding a night's entries, storing its bills against the right programs, settling again after a correction, adding up nights for the standings and for what a program has left, and who may use each route. Which of the categories a minute is labeled with is only tested too. The tests compare the server with a plain model, race its callers, and retry through crashes and lost replies. test/largest.py runs two real copies on the largest almanac and a full night.
+**Proved,** for any amounts and shares (src/balances.stet and src/standings.stet):
+- The standings list just the partners that have a share, each of them once. Priority 1 is owed the most, and ties go by id.
+- What a partner was entitled to and what it used are its percents, to within 0.01 for each semester or program, and its balance is the difference. That holds for `running` and for `this_semester`.
+- The partners' running figures add up to all of the usable time, and to all of the charges.
+
+**Where the proofs stop.** They start from the rows that SQL returned, and end at the values that are handed to SQL or written as JSON. They say nothing about a call that panics.
+
+**Checked by the database at each commit,** whoever writes:
+- Shares add up to 100, a night's minutes add up to its length, and its charges add up to its charged categories. Weather and faults name no program.
+- A night's totals were written after the last change to its entries, their programs, its row of the almanac or its semester's weight. So a route can't forget to settle, or settle too soon. The database doesn't work the figures out itself, so it would accept wrong ones that add up.
+- Moving or deleting a night leaves each of its entries in some night.
+
+**Only tested:** finding a night's entries, storing its totals and charges, who gets an odd hundredth, which nights and semesters count for the standings, adding up nights for those and for what a program has left, refusing a new entry that's in no night, and who may see or do what.
+- The server is compared with a plain model, on each night's books, each program's charges and each semester's standings. That has up to three semesters with generated terms, and a clock that moves through their nights.
+- Other tests race its callers, retry through crashes and lost replies, and search for a request that gets a 500.
+- Each route is tried by each role. Three scenes check that an astronomer's replies are the same whether or not another program exists, and whichever program interrupted them or shared their calibration. NOTES.md says what they can still work out.
+- test/largest.py runs two real copies on the largest almanac and a full night.
