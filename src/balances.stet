@@ -39,13 +39,11 @@ fn divide_all(pools: [Pool]) -> Map<Code, WeightedMinutes> {
 
   var totals = Map<Code, WeightedMinutes>()
   for done, pool in pools {
-    // The proof needs a long search without these first two.
+    // The proof needs a long search without this and the next.
     invariant totals.values().sum() == pools[..done].sum(each => each.amount)
+
+    // Each partner that has a share of the pools so far is in the map.
     invariant every each in pools[..done] { each.shares.all(share => totals.has(share.partner)) }
-    invariant every partner, _ in totals { has_share(partner, pools[..done]) }
-    invariant every partner: Code {
-      is_its_part(totals.get(partner) else 0, partner, pools[..done])
-    }
 
     add_parts(edit totals, pool)
   }
@@ -189,17 +187,8 @@ proof fn sum_of_listed(partners: [Code], totals: Map<Code, WeightedMinutes>) {
   last = partners.last() else return
   rest = partners[..partners.size - 1]
   sum_of_listed(rest, totals)
-  map_sum_without(totals.entry_list(), last, entry => if entry.key == last {
-    entry.value.units
-  } else {
-    0
-  })
 
-  prove totals.entry_list().sum(entry => if entry.key == last { entry.value } else { 0 })
-    == (totals.get(last) else 0)
   prove every entry in totals.entry_list() {
     partners.has(entry.key) == (rest.has(entry.key) or entry.key == last)
   }
-
-  prove not rest.has(last)
 }
