@@ -85,7 +85,7 @@ Where entries overlap, the minute goes to the one that's highest here. The last 
 - What a partner was entitled to and what it used are its percents, to within 0.01 for each semester or program, and its balance is the difference. That holds for `running` and for `this_semester`.
 - The partners' running figures add up to all of the usable time, and to all of the charges.
 
-**Where the proofs stop.** They start from the rows that SQL returned, and end at the values that are handed to SQL or written as JSON. They say nothing about a call that panics.
+**Where the proofs stop.** They're about `account_for`, `charges_of` and `standings_of`, and say nothing of a call that panics. The SQL and the few lines that feed those functions, and that store or send their answers, are only tested.
 
 **Checked by the database at each commit,** whoever writes:
 - Shares add up to 100, a night's minutes add up to its length, and its charges add up to its charged categories. Weather and faults name no program.
