@@ -58,6 +58,35 @@ test "only the director hands out tokens, and a new token ends the last one" {
   })
 }
 
+// Sends a request whose body takes a second. Meanwhile the director ends the sender's token.
+fn send_while_shut_out(person: Person, method: Str, path: Str, body: Str = "\{}") -> Reply {
+  replies = tasks.map_index(2, at => {
+    if at == 0 {
+      return person.client.with_slow_body(1s).call(method, path, body)
+    }
+
+    wait(200ms)
+    director().post("/accounts/{person.id}/token", "")
+  })
+
+  expect replies[1].status() == 201
+  replies[0]
+}
+
+test "someone who is shut out can't finish a request that they had begun" {
+  with_server(() => {
+    olga = set_up_observatory()
+    (dan, omar) = (add_person("dan", :director), add_person("omar", :operator))
+    expect send_while_shut_out(dan, "POST", "/accounts/{dan.id}/token").status() == 401
+
+    cloud = report(:weather, "01 21:00", "01 22:00")
+    expect send_while_shut_out(omar, "POST", "/log", cloud).status() == 401
+    expect olga.get("/log").int_at("items.size") == 0
+
+    expect send_while_shut_out(add_person("ann", :astronomer), "GET", "/programs").status() == 401
+  })
+}
+
 test "the director can look up accounts, without their tokens" {
   with_server(() => {
     olga = add_person("olga", :operator)
