@@ -9,3 +9,7 @@ limits src/main.stet
   only src/access may use server/tables
   only src/books may use src/access.books
   nobody may use db.unchecked
+
+  // The library's callers go by a token that was looked up before the request's body arrived, and
+  // that may have been ended since. A route takes one of src/access's instead.
+  nobody may use http.SignedIn.admit, http.MaybeStaff.admit, http.Staff.admit, verbs.HasRole.admit
