@@ -20,6 +20,7 @@ SPEC.md is a short brief. Each of these was decided, and a different answer woul
 6. The charges always agree with the log and the almanac as they now stand, whatever was corrected, retried or sent at the same time.
 7. An astronomer sees only their own programs, and only the director sees the standings or hands out time.
 8. No change leaves a log entry without a minute in some night of the almanac.
+9. Once a token has been replaced, nothing more is begun with it, even for a request that had partly arrived. Only a transaction that was already running may finish.
 
 ## Other rules
 **The log**

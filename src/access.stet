@@ -1,51 +1,89 @@
 // Who is calling, and which rows they may reach. A statement takes each table from one of these
 // functions, and each function asks for the caller that it's meant for.
 
+import error
 import json { Json }
 import keys
 import sql { Row }
 import server/auth
-import server/http { MaybeStaff, SignedIn, Staff }
+import server/db { Tx }
+import server/http { SignedIn }
 import server/row_ids
 import server/tables
 import server/verbs
 
 // ## Callers
 
-// In order of rank, since the library knows a role by its number. Operators and directors are
-// Staff.
+// In order of rank, since the library knows a role by its number.
 pub type Role = astronomer | operator | director
 pub Role is Json
 pub Role is Row
 
-const director_rank = 2
-expect director_rank == Int(Role.director)
-
-pub type Director = verbs.HasRole<Text, director_rank>
+// An account, and the hash of the token that was sent for it. That's none for ADMIN_TOKEN.
+pub type Bearer { account: Int, token_hash: [u8; 32]? }
 
 // The first migration adds this account, which is a director's.
-const admin_id: Str = "1"
+const admin = Bearer { account: 1, token_hash: none }
 
 data TokenOwner is Row { id: Int, role: Role }
 
 // The admin's token is a setting. Every other is stored, as its hash.
-pub fn sign_in(request: http.SignInRequest, admin_token: keys.Key) -> auth.SignIn<Text> {
+pub fn sign_in(request: http.SignInRequest, admin_token: keys.Key) -> auth.SignIn<Bearer> {
   proof = auth.verify_key("ADMIN_TOKEN", request.bearer(), admin_token) catch e {
     return auth.key_unavailable(e)
   }
 
   if proof is not none {
-    return auth.by_proof_lookup(proof, _ => :found(copy admin_id, director_rank))
+    return auth.by_proof_lookup_with_id(proof, _ => :found(admin, Int(Role.director)), account_id)
   }
 
-  auth.by_hash(request.bearer(), hash => {
-    owner = Accounts.whole().find_by_token<TokenOwner>("token_hash", hash) else return :unknown
-    :found("{owner.id}", Int(owner.role))
-  })
+  auth.by_hash_with_id(request.bearer(), find_bearer, account_id)
 }
 
-pub fn account_id(caller_id: Str) -> Int {
-  caller_id.to_int() else panic("sign_in names a caller by their account's id")
+fn find_bearer(take hash: [u8; 32]) -> auth.LookupResult<Bearer> {
+  owner = Accounts.whole().find_by_token<TokenOwner>("token_hash", hash) else return :unknown
+  :found(Bearer { account: owner.id, token_hash: hash }, Int(owner.role))
+}
+
+fn account_id(bearer: Bearer) -> Text { "{bearer.account}" }
+
+// Someone whose token still works in the handler's own transaction. `sign_in` runs before the body
+// has arrived, and a token can be ended in between.
+pub check User { pub readonly account: Int, is_staff: Bool }
+
+fn current_user(by: SignedIn<Bearer>, edit tx: Tx) -> User {
+  if by.id.token_hash is some(hash)
+      and tx.one<Int>("select id from {Accounts.rows()} where token_hash = {hash}") is none {
+    fail error.new(401, "That token has been replaced.")
+  }
+
+  User { account: by.id.account, is_staff: by.role >= Int(Role.operator) }
+}
+
+pub User is verbs.Caller<Bearer> {
+  checks = ["current token"]
+  fn admit(take by: SignedIn<Bearer>, _: (), edit tx: Tx) -> User { current_user(by, edit tx) }
+}
+
+// An operator or a director.
+pub check Staff { pub readonly user: User }
+
+pub Staff is verbs.Caller<Bearer> {
+  checks = ["current token"]
+  role = Int(Role.operator)
+  fn admit(take by: SignedIn<Bearer>, _: (), edit tx: Tx) -> Staff {
+    Staff { user: current_user(by, edit tx) }
+  }
+}
+
+pub check Director { pub readonly user: User }
+
+pub Director is verbs.Caller<Bearer> {
+  checks = ["current token"]
+  role = Int(Role.director)
+  fn admit(take by: SignedIn<Bearer>, _: (), edit tx: Tx) -> Director {
+    Director { user: current_user(by, edit tx) }
+  }
 }
 
 // ## Tables
@@ -60,7 +98,7 @@ pub fn accounts(_: Director) -> Table<Accounts> { Accounts.rows() }
 pub type Partners {}
 Partners is tables.Shared { name = "partner" }
 
-pub fn partners(_: SignedIn<Text>) -> sql.Rows<Partners> { Partners.rows().read_only() }
+pub fn partners(_: User) -> sql.Rows<Partners> { Partners.rows().read_only() }
 pub fn editable_partners(_: Director) -> Table<Partners> { Partners.rows() }
 
 pub type Semesters {}
@@ -71,15 +109,13 @@ pub Semesters is row_ids.Table {
   fn column() -> row_ids.Column { Semesters.whole().ids_in("id") }
 }
 
-pub fn semesters(_: SignedIn<Text>) -> sql.Rows<Semesters> { Semesters.rows().read_only() }
+pub fn semesters(_: User) -> sql.Rows<Semesters> { Semesters.rows().read_only() }
 pub fn editable_semesters(_: Director) -> Table<Semesters> { Semesters.rows() }
 
 pub type SemesterShares {}
 SemesterShares is tables.Shared { name = "semester_share" }
 
-pub fn semester_shares(_: SignedIn<Text>) -> sql.Rows<SemesterShares> {
-  SemesterShares.rows().read_only()
-}
+pub fn semester_shares(_: User) -> sql.Rows<SemesterShares> { SemesterShares.rows().read_only() }
 
 pub fn editable_semester_shares(_: Director) -> Table<SemesterShares> { SemesterShares.rows() }
 
@@ -95,12 +131,13 @@ pub Programs is row_ids.Table {
 }
 
 // Operators and directors see every program, and an astronomer only those whose team they're on.
-pub fn visible_programs(user: MaybeStaff<Text>) -> sql.Rows<Programs> {
-  if user.staff is not none { return Programs.rows().read_only() }
+pub fn visible_programs(user: User) -> sql.Rows<Programs> {
+  if user.is_staff { return Programs.rows().read_only() }
 
-  me = account_id(user.caller.id)
   Programs.rows()
-    .where("id in (select team.program from {Teams.rows()} team where team.account = {me})")
+    .where(
+      "id in (select team.program from {Teams.rows()} team where team.account = {user.account})"
+    )
     .read_only()
 }
 
@@ -109,7 +146,7 @@ pub fn editable_programs(_: Director) -> Table<Programs> { Programs.rows() }
 pub type ProgramShares {}
 ProgramShares is tables.Shared { name = "program_share" }
 
-pub fn visible_program_shares(user: MaybeStaff<Text>) -> sql.Rows<ProgramShares> {
+pub fn visible_program_shares(user: User) -> sql.Rows<ProgramShares> {
   ProgramShares.rows().where("program in (select p.id from {visible_programs(user)} p)").read_only()
 }
 
@@ -118,7 +155,7 @@ pub fn editable_program_shares(_: Director) -> Table<ProgramShares> { ProgramSha
 pub type Teams {}
 Teams is tables.Shared { name = "team_member" }
 
-pub fn visible_teams(user: MaybeStaff<Text>) -> sql.Rows<Teams> {
+pub fn visible_teams(user: User) -> sql.Rows<Teams> {
   Teams.rows().where("program in (select p.id from {visible_programs(user)} p)").read_only()
 }
 
@@ -131,39 +168,39 @@ Nights is tables.Shared {
   fixed = ["semester"]
 }
 
-pub fn nights(_: SignedIn<Text>) -> sql.Rows<Nights> { Nights.rows().read_only() }
-pub fn nights_for_staff(_: Staff<Text>) -> sql.Rows<Nights> { Nights.rows().read_only() }
+pub fn nights(_: User) -> sql.Rows<Nights> { Nights.rows().read_only() }
+pub fn nights_for_staff(_: Staff) -> sql.Rows<Nights> { Nights.rows().read_only() }
 pub fn editable_nights(_: Director) -> Table<Nights> { Nights.rows() }
 
 pub type Entries {}
 Entries is tables.Shared { name = "entry" }
 
-pub fn entries(_: Staff<Text>) -> Table<Entries> { Entries.rows() }
+pub fn entries(_: Staff) -> Table<Entries> { Entries.rows() }
 
 pub type EntryPrograms {}
 EntryPrograms is tables.Shared { name = "entry_program" }
 
-pub fn entry_programs(_: Staff<Text>) -> Table<EntryPrograms> { EntryPrograms.rows() }
+pub fn entry_programs(_: Staff) -> Table<EntryPrograms> { EntryPrograms.rows() }
 pub fn logged_programs(_: Director) -> sql.Rows<EntryPrograms> { EntryPrograms.rows().read_only() }
 
 pub type NightTotals {}
 NightTotals is tables.Shared { name = "night_total" }
 
-pub fn night_totals(_: Staff<Text>) -> sql.Rows<NightTotals> { NightTotals.rows().read_only() }
+pub fn night_totals(_: Staff) -> sql.Rows<NightTotals> { NightTotals.rows().read_only() }
 pub fn audited_totals(_: Director) -> sql.Rows<NightTotals> { NightTotals.rows().read_only() }
 
 pub type Charges {}
 Charges is tables.Shared { name = "charge" }
 
-pub fn all_charges(_: Staff<Text>) -> sql.Rows<Charges> { Charges.rows().read_only() }
+pub fn all_charges(_: Staff) -> sql.Rows<Charges> { Charges.rows().read_only() }
 pub fn audited_charges(_: Director) -> sql.Rows<Charges> { Charges.rows().read_only() }
 
-pub fn visible_charges(user: MaybeStaff<Text>) -> sql.Rows<Charges> {
+pub fn visible_charges(user: User) -> sql.Rows<Charges> {
   Charges.rows().where("program in (select p.id from {visible_programs(user)} p)").read_only()
 }
 
 // The log's entries that those charges are for.
-pub fn charged_entries(user: MaybeStaff<Text>) -> sql.Rows<Entries> {
+pub fn charged_entries(user: User) -> sql.Rows<Entries> {
   Entries.rows().where("id in (select c.entry from {visible_charges(user)} c)").read_only()
 }
 

@@ -7,11 +7,11 @@ import server/http { Created }
 import server/owned
 import server/row
 import server/verbs { Verbs }
-import ./access { Director, Role }
+import ./access { Bearer, Director, Role }
 import ./names { Name }
 
-pub fn add_routes(edit router: http.Router<Text>) {
-  router.read("GET /accounts", list_accounts)
+pub fn add_routes(edit router: http.Router<Bearer>) {
+  router.query("GET /accounts", list_accounts)
   router.change("POST /accounts", add_account)
 
   // A token is never stored, so a retry can't be sent the same one. It gets a new one.
@@ -20,8 +20,8 @@ pub fn add_routes(edit router: http.Router<Text>) {
 
 data Account is Json, Row { id: Int, name: Name, role: Role }
 
-fn list_accounts(director: Director, paging: owned.Wanted<100>) -> Page<Account> {
-  db.page<Account>(access.accounts(director), "id", paging.page())
+fn list_accounts(director: Director, edit tx: Tx, paging: owned.Wanted<100>) -> Page<Account> {
+  tx.page<Account>(access.accounts(director), "id", paging.page())
 }
 
 data NewAccount is Json { name: Name, role: Role }

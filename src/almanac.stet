@@ -4,16 +4,16 @@ import json { Json }
 import sql { Row }
 import time { Date }
 import server/db { Tx }
-import server/http { SignedIn }
+import server/http
 import server/verbs { Verbs }
-import ./access { Director }
+import ./access { Bearer, Director, User }
 import ./books
 import ./minutes { Minute }
 import ./names { Code }
 import ./semesters { max_nights }
 import ./sky { Moonlight, Night }
 
-pub fn add_routes(edit router: http.Router<Text>) {
+pub fn add_routes(edit router: http.Router<Bearer>) {
   router.query("GET /semesters/:semester/almanac", show_almanac)
   router.with(http.Options { max_body: 1 << 20 }, group => {
     group.change("POST /semesters/:semester/almanac", supply_almanac)
@@ -45,7 +45,7 @@ type Nights = List<Night>
 
 data Almanac is Json { nights: Nights }
 
-fn show_almanac(user: SignedIn<Text>, edit tx: Tx, semester: Code) -> Almanac {
+fn show_almanac(user: User, edit tx: Tx, semester: Code) -> Almanac {
   _ = error.found(semesters.find(user, edit tx, semester))
   rows = tx.all<NightRow>(
     "select * from {access.nights(user)} where semester = {semester} order by date"
@@ -55,7 +55,7 @@ fn show_almanac(user: SignedIn<Text>, edit tx: Tx, semester: Code) -> Almanac {
 
 // Adds nights, or corrects them. The semester's other nights stay as they are.
 fn supply_almanac(director: Director, edit tx: Tx, semester: Code, almanac: Almanac) {
-  terms = error.found(semesters.find(director.caller, edit tx, semester))
+  terms = error.found(semesters.find(director.user, edit tx, semester))
   for at, night in almanac.nights {
     if not (terms.first_night <= night.date <= terms.last_night) {
       fail error.conflict("nights[{at}] isn't in the semester.", code: "outside_semester")

@@ -4,18 +4,18 @@ import json { Json }
 import sql { Row }
 import time { Date }
 import server/db { Page, Tx }
-import server/http { Created, Staff }
+import server/http { Created }
 import server/owned
 import server/row
 import server/verbs { Verbs }
-import ./access
+import ./access { Bearer, Staff }
 import ./books
 import ./entries { Kind }
 import ./minutes { Minute, Span, minutes_per_day }
 import ./names { Code }
 
-pub fn add_routes(edit router: http.Router<Text>) {
-  router.read("GET /log", list_entries)
+pub fn add_routes(edit router: http.Router<Bearer>) {
+  router.query("GET /log", list_entries)
   router.change("POST /log", add_entry)
   router.change("PUT /log/:id", correct_entry)
   router.change("DELETE /log/:id", delete_entry)
@@ -35,7 +35,12 @@ data Logged is Json, Row {
 
 data Filter is http.Query { from: Minute? = none, to: Minute? = none }
 
-fn list_entries(staff: Staff<Text>, filter: Filter, paging: owned.Wanted<100>) -> Page<Logged> {
+fn list_entries(
+  staff: Staff,
+  edit tx: Tx,
+  filter: Filter,
+  paging: owned.Wanted<100>,
+) -> Page<Logged> {
   var rows: sql.Rows<Logged> = """
     select id, kind, starts_at, ends_at, note, logged_by, array(
       select program from {access.entry_programs(staff)} where entry_program.entry = entry.id
@@ -44,7 +49,7 @@ fn list_entries(staff: Staff<Text>, filter: Filter, paging: owned.Wanted<100>) -
     """
   if filter.from is some(from) { rows = rows.where("ends_at > {from}") }
   if filter.to is some(to) { rows = rows.where("starts_at < {to}") }
-  db.page<Logged>(rows, "starts_at, id", paging.page())
+  tx.page<Logged>(rows, "starts_at, id", paging.page())
 }
 
 // ## Writing
@@ -86,12 +91,12 @@ fn Report.checked_span(self, now: Moment) -> Span {
 
 data Added is Json { id: Int }
 
-fn add_entry(staff: Staff<Text>, edit tx: Tx, report: Report) -> Created<Added> {
+fn add_entry(staff: Staff, edit tx: Tx, report: Report) -> Created<Added> {
   span = report.checked_span(Clock.now())
   nights = nights_to_log(edit tx, span)
   id = row.required(tx.execute_one<Int>("""
     insert into {access.entries(staff)} (kind, starts_at, ends_at, note, logged_by)
-    values ({report.kind}, {span.starts_at}, {span.ends_at}, {report.note}, {access.account_id(staff.id)})
+    values ({report.kind}, {span.starts_at}, {span.ends_at}, {report.note}, {staff.user.account})
     returning id
     """))
 
@@ -100,14 +105,14 @@ fn add_entry(staff: Staff<Text>, edit tx: Tx, report: Report) -> Created<Added> 
   Created(Added { id })
 }
 
-fn correct_entry(staff: Staff<Text>, edit tx: Tx, id: Int, report: Report) {
+fn correct_entry(staff: Staff, edit tx: Tx, id: Int, report: Report) {
   span = report.checked_span(Clock.now())
   before = error.found(tx.one<Span>("select * from {access.entries(staff)} where id = {id}"))
   nights = books.nights_in(edit tx, before) + nights_to_log(edit tx, span)
   tx.execute("""
     update {access.entries(staff)}
     set kind = {report.kind}, starts_at = {span.starts_at}, ends_at = {span.ends_at},
-      note = {report.note}, logged_by = {access.account_id(staff.id)}
+      note = {report.note}, logged_by = {staff.user.account}
     where id = {id}
     """)
 
@@ -116,7 +121,7 @@ fn correct_entry(staff: Staff<Text>, edit tx: Tx, id: Int, report: Report) {
   books.settle(edit tx, nights)
 }
 
-fn delete_entry(staff: Staff<Text>, edit tx: Tx, id: Int) {
+fn delete_entry(staff: Staff, edit tx: Tx, id: Int) {
   span = error.found(
     tx.execute_one<Span>("delete from {access.entries(staff)} where id = {id} returning *")
   )
@@ -136,7 +141,7 @@ fn nights_to_log(edit tx: Tx, span: Span) -> List<Date> {
 
 data EntryProgram is Row { entry: Int, program: Code }
 
-fn add_programs(staff: Staff<Text>, edit tx: Tx, entry: Int, programs: [Code]) {
+fn add_programs(staff: Staff, edit tx: Tx, entry: Int, programs: [Code]) {
   rows = programs.map(program => EntryProgram { entry, program })
   _ = tx.insert_all(access.entry_programs(staff), rows)
 }

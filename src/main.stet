@@ -9,7 +9,7 @@ import system
 import server/config
 import server/db { Db, Tx }
 import server/http
-import ./access { Role }
+import ./access { Bearer, Role }
 import ./accounts
 import ./almanac
 import ./database
@@ -21,7 +21,7 @@ import ./refusals
 import ./semesters
 import ./standings
 
-fn add_routes(edit router: http.Router<Text>) {
+fn add_routes(edit router: http.Router<Bearer>) {
   accounts.add_routes(edit router)
   partners.add_routes(edit router)
   semesters.add_routes(edit router)
@@ -43,7 +43,7 @@ fn main() {
     fail config.invalid("ADMIN_TOKEN", "it's under 16 bytes, so it could be guessed")
   }
 
-  http_config = http.Config { max_body: 65_536, staff_role: Int(Role.operator) }
+  http_config = http.Config { max_body: 65_536 }
 
   // Check the settings first, since a migration can't be undone.
   http_config.validate(host)

@@ -757,6 +757,21 @@ test "when a night is moved as an entry is logged in it, one of them is refused"
   })
 }
 
+test "a director who renews their token as they're shut out stays out" {
+  with_server(() => {
+    dan = add_person("dan", :director)
+    senders = [director(), dan.client]
+    replies = simulate(only: [], () => {
+      tasks.map_index(2, at => senders[at].post("/accounts/{dan.id}/token", ""))
+    })
+
+    expect replies[0].status() == 201
+    if replies[1].status() != 401 {
+      expect with_token("dan", replies[1].text_at("token")).get("/accounts").status() == 401
+    }
+  })
+}
+
 test "an entry that's sent again is charged once, whatever went wrong the first time" {
   set_time_limit(5m)
   with_server(() => {

@@ -5,15 +5,17 @@ import json { Json }
 import sql { Row }
 import time { Date }
 import server/db { Tx }
-import server/http { Staff }
+import server/http
 import server/verbs { Verbs }
-import ./access
+import ./access { Bearer, Staff }
 import ./ledger { Total }
 import ./minutes { Minute }
 import ./names { Code }
 import ./weights { WeightedMinutes }
 
-pub fn add_routes(edit router: http.Router<Text>) { router.query("GET /nights/:date", show_night) }
+pub fn add_routes(edit router: http.Router<Bearer>) {
+  router.query("GET /nights/:date", show_night)
+}
 
 data Heading is Json, Row { date: Date, semester: Code, dusk: Minute, dawn: Minute }
 data ProgramCharge is Json, Row { program: Code, amount: WeightedMinutes }
@@ -24,7 +26,7 @@ data NightReport is Json {
   charges: List<ProgramCharge>,
 }
 
-fn show_night(staff: Staff<Text>, edit tx: Tx, date: Date) -> NightReport {
+fn show_night(staff: Staff, edit tx: Tx, date: Date) -> NightReport {
   heading = tx.one<Heading>("select * from {access.nights_for_staff(staff)} where date = {date}")
   totals = tx.all<Total>("select * from {access.night_totals(staff)} where night = {date}")
   NightReport {

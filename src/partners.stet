@@ -2,21 +2,21 @@
 import json { Json }
 import sql { Row }
 import server/db { Page, Tx }
-import server/http { SignedIn }
+import server/http
 import server/owned
 import server/verbs { Verbs }
-import ./access { Director }
+import ./access { Bearer, Director, User }
 import ./names { Code, Name }
 
-pub fn add_routes(edit router: http.Router<Text>) {
-  router.read("GET /partners", list_partners)
+pub fn add_routes(edit router: http.Router<Bearer>) {
+  router.query("GET /partners", list_partners)
   router.change("PUT /partners/:id", put_partner)
 }
 
 data Partner is Json, Row { id: Code, name: Name }
 
-fn list_partners(user: SignedIn<Text>, paging: owned.Wanted<100>) -> Page<Partner> {
-  db.page<Partner>(access.partners(user), "id", paging.page())
+fn list_partners(user: User, edit tx: Tx, paging: owned.Wanted<100>) -> Page<Partner> {
+  tx.page<Partner>(access.partners(user), "id", paging.page())
 }
 
 data Details is Json { name: Name }

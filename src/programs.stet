@@ -5,12 +5,12 @@ import json { Json }
 import sql { Row }
 import time { Date }
 import server/db { Page, Tx }
-import server/http { Created, MaybeStaff }
+import server/http { Created }
 import server/owned
 import server/row
 import server/row_ids { Id }
 import server/verbs { Verbs }
-import ./access { Director, Programs }
+import ./access { Bearer, Director, Programs, User }
 import ./entries { Kind }
 import ./minutes { Minute }
 import ./names { Code, Name }
@@ -18,8 +18,8 @@ import ./semesters
 import ./shares { Share, Shares }
 import ./weights { WeightedMinutes }
 
-pub fn add_routes(edit router: http.Router<Text>) {
-  router.read("GET /programs", list_programs)
+pub fn add_routes(edit router: http.Router<Bearer>) {
+  router.query("GET /programs", list_programs)
   router.query("GET /programs/:id", show_program)
   router.query("GET /programs/:id/charges", list_charges)
   router.change("POST /semesters/:semester/programs", add_program)
@@ -39,7 +39,7 @@ data Summary is Json, Row {
   remaining: WeightedMinutes,
 }
 
-fn summaries(user: MaybeStaff<Text>) -> sql.Rows<Summary> {
+fn summaries(user: User) -> sql.Rows<Summary> {
   """
     select id, semester, title, allocation, charged, allocation - charged as remaining
     from {access.visible_programs(user)}, lateral (
@@ -51,18 +51,19 @@ fn summaries(user: MaybeStaff<Text>) -> sql.Rows<Summary> {
 data Filter is http.Query { semester: Code? = none }
 
 fn list_programs(
-  user: MaybeStaff<Text>,
+  user: User,
+  edit tx: Tx,
   filter: Filter,
   paging: owned.Wanted<100>,
 ) -> Page<Summary> {
   var rows = summaries(user)
   if filter.semester is some(semester) { rows = rows.where("semester = {semester}") }
-  db.page<Summary>(rows, "id", paging.page())
+  tx.page<Summary>(rows, "id", paging.page())
 }
 
 data Program is Json { summary: format.Flat<Summary>, shares: List<Share>, astronomers: List<Int> }
 
-fn show_program(user: MaybeStaff<Text>, edit tx: Tx, id: Code) -> Program {
+fn show_program(user: User, edit tx: Tx, id: Code) -> Program {
   Program {
     summary: format.Flat(error.found(tx.find<Summary>(summaries(user), id))),
     shares: tx.all<Share>(
@@ -85,12 +86,7 @@ data Charge is Json, Row {
   amount: WeightedMinutes,
 }
 
-fn list_charges(
-  user: MaybeStaff<Text>,
-  edit tx: Tx,
-  id: Code,
-  paging: owned.Wanted<100>,
-) -> Page<Charge> {
+fn list_charges(user: User, edit tx: Tx, id: Code, paging: owned.Wanted<100>) -> Page<Charge> {
   _ = error.found(tx.one<Text>("select id from {access.visible_programs(user)} where id = {id}"))
   rows: sql.Rows<Charge> = """
     select night, charge.entry, kind, starts_at, ends_at, minutes, amount
@@ -111,7 +107,7 @@ data NewProgram is Json { id: Code, grant: format.Flat<Grant> }
 data Added is Json, Row { id: Id<Programs> }
 
 fn add_program(director: Director, edit tx: Tx, semester: Code, new: NewProgram) -> Created<Added> {
-  _ = error.found(semesters.find(director.caller, edit tx, semester))
+  _ = error.found(semesters.find(director.user, edit tx, semester))
   grant = new.grant.value
   added = row.required(tx.execute_one<Added>("""
     insert into {access.editable_programs(director)} (id, semester, title, allocation)

@@ -5,17 +5,17 @@ import json { Json }
 import sql { Row }
 import time { Date }
 import server/db { Page, Tx }
-import server/http { Created, SignedIn }
+import server/http { Created }
 import server/owned
 import server/row
 import server/row_ids { Id }
 import server/verbs { Verbs }
-import ./access { Director, Semesters }
+import ./access { Bearer, Director, Semesters, User }
 import ./names { Code }
 import ./shares { Share, Shares }
 import ./weights { Weight }
 
-pub fn add_routes(edit router: http.Router<Text>) {
+pub fn add_routes(edit router: http.Router<Bearer>) {
   router.query("GET /semesters", list_semesters)
   router.query("GET /semesters/:id", show_semester)
   router.change("POST /semesters", add_semester)
@@ -33,22 +33,22 @@ pub Semester is Row
 
 data Terms is Json { semester: format.Flat<Semester>, shares: Shares }
 
-pub fn find(user: SignedIn<Text>, edit tx: Tx, id: Str) -> Semester? {
+pub fn find(user: User, edit tx: Tx, id: Str) -> Semester? {
   tx.find<Semester>(access.semesters(user), id)
 }
 
-pub fn shares_of(user: SignedIn<Text>, edit tx: Tx, id: Str) -> Shares {
+pub fn shares_of(user: User, edit tx: Tx, id: Str) -> Shares {
   stored = tx.all<Share>(
     "select * from {access.semester_shares(user)} where semester = {id} order by partner"
   )
   Shares.of(stored) else panic("the database keeps a semester's shares whole")
 }
 
-fn list_semesters(user: SignedIn<Text>, edit tx: Tx, paging: owned.Wanted<100>) -> Page<Semester> {
+fn list_semesters(user: User, edit tx: Tx, paging: owned.Wanted<100>) -> Page<Semester> {
   tx.page<Semester>(access.semesters(user), "first_night, id", paging.page())
 }
 
-fn show_semester(user: SignedIn<Text>, edit tx: Tx, id: Code) -> Terms {
+fn show_semester(user: User, edit tx: Tx, id: Code) -> Terms {
   semester = error.found(find(user, edit tx, id))
   Terms { semester: format.Flat(semester), shares: shares_of(user, edit tx, id) }
 }

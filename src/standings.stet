@@ -5,7 +5,7 @@ import sql { Row }
 import server/db { Tx }
 import server/http
 import server/verbs { Verbs }
-import ./access { Director }
+import ./access { Bearer, Director }
 import ./balances { Account, Pool, has_share, is_its_part }
 import ./ledger { Category, Total }
 import ./names { Code }
@@ -13,7 +13,7 @@ import ./semesters { Semester }
 import ./shares { Shares }
 import ./weights { WeightedMinutes }
 
-pub fn add_routes(edit router: http.Router<Text>) {
+pub fn add_routes(edit router: http.Router<Bearer>) {
   router.query("GET /semesters/:id/standings", show_standings)
 }
 
@@ -30,7 +30,7 @@ data Standing is Json { priority: Int, partner: Code, running: Figures, this_sem
 data Standings is Json { semester: Code, totals: List<Total>, partners: List<Standing> }
 
 fn show_standings(director: Director, edit tx: Tx, id: Code) -> Standings {
-  semester = error.found(semesters.find(director.caller, edit tx, id))
+  semester = error.found(semesters.find(director.user, edit tx, id))
   nights = counted_nights(director, semester, Clock.now())
   usable = usable_time(director, edit tx, semester, nights)
   charged = charged_time(director, edit tx, nights)
@@ -117,7 +117,7 @@ type CountedNights = sql.Rows<access.Nights>
 
 // Only nights that have ended count, or the rest of the almanac would look like idle time.
 fn counted_nights(director: Director, through: Semester, now: Moment) -> CountedNights {
-  access.nights(director.caller).where("date <= {through.last_night} and dawn <= {now}")
+  access.nights(director.user).where("date <= {through.last_night} and dawn <= {now}")
 }
 
 data PoolRow is Row { semester: Code, amount: WeightedMinutes, shares: json.AsText<Shares> }
@@ -148,9 +148,9 @@ fn usable_time(
         from {nights} join {access.audited_totals(director)} on night_total.night = night.date
         where night.semester = semester.id and category = any({usable})) as amount,
       to_json(array(select json_build_object('partner', partner, 'percent', percent)
-        from {access.semester_shares(director.caller)} where semester_share.semester = semester.id
+        from {access.semester_shares(director.user)} where semester_share.semester = semester.id
         order by partner)) as shares
-    from {access.semesters(director.caller)} where first_night <= {through.first_night}
+    from {access.semesters(director.user)} where first_night <= {through.first_night}
     """)
 }
 
