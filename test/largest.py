@@ -1,5 +1,6 @@
 #!/usr/bin/env python3
 """Runs two copies of the built server on one database, with racing operators and the largest inputs."""
+import contextlib
 import datetime
 import json
 import os
@@ -19,7 +20,7 @@ PROGRAMS = [f"program-{n}" for n in range(100)]
 SHARES = [{"partner": partner, "percent": 1} for partner in PARTNERS]
 
 
-def call(method, path, body=None, expect=200, copy=0):
+def call(method, path, body=None, expect=200, copy=0, timeout=60):
     request = urllib.request.Request(
         f"http://127.0.0.1:{PORTS[copy]}{path}",
         method=method,
@@ -27,7 +28,7 @@ def call(method, path, body=None, expect=200, copy=0):
         headers={"authorization": f"Bearer {TOKEN}", "content-type": "application/json"},
     )
     try:
-        reply = urllib.request.urlopen(request, timeout=60)
+        reply = urllib.request.urlopen(request, timeout=timeout)
     except urllib.error.HTTPError as refusal:
         reply = refusal
     text = reply.read()
@@ -135,7 +136,8 @@ def shorten_every_night():
     assert minutes_of(call("GET", "/nights/2020-01-02")) == {"calibration": 1000}
 
 
-def main():
+@contextlib.contextmanager
+def two_servers():
     servers = [
         subprocess.Popen(
             [os.environ["PROGRAM"]],
@@ -147,6 +149,15 @@ def main():
     try:
         for copy in range(2):
             wait_until_up(copy)
+        yield
+    finally:
+        for server in servers:
+            server.terminate()
+            server.wait()
+
+
+def main():
+    with two_servers():
         set_up()
         timed("racing operators", race)
         fault = timed("the longest fault", lambda: log("fault", 0, 366 * DAY))
@@ -159,10 +170,7 @@ def main():
         assert len(timed("a page of the log", lambda: call("GET", "/log"))["items"]) == 100
         timed("a page of charges", lambda: call("GET", "/programs/program-0/charges"))
         timed("shortening every night, twice", shorten_every_night)
-    finally:
-        for server in servers:
-            server.terminate()
-            server.wait()
 
 
-main()
+if __name__ == "__main__":
+    main()
