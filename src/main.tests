@@ -9,7 +9,9 @@ import time { Date }
 import server/access_test { Customer }
 import server/db { Schema }
 import server/request_search
-import server/scenarios { Reply, TestClient, anonymous, as_user, becomes_true, kill, start, wait }
+import server/scenarios {
+  Reply, TestClient, anonymous, as_user, becomes_true, kill, set_peer, start, wait,
+}
 import server/test_db
 import server/two_worlds
 import ./books
@@ -252,8 +254,10 @@ fn night(date: Str, dusk: Str, dawn: Str, moonlight: Str = "") -> Text {
     .finish()
 }
 
+fn almanac_of(nights: [Text]) -> Text { `{"nights":[` + nights.join(",") + "]}" }
+
 fn supply(nights: [Text], semester: Str = "2026B") -> Reply {
-  director().post("/semesters/{semester}/almanac", `{"nights":[` + nights.join(",") + "]}")
+  director().post("/semesters/{semester}/almanac", almanac_of(nights))
 }
 
 // Ten hours, of which the first four are moonlit. That's 240 + 360 × 1.5 = 780 weighted minutes.
@@ -436,6 +440,35 @@ test "work and a night may each last a whole day, and its last minute counts" {
     _ = log(olga, :observation, "05 12:00", "06 12:00", ["stars"])
     _ = log(olga, :fault, "06 11:59", "06 13:00")
     expect books_of("2026-12-05") == "observation 1439, fault 1, stars 2158.50"
+  })
+}
+
+// Settling a busy year takes about a minute, as in slow/busy_year.py. A slow database stands in for
+// that here.
+test "any change to the log or the almanac is given over a minute to settle its nights" {
+  with_server(() => {
+    olga = set_up_observatory().with_timeout(5m)
+    almanac = List.filled_by(28, n => {
+      day = (n + 1).zero_pad(2)
+      night("2026-12-{day}", "{day} 01:00", "{day} 11:00")
+    })
+
+    expect supply(almanac).status() == 204
+    fault = log(olga, :fault, "01 00:00", "29 00:00")
+    cloud = report(:weather, "01 00:00", "29 00:00")
+
+    set_peer("sql", :slow(500ms))
+    began = Clock.now()
+    change = each(0..4)
+    reply = match change {
+      0 => olga.post("/log", cloud)
+      1 => olga.put("/log/{fault}", cloud)
+      2 => olga.delete("/log/{fault}")
+      else => director().with_timeout(5m).post("/semesters/2026B/almanac", almanac_of(almanac))
+    }
+
+    expect reply.status() == if change == 0 { 201 } else { 204 }
+    expect Clock.now() - began > 1m
   })
 }
 
