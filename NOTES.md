@@ -28,6 +28,7 @@ SPEC.md is a short brief. Each of these was decided, and a different answer woul
 - An entry can't start in the future, but may end in it. It counts in every night that it reaches.
 - An entry that an earlier version left in no night stays in the log, and counts for nothing until a night reaches it. It can be corrected or deleted.
 - Work lasts at most 24 hours, and weather or a fault 366 days. A night has at most 1,000 entries, and a calibration 100 programs.
+- A change to the log or the almanac has five minutes, and rewrites about 10,000 charges a second. One that needs longer gets 503 and changes nothing, so send the almanac in parts, or log or shorten a fault in steps.
 - Of two interruptions, the one that started later gets the minutes that both cover. Two can't start in the same minute. An interruption's own setup is logged as part of it.
 - A program can only be logged on a night of its own semester.
 - An overrun isn't refused. The program's `remaining` goes below zero, and its partners are charged in full.

@@ -15,7 +15,7 @@ import ./sky { Moonlight, Night }
 
 pub fn add_routes(edit router: http.Router<Bearer>) {
   router.query("GET /semesters/:semester/almanac", show_almanac)
-  router.with(http.Options { max_body: 1 << 20 }, group => {
+  router.with(http.Options { max_body: 1 << 20, time_limit: books.time_to_settle }, group => {
     group.change("POST /semesters/:semester/almanac", supply_almanac)
   })
 }

@@ -19,6 +19,10 @@ import ./weights { Weight, WeightedMinutes }
 
 const max_entries_per_night = 1000
 
+// For each route that settles. A long fault or a new almanac can change every charge of a year,
+// which takes about a minute if its nights are full.
+pub const time_to_settle = 5m
+
 // Returns the dates of the nights that have a minute in the span.
 pub fn nights_in(edit tx: Tx, span: Span) -> List<Date> {
   tx.all<Date>("""

@@ -16,9 +16,11 @@ import ./names { Code }
 
 pub fn add_routes(edit router: http.Router<Bearer>) {
   router.query("GET /log", list_entries)
-  router.change("POST /log", add_entry)
-  router.change("PUT /log/:id", correct_entry)
-  router.change("DELETE /log/:id", delete_entry)
+  router.with(http.Options { time_limit: books.time_to_settle }, group => {
+    group.change("POST /log", add_entry)
+    group.change("PUT /log/:id", correct_entry)
+    group.change("DELETE /log/:id", delete_entry)
+  })
 }
 
 // ## Reading
