@@ -78,7 +78,7 @@ Where entries overlap, the minute goes to the one that's highest here. The last 
 - Each category has exactly the minutes that the table above gives it, at what they cost.
 - The bill for a program's entry has exactly the minutes that the entry had the telescope, and their cost.
 
-**Proved,** for any bills (src/books.stet): each of an entry's programs gets a charge with that bill's minutes and its own part of the amount, and no other program gets one.
+**Proved,** for any bills (src/books.stet): each of an entry's programs gets one charge, with that bill's minutes and its own part of the amount, and no other program gets one.
 
 **Proved,** for any amounts and shares (src/balances.stet and src/standings.stet):
 - The standings list just the partners that have a share, each of them once. Priority 1 is owed the most, and ties go by id.

@@ -115,6 +115,9 @@ fn charges_of(night: Date, semester: Code, log: [Logged], bills: [Bill]) -> List
     }
   }
 
+  // Nobody gets it twice.
+  claim result.size == log.sum(logged => logged.entry.programs.size)
+
   var charges = List<Charge>()
   for at, logged in log {
     bill = bills[at]
