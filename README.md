@@ -96,4 +96,5 @@ Where entries overlap, the minute goes to the one that's highest here. The last 
 - The server is compared with a plain model, on each night's books, each program's charges and each semester's standings. That has up to three semesters with generated terms, and a clock that moves through their nights.
 - Other tests race its callers, retry through crashes and lost replies, and search for a request that gets a 500.
 - Each route is tried by each role. Three scenes check that an astronomer's replies are the same whether or not another program exists, and whichever program interrupted them or shared their calibration. NOTES.md says what they can still work out.
-- test/largest.py runs two real copies on the largest almanac and a full night.
+- A token that's replaced is refused for a request that had partly arrived, and a director can't renew theirs as they're shut out.
+- test/largest.py runs two real copies on the largest almanac and a full night. slow/busy_year.py, which the gate doesn't run, rewrites a year of 366,000 charges.
