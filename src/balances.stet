@@ -19,7 +19,7 @@ spec fn shares_held(partner: Str, pools: [Pool]) -> Int {
   pools.sum(pool => pool.shares.count(share => share.partner == partner))
 }
 
-pub spec fn has_share(partner: Str, pools: [Pool]) -> Bool {
+spec fn has_share(partner: Str, pools: [Pool]) -> Bool {
   any pool in pools { pool.shares.any(share => share.partner == partner) }
 }
 
@@ -82,11 +82,30 @@ fn add_parts(edit totals: Map<Code, WeightedMinutes>, pool: Pool) {
   }
 }
 
-// What a partner was entitled to, which is its share of the usable time, and what it used.
-pub data Account { partner: Code, entitled: WeightedMinutes, used: WeightedMinutes }
+// A partner is entitled to its share of the usable time. `unassigned` is its share of the idle time
+// and overhead, which are usable but are charged to no program.
+pub data Account {
+  partner: Code,
+  entitled: WeightedMinutes,
+  used: WeightedMinutes,
+  unassigned: WeightedMinutes,
+}
 
 // This is positive for a surplus, and negative if the partner is owed time.
-pub fn Account.balance(self) -> WeightedMinutes { @used - @entitled }
+pub fn Account.balance(self) -> WeightedMinutes { @used + @unassigned - @entitled }
+
+spec fn owed(account: Account) -> Int {
+  account.entitled.units - account.used.units - account.unassigned.units
+}
+
+// `charged` has a pool for each program, and the others have one for each semester.
+pub data Pools { usable: List<Pool>, charged: List<Pool>, unassigned: List<Pool> }
+
+pub spec fn takes_part(partner: Str, pools: Pools) -> Bool {
+  has_share(partner, pools.usable)
+    or has_share(partner, pools.charged)
+    or has_share(partner, pools.unassigned)
+}
 
 pub spec fn lists_each_once(accounts: [Account]) -> Bool {
   every later in 0..accounts.size {
@@ -94,65 +113,61 @@ pub spec fn lists_each_once(accounts: [Account]) -> Bool {
   }
 }
 
-// Each of `usable` is a semester's usable time, and each of `charged` is a program's charges.
-pub fn accounts_of(usable: [Pool], charged: [Pool]) -> List<Account> {
+pub fn accounts_of(pools: Pools) -> List<Account> {
   claim every account in result {
-    account.entitled == (divide_all(usable).get(account.partner) else 0)
-      and account.used == (divide_all(charged).get(account.partner) else 0)
+    account.entitled == (divide_all(pools.usable).get(account.partner) else 0)
+      and account.used == (divide_all(pools.charged).get(account.partner) else 0)
+      and account.unassigned == (divide_all(pools.unassigned).get(account.partner) else 0)
   }
 
   // Nobody who has a share is left out.
   claim every partner: Code {
-    if has_share(partner, usable) or has_share(partner, charged) {
-      result.any(account => account.partner == partner)
-    }
+    if takes_part(partner, pools) { result.any(account => account.partner == partner) }
   }
 
   // Nobody else is listed, and nobody twice.
-  claim every account in result {
-    has_share(account.partner, usable) or has_share(account.partner, charged)
-  }
-
+  claim every account in result { takes_part(account.partner, pools) }
   claim lists_each_once(result)
 
   // The accounts have all of the time, and each has its own part.
-  claim result.sum(account => account.entitled) == usable.sum(pool => pool.amount)
-  claim result.sum(account => account.used) == charged.sum(pool => pool.amount)
+  claim result.sum(account => account.entitled) == pools.usable.sum(pool => pool.amount)
+  claim result.sum(account => account.used) == pools.charged.sum(pool => pool.amount)
+  claim result.sum(account => account.unassigned) == pools.unassigned.sum(pool => pool.amount)
   claim every account in result {
-    is_its_part(account.entitled, account.partner, usable)
-      and is_its_part(account.used, account.partner, charged)
+    is_its_part(account.entitled, account.partner, pools.usable)
+      and is_its_part(account.used, account.partner, pools.charged)
+      and is_its_part(account.unassigned, account.partner, pools.unassigned)
   }
 
-  (entitled, used) = (divide_all(usable), divide_all(charged))
-  partners = Set.of(entitled.keys() + used.keys()).keys()
+  entitled = divide_all(pools.usable)
+  used = divide_all(pools.charged)
+  unassigned = divide_all(pools.unassigned)
+  partners = Set.of(entitled.keys() + used.keys() + unassigned.keys()).keys()
 
   // Without these steps, the proof of the totals takes a minute.
   proof sum_of_all(partners, entitled)
   proof sum_of_all(partners, used)
-  prove every partner: Code {
-    partners.has(partner) == (has_share(partner, usable) or has_share(partner, charged))
-  }
+  proof sum_of_all(partners, unassigned)
+  prove every partner: Code { partners.has(partner) == takes_part(partner, pools) }
 
   partners.map(partner => Account {
     partner,
     entitled: entitled.get(partner) else 0,
     used: used.get(partner) else 0,
+    unassigned: unassigned.get(partner) else 0,
   })
 }
 
 pub fn by_priority(accounts: [Account]) -> List<Account> {
   claim is_permutation(result, accounts)
   claim every later in 0..result.size {
-    every earlier in 0..later {
-      result[earlier].entitled - result[earlier].used >= result[later].entitled - result[later].used
-    }
+    every earlier in 0..later { owed(result[earlier]) >= owed(result[later]) }
   }
 
   // Partners that are owed the same go in order of their ids.
   claim every later in 0..result.size {
     every earlier in 0..later {
-      if result[earlier].entitled - result[earlier].used
-          == result[later].entitled - result[later].used {
+      if owed(result[earlier]) == owed(result[later]) {
         result[earlier].partner <= result[later].partner
       }
     }

@@ -5,21 +5,31 @@ fn pool(amount: WeightedMinutes, shares: [(Code, Percent)]) -> Pool {
 }
 
 test "a joint program is divided by its own shares, to the last hundredth" {
-  accounts = accounts_of(
-    [pool(1000, [("a", 70), ("b", 20), ("c", 10)])],
-    [pool(100.01, [("a", 50), ("b", 50)]), pool(300, [("b", 100)])],
-  )
+  accounts = accounts_of(Pools {
+    usable: [pool(1000, [("a", 70), ("b", 20), ("c", 10)])],
+    charged: [pool(100.01, [("a", 50), ("b", 50)]), pool(300, [("b", 100)])],
+    unassigned: [],
+  })
+
   expect accounts.map(account => (account.partner, account.entitled, account.used))
     == [("a", 700, 50.01), ("b", 200, 350), ("c", 100, 0)]
 }
 
+test "each semester's unassigned time is divided by that semester's shares" {
+  semesters = [pool(0.01, [("a", 50), ("b", 50)]), pool(100.01, [("a", 50), ("c", 50)])]
+  accounts = accounts_of(Pools { usable: semesters, charged: [], unassigned: semesters })
+  expect accounts.map(account => (account.partner, account.unassigned, account.balance()))
+    == [("a", 50.02, 0), ("b", 0, 0), ("c", 50, 0)]
+}
+
 test "priority goes by the amount owed, and then by id" {
   accounts = [
-    Account { partner: "ahead", entitled: 10, used: 11 },
-    Account { partner: "small", entitled: 100, used: 80 },
-    Account { partner: "large", entitled: 1000, used: 950 },
-    Account { partner: "also", entitled: 20, used: 0 },
+    Account { partner: "ahead", entitled: 10, used: 11, unassigned: 0 },
+    Account { partner: "small", entitled: 100, used: 80, unassigned: 0 },
+    Account { partner: "large", entitled: 1000, used: 950, unassigned: 0 },
+    Account { partner: "idle", entitled: 1000, used: 0, unassigned: 1000 },
+    Account { partner: "also", entitled: 20, used: 0, unassigned: 0 },
   ]
   expect by_priority(accounts).map(account => account.partner)
-    == ["large", "also", "small", "ahead"]
+    == ["large", "also", "small", "idle", "ahead"]
 }

@@ -383,7 +383,8 @@ fn Tally.shown(self) -> json.Writer {
   json.object()
     .put("entitled", amount(@entitled))
     .put("used", amount(@used))
-    .put("balance", amount(@used - @entitled))
+    .put("unassigned", amount(@unassigned))
+    .put("balance", amount(@balance()))
 }
 
 fn Run.check_standings(self, through: Int) {
@@ -391,9 +392,9 @@ fn Run.check_standings(self, through: Int) {
   shown = @director.get("/semesters/{term.id}/standings")
   expect shown.json_at("totals") == totals(@model.cells(@model.counted_nights(term)))
 
-  latest = @model.tallies([term])
+  (running, latest) = (@model.tallies(@model.terms[..through + 1]), @model.tallies([term]))
   var standings = List<Text>()
-  for at, tally in @model.tallies(@model.terms[..through + 1]) {
+  for at, tally in running {
     var standing = json.object()
       .put("priority", at + 1)
       .put("partner", tally.partner)
@@ -406,6 +407,9 @@ fn Run.check_standings(self, through: Int) {
   }
 
   expect shown.json_at("partners") == listed(standings)
+
+  // The server has just shown these. What one partner is owed, others have had.
+  expect running.sum(tally => tally.balance()) == 0 and latest.sum(tally => tally.balance()) == 0
 }
 
 // The server has to have the partners already, and no semester.

@@ -653,16 +653,16 @@ test "priority goes to the partner furthest below its share of usable time" {
     _ = log(olga, :weather, "02 20:00", "03 06:00")
 
     // Of 630 usable, north's share is 378 and south's 252. Their halves of "joint" are 114.17 and
-    // 114.16.
-    expect priorities("2026B") == "south -74.50, north 29.50"
+    // 114.16. Of 45 that were idle or overhead, they bear 27 and 18.
+    expect priorities("2026B") == "south -56.50, north 56.50"
     shown = director().get("/semesters/2026B/standings")
     expect shown.json_at("partners.1.this_semester")
-      == `{"entitled":378.00,"used":407.50,"balance":29.50}`
+      == `{"entitled":378.00,"used":407.50,"unassigned":27.00,"balance":56.50}`
     expect shown.json_at("totals.6") == `{"category":"weather","minutes":660,"weighted":990.00}`
     expect olga.get("/semesters/2026B/standings").status() == 403
 
     expect director().put("/programs/stars", grant(all_south, []).finish()).status() == 204
-    expect priorities("2026B") == "north -263.83, south 218.83"
+    expect priorities("2026B") == "north -236.83, south 236.83"
   })
 }
 
@@ -688,12 +688,89 @@ test "balances carry into the next semester, whose nights count once they've end
     kill()
     wait(3h)
     start([])
-    expect priorities("2027A") == "west -360.00, south -222.00, north 222.00"
+    expect priorities("2027A") == "south -222.00, west -90.00, north 312.00"
     expect priorities("2026B") == "south -222.00, north 222.00"
     shown = director().get("/semesters/2027A/standings")
     expect shown.json_at("partners.2.this_semester")
-      == `{"entitled":120.00,"used":120.00,"balance":0.00}`
+      == `{"entitled":120.00,"used":120.00,"unassigned":90.00,"balance":90.00}`
     expect shown.json_at("totals.0") == `{"category":"observation","minutes":60,"weighted":120.00}`
+  })
+}
+
+fn standings_for(semester: Str) -> Reply { director().get("/semesters/{semester}/standings") }
+
+// Has a line for each partner, as in "1 south 240.00 / 183.75 / 0.00 / -56.25". Those are its
+// priority, and what it was entitled to, what it used, its unassigned time and its balance.
+fn figures(semester: Str, period: Str = "running") -> List<Text> {
+  shown = json.parse(standings_for(semester).body)
+  var lines = List<Text>()
+  for standing in shown.at("partners").items() {
+    amounts = ["entitled", "used", "unassigned", "balance"].map(
+      name => "{standing.at(period).at(name).json()}"
+    )
+    priority = standing.at("priority").int()
+    lines.push("{priority} {standing.at("partner").text()} {amounts.join(" / ")}")
+  }
+
+  lines
+}
+
+fn run_readme_night() {
+  set_up_semester()
+  joint = `[{"partner":"north","percent":75},{"partner":"south","percent":25}]`
+  expect add_program("stars", joint).status() == 201
+  expect add_program("burst", all_south).status() == 201
+  expect supply([first_night()]).status() == 204
+  _ = log(director(), :calibration, "01 20:00", "01 20:30", ["stars", "burst"])
+  _ = log(director(), :observation, "01 20:30", "02 06:00", ["stars"])
+  _ = log(director(), :interruption, "02 01:00", "02 01:20", ["burst"])
+  _ = log(director(), :weather, "02 04:00", "02 09:00")
+}
+
+fn log_overhead_and_weather() {
+  _ = log(director(), :setup, "02 20:00", "02 21:00")
+  _ = log(director(), :weather, "03 04:20", "03 06:00")
+}
+
+test "idle time and overhead are borne by share, and don't decide who goes first" {
+  with_server(() => {
+    run_readme_night()
+    expect figures("2026B")
+      == ["1 south 240.00 / 183.75 / 0.00 / -56.25", "2 north 360.00 / 416.25 / 0.00 / 56.25"]
+
+    expect supply([second_night()]).status() == 204
+    expect figures("2026B")
+      == ["1 south 600.00 / 183.75 / 360.00 / -56.25", "2 north 900.00 / 416.25 / 540.00 / 56.25"]
+    expect figures("2026B", "this_semester") == figures("2026B")
+
+    log_overhead_and_weather()
+    expect figures("2026B")
+      == ["1 south 540.00 / 183.75 / 300.00 / -56.25", "2 north 810.00 / 416.25 / 450.00 / 56.25"]
+  })
+}
+
+test "unassigned time is divided to the last hundredth, with idle time and overhead as one sum" {
+  with_server(() => {
+    for id in ["a", "b", "c"] {
+      expect director().put("/partners/{id}", `{"name":"An institute"}`).status() == 204
+    }
+
+    thirds = `[{"partner":"c","percent":33.33},{"partner":"b","percent":33.33},{"partner":"a","percent":33.34}]`
+    expect add_semester("2026B", "2026-08-01", "2027-01-31", thirds).status() == 201
+    expect add_program("stars", `[{"partner":"b","percent":100}]`).status() == 201
+    moon = span("01 20:00", "01 21:40").finish()
+    expect supply([night("2026-12-01", "01 20:00", "01 21:40", moon)]).status() == 204
+    _ = log(director(), :observation, "01 20:00", "01 20:01", ["stars"])
+    divided = figures("2026B")
+    expect divided == [
+      "1 a 33.34 / 0.00 / 33.00 / -0.34",
+      "2 c 33.33 / 0.00 / 33.00 / -0.33",
+      "3 b 33.33 / 1.00 / 33.00 / 0.67",
+    ]
+
+    // Divided apart, a minute of overhead and 98 idle ones would give "a" 33.01.
+    _ = log(director(), :setup, "01 20:01", "01 20:02")
+    expect figures("2026B") == divided
   })
 }
 

@@ -131,7 +131,9 @@ pub fn Model.counted_nights(self, term: Term) -> List<Sky> {
   @nights.filter(sky => sky.term == term.id and sky.dawn <= @now)
 }
 
-pub data Tally { partner: Text, entitled: Int = 0, used: Int = 0 }
+pub data Tally { partner: Text, entitled: Int = 0, used: Int = 0, unassigned: Int = 0 }
+
+pub fn Tally.balance(self) -> Int { @used + @unassigned - @entitled }
 
 // Returns a tally for each partner that has a stake in one of the terms, in order of priority.
 pub fn Model.tallies(self, terms: [Term]) -> List<Tally> {
@@ -143,6 +145,11 @@ pub fn Model.tallies(self, terms: [Term]) -> List<Tally> {
       tallies.get_or_insert(partner, Tally { partner }).entitled += part
     }
 
+    unassigned = usable.filter(cell => cell.category == "idle" or cell.category == "overhead")
+    for partner, part in deal(unassigned.sum(cell => cell.cost), term.stakes) {
+      tallies.get_or_insert(partner, Tally { partner }).unassigned += part
+    }
+
     charges = @charges(nights)
     for grant in @grants.filter(grant => grant.term == term.id) {
       charged = charges.filter(charge => charge.program == grant.id).sum(charge => charge.amount)
@@ -152,5 +159,5 @@ pub fn Model.tallies(self, terms: [Term]) -> List<Tally> {
     }
   }
 
-  tallies.values().sorted_by(tally => (tally.used - tally.entitled, tally.partner[..]))
+  tallies.values().sorted_by(tally => (tally.balance(), tally.partner[..]))
 }

@@ -6,7 +6,7 @@ import server/db { Tx }
 import server/http
 import server/verbs { Verbs }
 import ./access { Bearer, Director }
-import ./balances { Account, Pool, has_share, is_its_part }
+import ./balances { Account, Pool, Pools, is_its_part, takes_part }
 import ./ledger { Category, Total }
 import ./names { Code }
 import ./semesters { Semester }
@@ -17,10 +17,16 @@ pub fn add_routes(edit router: http.Router<Bearer>) {
   router.query("GET /semesters/:id/standings", show_standings)
 }
 
-data Figures is Json { entitled: WeightedMinutes, used: WeightedMinutes, balance: WeightedMinutes }
+data Figures is Json {
+  entitled: WeightedMinutes,
+  used: WeightedMinutes,
+  unassigned: WeightedMinutes,
+  balance: WeightedMinutes,
+}
 
 fn Figures.of(account: Account) -> Figures {
-  Figures { entitled: account.entitled, used: account.used, balance: account.balance() }
+  Account { entitled, used, unassigned, .. } = account
+  Figures { entitled, used, unassigned, balance: account.balance() }
 }
 
 // `running` adds up this semester and all earlier ones. A partner that has no share of this
@@ -32,24 +38,25 @@ data Standings is Json { semester: Code, totals: List<Total>, partners: List<Sta
 fn show_standings(director: Director, edit tx: Tx, id: Code) -> Standings {
   semester = error.found(semesters.find(director.user, edit tx, id))
   nights = counted_nights(director, semester, Clock.now())
-  usable = usable_time(director, edit tx, semester, nights)
-  charged = charged_time(director, edit tx, nights)
+  rows = PoolRows {
+    usable: time_in(director, edit tx, usable_categories, semester, nights),
+    charged: charged_time(director, edit tx, nights),
+    unassigned: time_in(director, edit tx, unassigned_categories, semester, nights),
+  }
+
   Standings {
     semester: id,
     totals: totals_of(director, edit tx, id, nights),
-    partners: standings_of(usable, charged, id),
+    partners: standings_of(rows, id),
   }
 }
 
-// Whether the figures are the partner's part of the usable time and of the charges.
-spec fn are_right(figures: Figures, partner: Str, usable: [Pool], charged: [Pool]) -> Bool {
-  is_its_part(figures.entitled, partner, usable)
-    and is_its_part(figures.used, partner, charged)
-    and figures.balance == figures.used - figures.entitled
-}
-
-spec fn takes_part(partner: Str, usable: [Pool], charged: [Pool]) -> Bool {
-  has_share(partner, usable) or has_share(partner, charged)
+// Whether the figures are the partner's part of each kind of time.
+spec fn are_right(figures: Figures, partner: Str, pools: Pools) -> Bool {
+  is_its_part(figures.entitled, partner, pools.usable)
+    and is_its_part(figures.used, partner, pools.charged)
+    and is_its_part(figures.unassigned, partner, pools.unassigned)
+    and figures.balance == figures.used + figures.unassigned - figures.entitled
 }
 
 spec fn goes_before(a: Standing, b: Standing) -> Bool {
@@ -58,11 +65,10 @@ spec fn goes_before(a: Standing, b: Standing) -> Bool {
 }
 
 // The rows are for `semester` and all earlier ones.
-fn standings_of(usable: [PoolRow], charged: [PoolRow], semester: Str) -> List<Standing> {
+fn standings_of(rows: PoolRows, semester: Str) -> List<Standing> {
   // It lists just the partners that have had a share, and each of them once.
   claim every partner: Code {
-    result.any(standing => standing.partner == partner)
-      == takes_part(partner, pools(usable), pools(charged))
+    result.any(standing => standing.partner == partner) == takes_part(partner, rows.pools())
   }
 
   claim every later in 0..result.size {
@@ -75,31 +81,31 @@ fn standings_of(usable: [PoolRow], charged: [PoolRow], semester: Str) -> List<St
     every earlier in 0..later { goes_before(result[earlier], result[later]) }
   }
 
+  claim every standing in result { are_right(standing.running, standing.partner, rows.pools()) }
   claim every standing in result {
-    are_right(standing.running, standing.partner, pools(usable), pools(charged))
-  }
-
-  claim every standing in result {
-    (its_usable, its_charged) = (pools(usable, only: semester), pools(charged, only: semester))
+    its_pools = rows.pools(only: semester)
     if standing.this_semester is some(figures) {
-      takes_part(standing.partner, its_usable, its_charged)
-        and are_right(figures, standing.partner, its_usable, its_charged)
+      takes_part(standing.partner, its_pools) and are_right(figures, standing.partner, its_pools)
     } else {
-      not takes_part(standing.partner, its_usable, its_charged)
+      not takes_part(standing.partner, its_pools)
     }
   }
 
   // No time is lost or made up.
-  claim result.sum(standing => standing.running.entitled) == usable.sum(row => row.amount)
-  claim result.sum(standing => standing.running.used) == charged.sum(row => row.amount)
+  claim result.sum(standing => standing.running.entitled) == rows.usable.sum(row => row.amount)
+  claim result.sum(standing => standing.running.used) == rows.charged.sum(row => row.amount)
+  claim result.sum(standing => standing.running.unassigned)
+    == rows.unassigned.sum(row => row.amount)
 
-  running = balances.accounts_of(pools(usable), pools(charged))
-  latest = balances.accounts_of(pools(usable, only: semester), pools(charged, only: semester))
+  running = balances.accounts_of(rows.pools())
+  latest = balances.accounts_of(rows.pools(only: semester))
   var partners = List<Standing>()
   ranked = balances.by_priority(running)
   for at, account in ranked {
     invariant partners.sum(each => each.running.entitled) == ranked[..at].sum(each => each.entitled)
     invariant partners.sum(each => each.running.used) == ranked[..at].sum(each => each.used)
+    invariant partners.sum(each => each.running.unassigned)
+      == ranked[..at].sum(each => each.unassigned)
 
     in_latest = latest.first_where(each => each.partner == account.partner)
     partners.push(Standing {
@@ -121,8 +127,21 @@ fn counted_nights(director: Director, through: Semester, now: Moment) -> Counted
 }
 
 data PoolRow is Row { semester: Code, amount: WeightedMinutes, shares: json.AsText<Shares> }
+data PoolRows { usable: List<PoolRow>, charged: List<PoolRow>, unassigned: List<PoolRow> }
 
-fn pools(rows: [PoolRow], only: Str? = none) -> List<Pool> {
+fn PoolRows.pools(self, only: Str? = none) -> Pools {
+  claim result.usable == pools_of(@usable, only)
+  claim result.charged == pools_of(@charged, only)
+  claim result.unassigned == pools_of(@unassigned, only)
+
+  Pools {
+    usable: pools_of(@usable, only),
+    charged: pools_of(@charged, only),
+    unassigned: pools_of(@unassigned, only),
+  }
+}
+
+fn pools_of(rows: [PoolRow], only: Str?) -> List<Pool> {
   claim result
     == rows
       .filter(row => if only is some(semester) { row.semester == semester } else { true })
@@ -133,20 +152,26 @@ fn pools(rows: [PoolRow], only: Str? = none) -> List<Pool> {
     .map(row => Pool { amount: row.amount, shares: row.shares.value })
 }
 
-// A row for each semester. Shares are in order of their partners, which decides who gets the odd
-// hundredths.
-fn usable_time(
+// All usable time is either charged or unassigned, which is why the balances add up to zero.
+const usable_categories = Category.all.filter(category => category.is_usable)
+const unassigned_categories = usable_categories.filter(category => not category.is_charged)
+
+expect unassigned_categories == [:overhead, :idle]
+
+// A row for each semester, which adds up the categories. Shares are in order of their partners,
+// which decides who gets the odd hundredths.
+fn time_in(
   director: Director,
   edit tx: Tx,
+  categories: [Category],
   through: Semester,
   nights: CountedNights,
 ) -> List<PoolRow> {
-  usable = Category.all.filter(category => category.is_usable)
   tx.all<PoolRow>("""
     select id as semester,
       (select coalesce(sum(weighted), 0)
         from {nights} join {access.audited_totals(director)} on night_total.night = night.date
-        where night.semester = semester.id and category = any({usable})) as amount,
+        where night.semester = semester.id and category = any({categories})) as amount,
       to_json(array(select json_build_object('partner', partner, 'percent', percent)
         from {access.semester_shares(director.user)} where semester_share.semester = semester.id
         order by partner)) as shares

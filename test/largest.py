@@ -121,7 +121,8 @@ def check_standings():
     balances = [partner["running"]["balance"] for partner in standings["partners"]]
     assert len(balances) == 100 and balances == sorted(balances)
     idle = next(total for total in standings["totals"] if total["category"] == "idle")
-    assert sum(balances) == -idle["weighted"]
+    unassigned = sum(partner["running"]["unassigned"] for partner in standings["partners"])
+    assert unassigned == idle["weighted"] and sum(balances) == 0
 
     programs = timed("a page of programs", lambda: call("GET", "/programs"))["items"]
     used = sum(partner["running"]["used"] for partner in standings["partners"])
