@@ -113,7 +113,8 @@ pub spec fn lists_each_once(accounts: [Account]) -> Bool {
   }
 }
 
-pub fn accounts_of(pools: Pools) -> List<Account> {
+// Each of `also` gets an account too, which is empty if it has no share of the pools.
+pub fn accounts_of(pools: Pools, also: Set<Code> = Set()) -> List<Account> {
   claim every account in result {
     account.entitled == (divide_all(pools.usable).get(account.partner) else 0)
       and account.used == (divide_all(pools.charged).get(account.partner) else 0)
@@ -122,11 +123,16 @@ pub fn accounts_of(pools: Pools) -> List<Account> {
 
   // Nobody who has a share is left out.
   claim every partner: Code {
-    if takes_part(partner, pools) { result.any(account => account.partner == partner) }
+    if takes_part(partner, pools) or also.has(partner) {
+      result.any(account => account.partner == partner)
+    }
   }
 
   // Nobody else is listed, and nobody twice.
-  claim every account in result { takes_part(account.partner, pools) }
+  claim every account in result {
+    takes_part(account.partner, pools) or also.has(account.partner)
+  }
+
   claim lists_each_once(result)
 
   // The accounts have all of the time, and each has its own part.
@@ -142,13 +148,15 @@ pub fn accounts_of(pools: Pools) -> List<Account> {
   entitled = divide_all(pools.usable)
   used = divide_all(pools.charged)
   unassigned = divide_all(pools.unassigned)
-  partners = Set.of(entitled.keys() + used.keys() + unassigned.keys()).keys()
+  partners = Set.of(entitled.keys() + used.keys() + unassigned.keys() + also.keys()).keys()
 
   // Without these steps, the proof of the totals takes a minute.
   proof sum_of_all(partners, entitled)
   proof sum_of_all(partners, used)
   proof sum_of_all(partners, unassigned)
-  prove every partner: Code { partners.has(partner) == takes_part(partner, pools) }
+  prove every partner: Code {
+    partners.has(partner) == (takes_part(partner, pools) or also.has(partner))
+  }
 
   partners.map(partner => Account {
     partner,
@@ -158,24 +166,30 @@ pub fn accounts_of(pools: Pools) -> List<Account> {
   })
 }
 
-pub fn by_priority(accounts: [Account]) -> List<Account> {
+// The contenders are the partners that the order is for. They come before all the others.
+pub fn by_priority(accounts: [Account], contenders: Set<Code>) -> List<Account> {
   claim is_permutation(result, accounts)
   claim every later in 0..result.size {
-    every earlier in 0..later { owed(result[earlier]) >= owed(result[later]) }
+    every earlier in 0..later {
+      if contenders.has(result[later].partner) { contenders.has(result[earlier].partner) }
+    }
   }
 
-  // Partners that are owed the same go in order of their ids.
+  // Within each group, whoever is owed more goes first, and then the first by id.
   claim every later in 0..result.size {
     every earlier in 0..later {
-      if owed(result[earlier]) == owed(result[later]) {
-        result[earlier].partner <= result[later].partner
+      (a, b) = (result[earlier], result[later])
+      if contenders.has(a.partner) == contenders.has(b.partner) {
+        owed(a) > owed(b) or (owed(a) == owed(b) and a.partner <= b.partner)
       }
     }
   }
 
   claim if lists_each_once(accounts) { lists_each_once(result) }
 
-  accounts.sorted_by(account => (account.balance(), account.partner[..]))
+  accounts.sorted_by(
+    account => (not contenders.has(account.partner), account.balance(), account.partner[..])
+  )
 }
 
 // ## Lemmas

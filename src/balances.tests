@@ -30,6 +30,11 @@ test "priority goes by the amount owed, and then by id" {
     Account { partner: "idle", entitled: 1000, used: 0, unassigned: 1000 },
     Account { partner: "also", entitled: 20, used: 0, unassigned: 0 },
   ]
-  expect by_priority(accounts).map(account => account.partner)
+  everyone = Set.of(accounts.map(account => account.partner))
+  expect by_priority(accounts, everyone).map(account => account.partner)
     == ["large", "also", "small", "idle", "ahead"]
+
+  // The others come last, however much they're owed.
+  expect by_priority(accounts, Set.of<Code>(["ahead", "small"])).map(account => account.partner)
+    == ["small", "ahead", "large", "also", "idle"]
 }

@@ -392,13 +392,16 @@ fn Run.check_standings(self, through: Int) {
   shown = @director.get("/semesters/{term.id}/standings")
   expect shown.json_at("totals") == totals(@model.cells(@model.counted_nights(term)))
 
-  (running, latest) = (@model.tallies(@model.terms[..through + 1]), @model.tallies([term]))
+  expect json.parse(shown.body).at("priority_for").opt_text()
+    == @model.terms.get(through + 1).map(next => next.id)
+
+  (places, latest) = (@model.places(through), @model.tallies([term]))
   var standings = List<Text>()
-  for at, tally in running {
+  for place in places {
+    tally = place.tally
     var standing = json.object()
-      .put("priority", at + 1)
-      .put("partner", tally.partner)
-      .object("running", tally.shown())
+    if place.priority is some(priority) { standing = standing.put("priority", priority) }
+    standing = standing.put("partner", tally.partner).object("running", tally.shown())
     if latest.first_where(each => each.partner == tally.partner) is some(own) {
       standing = standing.object("this_semester", own.shown())
     }
@@ -409,7 +412,8 @@ fn Run.check_standings(self, through: Int) {
   expect shown.json_at("partners") == listed(standings)
 
   // The server has just shown these. What one partner is owed, others have had.
-  expect running.sum(tally => tally.balance()) == 0 and latest.sum(tally => tally.balance()) == 0
+  expect places.sum(place => place.tally.balance()) == 0
+    and latest.sum(tally => tally.balance()) == 0
 }
 
 // The server has to have the partners already, and no semester.

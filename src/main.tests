@@ -634,13 +634,18 @@ test "an astronomer sees what they have left, and what they were charged for" {
 
 // ## Standings
 
-// Lists the partners by priority, with their running balances, as in "south -10.00, north 5.00".
+// A partner's priority and id, as in "1 south", or "- south" if it has no priority.
+fn place_of(standing: json.Node) -> Text {
+  priority = standing.at("priority").opt_int().map(n => "{n}") else "-"
+  "{priority} {standing.at("partner").text()}"
+}
+
+// Lists the partners with their running balances, as in "1 south -5.00, 2 north 5.00".
 fn priorities(semester: Str) -> Text {
   shown = json.parse(director().get("/semesters/{semester}/standings").body)
   var parts = List<Text>()
   for standing in shown.at("partners").items() {
-    expect standing.at("priority").int() == parts.size + 1
-    parts.push("{standing.at("partner").text()} {standing.at("running").at("balance").json()}")
+    parts.push("{place_of(standing)} {standing.at("running").at("balance").json()}")
   }
 
   parts.join(", ")
@@ -654,7 +659,7 @@ test "priority goes to the partner furthest below its share of usable time" {
 
     // Of 630 usable, north's share is 378 and south's 252. Their halves of "joint" are 114.17 and
     // 114.16. Of 45 that were idle or overhead, they bear 27 and 18.
-    expect priorities("2026B") == "south -56.50, north 56.50"
+    expect priorities("2026B") == "1 south -56.50, 2 north 56.50"
     shown = director().get("/semesters/2026B/standings")
     expect shown.json_at("partners.1.this_semester")
       == `{"entitled":378.00,"used":407.50,"unassigned":27.00,"balance":56.50}`
@@ -662,7 +667,7 @@ test "priority goes to the partner furthest below its share of usable time" {
     expect olga.get("/semesters/2026B/standings").status() == 403
 
     expect director().put("/programs/stars", grant(all_south, []).finish()).status() == 204
-    expect priorities("2026B") == "north -236.83, south 236.83"
+    expect priorities("2026B") == "1 north -236.83, 2 south 236.83"
   })
 }
 
@@ -672,7 +677,7 @@ test "balances carry into the next semester, whose nights count once they've end
     olga = set_up_observatory()
     _ = log(olga, :observation, "01 20:00", "02 06:00", ["stars"])
     _ = log(olga, :observation, "02 20:00", "03 06:00", ["joint"])
-    expect priorities("2026B") == "south -222.00, north 222.00"
+    expect priorities("2026B") == "1 south -222.00, 2 north 222.00"
 
     // West takes south's place, and moonless time now counts double.
     new_shares = `[{"partner":"north","percent":25},{"partner":"west","percent":75}]`
@@ -683,15 +688,15 @@ test "balances carry into the next semester, whose nights count once they've end
     run = `{"kind":"observation","starts_at":"2027-03-01T08:00:00Z","ends_at":"2027-03-01T09:00:00Z","programs":["later"]}`
     expect olga.post("/log", run).status() == 201
     expect olga.get("/programs/later").json_at("charged") == "120.00"
-    expect priorities("2027A") == "south -222.00, west 0.00, north 222.00"
+    expect priorities("2027A") == "1 west 0.00, 2 north 222.00, - south -222.00"
 
     kill()
     wait(3h)
     start([])
-    expect priorities("2027A") == "south -222.00, west -90.00, north 312.00"
-    expect priorities("2026B") == "south -222.00, north 222.00"
+    expect priorities("2027A") == "1 west -90.00, 2 north 312.00, - south -222.00"
+    expect priorities("2026B") == "1 west 0.00, 2 north 222.00, - south -222.00"
     shown = director().get("/semesters/2027A/standings")
-    expect shown.json_at("partners.2.this_semester")
+    expect shown.json_at("partners.1.this_semester")
       == `{"entitled":120.00,"used":120.00,"unassigned":90.00,"balance":90.00}`
     expect shown.json_at("totals.0") == `{"category":"observation","minutes":60,"weighted":120.00}`
   })
@@ -708,8 +713,7 @@ fn figures(semester: Str, period: Str = "running") -> List<Text> {
     amounts = ["entitled", "used", "unassigned", "balance"].map(
       name => "{standing.at(period).at(name).json()}"
     )
-    priority = standing.at("priority").int()
-    lines.push("{priority} {standing.at("partner").text()} {amounts.join(" / ")}")
+    lines.push("{place_of(standing)} {amounts.join(" / ")}")
   }
 
   lines
@@ -771,6 +775,78 @@ test "unassigned time is divided to the last hundredth, with idle time and overh
     // Divided apart, a minute of overhead and 98 idle ones would give "a" 33.01.
     _ = log(director(), :setup, "01 20:01", "01 20:02")
     expect figures("2026B") == divided
+  })
+}
+
+const north_and_west: Str = `[{"partner":"north","percent":70},{"partner":"west","percent":30}]`
+
+test "the order is for the next semester's partners, as semesters are set up and deleted" {
+  with_server(() => {
+    run_readme_night()
+    expect not standings_for("2026B").contains("priority_for")
+    expect supply([second_night()]).status() == 204
+    log_overhead_and_weather()
+    alone = standings_for("2026B").body
+    south = "south 540.00 / 183.75 / 300.00 / -56.25"
+    north = "north 810.00 / 416.25 / 450.00 / 56.25"
+    west = "west 0.00 / 0.00 / 0.00 / 0.00"
+
+    // West joins, and south leaves.
+    expect add_semester("2027A", "2027-02-01", "2027-07-31", north_and_west).status() == 201
+    before_2027a = standings_for("2026B")
+    expect before_2027a.text_at("priority_for") == "2027A"
+    expect figures("2026B") == ["1 {west}", "2 {north}", "- {south}"]
+    expect not before_2027a.json_at("partners.0").contains("this_semester")
+    expect not before_2027a.json_at("partners.2").contains("priority")
+    expect before_2027a.json_at("partners.2.this_semester")
+      == before_2027a.json_at("partners.2.running")
+    expect figures("2027A") == figures("2026B")
+    expect not standings_for("2027A").contains("priority_for")
+
+    // South comes back, and west leaves.
+    expect add_semester("2027B", "2027-08-01", "2028-01-31", halves).status() == 201
+    expect standings_for("2026B").body == before_2027a.body
+    expect standings_for("2027A").text_at("priority_for") == "2027B"
+    expect figures("2027A") == ["1 {south}", "2 {north}", "- {west}"]
+    expect not standings_for("2027A").json_at("partners.0").contains("this_semester")
+
+    expect director().delete("/semesters/2027A").status() == 204
+    expect standings_for("2026B").text_at("priority_for") == "2027B"
+    expect figures("2026B") == ["1 {south}", "2 {north}"]
+    expect director().delete("/semesters/2027B").status() == 204
+    expect standings_for("2026B").body == alone
+  })
+}
+
+test "the next semester goes by date, and not by its id or when it was set up" {
+  with_server(() => {
+    run_readme_night()
+    expect add_semester("a-last", "2029-02-01", "2029-07-31", all_south).status() == 201
+    expect add_semester("z-next", "2028-02-01", "2028-02-01", all_north).status() == 201
+    expect add_semester("earlier", "2026-02-01", "2026-07-31", north_and_west).status() == 201
+    expect standings_for("2026B").text_at("priority_for") == "z-next"
+    expect priorities("2026B") == "1 north 56.25, - south -56.25, - west 0.00"
+    expect standings_for("z-next").text_at("priority_for") == "a-last"
+
+    // Nobody is owed anything yet, so the ids decide.
+    expect standings_for("earlier").text_at("priority_for") == "2026B"
+    expect priorities("earlier") == "1 north 0.00, 2 south 0.00, - west 0.00"
+  })
+}
+
+test "standings that are read as the next semester is deleted are from before or after that" {
+  with_server(() => {
+    run_readme_night()
+    without_it = standings_for("2026B").body
+    expect add_semester("2027A", "2027-02-01", "2027-07-31", north_and_west).status() == 201
+    with_it = standings_for("2026B").body
+    replies = simulate(only: [], () => tasks.map_index(2, at => match at {
+      0 => standings_for("2026B")
+      else => director().delete("/semesters/2027A")
+    }))
+
+    expect replies[1].status() == 204
+    expect replies[0].body == with_it or replies[0].body == without_it
   })
 }
 

@@ -135,7 +135,7 @@ pub data Tally { partner: Text, entitled: Int = 0, used: Int = 0, unassigned: In
 
 pub fn Tally.balance(self) -> Int { @used + @unassigned - @entitled }
 
-// Returns a tally for each partner that has a stake in one of the terms, in order of priority.
+// Returns a tally for each partner that has a stake in one of the terms.
 pub fn Model.tallies(self, terms: [Term]) -> List<Tally> {
   var tallies = Map<Text, Tally>()
   for term in terms {
@@ -159,5 +159,29 @@ pub fn Model.tallies(self, terms: [Term]) -> List<Tally> {
     }
   }
 
-  tallies.values().sorted_by(tally => (tally.balance(), tally.partner[..]))
+  tallies.values()
+}
+
+pub data Place { priority: Int?, tally: Tally }
+
+fn lowest_first(tallies: [Tally]) -> List<Tally> {
+  tallies.sorted_by(tally => (tally.balance(), tally.partner[..]))
+}
+
+// The running tallies through the term at that position, in the order of the standings.
+pub fn Model.places(self, through: Int) -> List<Place> {
+  so_far = @tallies(@terms[..through + 1])
+  stakes = (@terms.get(through + 1) else @terms[through]).stakes
+  ranked = stakes.map(stake => {
+    so_far.first_where(tally => tally.partner == stake.partner)
+      else Tally { partner: stake.partner }
+  })
+
+  var places = List<Place>()
+  for tally in lowest_first(ranked) { places.push(Place { priority: places.size + 1, tally }) }
+  for tally in lowest_first(so_far) {
+    if not ranked.has(tally) { places.push(Place { priority: none, tally }) }
+  }
+
+  places
 }

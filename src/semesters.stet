@@ -37,6 +37,14 @@ pub fn find(user: User, edit tx: Tx, id: Str) -> Semester? {
   tx.find<Semester>(access.semesters(user), id)
 }
 
+// The earliest semester after this one, even if there's a gap between them.
+pub fn next_after(user: User, edit tx: Tx, semester: Semester) -> Code? {
+  tx.one<Code>("""
+    select id from {access.semesters(user)} where first_night > {semester.last_night}
+    order by first_night limit 1
+    """)
+}
+
 pub fn shares_of(user: User, edit tx: Tx, id: Str) -> Shares {
   stored = tx.all<Share>(
     "select * from {access.semester_shares(user)} where semester = {id} order by partner"

@@ -30,10 +30,16 @@ fn Figures.of(account: Account) -> Figures {
 }
 
 // `running` adds up this semester and all earlier ones. A partner that has no share of this
-// semester has only that.
-data Standing is Json { priority: Int, partner: Code, running: Figures, this_semester: Figures? }
+// semester has only that. Just the partners that the order is for have a `priority`.
+data Standing is Json { priority: Int?, partner: Code, running: Figures, this_semester: Figures? }
 
-data Standings is Json { semester: Code, totals: List<Total>, partners: List<Standing> }
+// The order is for the partners of `priority_for`, or for this semester's if none comes after it.
+data Standings is Json {
+  semester: Code,
+  priority_for: Code?,
+  totals: List<Total>,
+  partners: List<Standing>,
+}
 
 fn show_standings(director: Director, edit tx: Tx, id: Code) -> Standings {
   semester = error.found(semesters.find(director.user, edit tx, id))
@@ -44,10 +50,13 @@ fn show_standings(director: Director, edit tx: Tx, id: Code) -> Standings {
     unassigned: time_in(director, edit tx, unassigned_categories, semester, nights),
   }
 
+  next = semesters.next_after(director.user, edit tx, semester)
+  shares = semesters.shares_of(director.user, edit tx, next else id)
   Standings {
     semester: id,
+    priority_for: next,
     totals: totals_of(director, edit tx, id, nights),
-    partners: standings_of(rows, id),
+    partners: standings_of(rows, id, Set.of(shares.map(share => share.partner))),
   }
 }
 
@@ -64,21 +73,37 @@ spec fn goes_before(a: Standing, b: Standing) -> Bool {
     or (a.running.balance == b.running.balance and a.partner < b.partner)
 }
 
-// The rows are for `semester` and all earlier ones.
-fn standings_of(rows: PoolRows, semester: Str) -> List<Standing> {
-  // It lists just the partners that have had a share, and each of them once.
+// The rows are for `semester` and all earlier ones, and the order is for the contenders.
+fn standings_of(rows: PoolRows, semester: Str, contenders: Set<Code>) -> List<Standing> {
+  // It lists just the contenders and the partners that have had a share, and each of them once.
   claim every partner: Code {
-    result.any(standing => standing.partner == partner) == takes_part(partner, rows.pools())
+    result.any(standing => standing.partner == partner)
+      == (takes_part(partner, rows.pools()) or contenders.has(partner))
   }
 
   claim every later in 0..result.size {
     every earlier in 0..later { result[earlier].partner != result[later].partner }
   }
 
-  // Priority 1 is owed the most, and ties go by id.
-  claim every at, standing in result { standing.priority == at + 1 }
+  // Just the contenders have a priority. They come first, so theirs run from 1 with no gap.
+  claim every at, standing in result {
+    if contenders.has(standing.partner) {
+      standing.priority == at + 1
+    } else {
+      standing.priority is none
+    }
+  }
+
+  // Among them, and then among the others, the one that's owed more goes first, with ties by id.
   claim every later in 0..result.size {
-    every earlier in 0..later { goes_before(result[earlier], result[later]) }
+    every earlier in 0..later {
+      (a, b) = (result[earlier], result[later])
+      if contenders.has(a.partner) == contenders.has(b.partner) {
+        goes_before(a, b)
+      } else {
+        contenders.has(a.partner)
+      }
+    }
   }
 
   claim every standing in result { are_right(standing.running, standing.partner, rows.pools()) }
@@ -97,10 +122,10 @@ fn standings_of(rows: PoolRows, semester: Str) -> List<Standing> {
   claim result.sum(standing => standing.running.unassigned)
     == rows.unassigned.sum(row => row.amount)
 
-  running = balances.accounts_of(rows.pools())
+  running = balances.accounts_of(rows.pools(), also: contenders)
   latest = balances.accounts_of(rows.pools(only: semester))
   var partners = List<Standing>()
-  ranked = balances.by_priority(running)
+  ranked = balances.by_priority(running, contenders)
   for at, account in ranked {
     invariant partners.sum(each => each.running.entitled) == ranked[..at].sum(each => each.entitled)
     invariant partners.sum(each => each.running.used) == ranked[..at].sum(each => each.used)
@@ -109,7 +134,7 @@ fn standings_of(rows: PoolRows, semester: Str) -> List<Standing> {
 
     in_latest = latest.first_where(each => each.partner == account.partner)
     partners.push(Standing {
-      priority: at + 1,
+      priority: if contenders.has(account.partner) { at + 1 } else { none },
       partner: account.partner,
       running: Figures.of(account),
       this_semester: in_latest.map(each => Figures.of(each)),
