@@ -35,12 +35,19 @@ pub data Season { nights: [NightPlan; 3], now: Tick }
 pub type Payers = first | second | other | of_another_semester
 pub data Draft { activity: Activity, from: Tick, length: Ticks, payers: Payers }
 
+// Two semesters after the season's, which have no nights or programs.
+pub table Later | night: Str {
+  soon          | "2027-03-03"
+  distant       | "2028-01-01"
+}
+
 pub type Action =
   | add(Draft)
   | correct(u8, Draft)
   | delete(u8)
   | supply([SkyDraft?; 3])
   | regrant(u8, Split)
+  | add_or_delete(Later, Split)
   | wait(Ticks)
 
 fn random_split(edit rng: random.Rng) -> Split { [rng.below(5), rng.below(5), rng.below(5)] }
@@ -85,12 +92,13 @@ pub fn random_action(edit rng: random.Rng) -> Action {
   }
 
   pick = u8(rng.below(256))
-  match rng.below(15) {
+  match rng.below(16) {
     0..=5 => :add(draft)
     6 | 7 => :correct(pick, draft)
     8..=10 => :delete(pick)
     11 | 12 => :supply([maybe_sky(edit rng), maybe_sky(edit rng), maybe_sky(edit rng)])
     13 => :regrant(pick, random_split(edit rng))
+    14 => :add_or_delete(Later.all[rng.below(2)], random_split(edit rng))
     else => :wait(1 + rng.below(5))
   }
 }
@@ -214,16 +222,20 @@ fn Run.wait_until(edit self, tick: Int) {
   @model.now = tick
 }
 
-fn Run.add_semester(edit self, plan: NightPlan, first_night: Str, last_night: Str) {
-  id = term_ids[@model.terms.size]
-  term = Term { id, weight: plan.weight, stakes: stakes_of(plan.shares, partners) }
+fn Run.post_semester(self, term: Term, first_night: Str, last_night: Str) {
   body = json.object()
-    .put("id", id)
+    .put("id", term.id)
     .put("first_night", first_night)
     .put("last_night", last_night)
     .put("moonless_weight", amount(term.weight))
     .put("shares", shares(term.stakes))
   expect @director.post("/semesters", body.finish()).status() == 201
+}
+
+fn Run.add_semester(edit self, plan: NightPlan, first_night: Str, last_night: Str) {
+  id = term_ids[@model.terms.size]
+  term = Term { id, weight: plan.weight, stakes: stakes_of(plan.shares, partners) }
+  @post_semester(term, first_night, last_night)
 
   for at, name in program_names {
     grant = Grant {
@@ -240,6 +252,22 @@ fn Run.add_semester(edit self, plan: NightPlan, first_night: Str, last_night: St
   }
 
   @model.terms.push(term)
+}
+
+// The season's own semesters come first among the model's terms.
+fn Run.season_size(self) -> Int { @term_of_night[2] + 1 }
+
+fn Run.add_or_delete(edit self, later: Later, split: Split) {
+  if @model.terms.find_where(term => term.id == later.name) is some(at) {
+    expect @director.delete("/semesters/{later.name}").status() == 204
+    _ = @model.terms.remove(at)
+    return
+  }
+
+  term = Term { id: later.name, weight: 200, stakes: stakes_of(split, partners) }
+  @post_semester(term, later.night, later.night)
+  at = if later is :soon { @season_size() } else { @model.terms.size }
+  @model.terms.insert(at, term)
 }
 
 // Moves the model on to `changed` if that's allowed, and expects the server to have done the same.
@@ -284,7 +312,7 @@ fn Run.line(self, draft: Draft, id: Int) -> Line {
   // It may start in the next minute, which is too soon, and no later.
   from = draft.from % (@model.now + 2)
   own = @term_of_night[min(from / 13, 2)]
-  term = if draft.payers is :of_another_semester { (own + 1) % @model.terms.size } else { own }
+  term = if draft.payers is :of_another_semester { (own + 1) % @season_size() } else { own }
   programs = names.map(name => "{term_ids[term]}-{name}")
   Line { id, activity: draft.activity, from, to: from + draft.length, programs }
 }
@@ -308,6 +336,7 @@ fn Run.act(edit self, action: Action) {
       @follow(changed, @operator.delete("/log/{line.id}"), 204)
     }
     :supply(drafts) => @supply(drafts)
+    :add_or_delete(later, split) => @add_or_delete(later, split)
     :wait(ticks) => @wait_until(@model.now + ticks)
     :regrant(pick, split) => {
       at = Int(pick) % changed.grants.size

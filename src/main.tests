@@ -873,7 +873,7 @@ test "the server agrees with a plain model over a long run" {
   var rng = random.new(seed)
   compare_with_model(
     comparison.random_season(seed),
-    List.filled_by(200, _ => comparison.random_action(edit rng)),
+    List.filled_by(215, _ => comparison.random_action(edit rng)),
   )
 }
 
