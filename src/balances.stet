@@ -221,3 +221,36 @@ proof fn sum_of_listed(partners: [Code], totals: Map<Code, WeightedMinutes>) {
     partners.has(entry.key) == (rest.has(entry.key) or entry.key == last)
   }
 }
+
+// The partner's balance in hundredths, or 0 if it has no account.
+pub spec fn balance_in(accounts: [Account], partner: Str) -> Int {
+  if accounts.first_where(each => each.partner == partner) is some(account) {
+    -owed(account)
+  } else {
+    0
+  }
+}
+
+// Looking up every partner in a shorter list finds each of its balances once.
+pub proof fn sum_of_found(all: [Account], part: [Account]) {
+  require lists_each_once(all), lists_each_once(part)
+  require every account in part { all.any(each => each.partner == account.partner) }
+  claim all.sum(each => balance_in(part, each.partner)) == part.sum(account => -owed(account))
+
+  last = part.last() else return
+  rest = part[..part.size - 1]
+  sum_of_found(all, rest)
+  sum_of_one(all, last)
+  prove every each in all {
+    balance_in(part, each.partner)
+      == balance_in(rest, each.partner) + if each.partner == last.partner { -owed(last) } else { 0 }
+  }
+}
+
+proof fn sum_of_one(all: [Account], one: Account) {
+  require lists_each_once(all)
+  claim all.sum(each => if each.partner == one.partner { -owed(one) } else { 0 })
+    == if all.any(each => each.partner == one.partner) { -owed(one) } else { 0 }
+
+  if not all.is_empty() { sum_of_one(all[..all.size - 1], one) }
+}

@@ -68,6 +68,15 @@ spec fn are_right(figures: Figures, partner: Str, pools: Pools) -> Bool {
     and figures.balance == figures.used + figures.unassigned - figures.entitled
 }
 
+spec fn adds_up(pools: Pools) -> Bool {
+  pools.usable.sum(pool => pool.amount)
+    == pools.charged.sum(pool => pool.amount) + pools.unassigned.sum(pool => pool.amount)
+}
+
+spec fn balance_this_semester(standing: Standing) -> Int {
+  if standing.this_semester is some(figures) { figures.balance.units } else { 0 }
+}
+
 spec fn goes_before(a: Standing, b: Standing) -> Bool {
   a.running.balance < b.running.balance
     or (a.running.balance == b.running.balance and a.partner < b.partner)
@@ -122,15 +131,85 @@ fn standings_of(rows: PoolRows, semester: Str, contenders: Set<Code>) -> List<St
   claim result.sum(standing => standing.running.unassigned)
     == rows.unassigned.sum(row => row.amount)
 
+  // If all usable time is charged or unassigned, then what one partner is owed, others have had.
+  claim if adds_up(rows.pools()) { result.sum(standing => standing.running.balance) == 0 }
+  claim if adds_up(rows.pools(only: semester)) {
+    result.sum(standing => balance_this_semester(standing)) == 0
+  }
+
+  // Nobody who gets a priority is owed more than the first.
+  claim every standing in result {
+    if contenders.has(standing.partner) {
+      result[0].priority == 1 and result[0].running.balance <= standing.running.balance
+    }
+  }
+
   running = balances.accounts_of(rows.pools(), also: contenders)
   latest = balances.accounts_of(rows.pools(only: semester))
-  var partners = List<Standing>()
   ranked = balances.by_priority(running, contenders)
+  prove every account in latest { ranked.any(each => each.partner == account.partner) }
+  proof balances.sum_of_found(ranked, latest)
+
+  prove every partner: Code {
+    ranked.any(each => each.partner == partner)
+      == (takes_part(partner, rows.pools()) or contenders.has(partner))
+  }
+
+  standings = list_standings(ranked, latest, contenders)
+  prove every partner: Code {
+    standings.any(each => each.partner == partner) == ranked.any(each => each.partner == partner)
+  }
+
+  prove standings.sum(each => each.running.balance)
+    == standings.sum(each => each.running.used)
+      + standings.sum(each => each.running.unassigned)
+      - standings.sum(each => each.running.entitled)
+  standings
+}
+
+spec fn shows(figures: Figures, account: Account) -> Bool {
+  figures.entitled == account.entitled
+    and figures.used == account.used
+    and figures.unassigned == account.unassigned
+    and figures.balance == account.used + account.unassigned - account.entitled
+}
+
+fn list_standings(ranked: [Account], latest: [Account], contenders: Set<Code>) -> List<Standing> {
+  claim result.size == ranked.size
+  claim every at in 0..ranked.size { result[at].partner == ranked[at].partner }
+  claim every at in 0..ranked.size { shows(result[at].running, ranked[at]) }
+  claim every at in 0..ranked.size {
+    if contenders.has(ranked[at].partner) {
+      result[at].priority == at + 1
+    } else {
+      result[at].priority is none
+    }
+  }
+
+  claim every standing in result {
+    if standing.this_semester is some(figures) {
+      any account in latest {
+        account.partner == standing.partner and shows(figures, account)
+      }
+    } else {
+      every account in latest { account.partner != standing.partner }
+    }
+  }
+
+  claim result.sum(each => each.running.entitled) == ranked.sum(each => each.entitled)
+  claim result.sum(each => each.running.used) == ranked.sum(each => each.used)
+  claim result.sum(each => each.running.unassigned) == ranked.sum(each => each.unassigned)
+  claim result.sum(each => balance_this_semester(each))
+    == ranked.sum(each => balances.balance_in(latest, each.partner))
+
+  var partners = List<Standing>()
   for at, account in ranked {
     invariant partners.sum(each => each.running.entitled) == ranked[..at].sum(each => each.entitled)
     invariant partners.sum(each => each.running.used) == ranked[..at].sum(each => each.used)
     invariant partners.sum(each => each.running.unassigned)
       == ranked[..at].sum(each => each.unassigned)
+    invariant partners.sum(each => balance_this_semester(each))
+      == ranked[..at].sum(each => balances.balance_in(latest, each.partner))
 
     in_latest = latest.first_where(each => each.partner == account.partner)
     partners.push(Standing {
