@@ -113,12 +113,17 @@ pub spec fn lists_each_once(accounts: [Account]) -> Bool {
   }
 }
 
+// The partner's part of the pools, with its odd hundredths.
+pub spec fn part_of(partner: Code, pools: [Pool]) -> WeightedMinutes {
+  divide_all(pools).get(partner) else 0
+}
+
 // Each of `also` gets an account too, which is empty if it has no share of the pools.
 pub fn accounts_of(pools: Pools, also: Set<Code> = Set()) -> List<Account> {
   claim every account in result {
-    account.entitled == (divide_all(pools.usable).get(account.partner) else 0)
-      and account.used == (divide_all(pools.charged).get(account.partner) else 0)
-      and account.unassigned == (divide_all(pools.unassigned).get(account.partner) else 0)
+    account.entitled == part_of(account.partner, pools.usable)
+      and account.used == part_of(account.partner, pools.charged)
+      and account.unassigned == part_of(account.partner, pools.unassigned)
   }
 
   // Nobody who has a share is left out.

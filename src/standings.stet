@@ -6,7 +6,7 @@ import server/db { Tx }
 import server/http
 import server/verbs { Verbs }
 import ./access { Bearer, Director }
-import ./balances { Account, Pool, Pools, is_its_part, takes_part }
+import ./balances { Account, Pool, Pools, is_its_part, part_of, takes_part }
 import ./ledger { Category, Total }
 import ./names { Code }
 import ./semesters { Semester }
@@ -68,6 +68,13 @@ spec fn are_right(figures: Figures, partner: Str, pools: Pools) -> Bool {
     and figures.balance == figures.used + figures.unassigned - figures.entitled
 }
 
+// Whether the figures are just what dividing the pools gives, so that nothing else can move them.
+spec fn come_from(figures: Figures, partner: Code, pools: Pools) -> Bool {
+  figures.entitled == part_of(partner, pools.usable)
+    and figures.used == part_of(partner, pools.charged)
+    and figures.unassigned == part_of(partner, pools.unassigned)
+}
+
 spec fn adds_up(pools: Pools) -> Bool {
   pools.usable.sum(pool => pool.amount)
     == pools.charged.sum(pool => pool.amount) + pools.unassigned.sum(pool => pool.amount)
@@ -125,6 +132,13 @@ fn standings_of(rows: PoolRows, semester: Str, contenders: Set<Code>) -> List<St
     }
   }
 
+  claim every standing in result { come_from(standing.running, standing.partner, rows.pools()) }
+  claim every standing in result {
+    if standing.this_semester is some(figures) {
+      come_from(figures, standing.partner, rows.pools(only: semester))
+    }
+  }
+
   // No time is lost or made up.
   claim result.sum(standing => standing.running.entitled) == rows.usable.sum(row => row.amount)
   claim result.sum(standing => standing.running.used) == rows.charged.sum(row => row.amount)
@@ -165,6 +179,22 @@ fn standings_of(rows: PoolRows, semester: Str, contenders: Set<Code>) -> List<St
       + standings.sum(each => each.running.unassigned)
       - standings.sum(each => each.running.entitled)
   standings
+}
+
+// A later semester only decides who the contenders are, and that changes nobody's figures.
+pub proof fn figures_ignore_contenders(
+  rows: PoolRows,
+  semester: Str,
+  these: Set<Code>,
+  those: Set<Code>,
+) {
+  claim every a in standings_of(rows, semester, these) {
+    every b in standings_of(rows, semester, those) {
+      if a.partner == b.partner {
+        a.running == b.running and a.this_semester == b.this_semester
+      }
+    }
+  }
 }
 
 spec fn shows(figures: Figures, account: Account) -> Bool {
