@@ -44,10 +44,11 @@ data Standings is Json {
 fn show_standings(director: Director, edit tx: Tx, id: Code) -> Standings {
   semester = error.found(semesters.find(director.user, edit tx, id))
   nights = counted_nights(director, semester, Clock.now())
+  times = semester_times(director, edit tx, semester, nights)
   rows = PoolRows {
-    usable: time_in(director, edit tx, usable_categories, semester, nights),
+    usable: times.map(time => time.row_for(time.usable)),
     charged: charged_time(director, edit tx, nights),
-    unassigned: time_in(director, edit tx, unassigned_categories, semester, nights),
+    unassigned: times.map(time => time.row_for(time.unassigned)),
   }
 
   next = semesters.next_after(director.user, edit tx, semester)
@@ -292,24 +293,36 @@ const unassigned_categories = usable_categories.filter(category => not category.
 
 expect unassigned_categories == [:overhead, :idle]
 
-// A row for each semester, which adds up the categories. Shares are in order of their partners,
-// which decides who gets the odd hundredths.
-fn time_in(
+data SemesterTime is Row {
+  semester: Code,
+  usable: WeightedMinutes,
+  unassigned: WeightedMinutes,
+  shares: json.AsText<Shares>,
+}
+
+fn SemesterTime.row_for(self, amount: WeightedMinutes) -> PoolRow {
+  PoolRow { semester: @semester, amount, shares: @shares }
+}
+
+// Shares are in order of their partners, which decides who gets the odd hundredths.
+fn semester_times(
   director: Director,
   edit tx: Tx,
-  categories: [Category],
   through: Semester,
   nights: CountedNights,
-) -> List<PoolRow> {
-  tx.all<PoolRow>("""
-    select id as semester,
-      (select coalesce(sum(weighted), 0)
-        from {nights} join {access.audited_totals(director)} on night_total.night = night.date
-        where night.semester = semester.id and category = any({categories})) as amount,
+) -> List<SemesterTime> {
+  tx.all<SemesterTime>("""
+    select id as semester, sums.usable, sums.unassigned,
       to_json(array(select json_build_object('partner', partner, 'percent', percent)
         from {access.semester_shares(director.user)} where semester_share.semester = semester.id
         order by partner)) as shares
-    from {access.semesters(director.user)} where first_night <= {through.first_night}
+    from {access.semesters(director.user)}, lateral (
+      select coalesce(sum(weighted), 0) as usable,
+        coalesce(sum(weighted) filter (where category = any({unassigned_categories})), 0)
+          as unassigned
+      from {nights} join {access.audited_totals(director)} on night_total.night = night.date
+      where night.semester = semester.id and category = any({usable_categories})) sums
+    where first_night <= {through.first_night}
     """)
 }
 
