@@ -67,6 +67,17 @@ Where entries overlap, the minute goes to the one that's highest here. The last 
 | `setup` | One program. With none, it's `overhead` |
 | `calibration` | The programs that used it, equally |
 
+## Shutting a director out
+For anyone else, it's enough to issue a new token and throw it away. But a director was shown every token that they issued, may have added accounts, and may know `ADMIN_TOKEN`. Any director's token that still works would let them undo what you do, so:
+
+1. Stop every copy of the server. Start one with a new `ADMIN_TOKEN`, where only you can reach it, such as with `HOST=127.0.0.1` on a port that no proxy forwards to.
+2. With that token, list every account by `GET /accounts`, following `next` to the last page.
+3. Call `POST /accounts/:id/token` for each one, since nothing records who issued a token. Include account 1, whose issued token isn't ended by changing `ADMIN_TOKEN`.
+4. Throw away the new tokens for that director and for any account that you don't know, and hand out the rest.
+5. Start the other copies, all with the new `ADMIN_TOKEN`.
+
+If they could reach the database, change its password too.
+
 ## What's proved, and what's tested
 **Proved,** for any night and any entries (src/ledger.stet, src/entries.stet and src/sky.stet):
 - Every minute is counted once, so the categories' minutes add up to the night. The usable ones are exactly those with no weather or fault.
@@ -96,5 +107,5 @@ Where entries overlap, the minute goes to the one that's highest here. The last 
 - The server is compared with a plain model, on each night's books, each program's charges and each semester's standings. That has up to three semesters with generated terms, and a clock that moves through their nights.
 - Other tests race its callers, retry through crashes and lost replies, and search for a request that gets a 500.
 - Each route is tried by each role. Three scenes check that an astronomer's replies are the same whether or not another program exists, and whichever program interrupted them or shared their calibration. NOTES.md says what they can still work out.
-- A token that's replaced is refused for a request that had partly arrived, and a director can't renew theirs as they're shut out.
+- A token that's replaced is refused for a request that had partly arrived, and a director can't renew theirs as they're shut out. One scene replaces `ADMIN_TOKEN` and every account's token, and checks that none that a director knew still works.
 - test/largest.py runs two real copies on the largest almanac and a full night. slow/busy_year.py, which the gate doesn't run, rewrites a year of 366,000 charges.

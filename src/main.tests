@@ -89,6 +89,33 @@ test "someone who is shut out can't finish a request that they had begun" {
   })
 }
 
+// These are the steps in README.md.
+test "a director is out once ADMIN_TOKEN and every account's token have been replaced" {
+  with_server(() => {
+    (dan, olga) = (add_person("dan", :director), add_person("olga", :operator))
+    spare = dan.client.post("/accounts", `{"name":"Spare","role":"director"}`).int_at("id")
+    issued = [1, olga.id, spare].map(id => {
+      with_token("dan", dan.client.post("/accounts/{id}/token", "").text_at("token"))
+    })
+
+    new_token = "the admin's next token for tests"
+    Keys.put("ADMIN_TOKEN", new_token.bytes)
+    start([])
+    admin = with_token("admin", new_token)
+    expect admin.post("/accounts/{dan.id}/token", "").status() == 201
+    for known in [director(), dan.client] { expect known.get("/partners").status() == 401 }
+    for known in issued { expect known.get("/partners").status() == 200 }
+
+    accounts = json.parse(admin.get("/accounts").body)
+    for account in accounts.at("items").items() {
+      expect admin.post("/accounts/{account.at("id").int()}/token", "").status() == 201
+    }
+
+    for known in issued { expect known.get("/partners").status() == 401 }
+    expect admin.get("/partners").status() == 200
+  })
+}
+
 test "the director can look up accounts, without their tokens" {
   with_server(() => {
     olga = add_person("olga", :operator)
