@@ -129,6 +129,25 @@ def check_standings():
     assert used == sum(program["charged"] for program in programs)
 
 
+def replace_every_partner():
+    """The next semester has a hundred new partners, so all of this one's are leaving."""
+    before = call("GET", "/semesters/2020/standings")["partners"]
+    joining = sorted(f"joining-{n}" for n in range(100))
+    for partner in joining:
+        call("PUT", f"/partners/{partner}", {"name": partner}, 204)
+    shares = [{"partner": partner, "percent": 1} for partner in joining]
+    terms = {"first_night": "2021-01-01", "last_night": "2021-12-31", "moonless_weight": 2}
+    call("POST", "/semesters", {"id": "2021", "shares": shares, **terms}, 201)
+
+    standings = timed("the longest order", lambda: call("GET", "/semesters/2020/standings"))
+    assert standings["priority_for"] == "2021"
+    places = [(each["priority"], each["partner"]) for each in standings["partners"][:100]]
+    assert places == list(enumerate(joining, 1))
+    for partner in before:
+        del partner["priority"]
+    assert standings["partners"][100:] == before
+
+
 def shorten_every_night():
     """The fullest night's last entry is in its 1000th minute."""
     assert supply_almanac(999, expect=409)["code"] == "entry_stranded"
@@ -167,6 +186,7 @@ def main():
         timed("the fullest night", fill_a_night)
         timed("the largest almanac again", supply_almanac)
         check_standings()
+        replace_every_partner()
         assert len(call("GET", "/semesters/2020/almanac")["nights"]) == 366
         assert len(timed("a page of the log", lambda: call("GET", "/log"))["items"]) == 100
         timed("a page of charges", lambda: call("GET", "/programs/program-0/charges"))
