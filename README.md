@@ -1,6 +1,6 @@
 # Telescope Time Shares
 
-An HTTP service on Postgres that charges each night's minutes to programs and partner institutions. The director sets up semesters, programs and tables of twilight and moonlight, and operators log what happened. Astronomers see what they have left, and the director sees who is owed time. [NOTES.md](NOTES.md) has the open questions and the finer rules.
+An HTTP service on Postgres that charges each night's minutes to programs and partner institutions. The director sets up semesters, programs and tables of twilight and moonlight, and operators log what happened. Astronomers see what they have left, and the director sees who is owed time. [NOTES.md](NOTES.md) has the finer rules.
 
 ## Running it
 It needs Postgres 14 or later. `stet build` writes tmp/main, and the script starts a development database for it:
@@ -39,6 +39,8 @@ In production, run the program with `DATABASE_URL` and `ADMIN_TOKEN`, and if you
 
 Amounts are *weighted minutes*: a moonlit minute costs 1, and a moonless one the semester's `moonless_weight`. Here "stars" is charged 555 and has 345 left. The night had 600 usable, so south was entitled to 240. It used 183.75, which is a balance of -56.25, and has priority.
 
+A partner's `balance` is `used` + `unassigned` − `entitled`, where `unassigned` is its share of the idle time and overhead. So the balances add up to zero, and a night that nobody logged doesn't move them, beyond rounding. Once a later semester is set up, `priority_for` names the next one, and just its partners get a `priority`.
+
 ## Routes
 Each role can also do what's listed above it. Lists are paged by `limit` and `after`, which takes the last page's `next`. Send an `Idempotency-Key` header with a write to make it safe to retry.
 
@@ -54,7 +56,7 @@ Each role can also do what's listed above it. Lists are paged by `limit` and `af
 | | `POST /semesters`, `DELETE /semesters/:id` | |
 | | `POST /semesters/:id/almanac` | Adds or corrects nights. It can't leave a log entry in no night |
 | | `POST /semesters/:id/programs`, `PUT /programs/:id`, `DELETE /programs/:id` | `PUT` takes the same body without its `id` |
-| | `GET /semesters/:id/standings` | Partners' balances through that semester, in order of priority for the next |
+| | `GET /semesters/:id/standings` | Partners' balances through that semester. The next one's partners come first, by `priority`, or this one's if there's no next |
 
 Where entries overlap, the minute goes to the one that's highest here. The last three can't overlap each other. A minute with no entry is `idle`.
 
@@ -92,9 +94,12 @@ If they could reach the database, change its password too.
 **Proved,** for any bills (src/books.stet): each of an entry's programs gets one charge, with that bill's minutes and its own part of the amount, and no other program gets one.
 
 **Proved,** for any amounts and shares (src/balances.stet and src/standings.stet):
-- The standings list just the partners that have a share, each of them once. Priority 1 is owed the most, and ties go by id.
-- What a partner was entitled to and what it used are its percents, to within 0.01 for each semester or program, and its balance is the difference. That holds for `running` and for `this_semester`.
-- The partners' running figures add up to all of the usable time, and to all of the charges.
+- The standings list just the partners that the order is for and those that have had a share, each of them once.
+- Just those that the order is for have a priority, from 1 with no gap. Priority 1 has the lowest running balance of them, and ties go by id. The others come after them, in the same order.
+- What a partner was entitled to, what it used and its unassigned time are its percents, to within 0.01 for each semester or program. Its balance is `used` + `unassigned` − `entitled`. That holds for `running` and for `this_semester`.
+- The partners' running figures add up to all of the usable time, all of the charges and all of the unassigned time.
+- The balances add up to exactly zero, both running and for the semester, as long as the usable time equals the charges plus the unassigned time. The database checks the charges for each night, and adding up the nights is only tested.
+- Who the order is for changes no partner's figures. That a later semester affects nothing else in the standings is only tested.
 
 **Where the proofs stop.** They're about `account_for`, `charges_of` and `standings_of`, and say nothing of a call that panics. The SQL and the few lines that feed those functions, and that store or send their answers, are only tested.
 
@@ -103,9 +108,9 @@ If they could reach the database, change its password too.
 - A night's totals were written after the last change to its entries, their programs, its row of the almanac or its semester's weight. So a route can't forget to settle, or settle too soon. The database doesn't work the figures out itself, so it would accept wrong ones that add up.
 - Moving or deleting a night leaves each of its entries in some night.
 
-**Only tested:** finding a night's entries, storing its totals and charges, who gets an odd hundredth, which nights and semesters count for the standings, adding up nights for those and for what a program has left, refusing a new entry that's in no night, and who may see or do what.
-- The server is compared with a plain model, on each night's books, each program's charges and each semester's standings. That has up to three semesters with generated terms, and a clock that moves through their nights.
+**Only tested:** finding a night's entries, storing its totals and charges, who gets an odd hundredth, which nights and semesters count for the standings, finding the next semester and its partners, adding up nights for those and for what a program has left, refusing a new entry that's in no night, and who may see or do what.
+- The server is compared with a plain model, on each night's books, each program's charges and each semester's standings. That has up to three semesters with generated terms, two later ones that are set up and deleted, and a clock that moves through their nights.
 - Other tests race its callers, retry through crashes and lost replies, and search for a request that gets a 500.
 - Each route is tried by each role. Three scenes check that an astronomer's replies are the same whether or not another program exists, and whichever program interrupted them or shared their calibration. NOTES.md says what they can still work out.
 - A token that's replaced is refused for a request that had partly arrived, and a director can't renew theirs as they're shut out. One scene replaces `ADMIN_TOKEN` and every account's token, and checks that none that a director knew still works.
-- test/largest.py runs two real copies on the largest almanac and a full night. slow/busy_year.py, which the gate doesn't run, rewrites a year of 366,000 charges.
+- test/largest.py runs two real copies on the largest almanac, a full night and a change of all 100 partners. slow/busy_year.py, which the gate doesn't run, rewrites a year of 366,000 charges.
