@@ -99,7 +99,7 @@ If they could reach the database, change its password too.
 - What a partner was entitled to, what it used and its unassigned time are its percents, to within 0.01 for each semester or program. Its balance is `used` + `unassigned` − `entitled`. That holds for `running` and for `this_semester`.
 - The partners' running figures add up to all of the usable time, all of the charges and all of the unassigned time.
 - The balances add up to exactly zero, both running and for the semester, as long as the usable time equals the charges plus the unassigned time. The database checks the charges for each night, and adding up the nights is only tested.
-- Who the order is for changes no partner's figures. That a later semester affects nothing else in the standings is only tested.
+- Who the order is for changes no partner's figures. That a later semester's time is left out of an earlier one's figures is only tested.
 
 **Where the proofs stop.** They're about `account_for`, `charges_of` and `standings_of`, and say nothing of a call that panics. The SQL and the few lines that feed those functions, and that store or send their answers, are only tested.
 
