@@ -15,6 +15,10 @@ None.
 9. Once a token has been replaced, nothing more is begun with it, even for a request that had partly arrived. Only a transaction that was already running may finish.
 10. The partners' balances add up to exactly zero, both running and for one semester. What one partner is owed, others have had.
 11. Setting up or deleting a later semester never changes a partner's figures for an earlier one.
+12. While a semester is closed, its nights' totals, its programs' charges and remaining time, and its partners' figures, running ones included, stay exactly as they were when it closed.
+13. A change that's sent at the same time as a close is either counted in the recorded balances or refused.
+14. No closed semester comes after an open one, and none is reopened without a record of who did it and why.
+15. The record of a close or a reopening never changes or disappears.
 
 ## Other rules
 **The log**
@@ -29,7 +33,7 @@ None.
 - A program can only be logged on a night of its own semester.
 - An overrun isn't refused. The program's `remaining` goes below zero, and its partners are charged in full.
 - The database accepts wrong figures that are written into it by hand, if they add up. They stay until their night is next settled.
-- Any operator may correct or delete any entry, however old. It then shows who wrote it last, and no history is kept.
+- Any operator may correct or delete any entry, however old, unless it has a minute in a closed night. It then shows who wrote it last, and no history is kept.
 
 **Standings**
 - A night counts once its dawn has passed, even if nothing was logged for it. A program's own balance includes a night that's under way.
@@ -41,11 +45,20 @@ None.
 - Every other partner that has had a share so far comes after them, in the same order, with its figures and no `priority`.
 - Amounts are kept to 0.01. A calibration's odd hundredths go to the first programs by id. A partner's go by largest remainder, and then by id.
 
+**Closing**
+- A date is `missing` if the almanac has no night for it, even if it's still to come. A night is `unlogged` once its dawn has passed, if all of it is idle. One logged minute of any kind is enough.
+- A close is refused with the first that applies of `semester_closed`, `not_over`, `earlier_open` and `gaps_remain`. A semester is over once the date in UTC is past its `last_night` and all of its dawns have passed.
+- While a semester is closed, even a director gets `semester_closed` for adding, correcting or deleting an entry that has or would have a minute in its nights, supplying its almanac, adding or deleting one of its programs, changing one's allocation or shares, or setting up an earlier semester.
+- The exception is a correction to weather or a fault that keeps its kind, and covers exactly the same minutes of every closed night. So its note can change, and an end that's in twilight or an open night can move. Work can't be corrected at all, even in its note.
+- A closed program's title and astronomers can change. Its shares count as the same in any order.
+- A closed semester's `priority_for` and priorities still follow the later semesters, and so does which joining partners are listed. The record of a close leaves those partners out.
+- Semesters are reopened latest first. A reason is any 1 to 2,000 characters, even spaces.
+
 **What an astronomer can work out**
 - Their charges show the entries' ids, whose gaps tell how busy the log is. They also show how many minutes an entry lost, though not to what, and roughly how many programs shared a calibration.
 
 **Setting up**
-- A semester has up to 366 nights and 100 partners, and can't overlap another. Its terms can't be changed, but it can be deleted, with its almanac, while it has no programs and no entry needs its nights.
+- A semester has up to 366 nights and 100 partners, and can't overlap another. Its terms can't be changed, but it can be deleted, with its almanac, while it has no programs, no entry needs its nights and it has never been closed.
 - The director sets each semester's moonless weight, above 1 and up to 10. A minute is moonless or moonlit, as the supplied table says, with no grade for the moon's phase.
 - Shares are percents with two places, so they can't be exact thirds. One of three equal partners gets 33.34.
 - A night lasts at most 24 hours, has at most 10 spans of moonlight, and can't overlap another. Its dusk, in UTC, is on its date or on the day before or after.
