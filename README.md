@@ -51,6 +51,7 @@ Each role can also do what's listed above it. Lists are paged by `limit` and `af
 | | `GET /programs/:id/charges` | What each entry cost the program |
 | operator | `POST /log`, `PUT /log/:id`, `DELETE /log/:id`, `GET /log?from=&to=` | The log |
 | | `GET /nights/:date` | The night's minutes by category, and its charges by program |
+| | `GET /semesters/:id/gaps` | The dates that are `missing` from the almanac, and the nights that are over and `unlogged` |
 | director | `GET /accounts`, `POST /accounts`, `POST /accounts/:id/token` | A new token ends the last one |
 | | `PUT /partners/:id` | Adds or renames a partner |
 | | `POST /semesters`, `DELETE /semesters/:id` | |

@@ -13,6 +13,7 @@ import ./access { Bearer, Role }
 import ./accounts
 import ./almanac
 import ./database
+import ./gaps
 import ./logbook
 import ./nights
 import ./partners
@@ -30,6 +31,7 @@ fn add_routes(edit router: http.Router<Bearer>) {
   logbook.add_routes(edit router)
   nights.add_routes(edit router)
   standings.add_routes(edit router)
+  gaps.add_routes(edit router)
   router.health("/healthz", () => true)
 }
 

@@ -877,6 +877,87 @@ test "standings that are read as the next semester is deleted are from before or
   })
 }
 
+// ## Closing a semester
+
+// A time in UTC, from a day of 2026 and a time of day, as in "07-31 20:00".
+fn summer(day_and_time: Str) -> Text { "2026-{day_and_time.replace(" ", "T")}:00Z" }
+
+fn summer_night(evening: Str, morning: Str) -> Text {
+  json.object()
+    .put("date", "2026-{evening}")
+    .put("dusk", summer("{evening} 20:00"))
+    .put("dawn", summer("{morning} 06:00"))
+    .put("moonlight", tree("[]"))
+    .finish()
+}
+
+fn summer_report(kind: Kind, from: Str, to: Str, programs: [Str] = [], note: Str = "") -> Text {
+  json.object()
+    .put("kind", kind)
+    .put("starts_at", summer(from))
+    .put("ends_at", summer(to))
+    .put("programs", programs)
+    .put("note", note)
+    .finish()
+}
+
+// `run` and `fault` are the paths of the two entries.
+data Summer { olga: TestClient, run: Text, fault: Text }
+
+// 2026A has an observation on its last night, and then a fault that runs to the end of 2026B.
+fn set_up_summer() -> Summer {
+  add_partners()
+  expect add_semester("2026A", "2026-07-29", "2026-07-31").status() == 201
+  expect add_semester("2026B", "2026-08-01", "2026-08-02").status() == 201
+  july = [summer_night("07-30", "07-31"), summer_night("07-31", "08-01")]
+  august = [summer_night("08-01", "08-02"), summer_night("08-02", "08-03")]
+  expect supply(july, "2026A").status() == 204 and supply(august, "2026B").status() == 204
+  stars = grant(all_north, [], allocation: 900).put("id", "stars").finish()
+  expect director().post("/semesters/2026A/programs", stars).status() == 201
+
+  olga = add_person("olga", :operator).client
+  run = olga.post("/log", summer_report(:observation, "07-31 20:00", "08-01 02:00", ["stars"]))
+  fault = olga.post("/log", summer_report(:fault, "08-01 04:00", "08-03 06:00"))
+  Summer { olga, run: "/log/{run.int_at("id")}", fault: "/log/{fault.int_at("id")}" }
+}
+
+const no_gaps: Str = `{"missing":[],"unlogged":[]}`
+
+test "operators see the dates that have no night, and the nights that nobody logged" {
+  with_server(() => {
+    olga = set_up_summer().olga
+    expect olga.get("/semesters/2026A/gaps").body
+      == `{"missing":["2026-07-29"],"unlogged":["2026-07-30"]}`
+    expect olga.get("/semesters/2026B/gaps").body == no_gaps
+    expect olga.get("/semesters/2030A/gaps").status() == 404
+    expect add_person("ann", :astronomer).client.get("/semesters/2026A/gaps").status() == 403
+
+    expect supply([summer_night("07-29", "07-30")], "2026A").status() == 204
+    expect director().get("/semesters/2026A/gaps").body
+      == `{"missing":[],"unlogged":["2026-07-29","2026-07-30"]}`
+
+    // This starts at one night's dawn, and has the first minute of the next.
+    expect olga.post("/log", summer_report(:setup, "07-30 06:00", "07-30 20:01")).status() == 201
+    expect olga.get("/semesters/2026A/gaps").json_at("unlogged") == `["2026-07-29"]`
+  })
+}
+
+// The clock starts on 2027-03-01, just after 09:00, so this is under way.
+const this_morning: Str =
+  `{"date":"2027-02-28","dusk":"2027-03-01T08:00:00Z","dawn":"2027-03-01T12:00:00Z","moonlight":[]}`
+
+test "a night isn't unlogged until its dawn, but a date that's still to come can be missing" {
+  with_server(() => {
+    add_partners()
+    expect add_semester("2027A", "2027-02-27", "2027-03-02").status() == 201
+    expect supply([this_morning], "2027A").status() == 204
+    expect director().get("/semesters/2027A/gaps").body
+      == `{"missing":["2027-02-27","2027-03-01","2027-03-02"],"unlogged":[]}`
+    wait(3h)
+    expect director().get("/semesters/2027A/gaps").json_at("unlogged") == `["2027-02-28"]`
+  })
+}
+
 // ## The server against a plain model
 
 type Actions = List<Action> where it.size <= 10
@@ -1170,7 +1251,7 @@ fn set_up_astronomer(name: Str) -> Customer {
     staff: [director(), operator],
     staff_only: [
       "/accounts/*", "POST /*", "PUT /*", "DELETE /*", "/log/*", "/nights/*",
-      "/semesters/:id/standings",
+      "/semesters/:id/standings", "/semesters/:id/gaps",
     ],
     refused: [
       (astronomer.client, "POST PUT DELETE /*"),
