@@ -86,6 +86,8 @@ pub Director is verbs.Caller<Bearer> {
   }
 }
 
+pub fn Director.staff(self) -> Staff { Staff { user: @user } }
+
 // ## Tables
 
 pub type Table<T> = sql.Writable<T, sql.Everyone>
@@ -118,6 +120,11 @@ SemesterShares is tables.Shared { name = "semester_share" }
 pub fn semester_shares(_: User) -> sql.Rows<SemesterShares> { SemesterShares.rows().read_only() }
 
 pub fn editable_semester_shares(_: Director) -> Table<SemesterShares> { SemesterShares.rows() }
+
+pub type Closings {}
+Closings is tables.Shared { name = "closing" }
+
+pub fn closings(_: Director) -> Table<Closings> { Closings.rows() }
 
 pub type Programs {}
 

@@ -236,5 +236,43 @@ pub Migrations is db.Schema {
         """,
       message: "A log entry needs the night.",
     ),
+    // An older build doesn't know that a semester can be closed, and would change its books.
+    db.step(
+      "create_closing",
+      """
+        alter table semester add column closed boolean not null default false;
+        create table closing (
+          id bigserial primary key,
+          semester text not null constraint semester_of_closing references semester,
+          action text not null check (action in ('close', 'reopen')),
+          account bigint not null references account,
+          at timestamptz not null,
+          reason text check (reason <> ''),
+          balances jsonb,
+          check ((balances is not null) = (action = 'close')),
+          check ((reason is not null) = (action = 'reopen')));
+        create index on closing (semester, id)
+        """,
+    ).block_rollback(),
+    db_rules.on_update("closing_never_changes", "closing", "false"),
+    db_rules.on_delete("closing_never_disappears", "closing", "false"),
+    db_rules.always(
+      "closed_as_recorded",
+      "semester",
+      """
+        (select count(*) from closing c where c.semester = semester.id and c.action = 'close')
+          - (select count(*) from closing c where c.semester = semester.id and c.action = 'reopen')
+          = case when closed then 1 else 0 end
+        """,
+    ),
+    db_rules.always(
+      "closed_in_order",
+      "semester",
+      """
+        not closed or not exists (
+          select 1 from semester s where s.first_night < semester.first_night and not s.closed)
+        """,
+      message: "A later semester is closed.",
+    ),
   ]
 }

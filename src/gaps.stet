@@ -17,6 +17,8 @@ pub fn add_routes(edit router: http.Router<Bearer>) {
 pub data Gaps { missing: List<Date>, unlogged: List<Date> }
 pub Gaps is Json
 
+pub fn Gaps.remain(self) -> Bool { not @missing.is_empty() or not @unlogged.is_empty() }
+
 fn show_gaps(staff: Staff, edit tx: Tx, id: Code) -> Gaps {
   gaps_in(staff, edit tx, error.found(semesters.find(staff.user, edit tx, id)), Clock.now())
 }

@@ -12,6 +12,7 @@ import server/http
 import ./access { Bearer, Role }
 import ./accounts
 import ./almanac
+import ./closings
 import ./database
 import ./gaps
 import ./logbook
@@ -32,6 +33,7 @@ fn add_routes(edit router: http.Router<Bearer>) {
   nights.add_routes(edit router)
   standings.add_routes(edit router)
   gaps.add_routes(edit router)
+  closings.add_routes(edit router)
   router.health("/healthz", () => true)
 }
 

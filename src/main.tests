@@ -958,6 +958,138 @@ test "a night isn't unlogged until its dawn, but a date that's still to come can
   })
 }
 
+fn close(semester: Str, body: Str = `{"accept_gaps":true}`) -> Reply {
+  director().post("/semesters/{semester}/close", body)
+}
+
+fn closings_of(semester: Str) -> Reply { director().get("/semesters/{semester}/closings") }
+
+fn north_has(balance: Int) -> Text {
+  `[{"partner":"north","balance":`
+    + "{balance}.00"
+    + `},{"partner":"south","balance":`
+    + "{-balance}.00"
+    + "}]"
+}
+
+const july_figures: List<Text> = [
+  "1 south 648.00 / 0.00 / 432.00 / -216.00",
+  "2 north 972.00 / 540.00 / 648.00 / 216.00",
+]
+
+test "the director closes semesters in order, and has to accept any gaps" {
+  with_server(() => {
+    olga = set_up_summer().olga
+    expect is_refused(close("2026B", "\{}"), "earlier_open")
+    expect is_refused(close("2026A", each("\{}", `{"accept_gaps":false}`)), "gaps_remain")
+    expect olga.post("/semesters/2026A/close", "\{}").status() == 403
+    expect olga.get("/semesters/2026A/closings").status() == 403
+    expect close("2030A").status() == 404 and closings_of("2030A").status() == 404
+    expect closings_of("2026A").json_at("items") == "[]"
+
+    expect close("2026A").status() == 204
+    expect is_refused(close("2026A"), "semester_closed")
+    expect is_refused(close("2026A", "\{}"), "semester_closed")
+    expect figures("2026A") == july_figures
+    for at, (id, closed) in [("2026A", "true"), ("2026B", "false")] {
+      expect olga.get("/semesters").json_at("items.{at}.closed") == closed
+      expect olga.get("/semesters/{id}").json_at("closed") == closed
+      expect standings_for(id).json_at("closed") == closed
+    }
+
+    expect close("2026B", "\{}").status() == 204
+  })
+}
+
+test "either kind of gap stops a close" {
+  with_server(() => {
+    olga = set_up_summer().olga
+    if each(true, false) {
+      expect supply([summer_night("07-29", "07-30")], "2026A").status() == 204
+    } else {
+      expect olga.post("/log", summer_report(:weather, "07-30 20:00", "07-30 21:00")).status()
+        == 201
+    }
+
+    expect is_refused(close("2026A", "\{}"), "gaps_remain")
+  })
+}
+
+test "a semester isn't over until its last date and all of its dawns have passed" {
+  with_server(() => {
+    add_partners()
+    expect add_semester("dawn", "2027-02-28", "2027-02-28").status() == 201
+    expect add_semester("today", "2027-03-01", "2027-03-01").status() == 201
+    expect supply([this_morning], "dawn").status() == 204
+    expect is_refused(close("today", "\{}"), "not_over")
+
+    wait(time_at("2027-03-01T11:59:00Z") - Clock.now())
+    expect is_refused(close("dawn"), "not_over")
+    wait(1m)
+    expect close("dawn").status() == 204
+
+    wait(time_at("2027-03-01T23:59:00Z") - Clock.now())
+    expect is_refused(close("today"), "not_over")
+    wait(1m)
+    expect close("today").status() == 204
+  })
+}
+
+fn time_at(text: Str) -> Moment { time.parse(text) else panic("that's a time") }
+
+test "a close records who did it, and the balance of each partner that has had a share" {
+  with_server(() => {
+    _ = set_up_summer()
+    expect director().put("/partners/Zenith", `{"name":"An institute"}`).status() == 204
+    expect add_semester("2025", "2025-01-01", "2025-12-31", `[{"partner":"Zenith","percent":100}]`)
+        .status()
+      == 201
+    expect add_semester("2027A", "2027-02-01", "2027-07-31", north_and_west).status() == 201
+    expect close("2025").status() == 204 and close("2026A").status() == 204
+
+    (dan, began) = (add_person("dan", :director), Clock.now())
+    expect dan.client.post("/semesters/2026B/close", "\{}").status() == 204
+    shown = closings_of("2026B")
+    at = shown.text_at("items.0.at")
+    expect began - 1ms <= time_at(at) <= Clock.now()
+
+    // Zenith has left, and west has yet to join.
+    balances = `[{"partner":"Zenith","balance":0.00},` + north_has(216)[1..]
+    record = json.object().put("action", "close").put("by", dan.id).put("at", at)
+    expect shown.json_at("items") == "[{record.put("balances", tree(balances)).finish()}]"
+  })
+}
+
+test "no semester is set up before a closed one, and a closed one isn't deleted" {
+  with_server(() => {
+    add_partners()
+    expect add_semester("2024", "2024-01-01", "2024-12-31").status() == 201
+    expect add_semester("2026", "2026-01-01", "2026-12-31").status() == 201
+    expect close("2024").status() == 204 and close("2026").status() == 204
+    expect is_refused(add_semester("2023", "2023-01-01", "2023-12-31"), "semester_closed")
+    expect is_refused(add_semester("2025", "2025-01-01", "2025-12-31"), "semester_closed")
+    expect is_refused(director().delete("/semesters/2026"), "in_use")
+
+    expect add_semester("2027", "2027-01-01", "2027-12-31", north_and_west).status() == 201
+    expect standings_for("2026").text_at("priority_for") == "2027"
+    expect director().delete("/semesters/2027").status() == 204
+    expect director().get("/semesters").int_at("items.size") == 2
+  })
+}
+
+test "a semester that an earlier version stored is open" {
+  stored: Sql = """
+    with p as (insert into partner values ('north', 'North')),
+      s as (insert into semester values ('2025', '2025-01-01', '2025-12-31', 2))
+    insert into semester_share values ('2025', 'north', 100)
+    """
+  before_closing = database.Migrations.steps[..18]
+  test_db.run(main, before_closing, inserts: [stored], () => {
+    expect director().get("/semesters/2025").json_at("closed") == "false"
+    expect close("2025").status() == 204
+  })
+}
+
 // ## The server against a plain model
 
 type Actions = List<Action> where it.size <= 10
@@ -1225,6 +1357,21 @@ fn send_rarer_bodies(operator: TestClient, name: Str, astronomer: Int, hour: Int
   }
 }
 
+// Each of these comes after the last, and before 2026B. The second has no gaps.
+fn close_old_semesters(year: Int) {
+  for (id, date) in [("{year}A", "{year}-01-01"), ("{year}B", "{year}-07-01")] {
+    expect add_semester(id, date, date).status() == 201
+  }
+
+  expect close("{year}A").status() == 204
+  (dusk, dawn) = ("{year}-07-01T20:00:00Z", "{year}-07-01T23:00:00Z")
+  sky = json.object().put("date", "{year}-07-01").put("dusk", dusk).put("dawn", dawn)
+  expect supply([sky.put("moonlight", tree("[]")).finish()], "{year}B").status() == 204
+  cloud = json.object().put("kind", "weather").put("starts_at", dusk).put("ends_at", dawn)
+  expect director().post("/log", cloud.finish()).status() == 201
+  expect close("{year}B", "\{}").status() == 204
+}
+
 // Each astronomer has several programs, with several charges on the first.
 fn set_up_astronomer(name: Str) -> Customer {
   (astronomer, operator) = (add_person(name, :astronomer), add_person("operator", :operator).client)
@@ -1245,18 +1392,20 @@ fn set_up_astronomer(name: Str) -> Customer {
 
   _ = astronomer.client.get("/programs?semester=2026B")
   _ = operator.get("/log?from={december("01 20:00")}&to={december("02 06:00")}")
+  close_old_semesters(2000 + hour)
 
   Customer {
     people: [astronomer.client],
     staff: [director(), operator],
     staff_only: [
       "/accounts/*", "POST /*", "PUT /*", "DELETE /*", "/log/*", "/nights/*",
-      "/semesters/:id/standings", "/semesters/:id/gaps",
+      "/semesters/:id/standings", "/semesters/:id/gaps", "/semesters/:id/closings",
     ],
     refused: [
       (astronomer.client, "POST PUT DELETE /*"),
       (operator, "POST PUT DELETE /* except /log/*"),
       (operator, "GET /semesters/:id/standings"),
+      (operator, "GET /semesters/:id/closings"),
       (operator, "GET /accounts"),
     ],
   }

@@ -17,6 +17,9 @@ fn explain(constraint: Str) -> error.Error? {
     "semester_pkey" => error.conflict("A semester has that id already.", code: "id_taken")
     "semesters_apart" =>
       error.conflict("Another semester has some of those nights.", code: "overlap")
+    "closed_in_order" => error.conflict("A later semester is closed.", code: "semester_closed")
+    "semester_of_closing" =>
+      error.conflict("The semester has been closed, and its record is kept.", code: "in_use")
     "known_partner" =>
       error.conflict("A share is for a partner that doesn't exist.", code: "unknown_partner")
     "program_pkey" => error.conflict("A program has that id already.", code: "id_taken")

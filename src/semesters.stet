@@ -24,14 +24,24 @@ pub fn add_routes(edit router: http.Router<Bearer>) {
 
 pub const max_nights = 366
 
-pub data Semester { id: Code, first_night: Date, last_night: Date, moonless_weight: Weight }
-  where 0 <= time.days_between(first_night, last_night) < max_nights,
-    "must have from 1 to 366 nights"
+pub data Semester {
+  id: Code,
+  first_night: Date,
+  last_night: Date,
+  moonless_weight: Weight,
+  closed: Bool,
+}
 
 pub Semester is Json
 pub Semester is Row
 
 data Terms is Json { semester: format.Flat<Semester>, shares: Shares }
+
+pub fn Semester.check_open(self) {
+  if @closed {
+    fail error.conflict("The semester is closed.", code: "semester_closed")
+  }
+}
 
 pub fn find(user: User, edit tx: Tx, id: Str) -> Semester? {
   tx.find<Semester>(access.semesters(user), id)
@@ -43,6 +53,14 @@ pub fn next_after(user: User, edit tx: Tx, semester: Semester) -> Code? {
     select id from {access.semesters(user)} where first_night > {semester.last_night}
     order by first_night limit 1
     """)
+}
+
+pub fn has_open_before(user: User, edit tx: Tx, semester: Semester) -> Bool {
+  tx.one<Int>("""
+    select 1 from {access.semesters(user)} where first_night < {semester.first_night} and not closed
+    limit 1
+    """)
+    is not none
 }
 
 pub fn shares_of(user: User, edit tx: Tx, id: Str) -> Shares {
@@ -61,10 +79,15 @@ fn show_semester(user: User, edit tx: Tx, id: Code) -> Terms {
   Terms { semester: format.Flat(semester), shares: shares_of(user, edit tx, id) }
 }
 
+data NewSemester is Json { id: Code, first_night: Date, last_night: Date, moonless_weight: Weight }
+  where 0 <= time.days_between(first_night, last_night) < max_nights,
+    "must have from 1 to 366 nights"
+
+data NewTerms is Json { semester: format.Flat<NewSemester>, shares: Shares }
 data Added is Json, Row { id: Id<Semesters> }
 data SemesterShare is Row { semester: Code, share: Share }
 
-fn add_semester(director: Director, edit tx: Tx, terms: Terms) -> Created<Added> {
+fn add_semester(director: Director, edit tx: Tx, terms: NewTerms) -> Created<Added> {
   new = terms.semester.value
   added = row.required(tx.execute_one<Added>("""
     insert into {access.editable_semesters(director)} (id, first_night, last_night, moonless_weight)

@@ -36,6 +36,7 @@ data Standing is Json { priority: Int?, partner: Code, running: Figures, this_se
 // The order is for the partners of `priority_for`, or for this semester's if none comes after it.
 data Standings is Json {
   semester: Code,
+  closed: Bool,
   priority_for: Code?,
   totals: List<Total>,
   partners: List<Standing>,
@@ -44,21 +45,36 @@ data Standings is Json {
 fn show_standings(director: Director, edit tx: Tx, id: Code) -> Standings {
   semester = error.found(semesters.find(director.user, edit tx, id))
   nights = counted_nights(director, semester, Clock.now())
-  times = semester_times(director, edit tx, semester, nights)
-  rows = PoolRows {
-    usable: times.map(time => time.row_for(time.usable)),
-    charged: charged_time(director, edit tx, nights),
-    unassigned: times.map(time => time.row_for(time.unassigned)),
-  }
-
+  rows = pool_rows(director, edit tx, semester, nights)
   next = semesters.next_after(director.user, edit tx, semester)
   shares = semesters.shares_of(director.user, edit tx, next else id)
   Standings {
     semester: id,
+    closed: semester.closed,
     priority_for: next,
     totals: totals_of(director, edit tx, id, nights),
     partners: standings_of(rows, id, Set.of(shares.map(share => share.partner))),
   }
+}
+
+pub data Balance { partner: Code, balance: WeightedMinutes }
+pub Balance is Json
+
+// The running balance of each partner that has had a share so far, in order of id.
+pub fn balances_through(
+  director: Director,
+  edit tx: Tx,
+  semester: Semester,
+  now: Moment,
+) -> List<Balance> {
+  nights = counted_nights(director, semester, now)
+  balances_of(pool_rows(director, edit tx, semester, nights))
+}
+
+fn balances_of(rows: PoolRows) -> List<Balance> {
+  balances.accounts_of(rows.pools())
+    .map(account => Balance { partner: account.partner, balance: account.balance() })
+    .sorted_by(each => each.partner[..])
 }
 
 // Whether the figures are the partner's part of each kind of time.
@@ -302,6 +318,20 @@ data SemesterTime is Row {
 
 fn SemesterTime.row_for(self, amount: WeightedMinutes) -> PoolRow {
   PoolRow { semester: @semester, amount, shares: @shares }
+}
+
+fn pool_rows(
+  director: Director,
+  edit tx: Tx,
+  through: Semester,
+  nights: CountedNights,
+) -> PoolRows {
+  times = semester_times(director, edit tx, through, nights)
+  PoolRows {
+    usable: times.map(time => time.row_for(time.usable)),
+    charged: charged_time(director, edit tx, nights),
+    unassigned: times.map(time => time.row_for(time.unassigned)),
+  }
 }
 
 // Shares are in order of their partners, which decides who gets the odd hundredths.

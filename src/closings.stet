@@ -1,0 +1,81 @@
+// The director closes a semester's books, in order of date, and each close leaves a record.
+import error
+import json { Json }
+import sql { Row }
+import time
+import server/db { Page, Tx }
+import server/http
+import server/owned
+import server/verbs { Verbs }
+import ./access { Bearer, Director }
+import ./gaps
+import ./names { Code }
+import ./semesters { Semester }
+import ./standings { Balance }
+
+pub fn add_routes(edit router: http.Router<Bearer>) {
+  router.query("GET /semesters/:id/closings", list_closings)
+  router.change("POST /semesters/:id/close", close)
+}
+
+// ## The record
+
+type Action = close
+Action is Json
+Action is Row
+
+data Closing { action: Action, account: Int, at: Moment, balances: json.AsText<List<Balance>>? }
+Closing is Json { account as "by" }
+Closing is Row
+
+data Numbered is Row { id: Int, closing: Closing }
+
+fn list_closings(
+  director: Director,
+  edit tx: Tx,
+  id: Code,
+  paging: owned.Wanted<100>,
+) -> Page<Closing> {
+  _ = error.found(semesters.find(director.user, edit tx, id))
+  page = tx.page<Numbered>(access.closings(director).where("semester = {id}"), "id", paging.page())
+  Page { items: page.items.map(row => row.closing), next: page.next }
+}
+
+// ## Closing
+
+data Consent is Json { accept_gaps: Bool = false }
+
+// This reads all that the balances come from, and each change to that reads `closed`. So if they
+// overlap, the database runs one of them again, and the change is either counted or refused.
+fn close(director: Director, edit tx: Tx, id: Code, consent: Consent) {
+  now = Clock.now()
+  semester = error.found(semesters.find(director.user, edit tx, id))
+  semester.check_open()
+  if not is_over(director, edit tx, semester, now) {
+    fail error.conflict("The semester isn't over yet.", code: "not_over")
+  }
+
+  if semesters.has_open_before(director.user, edit tx, semester) {
+    fail error.conflict("An earlier semester is still open.", code: "earlier_open")
+  }
+
+  if not consent.accept_gaps and gaps.gaps_in(director.staff(), edit tx, semester, now).remain() {
+    fail error.conflict("Some nights are missing or unlogged.", code: "gaps_remain")
+  }
+
+  balances = json.AsText(standings.balances_through(director, edit tx, semester, now))
+  tx.execute("update {access.editable_semesters(director)} set closed = true where id = {id}")
+  tx.execute("""
+    insert into {access.closings(director)} (semester, action, account, at, balances)
+    values ({id}, 'close', {director.user.account}, {now}, {balances})
+    """)
+}
+
+fn is_over(director: Director, edit tx: Tx, semester: Semester, now: Moment) -> Bool {
+  time.date(now) > semester.last_night
+    and tx.one<Int>("""
+      select 1 from {access.nights(director.user)} where semester = {semester.id} and dawn > {now}
+      limit 1
+      """)
+      is none
+}
