@@ -59,7 +59,8 @@ Each role can also do what's listed above it. Lists are paged by `limit` and `af
 | | `POST /semesters/:id/programs`, `PUT /programs/:id`, `DELETE /programs/:id` | `PUT` takes the same body without its `id` |
 | | `GET /semesters/:id/standings` | Partners' balances through that semester. The next one's partners come first, by `priority`, or this one's if there's no next |
 | | `POST /semesters/:id/close` | Takes `{}`, or `{"accept_gaps": true}` to close in spite of gaps |
-| | `GET /semesters/:id/closings` | Each close, with the running balances as they then stood |
+| | `POST /semesters/:id/reopen` | Takes a `reason` |
+| | `GET /semesters/:id/closings` | Each close, with the running balances as they then stood, and each reopening, with its reason |
 
 Where entries overlap, the minute goes to the one that's highest here. The last three can't overlap each other. A minute with no entry is `idle`.
 

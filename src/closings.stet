@@ -1,4 +1,5 @@
-// The director closes a semester's books, in order of date, and each close leaves a record.
+// The director closes semesters' books in order of date, and can reopen the latest. Each close and
+// reopening leaves a record.
 import error
 import json { Json }
 import sql { Row }
@@ -16,15 +17,24 @@ import ./standings { Balance }
 pub fn add_routes(edit router: http.Router<Bearer>) {
   router.query("GET /semesters/:id/closings", list_closings)
   router.change("POST /semesters/:id/close", close)
+  router.change("POST /semesters/:id/reopen", reopen)
 }
 
 // ## The record
 
-type Action = close
+type Action = close | reopen
 Action is Json
 Action is Row
 
-data Closing { action: Action, account: Int, at: Moment, balances: json.AsText<List<Balance>>? }
+// A close has its balances, and a reopening its reason.
+data Closing {
+  action: Action,
+  account: Int,
+  at: Moment,
+  reason: Text?,
+  balances: json.AsText<List<Balance>>?,
+}
+
 Closing is Json { account as "by" }
 Closing is Row
 
@@ -78,4 +88,27 @@ fn is_over(director: Director, edit tx: Tx, semester: Semester, now: Moment) -> 
       limit 1
       """)
       is none
+}
+
+// ## Reopening
+
+type Reason = Text where 1 <= it.char_count() <= 2000
+
+data Grounds is Json { reason: Reason }
+
+fn reopen(director: Director, edit tx: Tx, id: Code, grounds: Grounds) {
+  semester = error.found(semesters.find(director.user, edit tx, id))
+  if not semester.closed {
+    fail error.conflict("The semester is open.", code: "not_closed")
+  }
+
+  if semesters.has_closed_after(director.user, edit tx, semester) {
+    fail error.conflict("A later semester has to be reopened first.", code: "later_closed")
+  }
+
+  tx.execute("update {access.editable_semesters(director)} set closed = false where id = {id}")
+  tx.execute("""
+    insert into {access.closings(director)} (semester, action, account, at, reason)
+    values ({id}, 'reopen', {director.user.account}, {Clock.now()}, {grounds.reason})
+    """)
 }

@@ -1077,6 +1077,69 @@ test "no semester is set up before a closed one, and a closed one isn't deleted"
   })
 }
 
+fn reopen(semester: Str, reason: Str = "Wrong end time") -> Reply {
+  director().post("/semesters/{semester}/reopen", json.object().put("reason", reason).finish())
+}
+
+test "semesters are reopened latest first, and only with a reason" {
+  with_server(() => {
+    olga = set_up_summer().olga
+    expect close("2026A").status() == 204 and close("2026B").status() == 204
+    expect is_refused(reopen("2026A"), "later_closed")
+    expect olga.post("/semesters/2026B/reopen", `{"reason":"Mine"}`).status() == 403
+    expect reopen("2030A").status() == 404
+    expect director().post("/semesters/2026B/reopen", "\{}").status() == 400
+    for bad in ["", "é".repeat(2001), "a\u{0}b"] { expect reopen("2026B", bad).status() == 400 }
+
+    expect reopen("2026B", each("?", "é".repeat(2000))).status() == 204
+    expect is_refused(reopen("2026B"), "not_closed")
+    expect standings_for("2026B").json_at("closed") == "false"
+    expect closings_of("2026B").int_at("items.size") == 2
+  })
+}
+
+test "a semester is reopened, corrected and closed again, and the record has each step" {
+  with_server(() => {
+    Summer { olga, run, .. } = set_up_summer()
+    expect close("2026A").status() == 204 and reopen("2026A").status() == 204
+    shorter = summer_report(:observation, "07-31 20:00", "08-01 00:00", ["stars"])
+    expect olga.put(run, shorter).status() == 204
+    expect close("2026A").status() == 204
+    expect figures("2026A")[1] == "2 north 972.00 / 360.00 / 756.00 / 144.00"
+
+    shown = closings_of("2026A")
+    expect shown.int_at("items.size") == 3
+    for at, (action, field, value) in [
+      ("close", "balances", north_has(216)),
+      ("reopen", "reason", json.quote("Wrong end time")),
+      ("close", "balances", north_has(144)),
+    ] {
+      record =
+        json.object().put("action", action).put("by", 1).put("at", shown.text_at("items.{at}.at"))
+      expect shown.json_at("items.{at}") == record.put(field, tree(value)).finish()
+    }
+
+    next = director().get("/semesters/2026A/closings?limit=2").text_at("next")
+    expect director().get("/semesters/2026A/closings?after={next}").json_at("items")
+      == "[{shown.json_at("items.2")}]"
+    expect closings_of("2026B").json_at("items") == "[]"
+  })
+}
+
+test "a semester that has ever been closed can't be deleted" {
+  with_server(() => {
+    add_partners()
+    expect add_semester("2025", "2025-01-01", "2025-12-31").status() == 201
+    expect add_semester("2099", "2099-01-01", "2099-12-31").status() == 201
+    expect is_refused(close("2099"), "not_over")
+    expect close("2025").status() == 204
+    expect director().delete("/semesters/2099").status() == 204
+    expect reopen("2025").status() == 204
+    expect is_refused(director().delete("/semesters/2025"), "in_use")
+    expect add_semester("2024", "2024-01-01", "2024-12-31").status() == 201
+  })
+}
+
 test "a semester that an earlier version stored is open" {
   stored: Sql = """
     with p as (insert into partner values ('north', 'North')),
@@ -1322,6 +1385,25 @@ test "the database refuses books that were settled before the last change" {
   })
 }
 
+test "the database keeps closed semesters in order, and keeps their records" {
+  with_server(() => {
+    _ = set_up_summer()
+    expect close("2026A").status() == 204 and close("2026B").status() == 204
+    expect outcome_of("update closing set account = 2") == "closing_never_changes"
+    expect outcome_of("update semester set closed = false where id = '2026B'")
+      == "closed_as_recorded"
+    expect outcome_of("""
+      with opened as (update semester set closed = false where id = '2026A')
+      insert into closing (semester, action, account, at, reason)
+      values ('2026A', 'reopen', 1, now(), 'Out of order')
+      """)
+      == "closed_in_order"
+
+    expect reopen("2026B").status() == 204
+    expect outcome_of("delete from closing where semester = '2026B'") == "closing_never_disappears"
+  })
+}
+
 // ## Who may reach what
 
 fn with_observatory(scene: fn()) {
@@ -1370,6 +1452,10 @@ fn close_old_semesters(year: Int) {
   cloud = json.object().put("kind", "weather").put("starts_at", dusk).put("ends_at", dawn)
   expect director().post("/log", cloud.finish()).status() == 201
   expect close("{year}B", "\{}").status() == 204
+  expect reopen("{year}B").status() == 204 and close("{year}B").status() == 204
+  _ = director().get(
+    "/semesters/{year}B/closings?after={director().get("/semesters/{year}B/closings?limit=1").text_at("next")}"
+  )
 }
 
 // Each astronomer has several programs, with several charges on the first.

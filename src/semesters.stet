@@ -63,6 +63,14 @@ pub fn has_open_before(user: User, edit tx: Tx, semester: Semester) -> Bool {
     is not none
 }
 
+pub fn has_closed_after(user: User, edit tx: Tx, semester: Semester) -> Bool {
+  tx.one<Int>("""
+    select 1 from {access.semesters(user)} where first_night > {semester.last_night} and closed
+    limit 1
+    """)
+    is not none
+}
+
 pub fn shares_of(user: User, edit tx: Tx, id: Str) -> Shares {
   stored = tx.all<Share>(
     "select * from {access.semester_shares(user)} where semester = {id} order by partner"
