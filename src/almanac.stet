@@ -56,6 +56,7 @@ fn show_almanac(user: User, edit tx: Tx, semester: Code) -> Almanac {
 // Adds nights, or corrects them. The semester's other nights stay as they are.
 fn supply_almanac(director: Director, edit tx: Tx, semester: Code, almanac: Almanac) {
   terms = error.found(semesters.find(director.user, edit tx, semester))
+  terms.check_open()
   for at, night in almanac.nights {
     if not (terms.first_night <= night.date <= terms.last_night) {
       fail error.conflict("nights[{at}] isn't in the semester.", code: "outside_semester")

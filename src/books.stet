@@ -23,10 +23,16 @@ const max_entries_per_night = 1000
 // which takes about a minute if its nights are full.
 pub const time_to_settle = 5m
 
-// Returns the dates of the nights that have a minute in the span.
-pub fn nights_in(edit tx: Tx, span: Span) -> List<Date> {
-  tx.all<Date>("""
-    select date from {access.books().nights}
+// A night, from dusk to dawn, and whether its semester is closed.
+pub data Reached { date: Date, span: Span, closed: Bool }
+Reached is Row
+
+// Returns the nights that have a minute in the span.
+pub fn nights_in(edit tx: Tx, span: Span) -> List<Reached> {
+  books = access.books()
+  tx.all<Reached>("""
+    select date, dusk as starts_at, dawn as ends_at, closed
+    from {books.nights} join {books.semesters} on semester.id = night.semester
     where dusk < {span.ends_at} and dawn > {span.starts_at}
       and dusk > {span.starts_at.moment() - 24h}
     """)
@@ -41,12 +47,14 @@ data Terms is Row {
   moonless_weight: Weight,
 }
 
+// A closed night is never worked out again. So if a change has made the database delete its
+// totals, that change can't commit.
 pub fn settle(edit tx: Tx, dates: [Date]) {
   books = access.books()
   nights = tx.all<Terms>("""
     select date, dusk, dawn, moonlight, semester, moonless_weight
     from {books.nights} join {books.semesters} on semester.id = night.semester
-    where date = any({dates}::date[]) order by date
+    where date = any({dates}::date[]) and not closed order by date
     """)
 
   for terms in nights { settle_night(edit tx, terms) }

@@ -274,5 +274,27 @@ pub Migrations is db.Schema {
         """,
       message: "A later semester is closed.",
     ),
+    // A closed night can't be settled. So where weather or a fault is corrected, a night in which
+    // it has the same minutes now keeps its totals.
+    db.step(
+      "keep_unchanged_totals",
+      """
+        create or replace function void_totals_of_entry() returns trigger language plpgsql as $$ begin
+          if tg_op = 'UPDATE' and new.kind = old.kind and new.kind in ('weather', 'fault') then
+            delete from night_total where night = any(array(
+              select date from night
+              where dusk < greatest(old.ends_at, new.ends_at)
+                and dusk > least(old.starts_at, new.starts_at) - interval '24 hours'
+                and tstzrange(dusk, dawn) * tstzrange(old.starts_at, old.ends_at)
+                  <> tstzrange(dusk, dawn) * tstzrange(new.starts_at, new.ends_at)));
+            return null;
+          end if;
+
+          if tg_op <> 'INSERT' then perform void_totals_in(old.starts_at, old.ends_at); end if;
+          if tg_op <> 'DELETE' then perform void_totals_in(new.starts_at, new.ends_at); end if;
+          return null;
+        end $$
+        """,
+    ),
   ]
 }

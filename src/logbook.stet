@@ -9,7 +9,8 @@ import server/owned
 import server/row
 import server/verbs { Verbs }
 import ./access { Bearer, Staff }
-import ./books
+import ./books { Reached }
+import ./closed_nights { Event }
 import ./entries { Kind }
 import ./minutes { Minute, Span, minutes_per_day }
 import ./names { Code }
@@ -95,7 +96,7 @@ data Added is Json { id: Int }
 
 fn add_entry(staff: Staff, edit tx: Tx, report: Report) -> Created<Added> {
   span = report.checked_span(Clock.now())
-  nights = nights_to_log(edit tx, span)
+  nights = nights_to_change(edit tx, none, Event { kind: report.kind, span })
   id = row.required(tx.execute_one<Int>("""
     insert into {access.entries(staff)} (kind, starts_at, ends_at, note, logged_by)
     values ({report.kind}, {span.starts_at}, {span.ends_at}, {report.note}, {staff.user.account})
@@ -109,8 +110,8 @@ fn add_entry(staff: Staff, edit tx: Tx, report: Report) -> Created<Added> {
 
 fn correct_entry(staff: Staff, edit tx: Tx, id: Int, report: Report) {
   span = report.checked_span(Clock.now())
-  before = error.found(tx.one<Span>("select * from {access.entries(staff)} where id = {id}"))
-  nights = books.nights_in(edit tx, before) + nights_to_log(edit tx, span)
+  before = error.found(tx.one<Event>("select * from {access.entries(staff)} where id = {id}"))
+  nights = nights_to_change(edit tx, before, Event { kind: report.kind, span })
   tx.execute("""
     update {access.entries(staff)}
     set kind = {report.kind}, starts_at = {span.starts_at}, ends_at = {span.ends_at},
@@ -124,15 +125,27 @@ fn correct_entry(staff: Staff, edit tx: Tx, id: Int, report: Report) {
 }
 
 fn delete_entry(staff: Staff, edit tx: Tx, id: Int) {
-  span = error.found(
-    tx.execute_one<Span>("delete from {access.entries(staff)} where id = {id} returning *")
+  before = error.found(
+    tx.execute_one<Event>("delete from {access.entries(staff)} where id = {id} returning *")
   )
-  nights = books.nights_in(edit tx, span)
+  nights = nights_to_change(edit tx, before, none)
   books.settle(edit tx, nights)
 }
 
+// Returns the nights that an entry was in or will be in, or fails if they don't allow the change.
+fn nights_to_change(edit tx: Tx, before: Event?, after: Event?) -> List<Date> {
+  var nights = List<Reached>()
+  if before is some(event) { nights += books.nights_in(edit tx, event.span) }
+  if after is some(event) { nights += nights_to_log(edit tx, event.span) }
+  if nights.any(night => night.closed and not closed_nights.allows(night.span, before, after)) {
+    fail error.conflict("That would change a closed semester's log.", code: "semester_closed")
+  }
+
+  nights.map(night => night.date)
+}
+
 // An entry that's in no night would count for nothing, so its date is probably wrong.
-fn nights_to_log(edit tx: Tx, span: Span) -> List<Date> {
+fn nights_to_log(edit tx: Tx, span: Span) -> List<Reached> {
   nights = books.nights_in(edit tx, span)
   if nights.is_empty() {
     fail error.conflict("The almanac has no night at that time.", code: "outside_nights")

@@ -1153,6 +1153,100 @@ test "a semester that an earlier version stored is open" {
   })
 }
 
+// ## While a semester is closed
+
+// All that the server shows of 2026A's figures.
+fn july_books() -> List<Text> {
+  stars = director().get("/programs/stars")
+  paths = ["/nights/2026-07-30", "/nights/2026-07-31", "/programs/stars/charges"]
+  paths.map(path => director().get(path).body)
+    + [stars.json_at("remaining"), stars.json_at("shares"), standings_for("2026A").body]
+}
+
+fn is_closed(reply: Reply) -> Bool { is_refused(reply, "semester_closed") }
+
+test "nobody adds, corrects or deletes an entry that has a minute in a closed night" {
+  with_server(() => {
+    Summer { olga, run, .. } = set_up_summer()
+    cloud = olga.post("/log", summer_report(:weather, "08-01 20:00", "08-01 21:00")).int_at("id")
+    expect close("2026A").status() == 204
+    (before, log_before) = (july_books(), olga.get("/log").body)
+
+    too_early = summer_report(:weather, "08-01 05:59", "08-01 21:00")
+    for sender in [olga, director()] {
+      expect is_closed(sender.post("/log", too_early))
+      expect is_closed(sender.post("/log", too_early.replace("2026-08-01T05", "2025-08-02T05")))
+      expect is_closed(sender.put("/log/{cloud}", too_early))
+      for correction in [
+        summer_report(:observation, "07-31 20:00", "08-01 00:00", ["stars"]),
+        summer_report(:observation, "07-31 20:00", "08-01 02:00", ["stars"], note: "Good seeing"),
+        summer_report(:setup, "08-02 20:00", "08-02 21:00"),
+      ] {
+        expect is_closed(sender.put(run, correction))
+      }
+
+      expect is_closed(sender.delete(run))
+    }
+
+    expect july_books() == before and olga.get("/log").body == log_before
+  })
+}
+
+test "a fault that runs on past a closed night can be corrected outside it" {
+  with_server(() => {
+    Summer { olga, fault, .. } = set_up_summer()
+    expect close("2026A").status() == 204
+    before = july_books()
+    for correction in [
+      summer_report(:fault, "08-01 04:01", "08-03 06:00"),
+      summer_report(:fault, "08-01 03:59", "08-03 06:00"),
+      summer_report(:fault, "08-01 04:00", "08-01 05:59"),
+      summer_report(:fault, "08-01 06:00", "08-03 06:00"),
+      summer_report(:weather, "08-01 04:00", "08-03 06:00"),
+    ] {
+      expect is_closed(olga.put(fault, correction))
+    }
+
+    expect is_closed(olga.delete(fault))
+    expect olga.put(fault, summer_report(:fault, "08-01 04:00", "08-01 06:00")).status() == 204
+    expect books_of("2026-08-01") == "idle 600"
+    expect olga.put(fault, summer_report(:fault, "08-01 04:00", "08-02 00:00")).status() == 204
+    expect olga.post("/log", summer_report(:weather, "08-01 06:00", "08-01 21:00")).status() == 201
+    expect books_of("2026-08-01") == "idle 360, weather 60, fault 180"
+    expect olga.get("/semesters/2026B/gaps").json_at("unlogged") == `["2026-08-02"]`
+    expect july_books() == before and figures("2026A") == july_figures
+  })
+}
+
+test "weather in closed nights can have a new note, or a new start in twilight" {
+  with_server(() => {
+    olga = set_up_summer().olga
+    id = olga.post("/log", summer_report(:weather, "07-31 19:00", "07-31 21:00")).int_at("id")
+    expect close("2026A").status() == 204
+    before = july_books()
+    all_day = summer_report(:weather, "07-31 06:00", "07-31 21:00", note: "Fog")
+    expect olga.put("/log/{id}", all_day).status() == 204
+    expect olga.get("/log").text_at("items.0.note") == "Fog"
+
+    // This has the same minutes of its own night, and the last minute of the night before.
+    expect is_closed(olga.put("/log/{id}", summer_report(:weather, "07-31 05:59", "07-31 21:00")))
+    expect july_books() == before
+  })
+}
+
+test "a closed semester's almanac can't be supplied, and a later one's can" {
+  with_server(() => {
+    _ = set_up_summer()
+    expect close("2026A").status() == 204
+    before = july_books()
+    expect is_closed(supply([summer_night("07-29", "07-30")], "2026A"))
+    expect is_closed(supply([summer_night("07-30", "07-31")], "2026A"))
+    expect is_closed(supply([], "2026A"))
+    expect supply([summer_night("08-01", "08-02").replace("T20", "T21")]).status() == 204
+    expect july_books() == before
+  })
+}
+
 // ## The server against a plain model
 
 type Actions = List<Action> where it.size <= 10
@@ -1382,6 +1476,51 @@ test "the database refuses books that were settled before the last change" {
         tx.execute("delete from entry where kind = 'fault'")
       }) fails error.Error { cause: :rejected, .. }
     }
+  })
+}
+
+test "the database refuses a correction to a fault that leaves a night's books out of date" {
+  with_server(() => {
+    _ = log(set_up_observatory(), :fault, "01 21:00", "01 22:00")
+    (first, both) = ([december_1], [december_1, december_2])
+    expect_needs_settling("update entry set starts_at = '2026-12-01T21:01Z'", first)
+    expect_needs_settling("update entry set ends_at = '2026-12-02T20:01Z'", both)
+    expect_needs_settling("update entry set ends_at = '2026-12-02T20:00Z'", [december_2])
+    expect_needs_settling(
+      "update entry set starts_at = '2026-12-03T05:59Z', ends_at = '2026-12-03T07:00Z'",
+      both,
+    )
+  })
+}
+
+test "the database refuses a change to a closed night, even from a route that settles it" {
+  with_server(() => {
+    _ = set_up_summer()
+    expect close("2026A").status() == 204
+    dates = Date { year: 2026, month: 7, day: 29 }.through(Date { year: 2026, month: 8, day: 2 })
+    writes: List<sql.Statement> = [
+      "delete from entry where kind = 'observation'",
+      "update entry set kind = 'weather' where kind = 'fault'",
+      "update entry set starts_at = '2026-08-01T04:01Z' where kind = 'fault'",
+      "update night set dusk = '2026-07-30T21:00Z' where date = '2026-07-30'",
+      "insert into night values ('2026-07-29', '2026A', '2026-07-29T20:00Z', '2026-07-30T06:00Z', '[]')",
+      "update semester set moonless_weight = 2",
+    ]
+    for write in writes {
+      expect outcome_of(write, settling: dates) == "night_is_accounted_for"
+    }
+  })
+}
+
+test "figures that were written by hand stay in a closed night when its fault is corrected" {
+  with_server(() => {
+    Summer { olga, fault, .. } = set_up_summer()
+    expect outcome_of("update night_total set weighted = weighted + 10 where category = 'idle'")
+      == "saved"
+    expect close("2026A").status() == 204
+    before = july_books()
+    expect olga.put(fault, summer_report(:fault, "08-01 04:00", "08-02 00:00")).status() == 204
+    expect july_books() == before
   })
 }
 
