@@ -1247,6 +1247,40 @@ test "a closed semester's almanac can't be supplied, and a later one's can" {
   })
 }
 
+fn regrant(id: Str, shares: Str, allocation: Int) -> Reply {
+  director().put("/programs/{id}", grant(shares, [], allocation).finish())
+}
+
+test "a closed semester's programs keep their time, but can change their titles and teams" {
+  with_server(() => {
+    _ = set_up_summer()
+    expect add_program("joint", sixty_forty, semester: "2026A").status() == 201
+    expect close("2026A").status() == 204
+    before = july_books()
+    expect is_closed(add_program("late", all_north, semester: "2026A"))
+    expect is_closed(regrant("stars", all_north, 1000))
+    expect is_closed(regrant("stars", all_south, 900))
+    expect is_closed(regrant("joint", halves, 600))
+    expect is_closed(director().delete("/programs/joint"))
+    expect is_closed(add_semester("2025B", "2025-08-01", "2026-01-31"))
+    expect regrant("comets", all_north, 900).status() == 404
+    expect director().delete("/programs/comets").status() == 404
+
+    ann = add_person("ann", :astronomer)
+    renamed = grant(all_north, [ann.id], allocation: 900, title: "Older stars")
+    expect director().put("/programs/stars", renamed.finish()).status() == 204
+    expect ann.client.get("/programs/stars").text_at("title") == "Older stars"
+    reordered = `[{"partner":"south","percent":40},{"partner":"north","percent":60}]`
+    expect regrant("joint", reordered, 600).status() == 204
+    expect add_program("late", all_north, semester: "2026B").status() == 201
+    expect july_books() == before
+
+    expect reopen("2026A").status() == 204
+    expect regrant("stars", all_south, 1000).status() == 204
+    expect director().delete("/programs/joint").status() == 204
+  })
+}
+
 // ## The server against a plain model
 
 type Actions = List<Action> where it.size <= 10
@@ -1337,6 +1371,53 @@ test "when a night is moved as an entry is logged in it, one of them is refused"
       [201, 409],
       "observation 60, idle 540, stars 60.00",
     ) | ([409, 204], "idle 540")
+  })
+}
+
+// Each change to a program writes its team last. This locks the teams, and keeps its
+// transaction busy on a slow database for a few seconds.
+fn with_teams_stalled(scene: fn()) {
+  set_peer("sql", :slow(20ms))
+  _ = tasks.map_index(2, at => {
+    if at == 1 {
+      wait(500ms)
+      return scene()
+    }
+
+    with db.Pool = db.new_pool(), db.Db = test_db.of_scene() {
+      db.transaction(tx => {
+        tx.execute("lock table team_member in exclusive mode")
+        for _ in 0..100 { _ = tx.one<Int>("select 1") }
+      })
+    }
+  })
+}
+
+test "a slow change to a program isn't saved after its semester's close has been answered" {
+  change = each(0..3)
+  with_server(() => {
+    // With no charges, the close reads nothing of the programs.
+    expect director().delete(set_up_summer().run).status() == 204
+    expect add_program("spare", all_north, semester: "2026A").status() == 201
+    before = director().get("/programs").body
+    with_teams_stalled(() => {
+      replies = tasks.map_index(2, at => {
+        if at == 0 {
+          wait(500ms)
+          expect close("2026A").status() == 204
+          return director().get("/programs")
+        }
+
+        match change {
+          0 => regrant("stars", all_north, 1000)
+          1 => add_program("late", all_north, [1], semester: "2026A")
+          else => director().delete("/programs/spare")
+        }
+      })
+
+      expect director().get("/programs").body == replies[0].body
+      expect is_closed(replies[1]) == (replies[0].body == before)
+    })
   })
 }
 

@@ -66,13 +66,17 @@ data Program is Json { summary: format.Flat<Summary>, shares: List<Share>, astro
 fn show_program(user: User, edit tx: Tx, id: Code) -> Program {
   Program {
     summary: format.Flat(error.found(tx.find<Summary>(summaries(user), id))),
-    shares: tx.all<Share>(
-      "select * from {access.visible_program_shares(user)} where program = {id} order by partner"
-    ),
+    shares: shares_of(user, edit tx, id),
     astronomers: tx.all<Int>(
       "select account from {access.visible_teams(user)} where program = {id} order by account"
     ),
   }
+}
+
+fn shares_of(user: User, edit tx: Tx, id: Str) -> List<Share> {
+  tx.all<Share>(
+    "select * from {access.visible_program_shares(user)} where program = {id} order by partner"
+  )
 }
 
 // The times are the whole entry's, and `minutes` is how many of them it got in this night.
@@ -107,7 +111,7 @@ data NewProgram is Json { id: Code, grant: format.Flat<Grant> }
 data Added is Json, Row { id: Id<Programs> }
 
 fn add_program(director: Director, edit tx: Tx, semester: Code, new: NewProgram) -> Created<Added> {
-  _ = error.found(semesters.find(director.user, edit tx, semester))
+  check_open(director, edit tx, semester)
   grant = new.grant.value
   added = row.required(tx.execute_one<Added>("""
     insert into {access.editable_programs(director)} (id, semester, title, allocation)
@@ -119,13 +123,29 @@ fn add_program(director: Director, edit tx: Tx, semester: Code, new: NewProgram)
   Created(added)
 }
 
+data Granted is Row { semester: Code, allocation: WeightedMinutes }
+
+fn find_granted(director: Director, edit tx: Tx, id: Code) -> Granted {
+  error.found(tx.one<Granted>("select * from {access.editable_programs(director)} where id = {id}"))
+}
+
+fn check_open(director: Director, edit tx: Tx, semester: Code) {
+  error.found(semesters.hold(director, edit tx, semester)).check_open()
+}
+
 // New shares apply to all of the program's charges, including those that it already has.
 fn replace_grant(director: Director, edit tx: Tx, id: Code, grant: Grant) {
-  semester = error.found(tx.execute_one<Text>("""
+  Granted { semester, allocation } = find_granted(director, edit tx, id)
+  if grant.allocation != allocation
+      or Set.of(grant.shares) != Set.of(shares_of(director.user, edit tx, id)) {
+    check_open(director, edit tx, semester)
+  }
+
+  tx.execute("""
     update {access.editable_programs(director)}
     set title = {grant.title}, allocation = {grant.allocation}
-    where id = {id} returning semester
-    """))
+    where id = {id}
+    """)
 
   tx.execute("delete from {access.editable_program_shares(director)} where program = {id}")
   tx.execute("delete from {access.editable_teams(director)} where program = {id}")
@@ -147,6 +167,7 @@ fn add_shares_and_team(director: Director, edit tx: Tx, program: Str, semester: 
 }
 
 fn delete_program(director: Director, edit tx: Tx, id: Code) {
+  check_open(director, edit tx, find_granted(director, edit tx, id).semester)
   if tx.one<Int>("select 1 from {access.logged_programs(director)} where program = {id} limit 1")
       is not none {
     fail error.conflict("The program is in the log.", code: "in_use")

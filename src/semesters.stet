@@ -47,6 +47,12 @@ pub fn find(user: User, edit tx: Tx, id: Str) -> Semester? {
   tx.find<Semester>(access.semesters(user), id)
 }
 
+// Like `find`, but a close has to wait for this transaction. It's for a change that a close doesn't
+// read, such as an allocation, which could otherwise be saved after the close had been answered.
+pub fn hold(director: Director, edit tx: Tx, id: Str) -> Semester? {
+  tx.one<Semester>("select * from {access.editable_semesters(director)} where id = {id} for share")
+}
+
 // The earliest semester after this one, even if there's a gap between them.
 pub fn next_after(user: User, edit tx: Tx, semester: Semester) -> Code? {
   tx.one<Code>("""
