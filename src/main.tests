@@ -1374,6 +1374,101 @@ test "when a night is moved as an entry is logged in it, one of them is refused"
   })
 }
 
+// Runs both at once, in many orders, and returns their replies.
+fn race(first: fn() -> Reply, second: fn() -> Reply) -> (Reply, Reply) {
+  replies =
+    simulate(only: [], () => tasks.map_index(2, at => if at == 0 { first() } else { second() }))
+  (replies[0], replies[1])
+}
+
+test "a change that's sent with a close is either in the recorded balances or refused" {
+  set_time_limit(5m)
+  (change, success, counted) =
+    each((0, 201, 252), (1, 204, 144), (2, 204, 0), (3, 204, -324), (4, 204, 180))
+  with_server(() => {
+    Summer { olga, run, .. } = set_up_summer()
+    (closed, changed) = race(
+      () => close("2026A"),
+      () => match change {
+        0 => olga.post("/log", summer_report(:observation, "07-30 20:00", "07-30 21:00", ["stars"]))
+        1 => olga.put(run, summer_report(:observation, "07-31 20:00", "08-01 00:00", ["stars"]))
+        2 => olga.delete(run)
+        3 => regrant("stars", all_south, 900)
+        else => supply([summer_night("07-31", "08-01").replace("T20", "T21")], "2026A")
+      },
+    )
+
+    expect closed.status() == 204 and (changed.status() == success or is_closed(changed))
+    north = if changed.status() == success { counted } else { 216 }
+    expect closings_of("2026A").json_at("items.0.balances") == north_has(north)
+    expect priorities("2026A").contains("north {north}.00")
+  })
+}
+
+test "a close that's sent with a reopening, or an earlier semester, leaves them in order" {
+  set_time_limit(5m)
+  is_reopening = each(true, false)
+  with_server(() => {
+    add_partners()
+    expect add_semester("2024", "2024-01-01", "2024-12-31").status() == 201
+    expect add_semester("2026", "2026-01-01", "2026-12-31").status() == 201
+    expect close("2024").status() == 204
+    (closed, other) = race(
+      () => close("2026"),
+      () => {
+        if is_reopening { reopen("2024") } else { add_semester("2025", "2025-01-01", "2025-12-31") }
+      },
+    )
+
+    if closed.status() == 204 {
+      expect is_refused(other, if is_reopening { "later_closed" } else { "semester_closed" })
+    } else {
+      expect is_refused(closed, "earlier_open")
+      expect other.status() == if is_reopening { 204 } else { 201 }
+    }
+  })
+}
+
+test "of a close and another close or a deletion that are sent at once, just one is done" {
+  set_time_limit(5m)
+  is_deletion = each(true, false)
+  with_server(() => {
+    add_partners()
+    expect add_semester("2025", "2025-01-01", "2025-12-31").status() == 201
+    (closed, other) = race(
+      () => close("2025"),
+      () => {
+        if is_deletion { director().delete("/semesters/2025") } else { close("2025") }
+      },
+    )
+
+    if is_deletion and other.status() == 204 {
+      expect closed.status() == 404
+    } else if is_deletion {
+      expect closed.status() == 204 and is_refused(other, "in_use")
+    } else {
+      expect (closed.status() == 204 and is_closed(other))
+        or (is_closed(closed) and other.status() == 204)
+      expect closings_of("2025").int_at("items.size") == 1
+    }
+  })
+}
+
+test "a reopening that's sent again is recorded once, whatever went wrong the first time" {
+  set_time_limit(5m)
+  with_server(() => {
+    add_partners()
+    expect add_semester("2025", "2025-01-01", "2025-12-31").status() == 201
+    expect close("2025").status() == 204
+    sender = director().with_header("idempotency-key", "k")
+    (path, body) = ("/semesters/2025/reopen", `{"reason":"Wrong end time"}`)
+    _ = simulate(() => sender.post(path, body))
+    expect becomes_true(5m, () => sender.post(path, body).end is :status(204))
+    expect closings_of("2025").int_at("items.size") == 2
+    expect standings_for("2025").json_at("closed") == "false"
+  })
+}
+
 // Each change to a program writes its team last. This locks the teams, and keeps its
 // transaction busy on a slow database for a few seconds.
 fn with_teams_stalled(scene: fn()) {
