@@ -4,7 +4,7 @@
 import json
 import random
 import time
-import server/scenarios { Reply, TestClient, wait }
+import server/scenarios { Reply, TestClient, move_clock, wait }
 import ./model { Activity, Cell, Charge, Grant, Line, Model, Sky, Stake, Tally, Term }
 
 // ## What's generated
@@ -49,6 +49,10 @@ pub type Action =
   | regrant(u8, Split)
   | add_or_delete(Later, Split)
   | wait(Ticks)
+  | wait_a_day
+  | move_end(u8, Ticks)
+  | close(u8, Bool)
+  | reopen(u8)
 
 fn random_split(edit rng: random.Rng) -> Split { [rng.below(5), rng.below(5), rng.below(5)] }
 
@@ -103,6 +107,17 @@ pub fn random_action(edit rng: random.Rng) -> Action {
   }
 }
 
+// About half of these are the ones above.
+pub fn random_action_or_closing(edit rng: random.Rng) -> Action {
+  pick = u8(rng.below(256))
+  match rng.below(12) {
+    0..=2 => :close(pick, rng.below(2) == 0)
+    3 => :reopen(pick)
+    4 | 5 => :move_end(pick, 1 + rng.below(16))
+    else => random_action(edit rng)
+  }
+}
+
 // ## From drafts to the model's values
 
 // These are out of alphabetical order, so the server has to do any sorting.
@@ -152,7 +167,9 @@ fn amount(hundredths: Int) -> Amount { Amount.units(hundredths) }
 // A scene begins just after 09:00.
 fn time_of(tick: Int) -> Text { "2027-03-01T{10 + tick / 60}:{(tick % 60).zero_pad(2)}:00Z" }
 
-fn moment_of(tick: Int) -> Moment { time.parse(time_of(tick)) else panic("that's a time") }
+fn moment_of(tick: Int) -> Moment {
+  (time.parse(time_of(0)) else panic("that's a time")) + 1m * tick
+}
 
 fn span(from: Int, to: Int) -> json.Writer {
   json.object().put("starts_at", time_of(from)).put("ends_at", time_of(to))
@@ -196,8 +213,16 @@ fn Sky.body(self) -> Text {
     .finish()
 }
 
-// `term_of_night` has the position of each night's semester among the model's terms.
-data Run { director: TestClient, operator: TestClient, model: Model, term_of_night: List<Int> }
+// `term_of_night` has the position of each night's semester among the model's terms. `records` has
+// each semester's closings, without their times, and `sealed` its figures when it was last closed.
+data Run {
+  director: TestClient,
+  operator: TestClient,
+  model: Model,
+  term_of_night: List<Int>,
+  records: Map<Text, List<Text>> = Map(),
+  sealed: Map<Text, List<Text>> = Map(),
+}
 
 fn Run.set_up(edit self, season: Season) {
   @wait_until(season.now)
@@ -205,7 +230,7 @@ fn Run.set_up(edit self, season: Season) {
     if night == 0 or not plan.is_in_last_semester {
       later = season.nights[night + 1..]
       more_nights = later.find_where(next => not next.is_in_last_semester) else later.size
-      @add_semester(plan, dates[night], dates[night + more_nights])
+      @add_semester(plan, dates[night..night + more_nights + 1])
     }
 
     @term_of_night.push(@model.terms.size - 1)
@@ -222,20 +247,26 @@ fn Run.wait_until(edit self, tick: Int) {
   @model.now = tick
 }
 
-fn Run.post_semester(self, term: Term, first_night: Str, last_night: Str) {
+fn Run.post_semester(self, term: Term) {
   body = json.object()
     .put("id", term.id)
-    .put("first_night", first_night)
-    .put("last_night", last_night)
+    .put("first_night", term.dates[0])
+    .put("last_night", term.dates[term.dates.size - 1])
     .put("moonless_weight", amount(term.weight))
     .put("shares", shares(term.stakes))
   expect @director.post("/semesters", body.finish()).status() == 201
 }
 
-fn Run.add_semester(edit self, plan: NightPlan, first_night: Str, last_night: Str) {
+fn Run.add_semester(edit self, plan: NightPlan, its_dates: [Text]) {
   id = term_ids[@model.terms.size]
-  term = Term { id, weight: plan.weight, stakes: stakes_of(plan.shares, partners) }
-  @post_semester(term, first_night, last_night)
+  term = Term {
+    id,
+    dates: its_dates,
+    weight: plan.weight,
+    stakes: stakes_of(plan.shares, partners),
+  }
+
+  @post_semester(term)
 
   for at, name in program_names {
     grant = Grant {
@@ -259,28 +290,74 @@ fn Run.season_size(self) -> Int { @term_of_night[2] + 1 }
 
 fn Run.add_or_delete(edit self, later: Later, split: Split) {
   if @model.terms.find_where(term => term.id == later.name) is some(at) {
-    expect @director.delete("/semesters/{later.name}").status() == 204
-    _ = @model.terms.remove(at)
+    refusal: Text? = if @records.has(later.name) { "in_use" } else { none }
+    if is_done(@director.delete("/semesters/{later.name}"), refusal) { _ = @model.terms.remove(at) }
     return
   }
 
-  term = Term { id: later.name, weight: 200, stakes: stakes_of(split, partners) }
-  @post_semester(term, later.night, later.night)
+  term = Term {
+    id: later.name,
+    dates: [later.night],
+    weight: 200,
+    stakes: stakes_of(split, partners),
+  }
+
+  @post_semester(term)
   at = if later is :soon { @season_size() } else { @model.terms.size }
   @model.terms.insert(at, term)
 }
 
+// Expects that refusal, or 204 if there's none.
+fn is_done(reply: Reply, refusal: Text?) -> Bool {
+  if refusal is some(code) {
+    expect reply.status() == 409 and reply.text_at("code") == code
+  } else {
+    expect reply.status() == 204
+  }
+
+  refusal is none
+}
+
+fn Run.close(edit self, at: Int, accepts_gaps: Bool) {
+  id = @model.terms[at].id
+  body = json.object().put("accept_gaps", accepts_gaps).finish()
+  refusal = @model.refusal_to_close(at, "{time.date(moment_of(@model.now))}", accepts_gaps)
+  if not is_done(@director.post("/semesters/{id}/close", body), refusal) { return }
+
+  balances = @model.tallies(@model.terms[..at + 1])
+    .sorted_by(tally => tally.partner[..])
+    .map(
+      tally => json.object()
+        .put("partner", tally.partner)
+        .put("balance", amount(tally.balance()))
+        .finish()
+    )
+  @model.closed.push(id)
+  @records.get_or_insert(id, []).push("close {listed(balances)}")
+  @sealed[id] = @figures_shown(id)
+}
+
+fn Run.reopen(edit self, at: Int) {
+  id = @model.terms[at].id
+  reply = @director.post("/semesters/{id}/reopen", `{"reason":"A mistake"}`)
+  if not is_done(reply, @model.refusal_to_reopen(at)) { return }
+
+  @model.closed.retain(other => other != id)
+  @records.get_or_insert(id, []).push("reopen A mistake")
+}
+
 // Moves the model on to `changed` if that's allowed, and expects the server to have done the same.
-fn Run.follow(edit self, changed: Model, reply: Reply, success: Int) {
+fn Run.follow(edit self, changed: Model, reply: Reply, success: Int, is_locked: Bool) {
   status = if changed.is_ahead_of_time() {
     400
-  } else if changed.is_allowed() {
+  } else if changed.is_allowed() and not is_locked {
     success
   } else {
     409
   }
 
   expect reply.status() == status
+  if status == 409 and changed.is_allowed() { expect reply.text_at("code") == "semester_closed" }
   if status == success { @model = changed }
 }
 
@@ -295,7 +372,12 @@ fn Run.supply(edit self, drafts: [SkyDraft?; 3]) {
     body = json.object().put("nights", array(nights.map(sky => sky.body()))).finish()
     kept = @model.nights.filter(sky => nights.all(new => new.date != sky.date))
     changed = Model { ..@model, nights: (kept + nights).sorted_by(sky => sky.date[..]) }
-    @follow(changed, @director.post("/semesters/{term.id}/almanac", body), 204)
+    @follow(
+      changed,
+      @director.post("/semesters/{term.id}/almanac", body),
+      204,
+      @model.closed.has(term.id),
+    )
   }
 }
 
@@ -317,27 +399,39 @@ fn Run.line(self, draft: Draft, id: Int) -> Line {
   Line { id, activity: draft.activity, from, to: from + draft.length, programs }
 }
 
+fn Run.correct(edit self, at: Int, line: Line) {
+  var changed = copy @model
+  changed.lines[at] = line
+  is_locked = not @model.may_correct(@model.lines[at], line)
+  @follow(changed, @operator.put("/log/{line.id}", line.body()), 204, is_locked)
+}
+
 fn Run.act(edit self, action: Action) {
   var changed = copy @model
   match action {
     :add(draft) => {
       reply = @operator.post("/log", @line(draft, 0).body())
       changed.lines.push(@line(draft, if reply.status() == 201 { reply.int_at("id") } else { 0 }))
-      @follow(changed, reply, 201)
+      @follow(changed, reply, 201, @model.is_locked(@line(draft, 0)))
     }
     :correct(pick, draft) => if not changed.lines.is_empty() {
       at = Int(pick) % changed.lines.size
-      line = @line(draft, changed.lines[at].id)
-      changed.lines[at] = line
-      @follow(changed, @operator.put("/log/{line.id}", line.body()), 204)
+      @correct(at, @line(draft, changed.lines[at].id))
+    }
+    :move_end(pick, length) => if not changed.lines.is_empty() {
+      at = Int(pick) % changed.lines.size
+      @correct(at, Line { ..changed.lines[at], to: changed.lines[at].from + length })
     }
     :delete(pick) => if not changed.lines.is_empty() {
       line = changed.lines.remove(Int(pick) % changed.lines.size)
-      @follow(changed, @operator.delete("/log/{line.id}"), 204)
+      @follow(changed, @operator.delete("/log/{line.id}"), 204, @model.is_locked(line))
     }
     :supply(drafts) => @supply(drafts)
     :add_or_delete(later, split) => @add_or_delete(later, split)
     :wait(ticks) => @wait_until(@model.now + ticks)
+    :wait_a_day => @wait_until(@model.now + 24 * 60)
+    :close(pick, accepts_gaps) => @close(Int(pick) % changed.terms.size, accepts_gaps)
+    :reopen(pick) => @reopen(Int(pick) % changed.terms.size)
     :regrant(pick, split) => {
       at = Int(pick) % changed.grants.size
       term = changed.terms[at / program_names.size]
@@ -347,8 +441,9 @@ fn Run.act(edit self, action: Action) {
         stakes: term.stakes_for(split),
       }
 
+      is_locked = @model.closed.has(term.id) and grant != changed.grants[at]
       changed.grants[at] = grant
-      @follow(changed, @director.put("/programs/{grant.id}", grant.body().finish()), 204)
+      @follow(changed, @director.put("/programs/{grant.id}", grant.body().finish()), 204, is_locked)
     }
   }
 }
@@ -421,6 +516,7 @@ fn Run.check_standings(self, through: Int) {
   shown = @director.get("/semesters/{term.id}/standings")
   expect shown.json_at("totals") == totals(@model.cells(@model.counted_nights(term)))
 
+  expect shown.json_at("closed") == "{@model.closed.has(term.id)}"
   expect json.parse(shown.body).at("priority_for").opt_text()
     == @model.terms.get(through + 1).map(next => next.id)
 
@@ -445,6 +541,44 @@ fn Run.check_standings(self, through: Int) {
     and latest.sum(tally => tally.balance()) == 0
 }
 
+// What the server shows of a semester's totals, its programs' time and its partners' figures.
+fn Run.figures_shown(self, id: Str) -> List<Text> {
+  shown = json.parse(@director.get("/semesters/{id}/standings").body)
+  var figures: List<Text> = [@operator.get("/programs?semester={id}").body]
+  figures.push("{shown.at("totals").json()}")
+  for standing in shown.at("partners").items() {
+    // One that's yet to join is listed or not as later semesters come and go.
+    partner = standing.at("partner").text()
+    through = @model.terms.find_where(term => term.id == id) else panic("it's one of the terms")
+    if @model.terms[..through + 1].any(term => term.stakes.any(stake => stake.partner == partner)) {
+      figures.push("{partner} {standing.at("running").json()}")
+    }
+  }
+
+  figures.sorted()
+}
+
+fn Run.check_closing(self, term: Term) {
+  expect @operator.get("/semesters/{term.id}/gaps").body
+    == json.object()
+      .put("missing", @model.missing(term))
+      .put("unlogged", @model.unlogged(term))
+      .finish()
+
+  records = @records.get(term.id) else return
+  shown = json.parse(@director.get("/semesters/{term.id}/closings").body)
+  var closings = List<Text>()
+  for closing in shown.at("items").items() {
+    details = closing.at("reason").opt_text() else "{closing.at("balances").json()}"
+    closings.push("{closing.at("action").text()} {details}")
+  }
+
+  expect closings == records
+
+  // This doesn't go by the model's rules, so it would notice a change that they wrongly allow.
+  if @model.closed.has(term.id) { expect @sealed.get(term.id) == @figures_shown(term.id) }
+}
+
 // The server has to have the partners already, and no semester.
 pub fn run(director: TestClient, operator: TestClient, season: Season, actions: [Action]) {
   var both = Run { director, operator, model: Model { now: 0 }, term_of_night: [] }
@@ -454,6 +588,8 @@ pub fn run(director: TestClient, operator: TestClient, season: Season, actions: 
     for sky in both.model.nights { both.check_night(sky) }
     both.check_programs()
     for through in 0..both.model.terms.size { both.check_standings(through) }
-    expect Clock.now() < moment_of(both.model.now + 1)  // The requests haven't used up the minute.
+    for term in both.model.terms { both.check_closing(term) }
+    expect Clock.now() < moment_of(both.model.now + 1)   // The requests haven't used up the minute.
+    move_clock(moment_of(both.model.now) - Clock.now())  // Nor will those of many actions together.
   }
 }

@@ -1308,6 +1308,21 @@ test "the server agrees with a plain model over a long run" {
   )
 }
 
+// Only the first night's date is past as a season begins. Each day lets another semester close.
+test "the server agrees with a plain model as semesters are closed and reopened" {
+  set_time_limit(5m)
+  seed = each(0..4)
+  var rng = random.new(seed)
+  var actions: List<Action> = [:wait(16)]
+  for _ in 0..4 {
+    actions += List.filled_by(10, _ => comparison.random_action(edit rng))
+    actions += List.filled_by(35, _ => comparison.random_action_or_closing(edit rng))
+    actions.push(:wait_a_day)
+  }
+
+  compare_with_model(comparison.random_season(seed), actions)
+}
+
 // ## Races and faults
 
 test "when two operators log work for the same time at once, only one is charged" {

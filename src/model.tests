@@ -5,7 +5,7 @@
 pub type Activity = observation | setup | calibration | interruption | fault | weather
 
 pub data Stake { partner: Text, percent: Int }
-pub data Term { id: Text, weight: Int, stakes: List<Stake> }
+pub data Term { id: Text, dates: List<Text>, weight: Int, stakes: List<Stake> }
 pub data Grant { id: Text, term: Text, allocation: Int, stakes: List<Stake> }
 pub data Sky { date: Text, term: Text, dusk: Int, dawn: Int, moonlight: List<(Int, Int)> }
 pub data Line { id: Int, activity: Activity, from: Int, to: Int, programs: List<Text> }
@@ -17,6 +17,7 @@ pub data Model {
   grants: List<Grant> = [],
   nights: List<Sky> = [],
   lines: List<Line> = [],
+  closed: List<Text> = [],
 }
 
 // ## What's allowed
@@ -48,6 +49,57 @@ pub fn Model.is_allowed(self) -> Bool {
       and reached.all(sky => line.programs.all(program => @may_be_charged(program, sky)))
       and not @lines.any(other => other.id != line.id and line.clashes_with(other))
   })
+}
+
+// ## Closing
+
+pub fn Model.missing(self, term: Term) -> List<Text> {
+  term.dates.filter(date => not @nights.any(sky => sky.date == date))
+}
+
+pub fn Model.unlogged(self, term: Term) -> List<Text> {
+  @counted_nights(term)
+    .filter(sky => not @lines.any(line => line.reaches(sky)))
+    .map(sky => sky.date)
+}
+
+pub fn Model.refusal_to_close(self, at: Int, today: Str, accepts_gaps: Bool) -> Text? {
+  term = @terms[at]
+  if @closed.has(term.id) { return "semester_closed" }
+  if term.dates.any(date => date >= today)
+      or @nights.any(sky => sky.term == term.id and sky.dawn > @now) {
+    return "not_over"
+  }
+
+  if @terms[..at].any(earlier => not @closed.has(earlier.id)) { return "earlier_open" }
+  if not accepts_gaps and not (@missing(term) + @unlogged(term)).is_empty() { return "gaps_remain" }
+  none
+}
+
+pub fn Model.refusal_to_reopen(self, at: Int) -> Text? {
+  if not @closed.has(@terms[at].id) { return "not_closed" }
+  if @terms[at + 1..].any(later => @closed.has(later.id)) { return "later_closed" }
+  none
+}
+
+fn Model.closed_minutes(self, line: Line) -> List<Int> {
+  var minutes = List<Int>()
+  for sky in @nights.filter(sky => @closed.has(sky.term)) {
+    for minute in sky.dusk..sky.dawn {
+      if line.from <= minute < line.to { minutes.push(minute) }
+    }
+  }
+
+  minutes
+}
+
+pub fn Model.is_locked(self, line: Line) -> Bool { not @closed_minutes(line).is_empty() }
+
+pub fn Model.may_correct(self, before: Line, after: Line) -> Bool {
+  if not @is_locked(before) and not @is_locked(after) { return true }
+  before.activity is :weather | :fault
+    and after.activity == before.activity
+    and @closed_minutes(before) == @closed_minutes(after)
 }
 
 // ## One night
