@@ -1,8 +1,9 @@
 // Accounts for one night: which category each minute lands in, and what each log entry costs.
 import json { Json }
 import sql { Row }
+import ./closed_nights { Event }
 import ./entries { Entry, holder_of, is_interrupted, is_logged, is_lost, is_unambiguous }
-import ./minutes { Minute }
+import ./minutes { Minute, Span }
 import ./sky { Night }
 import ./weights { Weight, WeightedMinutes }
 
@@ -302,4 +303,27 @@ pub fn account_for(night: Night, weight: Weight, entries: [Entry]) -> Ledger {
   }
 
   Ledger { totals: totals_of(slots), bills }
+}
+
+// A closed night isn't settled again, so its books stay right only because of this. A correction
+// that it allows moves none of its minutes to another category, or to or from any entry's bill.
+pub proof fn closed_night_stays_right(
+  night: Span,
+  log: [Entry],
+  corrected: [Entry],
+  at: Size,
+  minute: Minute,
+) {
+  require at < log.size and corrected.size == log.size and night.covers(minute)
+  require every other in 0..log.size { other == at or corrected[other] == log[other] }
+  require closed_nights.allows(
+    night,
+    Event { kind: log[at].kind, span: log[at].span },
+    Event { kind: corrected[at].kind, span: corrected[at].span },
+  )
+
+  claim due_category(corrected, minute) == due_category(log, minute)
+  claim every each in 0..log.size {
+    may_pay_for(corrected, corrected[each], minute) == may_pay_for(log, log[each], minute)
+  }
 }

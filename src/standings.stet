@@ -72,6 +72,21 @@ pub fn balances_through(
 }
 
 fn balances_of(rows: PoolRows) -> List<Balance> {
+  claim every partner: Code {
+    result.any(each => each.partner == partner) == takes_part(partner, rows.pools())
+  }
+
+  claim every later in 0..result.size {
+    every earlier in 0..later { result[earlier].partner < result[later].partner }
+  }
+
+  claim every each in result {
+    each.balance
+      == part_of(each.partner, rows.pools().charged)
+        + part_of(each.partner, rows.pools().unassigned)
+        - part_of(each.partner, rows.pools().usable)
+  }
+
   balances.accounts_of(rows.pools())
     .map(account => Balance { partner: account.partner, balance: account.balance() })
     .sorted_by(each => each.partner[..])
@@ -210,6 +225,15 @@ pub proof fn figures_ignore_contenders(
       if a.partner == b.partner {
         a.running == b.running and a.this_semester == b.this_semester
       }
+    }
+  }
+}
+
+// A close records the running balances that the standings show, whoever the order is for.
+pub proof fn record_agrees_with_standings(rows: PoolRows, semester: Str, contenders: Set<Code>) {
+  claim every recorded in balances_of(rows) {
+    any shown in standings_of(rows, semester, contenders) {
+      shown.partner == recorded.partner and shown.running.balance == recorded.balance
     }
   }
 }
