@@ -20,7 +20,7 @@ PROGRAMS = [f"program-{n}" for n in range(100)]
 SHARES = [{"partner": partner, "percent": 1} for partner in PARTNERS]
 
 
-def call(method, path, body=None, expect=200, copy=0, timeout=60):
+def send(method, path, body=None, copy=0, timeout=60):
     request = urllib.request.Request(
         f"http://127.0.0.1:{PORTS[copy]}{path}",
         method=method,
@@ -32,8 +32,13 @@ def call(method, path, body=None, expect=200, copy=0, timeout=60):
     except urllib.error.HTTPError as refusal:
         reply = refusal
     text = reply.read()
-    assert reply.status == expect, (method, path, reply.status, text)
-    return json.loads(text, parse_float=Decimal) if text else None
+    return reply.status, json.loads(text, parse_float=Decimal) if text else None
+
+
+def call(method, path, body=None, expect=200, **options):
+    status, reply = send(method, path, body, **options)
+    assert status == expect, (method, path, status, reply)
+    return reply
 
 
 def timed(what, action):
@@ -156,6 +161,54 @@ def shorten_every_night():
     assert minutes_of(call("GET", "/nights/2020-01-02")) == {"calibration": 1000}
 
 
+def close_while_logging():
+    """Operators log through both copies until they're refused, and the director closes meanwhile."""
+    def observe(day):
+        for start in range(day * DAY, day * DAY + 1000):
+            entry = {"kind": "observation", "programs": [PROGRAMS[day]], **span(start, start + 1)}
+            status, reply = send("POST", "/log", entry, copy=day % 2)
+            if status != 201:
+                assert (status, reply["code"]) == (409, "semester_closed"), (status, reply)
+                return start - day * DAY
+            time.sleep(0.05)
+        raise AssertionError("the semester was never closed")
+
+    with ThreadPoolExecutor(4) as operators:
+        logged = operators.map(observe, range(2, 6))
+        time.sleep(0.5)
+        call("POST", "/semesters/2020/close", {"accept_gaps": True}, 204)
+        for day, minutes in enumerate(logged, 2):
+            assert minutes_of(call("GET", f"/nights/{at(day * DAY)[:10]}")).get("observation", 0) == minutes
+
+    shown = call("GET", "/semesters/2020/standings")["partners"]
+    balances = {each["partner"]: each["running"]["balance"] for each in shown}
+    [record] = call("GET", "/semesters/2020/closings")["items"]
+    assert record["balances"] == [{"partner": p, "balance": balances[p]} for p in sorted(PARTNERS)]
+
+
+def close_the_longest_semester():
+    """Its last 360 nights are under one fault, which runs on into the next year."""
+    gaps = timed("the most unlogged nights", lambda: call("GET", "/semesters/2020/gaps"))
+    assert gaps == {"missing": [], "unlogged": [at(day * DAY)[:10] for day in range(2, 366)]}
+    assert len(call("GET", "/semesters/2021/gaps")["missing"]) == 365
+    fault = f"/log/{log('fault', 6 * DAY, 372 * DAY)['id']}"
+    timed("closing while operators log", close_while_logging)
+
+    before = call("GET", "/semesters/2020/standings")
+    last_dawn = 365 * DAY + 1000
+    timed("ending the fault", lambda: call("PUT", fault, {"kind": "fault", **span(6 * DAY, last_dawn)}, 204))
+    too_short = {"kind": "fault", **span(6 * DAY, last_dawn - 1)}
+    assert call("PUT", fault, too_short, 409)["code"] == "semester_closed"
+    assert supply_almanac(expect=409)["code"] == "semester_closed"
+    assert call("GET", "/semesters/2020/standings") == before
+
+    for _ in range(50):
+        call("POST", "/semesters/2020/reopen", {"reason": "\U0001f52d" * 2000}, 204)
+        call("POST", "/semesters/2020/close", {"accept_gaps": True}, 204)
+    page = timed("a page of closings", lambda: call("GET", "/semesters/2020/closings?limit=100"))
+    assert [each["action"] for each in page["items"]] == ["close", "reopen"] * 50 and page["next"]
+
+
 @contextlib.contextmanager
 def two_servers():
     servers = [
@@ -191,6 +244,7 @@ def main():
         assert len(timed("a page of the log", lambda: call("GET", "/log"))["items"]) == 100
         timed("a page of charges", lambda: call("GET", "/programs/program-0/charges"))
         timed("shortening every night, twice", shorten_every_night)
+        close_the_longest_semester()
 
 
 if __name__ == "__main__":
