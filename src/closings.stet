@@ -73,7 +73,7 @@ fn close(director: Director, edit tx: Tx, id: Code, consent: Consent) {
     fail error.conflict("Some nights are missing or unlogged.", code: "gaps_remain")
   }
 
-  balances = json.AsText(standings.balances_through(director, edit tx, semester, now))
+  balances = json.AsText(standings.final_balances(director, edit tx, semester))
   tx.execute("update {access.editable_semesters(director)} set closed = true where id = {id}")
   tx.execute("""
     insert into {access.closings(director)} (semester, action, account, at, balances)

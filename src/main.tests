@@ -10,7 +10,7 @@ import server/access_test { Customer }
 import server/db { Schema }
 import server/request_search
 import server/scenarios {
-  Reply, TestClient, anonymous, as_user, becomes_true, kill, set_peer, start, wait,
+  Reply, TestClient, anonymous, as_user, becomes_true, kill, move_clock, set_peer, start, wait,
 }
 import server/test_db
 import server/two_worlds
@@ -1244,6 +1244,19 @@ test "a closed semester's almanac can't be supplied, and a later one's can" {
     expect is_closed(supply([], "2026A"))
     expect supply([summer_night("08-01", "08-02").replace("T20", "T21")]).status() == 204
     expect july_books() == before
+  })
+}
+
+test "a closed semester's last night still counts if the clock is put back before its dawn" {
+  with_server(() => {
+    add_partners()
+    expect add_semester("2027A", "2027-02-28", "2027-02-28").status() == 201
+    expect supply([this_morning], "2027A").status() == 204
+    wait(3h)
+    expect close("2027A").status() == 204
+    before = standings_for("2027A").body
+    move_clock(-1h)
+    expect standings_for("2027A").body == before
   })
 }
 

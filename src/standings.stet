@@ -60,15 +60,10 @@ fn show_standings(director: Director, edit tx: Tx, id: Code) -> Standings {
 pub data Balance { partner: Code, balance: WeightedMinutes }
 pub Balance is Json
 
-// The running balance of each partner that has had a share so far, in order of id.
-pub fn balances_through(
-  director: Director,
-  edit tx: Tx,
-  semester: Semester,
-  now: Moment,
-) -> List<Balance> {
-  nights = counted_nights(director, semester, now)
-  balances_of(pool_rows(director, edit tx, semester, nights))
+// The running balance of each partner that has had a share, in order of id, once the semester is
+// over.
+pub fn final_balances(director: Director, edit tx: Tx, semester: Semester) -> List<Balance> {
+  balances_of(pool_rows(director, edit tx, semester, nights_through(director, semester)))
 }
 
 fn balances_of(rows: PoolRows) -> List<Balance> {
@@ -296,9 +291,15 @@ fn list_standings(ranked: [Account], latest: [Account], contenders: Set<Code>) -
 
 type CountedNights = sql.Rows<access.Nights>
 
-// Only nights that have ended count, or the rest of the almanac would look like idle time.
+fn nights_through(director: Director, semester: Semester) -> CountedNights {
+  access.nights(director.user).where("date <= {semester.last_night}")
+}
+
+// Only nights that have ended count, or the rest of the almanac would look like idle time. A closed
+// semester's all have, even if this copy's clock is behind the one that closed it.
 fn counted_nights(director: Director, through: Semester, now: Moment) -> CountedNights {
-  access.nights(director.user).where("date <= {through.last_night} and dawn <= {now}")
+  nights = nights_through(director, through)
+  if through.closed { nights } else { nights.where("dawn <= {now}") }
 }
 
 data PoolRow is Row { semester: Code, amount: WeightedMinutes, shares: json.AsText<Shares> }
