@@ -41,6 +41,17 @@ Amounts are *weighted minutes*: a moonlit minute costs 1, and a moonless one the
 
 A partner's `balance` is `used` + `unassigned` − `entitled`, where `unassigned` is its share of the idle time and overhead. So the balances add up to zero, and a night that nobody logged doesn't move them, beyond rounding. Once a later semester is set up, `priority_for` names the next one, and just its partners get a `priority`.
 
+## Closing a semester
+    api GET /semesters/2026B/gaps
+    api POST /semesters/2026B/close '{"accept_gaps": true}'
+    api GET /semesters/2026B/closings
+
+Once a semester is over, and all earlier ones are closed, the director can close it. That records the partners' balances, and semesters and standings then show `closed` as true. From then on, a change to its log, its almanac or its programs' time gets 409 `semester_closed`, whoever sends it. So does setting up an earlier semester. Weather or a fault that runs on into the next semester can still be corrected there.
+
+To mend a mistake, reopen the semester with a `reason`, after any later one that's closed. Then correct it, and close it again. The records of all that are kept for good.
+
+A build from before semesters could be closed won't start on a database that this one has opened. Stop any that's still running before you close one, since it wouldn't refuse those changes.
+
 ## Routes
 Each role can also do what's listed above it. Lists are paged by `limit` and `after`, which takes the last page's `next`. Send an `Idempotency-Key` header with a write to make it safe to retry.
 
@@ -54,7 +65,7 @@ Each role can also do what's listed above it. Lists are paged by `limit` and `af
 | | `GET /semesters/:id/gaps` | The dates that are `missing` from the almanac, and the nights that are over and `unlogged` |
 | director | `GET /accounts`, `POST /accounts`, `POST /accounts/:id/token` | A new token ends the last one |
 | | `PUT /partners/:id` | Adds or renames a partner |
-| | `POST /semesters`, `DELETE /semesters/:id` | |
+| | `POST /semesters`, `DELETE /semesters/:id` | One that has ever been closed can't be deleted |
 | | `POST /semesters/:id/almanac` | Adds or corrects nights. It can't leave a log entry in no night |
 | | `POST /semesters/:id/programs`, `PUT /programs/:id`, `DELETE /programs/:id` | `PUT` takes the same body without its `id` |
 | | `GET /semesters/:id/standings` | Partners' balances through that semester. The next one's partners come first, by `priority`, or this one's if there's no next |
@@ -105,16 +116,24 @@ If they could reach the database, change its password too.
 - The balances add up to exactly zero, both running and for the semester, as long as the usable time equals the charges plus the unassigned time. The database checks the charges for each night, and adding up the nights is only tested.
 - Who the order is for changes no partner's figures. That a later semester's time is left out of an earlier one's figures is only tested.
 
-**Where the proofs stop.** They're about `account_for`, `charges_of` and `standings_of`, and say nothing of a call that panics. The SQL and the few lines that feed those functions, and that store or send their answers, are only tested.
+**Proved,** about closing (src/closed_nights.stet, src/ledger.stet and src/standings.stet):
+- A closed night allows a change to an entry just if the entry has none of its minutes before or after, or is weather or a fault that keeps its kind and the same minutes of it. Finding an entry's closed nights is only tested.
+- A correction that a closed night allows moves none of its minutes to another category, or to or from an entry that pays for it.
+- The balances for a close list just the partners that have had a share, once each and in order of id. From the same totals and charges, the standings show the same running balances.
+
+**Where the proofs stop.** They're about `account_for`, `charges_of`, `standings_of`, `balances_of` and `closed_nights.allows`, and say nothing of a call that panics. The SQL and the few lines that feed those functions, and that store or send their answers, are only tested.
 
 **Checked by the database at each commit,** whoever writes:
 - Shares add up to 100, a night's minutes add up to its length, and its charges add up to its charged categories. Weather and faults name no program.
 - A night's totals were written after the last change to its entries, their programs, its row of the almanac or its semester's weight. So a route can't forget to settle, or settle too soon. The database doesn't work the figures out itself, so it would accept wrong ones that add up.
 - Moving or deleting a night leaves each of its entries in some night.
+- No closed semester comes after an open one. Each close and reopening has a record with its account, and a reopening's has a reason. A record can't be changed or deleted.
+- The server never settles a closed night, so a route that forgot to refuse a change to one couldn't commit it. The database doesn't protect a closed semester's programs, or stop figures being written by hand.
 
-**Only tested:** finding a night's entries, storing its totals and charges, who gets an odd hundredth, which nights and semesters count for the standings, finding the next semester and its partners, adding up nights for those and for what a program has left, refusing a new entry that's in no night, and who may see or do what.
-- The server is compared with a plain model, on each night's books, each program's charges and each semester's standings. That has up to three semesters with generated terms, two later ones that are set up and deleted, and a clock that moves through their nights.
+**Only tested:** finding a night's entries, storing its totals and charges, who gets an odd hundredth, which nights and semesters count for the standings, finding the next semester and its partners, adding up nights for those and for what a program has left, refusing a new entry that's in no night, the gaps, when a semester may be closed or reopened, refusing changes to a closed semester's almanac and programs, and who may see or do what.
+- The server is compared with a plain model, on each night's books, each program's charges and each semester's standings. That has up to three semesters with generated terms, two later ones that are set up and deleted, and a clock that moves through their nights. It closes and reopens them too, and checks the gaps, the records, and that a closed semester's figures stay as they were.
+- A close is raced against changes to the log, the almanac and programs, which are each either counted or refused. It's also raced against a reopening, another close, and setting up or deleting a semester.
 - Other tests race its callers, retry through crashes and lost replies, and search for a request that gets a 500.
 - Each route is tried by each role. Three scenes check that an astronomer's replies are the same whether or not another program exists, and whichever program interrupted them or shared their calibration. NOTES.md says what they can still work out.
 - A token that's replaced is refused for a request that had partly arrived, and a director can't renew theirs as they're shut out. One scene replaces `ADMIN_TOKEN` and every account's token, and checks that none that a director knew still works.
-- test/largest.py runs two real copies on the largest almanac, a full night and a change of all 100 partners. slow/busy_year.py, which the gate doesn't run, rewrites a year of 366,000 charges.
+- test/largest.py runs two real copies on the largest almanac, a full night, a change of all 100 partners and a close while operators log. slow/busy_year.py, which the gate doesn't run, rewrites a year of 366,000 charges.
