@@ -52,7 +52,6 @@ None.
 - The exception is a correction to weather or a fault that keeps its kind, and covers exactly the same minutes of every closed night. So its note can change, and an end that's in twilight or an open night can move. Work can't be corrected at all, even in its note.
 - A closed program's title and astronomers can change. Its shares count as the same in any order.
 - A closed semester's `priority_for` and priorities still follow the later semesters, and so does which joining partners are listed. The record of a close leaves those partners out.
-- A later semester's night can't be moved onto work that's logged for a closed semester's program. That gets `wrong_semester`, and the entry can only be corrected after a reopening.
 - Semesters are reopened latest first. A reason is any 1 to 2,000 characters, even spaces.
 
 **What an astronomer can work out**
