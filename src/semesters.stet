@@ -31,6 +31,8 @@ pub data Semester {
   moonless_weight: Weight,
   closed: Bool,
 }
+  where 0 <= time.days_between(first_night, last_night) < max_nights,
+    "must have from 1 to 366 nights"
 
 pub Semester is Json
 pub Semester is Row
