@@ -1404,12 +1404,11 @@ test "when a night is moved as an entry is logged in it, one of them is refused"
 
 // Runs both at once on a slow database, where either can finish first. Returns their replies.
 fn race(first: fn() -> Reply, second: fn() -> Reply) -> (Reply, Reply) {
-  head_start = each(0ms, 20ms, 50ms, 100ms)
+  delays = each([0ms, 100ms], [0ms, 0ms], [20ms, 0ms], [50ms, 0ms], [100ms, 0ms])
   set_peer("sql", :slow(10ms))
   replies = simulate(only: [], () => tasks.map_index(2, at => {
-    if at == 1 { return second() }
-    wait(head_start)
-    first()
+    wait(delays[at])
+    if at == 0 { first() } else { second() }
   }))
 
   (replies[0], replies[1])
