@@ -1,7 +1,7 @@
 # Notes
 
 ## Open questions about the spec
-None.
+- Should an astronomer see other programs' charges in a night that they shared? The ticket "Let astronomers see how their night went" gives them the report "as operators do", which would name those programs and their amounts. That clashes with rule 7, which the ticket doesn't mention, and none of its cases has a shared night. So rule 7 stands: their `charges` list only their own programs, and the `totals` are the whole night's.
 
 ## What must always hold
 1. Every minute of a night lands in exactly one category.
@@ -19,6 +19,8 @@ None.
 13. A change that's sent at the same time as a close is either counted in the recorded balances or refused.
 14. No closed semester comes after an open one, and none is reopened without a record of who did it and why.
 15. The record of a close or a reopening never changes or disappears.
+16. I can open every night in which one of my programs is logged, even one that cost it nothing, and no other night.
+17. Each figure that I'm shown for a night is the same as the operators see.
 
 ## Other rules
 **The log**
@@ -54,8 +56,13 @@ None.
 - A closed semester's `priority_for` and priorities still follow the later semesters, and so does which joining partners are listed. The record of a close leaves those partners out.
 - Semesters are reopened latest first. A reason is any 1 to 2,000 characters, even spaces.
 
+**An astronomer's nights**
+- A night is their own if an entry of any kind has a minute in it and names a program whose team they're on. That goes by the log and the teams as they now stand, whether or not the night has ended or its semester is closed.
+- Any other night gets the same 404 as a date that isn't in the almanac.
+
 **What an astronomer can work out**
-- Their charges show the entries' ids, whose gaps tell how busy the log is. They also show how many minutes an entry lost, though not to what, and roughly how many programs shared a calibration.
+- Their charges show the entries' ids, whose gaps tell how busy the log is. They also show how many minutes an entry lost, and roughly how many programs shared a calibration.
+- The totals of their own nights include other programs' work. So they can tell how much of each kind the others had and what it cost in all, but not which programs those were, or how they divided it.
 
 **Setting up**
 - A semester has up to 366 nights and 100 partners, and can't overlap another. Its terms can't be changed, but it can be deleted, with its almanac, while it has no programs, no entry needs its nights and it has never been closed.
