@@ -179,6 +179,14 @@ pub fn nights(_: User) -> sql.Rows<Nights> { Nights.rows().read_only() }
 pub fn nights_for_staff(_: Staff) -> sql.Rows<Nights> { Nights.rows().read_only() }
 pub fn editable_nights(_: Director) -> Table<Nights> { Nights.rows() }
 
+// The nights whose reports they may read. An astronomer's are those that their programs are logged
+// in. A program has a charge in each night that its entries reach, even if that's 0.
+pub fn reported_nights(user: User) -> sql.Rows<Nights> {
+  if user.is_staff { return nights(user) }
+
+  nights(user).where("date in (select c.night from {visible_charges(user)} c)")
+}
+
 pub type Entries {}
 Entries is tables.Shared { name = "entry" }
 
@@ -196,10 +204,13 @@ NightTotals is tables.Shared { name = "night_total" }
 pub fn night_totals(_: Staff) -> sql.Rows<NightTotals> { NightTotals.rows().read_only() }
 pub fn audited_totals(_: Director) -> sql.Rows<NightTotals> { NightTotals.rows().read_only() }
 
+pub fn visible_totals(user: User) -> sql.Rows<NightTotals> {
+  NightTotals.rows().where("night in (select n.date from {reported_nights(user)} n)").read_only()
+}
+
 pub type Charges {}
 Charges is tables.Shared { name = "charge" }
 
-pub fn all_charges(_: Staff) -> sql.Rows<Charges> { Charges.rows().read_only() }
 pub fn audited_charges(_: Director) -> sql.Rows<Charges> { Charges.rows().read_only() }
 
 pub fn visible_charges(user: User) -> sql.Rows<Charges> {

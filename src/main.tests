@@ -503,8 +503,10 @@ test "any change to the log or the almanac is given over a minute to settle its 
 
 // Lists the categories that have minutes, and then the programs' charges, as in "idle 540, stars
 // 60.00".
-fn books_of(date: Str) -> Text {
-  shown = json.parse(director().get("/nights/{date}").body)
+fn books_of(date: Str) -> Text { books_shown_to(director(), date) }
+
+fn books_shown_to(reader: TestClient, date: Str) -> Text {
+  shown = json.parse(reader.get("/nights/{date}").body)
   var parts = List<Text>()
   for total in shown.at("totals").items() {
     minutes = total.at("minutes").int()
@@ -1294,6 +1296,111 @@ test "a closed semester's programs keep their time, but can change their titles 
   })
 }
 
+// ## An astronomer's nights
+
+data Visitors { ann: Person, bob: Person, olga: TestClient }
+
+// The almanac has the first four of five nights. Ann has "stars" and "disks", and Bob has "dust".
+fn set_up_visitors() -> Visitors {
+  add_partners()
+  expect add_semester("2026B", "2026-12-01", "2026-12-05").status() == 201
+  expect supply([
+    first_night(),
+    second_night(),
+    night("2026-12-03", "03 20:00", "04 06:00"),
+    night("2026-12-04", "04 20:00", "05 06:00"),
+  ]).status() == 204
+
+  (ann, bob) = (add_person("ann", :astronomer), add_person("bob", :astronomer))
+  for (id, astronomer) in [("stars", ann.id), ("disks", ann.id), ("dust", bob.id)] {
+    expect add_program(id, halves, [astronomer]).status() == 201
+  }
+
+  Visitors { ann, bob, olga: add_person("olga", :operator).client }
+}
+
+// Expects the reader to get just what the director does. Lists the totals that aren't zero, and
+// then the charges, as in "setup 120 / 180.00, idle 480 / 720.00, dust 180.00".
+fn whole_report(reader: Person, date: Str) -> Text {
+  reply = reader.client.get("/nights/{date}")
+  expect reply.status() == 200 and reply.body == director().get("/nights/{date}").body
+
+  shown = json.parse(reply.body)
+  var parts = List<Text>()
+  for total in shown.at("totals").items() {
+    figures = "{total.at("minutes").int()} / {total.at("weighted").json()}"
+    if figures != "0 / 0.00" { parts.push("{total.at("category").text()} {figures}") }
+  }
+
+  for charge in shown.at("charges").items() {
+    parts.push("{charge.at("program").text()} {charge.at("amount").json()}")
+  }
+
+  parts.join(", ")
+}
+
+// Whether they get the same 404 as for a date that isn't in the almanac.
+fn is_hidden_from(reader: Person, date: Str) -> Bool {
+  (reply, missing) = (reader.client.get("/nights/{date}"), reader.client.get("/nights/2026-12-05"))
+  reply.status() == 404 and missing.status() == 404 and reply.body == missing.body
+}
+
+test "an astronomer opens the nights that their programs are logged in, and no others" {
+  with_server(() => {
+    Visitors { ann, bob, olga } = set_up_visitors()
+    _ = log(olga, :calibration, "01 20:00", "01 20:30", ["stars", "disks"])
+    _ = log(olga, :observation, "01 20:30", "02 06:00", ["stars"])
+    _ = log(olga, :fault, "02 01:00", "02 01:20")
+    _ = log(olga, :weather, "02 04:00", "02 09:00")
+    first = whole_report(ann, "2026-12-01")
+    expect first
+      == "observation 430 / 540.00, calibration 30 / 30.00, weather 120 / 180.00, "
+        + "fault 20 / 30.00, disks 15.00, stars 555.00"
+
+    // Weather takes all of this night, and of the next, which has no program.
+    run = log(olga, :observation, "03 20:00", "04 06:00", ["stars"])
+    _ = log(olga, :weather, "03 20:00", "05 06:00")
+    clouded_out = "weather 600 / 900.00, stars 0.00"
+    expect whole_report(ann, "2026-12-03") == clouded_out
+    expect is_hidden_from(ann, "2026-12-04") and olga.get("/nights/2026-12-04").status() == 200
+    for path in ["/log", "/semesters/2026B/gaps"] { expect ann.client.get(path).status() == 403 }
+    expect anonymous().get("/nights/2026-12-01").status() == 401
+
+    // One minute of a night is enough, and a correction takes effect at once.
+    both_nights = report(:observation, "04 05:00", "04 20:01", ["stars"])
+    expect olga.put("/log/{run}", both_nights).status() == 204
+    for date in ["2026-12-03", "2026-12-04"] { expect whole_report(ann, date) == clouded_out }
+    expect olga.put("/log/{run}", both_nights.replace("20:01", "20:00")).status() == 204
+    expect is_hidden_from(ann, "2026-12-04") and whole_report(ann, "2026-12-03") == clouded_out
+    expect olga.delete("/log/{run}").status() == 204
+    expect is_hidden_from(ann, "2026-12-03")
+
+    // So does a change of team.
+    _ = log(olga, :setup, "02 20:00", "02 22:00", ["dust"])
+    second = "setup 120 / 180.00, idle 480 / 720.00, dust 180.00"
+    expect whole_report(bob, "2026-12-02") == second and is_hidden_from(ann, "2026-12-02")
+    expect director().put("/programs/dust", grant(halves, [ann.id]).finish()).status() == 204
+    expect whole_report(ann, "2026-12-02") == second and is_hidden_from(bob, "2026-12-02")
+
+    expect close("2026B").status() == 204
+    expect whole_report(ann, "2026-12-01") == first
+  })
+}
+
+test "in a shared night, an astronomer gets all of the totals and only their own charges" {
+  with_server(() => {
+    Visitors { ann, bob, olga } = set_up_visitors()
+    _ = log(olga, :calibration, "02 20:00", "02 20:30", ["stars", "dust", "disks"])
+    _ = log(olga, :observation, "02 20:30", "03 06:00", ["stars"])
+    _ = log(olga, :interruption, "02 23:00", "03 00:00", ["dust"])
+
+    totals = "observation 510, interruption 60, calibration 30"
+    expect books_shown_to(olga, "2026-12-02") == "{totals}, disks 15.00, dust 105.00, stars 780.00"
+    expect books_shown_to(ann.client, "2026-12-02") == "{totals}, disks 15.00, stars 780.00"
+    expect books_shown_to(bob.client, "2026-12-02") == "{totals}, dust 105.00"
+  })
+}
+
 // ## The server against a plain model
 
 type Actions = List<Action> where it.size <= 10
@@ -1832,7 +1939,7 @@ fn set_up_astronomer(name: Str) -> Customer {
     people: [astronomer.client],
     staff: [director(), operator],
     staff_only: [
-      "/accounts/*", "POST /*", "PUT /*", "DELETE /*", "/log/*", "/nights/*",
+      "/accounts/*", "POST /*", "PUT /*", "DELETE /*", "/log/*",
       "/semesters/:id/standings", "/semesters/:id/gaps", "/semesters/:id/closings",
     ],
     refused: [
@@ -1853,6 +1960,8 @@ test "each route keeps astronomers apart, and keeps to its roles" {
     :shared("GET /semesters"),
     :shared("GET /semesters/:id"),
     :shared("GET /semesters/:semester/almanac"),
+    // Its totals count everyone's minutes. The scenes in two worlds, below, check its charges.
+    :shared_reply("GET /nights/:date"),
   ])
 }
 
@@ -1917,6 +2026,7 @@ test "an astronomer can't tell that another's program exists, or has observed" {
 
     worlds.also_get([
       "/programs?limit=1", "/programs?semester=2026B", "/programs/stars/charges?limit=1",
+      "/nights/2026-12-01", "/nights/2026-12-02",
     ])
   })
 }
@@ -1932,6 +2042,8 @@ test "an astronomer can't tell which program interrupted theirs" {
       () => olga.post("/log", report(:interruption, "01 21:00", "01 22:00", ["rival"])),
       () => olga.post("/log", report(:interruption, "01 21:00", "01 22:00", ["burst"])),
     )
+
+    worlds.also_get(["/nights/2026-12-01"])
   })
 }
 
@@ -1946,6 +2058,8 @@ test "an astronomer can't tell who shared their calibration, or what the operato
       () => olga.post("/log", calibration_with("rival")),
       () => olga.post("/log", calibration_with("burst")),
     )
+
+    worlds.also_get(["/nights/2026-12-02"])
   })
 }
 

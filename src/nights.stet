@@ -1,4 +1,4 @@
-// Shows an operator where a night's minutes went.
+// Shows where a night's minutes went.
 import error
 import format
 import json { Json }
@@ -7,7 +7,7 @@ import time { Date }
 import server/db { Tx }
 import server/http
 import server/verbs { Verbs }
-import ./access { Bearer, Staff }
+import ./access { Bearer, User }
 import ./ledger { Total }
 import ./minutes { Minute }
 import ./names { Code }
@@ -26,14 +26,15 @@ data NightReport is Json {
   charges: List<ProgramCharge>,
 }
 
-fn show_night(staff: Staff, edit tx: Tx, date: Date) -> NightReport {
-  heading = tx.one<Heading>("select * from {access.nights_for_staff(staff)} where date = {date}")
-  totals = tx.all<Total>("select * from {access.night_totals(staff)} where night = {date}")
+// An astronomer gets the whole night's totals, but only their own programs' charges.
+fn show_night(user: User, edit tx: Tx, date: Date) -> NightReport {
+  heading = tx.one<Heading>("select * from {access.reported_nights(user)} where date = {date}")
+  totals = tx.all<Total>("select * from {access.visible_totals(user)} where night = {date}")
   NightReport {
     heading: format.Flat(error.found(heading)),
     totals: totals.sorted_by(total => Int(total.category)),
     charges: tx.all<ProgramCharge>("""
-      select program, sum(amount) as amount from {access.all_charges(staff)} where night = {date}
+      select program, sum(amount) as amount from {access.visible_charges(user)} where night = {date}
       group by program order by program
       """),
   }
