@@ -19,6 +19,9 @@ type Moonlight = List<(Tick, Ticks)> where it.size <= 3
 // Partners' shares are in proportion to these parts, and one with 0 has none.
 type Split = [Part; 3]
 
+// Whether each of the two astronomers is on a program's team.
+type Team = [Bool; 2]
+
 pub data SkyDraft { dusk: Jitter, dawn: Jitter, moonlight: Moonlight }
 
 // A night, and the terms of the semester that it begins, unless it's in the last night's.
@@ -47,6 +50,7 @@ pub type Action =
   | delete(u8)
   | supply([SkyDraft?; 3])
   | regrant(u8, Split)
+  | change_team(u8, Team)
   | add_or_delete(Later, Split)
   | wait(Ticks)
   | wait_a_day
@@ -118,12 +122,17 @@ pub fn random_action_or_closing(edit rng: random.Rng) -> Action {
   }
 }
 
+pub fn random_change_of_team(edit rng: random.Rng) -> Action {
+  :change_team(u8(rng.below(256)), [rng.below(2) == 0, rng.below(2) == 0])
+}
+
 // ## From drafts to the model's values
 
 // These are out of alphabetical order, so the server has to do any sorting.
 const partners: List<Text> = ["south", "west", "north"]
 const term_ids: List<Text> = ["winter", "autumn", "spring"]
 const program_names: List<Text> = ["stars", "joint", "burst"]
+const first_teams: List<Team> = [[true, false], [true, true], [false, false]]
 
 // Each is within a day of the dusks, which are all on the second.
 const dates: List<Text> = ["2027-02-28", "2027-03-01", "2027-03-02"]
@@ -196,7 +205,7 @@ fn Grant.body(self) -> json.Writer {
   json.object()
     .put("title", "A survey")
     .put("allocation", amount(@allocation))
-    .put("astronomers", array([]))
+    .put("astronomers", @team)
     .put("shares", shares(@stakes))
 }
 
@@ -213,11 +222,14 @@ fn Sky.body(self) -> Text {
     .finish()
 }
 
+pub data Astronomer { account: Int, client: TestClient }
+
 // `term_of_night` has the position of each night's semester among the model's terms. `records` has
 // each semester's closings, without their times, and `sealed` its figures when it was last closed.
 data Run {
   director: TestClient,
   operator: TestClient,
+  astronomers: [Astronomer; 2],
   model: Model,
   term_of_night: List<Int>,
   records: Map<Text, List<Text>> = Map(),
@@ -257,6 +269,10 @@ fn Run.post_semester(self, term: Term) {
   expect @director.post("/semesters", body.finish()).status() == 201
 }
 
+fn Run.accounts_on(self, team: Team) -> List<Int> {
+  [0, 1].filter(at => team[at]).map(at => @astronomers[at].account)
+}
+
 fn Run.add_semester(edit self, plan: NightPlan, its_dates: [Text]) {
   id = term_ids[@model.terms.size]
   term = Term {
@@ -274,6 +290,7 @@ fn Run.add_semester(edit self, plan: NightPlan, its_dates: [Text]) {
       term: id,
       allocation: 10_00,
       stakes: term.stakes_for(plan.programs[at]),
+      team: @accounts_on(first_teams[at]),
     }
 
     expect @director.post("/semesters/{id}/programs", grant.body().put("id", grant.id).finish())
@@ -445,6 +462,12 @@ fn Run.act(edit self, action: Action) {
       changed.grants[at] = grant
       @follow(changed, @director.put("/programs/{grant.id}", grant.body().finish()), 204, is_locked)
     }
+    :change_team(pick, team) => {
+      at = Int(pick) % changed.grants.size
+      grant = Grant { ..changed.grants[at], team: @accounts_on(team) }
+      changed.grants[at] = grant
+      @follow(changed, @director.put("/programs/{grant.id}", grant.body().finish()), 204, false)
+    }
   }
 }
 
@@ -462,18 +485,31 @@ fn totals(cells: [Cell]) -> Text {
   }))
 }
 
-fn Run.check_night(self, sky: Sky) {
-  shown = @operator.get("/nights/{sky.date}")
-  expect shown.json_at("totals") == totals(@model.cells([sky]))
-
+fn by_program(charges: [Charge]) -> Text {
   var charged = Map<Text, Int>()
-  for charge in @model.charges([sky]) { charged.get_or_insert(charge.program, 0) += charge.amount }
-  expect shown.json_at("charges") == listed(charged.keys().sorted().map(program => {
+  for charge in charges { charged.get_or_insert(charge.program, 0) += charge.amount }
+  listed(charged.keys().sorted().map(program => {
     json.object()
       .put("program", program)
       .put("amount", amount(charged.get(program) else 0))
       .finish()
   }))
+}
+
+fn Run.check_night(self, sky: Sky) {
+  (shown, charges) = (@operator.get("/nights/{sky.date}"), @model.charges([sky]))
+  expect shown.json_at("totals") == totals(@model.cells([sky]))
+  expect shown.json_at("charges") == by_program(charges)
+
+  for astronomer in @astronomers {
+    reply = astronomer.client.get("/nights/{sky.date}")
+    if @model.is_own_night(astronomer.account, sky) {
+      own = charges.filter(charge => @model.is_on_team(astronomer.account, charge.program))
+      expect reply.body == shown.body.replace(by_program(charges), by_program(own))
+    } else {
+      expect reply.status() == 404
+    }
+  }
 }
 
 fn Charge.shown(self) -> Text {
@@ -580,8 +616,14 @@ fn Run.check_closing(self, term: Term) {
 }
 
 // The server has to have the partners already, and no semester.
-pub fn run(director: TestClient, operator: TestClient, season: Season, actions: [Action]) {
-  var both = Run { director, operator, model: Model { now: 0 }, term_of_night: [] }
+pub fn run(
+  director: TestClient,
+  operator: TestClient,
+  astronomers: [Astronomer; 2],
+  season: Season,
+  actions: [Action],
+) {
+  var both = Run { director, operator, astronomers, model: Model { now: 0 }, term_of_night: [] }
   both.set_up(season)
   for action in actions {
     both.act(action)

@@ -1,4 +1,5 @@
 // These tests run the real server beside an empty database, on a simulated network and clock.
+import arrays
 import error
 import json
 import keys { FakeKeys }
@@ -15,7 +16,7 @@ import server/scenarios {
 import server/test_db
 import server/two_worlds
 import ./books
-import ./comparison { Action, Draft, Season }
+import ./comparison { Action, Astronomer, Draft, Season }
 import ./entries { Kind }
 
 with scenarios
@@ -1408,7 +1409,13 @@ type Actions = List<Action> where it.size <= 10
 fn compare_with_model(season: Season, actions: [Action]) {
   with_server(() => {
     add_partners()
-    comparison.run(director(), add_person("olga", :operator).client, season, actions)
+    olga = add_person("olga", :operator).client
+    astronomers = arrays.map(["ann", "bob"], name => {
+      Person { id, client } = add_person(name, :astronomer)
+      Astronomer { account: id, client }
+    })
+
+    comparison.run(director(), olga, astronomers, season, actions)
   })
 }
 
@@ -1438,6 +1445,20 @@ test "the server agrees with a plain model as semesters are closed and reopened"
     actions += List.filled_by(10, _ => comparison.random_action(edit rng))
     actions += List.filled_by(35, _ => comparison.random_action_or_closing(edit rng))
     actions.push(:wait_a_day)
+  }
+
+  compare_with_model(comparison.random_season(seed), actions)
+}
+
+test "the server agrees with a plain model as teams change" {
+  set_time_limit(5m)
+  seed = each(0..4)
+  var rng = random.new(seed)
+  var actions = List<Action>()
+  for round in 0..20 {
+    actions += List.filled_by(3, _ => comparison.random_action_or_closing(edit rng))
+    actions.push(comparison.random_change_of_team(edit rng))
+    actions.push(if round < 15 { :wait(2) } else { :wait_a_day })
   }
 
   compare_with_model(comparison.random_season(seed), actions)

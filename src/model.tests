@@ -6,7 +6,7 @@ pub type Activity = observation | setup | calibration | interruption | fault | w
 
 pub data Stake { partner: Text, percent: Int }
 pub data Term { id: Text, dates: List<Text>, weight: Int, stakes: List<Stake> }
-pub data Grant { id: Text, term: Text, allocation: Int, stakes: List<Stake> }
+pub data Grant { id: Text, term: Text, allocation: Int, stakes: List<Stake>, team: List<Int> }
 pub data Sky { date: Text, term: Text, dusk: Int, dawn: Int, moonlight: List<(Int, Int)> }
 pub data Line { id: Int, activity: Activity, from: Int, to: Int, programs: List<Text> }
 
@@ -158,6 +158,18 @@ pub fn Model.charges(self, nights: [Sky]) -> List<Charge> {
   }
 
   charges
+}
+
+// ## Astronomers
+
+pub fn Model.is_on_team(self, account: Int, program: Str) -> Bool {
+  @grants.any(grant => grant.id == program and grant.team.has(account))
+}
+
+pub fn Model.is_own_night(self, account: Int, sky: Sky) -> Bool {
+  @lines.any(line => {
+    line.reaches(sky) and line.programs.any(program => @is_on_team(account, program))
+  })
 }
 
 // ## Partners
