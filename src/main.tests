@@ -1630,6 +1630,30 @@ test "a reopening that's sent again is recorded once, whatever went wrong the fi
   })
 }
 
+test "a night that's read as it stops being an astronomer's own is whole, or else not found" {
+  set_time_limit(5m)
+  is_handover = each(true, false)
+  with_server(() => {
+    Visitors { ann, bob, olga } = set_up_visitors()
+    run = log(olga, :observation, "02 20:00", "02 22:00", ["stars"])
+    before = olga.get("/nights/2026-12-02").body
+    (changed, shown) = race(
+      () => if is_handover {
+        director().put("/programs/stars", grant(halves, [bob.id]).finish())
+      } else {
+        olga.put("/log/{run}", report(:observation, "02 20:00", "02 23:00", ["dust"]))
+      },
+      () => {
+        wait(each(0ms, 150ms))
+        ann.client.get("/nights/2026-12-02")
+      },
+    )
+
+    expect changed.status() == 204 and is_hidden_from(ann, "2026-12-02")
+    expect shown.body == before or shown.status() == 404
+  })
+}
+
 // Each change to a program writes its team last. This locks the teams, and keeps its
 // transaction busy on a slow database for a few seconds.
 fn with_teams_stalled(scene: fn()) {

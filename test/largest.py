@@ -20,12 +20,12 @@ PROGRAMS = [f"program-{n}" for n in range(100)]
 SHARES = [{"partner": partner, "percent": 1} for partner in PARTNERS]
 
 
-def send(method, path, body=None, copy=0, timeout=60):
+def send(method, path, body=None, copy=0, timeout=60, token=TOKEN):
     request = urllib.request.Request(
         f"http://127.0.0.1:{PORTS[copy]}{path}",
         method=method,
         data=None if body is None else json.dumps(body).encode(),
-        headers={"authorization": f"Bearer {TOKEN}", "content-type": "application/json"},
+        headers={"authorization": f"Bearer {token}", "content-type": "application/json"},
     )
     try:
         reply = urllib.request.urlopen(request, timeout=timeout)
@@ -118,6 +118,22 @@ def fill_a_night():
         log("calibration", DAY + n, DAY + n + 1, programs)
     assert log("fault", DAY, DAY + 1, expect=409)["code"] == "night_full"
     assert minutes_of(call("GET", "/nights/2020-01-02")) == {"calibration": 1000, "idle": 440}
+
+
+def show_astronomer_the_fullest_night():
+    """They join the hundred programs' teams in turn, and are shown one more charge each time."""
+    account = call("POST", "/accounts", {"name": "Ann", "role": "astronomer"}, 201)["id"]
+    token = call("POST", f"/accounts/{account}/token", expect=201)["token"]
+    path = "/nights/2020-01-02"
+    whole = call("GET", path)
+    call("GET", path, expect=404, token=token)
+    for count, program in enumerate(sorted(PROGRAMS), 1):
+        grant = {"title": program, "allocation": 600, "shares": SHARES, "astronomers": [1, account]}
+        call("PUT", f"/programs/{program}", grant, 204)
+        assert call("GET", path, copy=1, token=token) == {**whole, "charges": whole["charges"][:count]}
+
+    assert timed("an astronomer's fullest night", lambda: call("GET", path, token=token)) == whole
+    call("GET", "/nights/2020-01-03", expect=404, token=token)
 
 
 def check_standings():
@@ -238,6 +254,7 @@ def main():
         call("DELETE", f"/log/{fault['id']}", expect=204)
         timed("the fullest night", fill_a_night)
         timed("the largest almanac again", supply_almanac)
+        show_astronomer_the_fullest_night()
         check_standings()
         replace_every_partner()
         assert len(call("GET", "/semesters/2020/almanac")["nights"]) == 366
