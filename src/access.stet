@@ -214,6 +214,8 @@ Charges is tables.Shared { name = "charge" }
 pub fn audited_charges(_: Director) -> sql.Rows<Charges> { Charges.rows().read_only() }
 
 pub fn visible_charges(user: User) -> sql.Rows<Charges> {
+  if user.is_staff { return Charges.rows().read_only() }
+
   Charges.rows().where("program in (select p.id from {visible_programs(user)} p)").read_only()
 }
 
