@@ -1,6 +1,6 @@
 # Telescope Time Shares
 
-An HTTP service on Postgres that charges each night's minutes to programs and partner institutions. The director sets up semesters, programs and tables of twilight and moonlight, and operators log what happened. Astronomers see what they have left, and the director sees who is owed time. [NOTES.md](NOTES.md) has the finer rules.
+An HTTP service on Postgres that charges each night's minutes to programs and partner institutions. The director sets up semesters, programs and tables of twilight and moonlight, and operators log what happened. Astronomers see what they have left and how their nights went, and the director sees who is owed time. [NOTES.md](NOTES.md) has the finer rules.
 
 ## Running it
 It needs Postgres 14 or later. `stet build` writes tmp/main, and the script starts a development database for it:
@@ -60,8 +60,8 @@ Each role can also do what's listed above it. Lists are paged by `limit` and `af
 | astronomer | `GET /partners`, `/semesters`, `/semesters/:id`, `/semesters/:id/almanac` | |
 | | `GET /programs?semester=`, `/programs/:id` | `allocation`, `charged` and `remaining`. Astronomers see only their own programs |
 | | `GET /programs/:id/charges` | What each entry cost the program |
+| | `GET /nights/:date` | The night's minutes by category, and its charges by program. Astronomers get only the nights that their programs are logged in, with all of the totals and only their own programs' charges |
 | operator | `POST /log`, `PUT /log/:id`, `DELETE /log/:id`, `GET /log?from=&to=` | The log |
-| | `GET /nights/:date` | The night's minutes by category, and its charges by program |
 | | `GET /semesters/:id/gaps` | The dates that are `missing` from the almanac, and the nights that are over and `unlogged` |
 | director | `GET /accounts`, `POST /accounts`, `POST /accounts/:id/token` | A new token ends the last one |
 | | `PUT /partners/:id` | Adds or renames a partner |
@@ -130,10 +130,11 @@ If they could reach the database, change its password too.
 - No closed semester comes after an open one. Each close and reopening has a record with its account, and a reopening's has a reason. A record can't be changed or deleted.
 - The server never settles a closed night, so a route that forgot to refuse a change to one couldn't commit it. The database doesn't protect a closed semester's programs, or stop figures being written by hand.
 
-**Only tested:** finding a night's entries, storing its totals and charges, who gets an odd hundredth, which nights and semesters count for the standings, finding the next semester and its partners, adding up nights for those and for what a program has left, refusing a new entry that's in no night, the gaps, when a semester may be closed or reopened, refusing changes to a closed semester's almanac and programs, and who may see or do what.
-- The server is compared with a plain model, on each night's books, each program's charges and each semester's standings. That has up to three semesters with generated terms, two later ones that are set up and deleted, and a clock that moves through their nights. It closes and reopens them too, and checks the gaps, the records, and that a closed semester's figures stay as they were.
+**Only tested:** finding a night's entries, storing its totals and charges, who gets an odd hundredth, which nights and semesters count for the standings, finding the next semester and its partners, adding up nights for those and for what a program has left, refusing a new entry that's in no night, the gaps, when a semester may be closed or reopened, refusing changes to a closed semester's almanac and programs, which nights are an astronomer's own, and who may see or do what.
+- The server is compared with a plain model, on each night's books, each program's charges and each semester's standings. That has up to three semesters with generated terms, two later ones that are set up and deleted, and a clock that moves through their nights. It closes and reopens them too, and checks the gaps, the records, and that a closed semester's figures stay as they were. As teams change, it checks which nights two astronomers can open, and that each gets the operators' report without the other programs' charges.
 - A close is raced against changes to the log, the almanac and programs, which are each either counted or refused. It's also raced against a reopening, another close, and setting up or deleting a semester.
+- An astronomer's report is raced against a correction and a change of team, and is either whole or not found.
 - Other tests race its callers, retry through crashes and lost replies, and search for a request that gets a 500.
-- Each route is tried by each role. Three scenes check that an astronomer's replies are the same whether or not another program exists, and whichever program interrupted them or shared their calibration. NOTES.md says what they can still work out.
+- Each route is tried by each role. Three scenes check that an astronomer's replies are the same whether or not another program exists and has observed on other nights, and whichever program interrupted them or shared their calibration. NOTES.md says what they can still work out.
 - A token that's replaced is refused for a request that had partly arrived, and a director can't renew theirs as they're shut out. One scene replaces `ADMIN_TOKEN` and every account's token, and checks that none that a director knew still works.
-- test/largest.py runs two real copies on the largest almanac, a full night, a change of all 100 partners and a close while operators log. slow/busy_year.py, which the gate doesn't run, rewrites a year of 366,000 charges.
+- test/largest.py runs two real copies on the largest almanac, a full night as staff and an astronomer see it, a change of all 100 partners and a close while operators log. slow/busy_year.py, which the gate doesn't run, rewrites a year of 366,000 charges.
