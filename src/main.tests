@@ -1,5 +1,4 @@
 // These tests run the real server beside an empty database, on a simulated network and clock.
-import arrays
 import error
 import json
 import keys { FakeKeys }
@@ -1406,15 +1405,16 @@ test "in a shared night, an astronomer gets all of the totals and only their own
 
 type Actions = List<Action> where it.size <= 10
 
+fn add_astronomer(name: Str) -> Astronomer {
+  Person { id, client } = add_person(name, :astronomer)
+  Astronomer { account: id, client }
+}
+
 fn compare_with_model(season: Season, actions: [Action]) {
   with_server(() => {
     add_partners()
     olga = add_person("olga", :operator).client
-    astronomers = arrays.map(["ann", "bob"], name => {
-      Person { id, client } = add_person(name, :astronomer)
-      Astronomer { account: id, client }
-    })
-
+    astronomers = [add_astronomer("ann"), add_astronomer("bob")]
     comparison.run(director(), olga, astronomers, season, actions)
   })
 }
