@@ -96,32 +96,31 @@ For anyone else, it's enough to issue a new token and throw it away. But a direc
 If they could reach the database, change its password too.
 
 ## What's proved, and what's tested
-**Proved,** for any night and any entries (src/ledger.stet, src/entries.stet and src/sky.stet):
+**Where the proofs stop.** They cover working out the figures from the entries, amounts and shares that are handed in, and say nothing of a call that panics or runs out of time. Reading those from the database, adding up nights, and storing or sending the answers are only tested. So is who may see or do what.
+
+**Proved, about a night** (src/ledger.stet, src/entries.stet, src/sky.stet and src/books.stet):
 - Every minute is counted once, so the categories' minutes add up to the night. The usable ones are exactly those with no weather or fault.
-- No entry is billed for weather, a fault, or a minute that an interruption took from it. An interruption is billed for all that it took, and a program's other work for all that it had to itself.
 - A minute costs 1 if the almanac has the moon up, and otherwise the moonless weight.
-- The bills add up to the charged categories, and each of a calibration's programs pays within 0.01 of an equal part.
+- No work is charged for weather, a fault, or a minute that an interruption took from it. An interruption is charged for all that it took, and a program's other work for all that it had to itself.
+- Each program that an entry names gets one charge for it, and no other program does. A calibration's programs each pay within 0.01 of an equal part.
+- What the entries cost adds up to the night's observation, interruption, setup and calibration.
 
-**Proved,** as long as observations, setup and calibrations don't overlap, and no two interruptions start together. The database refuses any other log.
-- Each category has exactly the minutes that the table above gives it, at what they cost.
-- The bill for a program's entry has exactly the minutes that the entry had the telescope, and their cost.
+Two more are proved as long as observations, setup and calibrations don't overlap, and no two interruptions start together. The database refuses any other log.
+- Each category has exactly the minutes that the table of kinds gives it, at what they cost.
+- A program's entry is charged for exactly the minutes in which it had the telescope, at what they cost.
 
-**Proved,** for any bills (src/books.stet): each of an entry's programs gets one charge, with that bill's minutes and its own part of the amount, and no other program gets one.
-
-**Proved,** for any amounts and shares (src/balances.stet and src/standings.stet):
-- The standings list just the partners that the order is for and those that have had a share, each of them once.
-- Just those that the order is for have a priority, from 1 with no gap. Priority 1 has the lowest running balance of them, and ties go by id. The others come after them, in the same order.
-- What a partner was entitled to, what it used and its unassigned time are its percents, to within 0.01 for each semester or program. Its balance is `used` + `unassigned` − `entitled`. That holds for `running` and for `this_semester`.
+**Proved, about the standings** (src/balances.stet and src/standings.stet). The *ranked* partners are the next semester's, or this one's if there's no next.
+- The standings list the ranked partners and all that have had a share, once each, and nobody else.
+- Only the ranked partners have a priority. It runs from 1 with no gap, lowest running balance first, with ties by id. The others follow, sorted the same way.
+- A partner's `entitled`, `used` and `unassigned` are its percents of that time, to within 0.01 for each semester or program. Its balance is `used` + `unassigned` − `entitled`. That holds for `running` and for `this_semester`.
 - The partners' running figures add up to all of the usable time, all of the charges and all of the unassigned time.
-- The balances add up to exactly zero, both running and for the semester, as long as the usable time equals the charges plus the unassigned time. The database checks the charges for each night, and adding up the nights is only tested.
-- Who the order is for changes no partner's figures. That a later semester's time is left out of an earlier one's figures is only tested.
+- The balances add up to exactly zero, both running and for the semester, as long as the usable time equals the charges plus the unassigned time. The database checks each night's charges, as below.
+- Which partners are ranked changes nobody's figures. That a later semester's time is left out of an earlier one's figures is only tested.
 
-**Proved,** about closing (src/closed_nights.stet, src/ledger.stet and src/standings.stet):
-- A closed night allows a change to an entry just if the entry has none of its minutes before or after, or is weather or a fault that keeps its kind and the same minutes of it. Finding an entry's closed nights is only tested.
-- A correction that a closed night allows moves none of its minutes to another category, or to or from an entry that pays for it.
-- The balances for a close list just the partners that have had a share, once each and in order of id. From the same totals and charges, the standings show the same running balances.
-
-**Where the proofs stop.** They're about `account_for`, `charges_of`, `standings_of`, `balances_of` and `closed_nights.allows`, and say nothing of a call that panics. The SQL and the few lines that feed those functions, and that store or send their answers, are only tested.
+**Proved, about closing** (src/closed_nights.stet, src/ledger.stet and src/standings.stet). These are parts of the rule that a closed semester's figures never move. The whole rule is only tested.
+- A closed night refuses any change to an entry that has, or would have, a minute in it. The one exception is a correction to weather or a fault that keeps its kind and the same minutes of that night. It refuses nothing else. Finding an entry's closed nights is only tested.
+- A correction that a closed night allows changes neither the category of any of its minutes nor who pays for it.
+- A close records each partner that has had a share, once and in order of id, and nobody else. From the same totals and charges, the standings show the same running balances.
 
 **Checked by the database at each commit,** whoever writes:
 - Shares add up to 100, a night's minutes add up to its length, and its charges add up to its charged categories. Weather and faults name no program.
@@ -137,4 +136,4 @@ If they could reach the database, change its password too.
 - Other tests race its callers, retry through crashes and lost replies, and search for a request that gets a 500.
 - Each route is tried by each role. Three scenes check that an astronomer's replies are the same whether or not another program exists and has observed on other nights, and whichever program interrupted them or shared their calibration. NOTES.md says what they can still work out.
 - A token that's replaced is refused for a request that had partly arrived, and a director can't renew theirs as they're shut out. One scene replaces `ADMIN_TOKEN` and every account's token, and checks that none that a director knew still works.
-- test/largest.py runs two real copies on the largest almanac, a full night as staff and an astronomer see it, a change of all 100 partners and a close while operators log. slow/busy_year.py, which the gate doesn't run, rewrites a year of 366,000 charges.
+- test/largest.py runs two real copies on the largest almanac, a full night as staff and an astronomer see it, a change of all 100 partners and a close while operators log. slow/busy_year.py, which the gate doesn't run, rewrites a year of 366,000 charges while nobody else writes.
