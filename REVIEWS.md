@@ -42,3 +42,41 @@ I tried each of these. They follow the written rules, but could hurt someone.
 - 32 callers in one night, eight for the same minute, a close as operators log, and 200 races of an entry against moving or deleting its night.
 - Killing the server during a long change, which left nothing behind. Four retries at once then logged it just once.
 - The fullest night, with 999 calibrations of 100 programs and weather over them, and three years of 30 entries a night.
+
+## 2027-01-08, at f4b7ccb
+One new bug, which needs almost no data. I saw no wrong figure. The code is the same as in the last review, so I didn't try its two bugs again.
+
+### Bug 3: an operator can stop the director from shutting them out
+**Input.**
+1. Set up semester A with the nights of 2026-12-01 and 12-02, and B with 12-03, each from 20:00 to 06:00 with no moonlight and a weight of 1.5. "stars" is a program of A, and "dust" of B. Log an observation for stars for all of the night of 12-02.
+2. With an operator's token, run eight loops at once, numbered N from 0 to 7. Each sends this to `POST /log`, and sends it again as soon as it's answered. Every one gets 409 `wrong_semester`, so they leave nothing in the log.
+
+       {"kind": "interruption", "starts_at": "2026-12-01T20:0N:00Z", "ends_at": "2026-12-02T06:00:00Z", "programs": ["dust"]}
+
+3. Meanwhile, as the director, call `POST /accounts/:id/token` for that operator.
+4. Once that's answered, `DELETE` the observation with the operator's old token.
+
+**Right answer.** 201 for the director, and then 401 for the operator. NOTES.md says "To shut someone out, issue them a new token", and README.md says that's enough for anyone but a director. No other route can do it, since an account can't be deleted or given another role.
+
+**What it did.** The director got 503 "it can't be done now" after 30 s, on 10 tries of 10, four of them in a row. The old token still worked: the deletion got 204, and stars' `charged` went from 900 to 0. The director got 201 only once the operator chose to stop.
+
+- It's the same whether the director calls the operator's copy of the server or another.
+- It isn't just load. With the same loops under another operator's token, the director got 201 within 0.01 s, three times of three.
+- Four loops were enough, twice of twice, and two weren't. Nor were eight that all used the same `starts_at`.
+- Eight loops of `PUT /log/:id` did it too, twice of twice, each trying to give a different observation of A to dust.
+
+### For the owner to decide
+I tried each of these. They follow the written rules, but could hurt someone.
+1. **Moonlight with a wrong date is accepted without warning.** I supplied a moonlit night again with its moonlight a year early. It got 204, the night became moonless, and its program's charge went from 600 to 900.
+2. **The almanac can have its nights out of order.** Swapping the times of two neighboring nights got 204, and an observation on the evening of 06-04 was then charged to the night of 06-05.
+3. **A full night can't be given its weather.** With 1,000 entries in one night, three nights of weather got `night_full`, which names no night. The program stayed charged for that time.
+4. **A correction that leaves out `programs` makes setup free.** `PUT /log/:id` with just a kind and new times got 204. It took the program's charge from 90 to 0 and erased the note, and no history is kept.
+5. **A long change can hold up people who only read.** While a fault over 366,000 charges was being deleted, 20 entries for one of its nights waited for it, and an astronomer's `GET /programs/:id` then took 13 s. With three waiting, it took 0.03 s. All of them succeeded.
+
+### What else I tried
+- Upgrading a database that the first build (e55bf6f) had filled, with that build still running, an entry that it had left in no night, and a retry across the upgrade. The nights and charges stayed the same. Two builds from before closing then refused to start, as README.md says.
+- Restoring a `pg_dump` into a new database, which gave the same replies. It still refused an earlier semester, deleting a record of a close, and truncating the records or the books.
+- Cutting the database's connections 39 times while six callers logged 2,000 entries and retried with their keys. Each was logged once.
+- Up to 64 callers that each logged a different night. All 4,480 entries got 201, and the charges added up.
+- Ten years with 1,200 programs and 72,800 entries, timing the routes after each semester, with one astronomer on every team. Nothing took a second. A night with 60,000 charges on top of that took 2 s to rewrite.
+- Misspelled, repeated and null fields, leap seconds, ids at the ends of their range or differing only in case, odd queries, `HEAD` and `OPTIONS` as an astronomer, and paging through 242 closings.
