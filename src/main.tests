@@ -520,6 +520,8 @@ fn books_shown_to(reader: TestClient, date: Str) -> Text {
   parts.join(", ")
 }
 
+fn charged(program: Str) -> Text { director().get("/programs/{program}").json_at("charged") }
+
 fn log_busy_night(olga: TestClient) {
   _ = log(olga, :calibration, "01 19:30", "01 20:10", ["stars", "joint", "burst"])
   _ = log(olga, :setup, "01 20:10", "01 20:30", ["stars"])
@@ -1740,6 +1742,46 @@ test "a correction that's cut short changes both of its nights, or neither" {
     (joint, stars) = (shown.json_at("items.1.charged"), shown.json_at("items.2.charged"))
     expect (joint, stars) == ("90.00", "0.00")
       or ((joint, stars) == ("0.00", "60.00") and reply.end is not :status(204))
+  })
+}
+
+// ## Shutting out someone who resists
+
+test "an operator who keeps sending entries that are refused is still shut out" {
+  set_time_limit(5m)
+  loops = each(4, 8, 32)
+  with_server(() => {
+    add_partners()
+    expect add_semester("A", "2026-12-01", "2026-12-02").status() == 201
+    expect add_semester("B", "2026-12-03", "2026-12-03").status() == 201
+    expect supply([night("2026-12-01", "01 20:00", "02 06:00"), second_night()], "A").status()
+      == 204
+    expect supply([night("2026-12-03", "03 20:00", "04 06:00")], "B").status() == 204
+    expect add_program("stars", all_north, semester: "A").status() == 201
+    expect add_program("dust", all_north, semester: "B").status() == 201
+    omar = add_person("omar", :operator)
+    run = log(omar.client, :observation, "02 20:00", "03 06:00", ["stars"])
+
+    set_peer("sql", :slow(20ms))
+    began = Clock.now()
+    _ = tasks.map_index(loops + 1, n => {
+      if n == loops {
+        wait(1s)
+        expect director().post("/accounts/{omar.id}/token", "").status() == 201
+        expect Clock.now() - began < 3s
+        return
+      }
+
+      refused = report(:interruption, "01 20:{n.zero_pad(2)}", "02 06:00", ["dust"])
+      loop {
+        reply = omar.client.post("/log", refused)
+        if reply.status() == 401 { break }
+        expect is_refused(reply, "wrong_semester")
+      }
+    })
+
+    expect omar.client.delete("/log/{run}").status() == 401
+    expect charged("stars") == "900.00"
   })
 }
 
