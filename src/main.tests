@@ -1656,10 +1656,11 @@ test "a night that's read as it stops being an astronomer's own is whole, or els
   })
 }
 
-// Each change to a program writes its team last. This locks the teams, and keeps its
-// transaction busy on a slow database for a few seconds.
-fn with_teams_stalled(scene: fn()) {
+// Takes the lock before the scene begins, and keeps its transaction busy on a slow database for ten
+// seconds. So a request that needs the lock stops partway, as if it had a lot to do.
+fn while_stalled_by(lock: sql.Statement, scene: fn()) {
   set_peer("sql", :slow(20ms))
+  until = Clock.now() + 10s
   _ = tasks.map_index(2, at => {
     if at == 1 {
       wait(500ms)
@@ -1668,8 +1669,8 @@ fn with_teams_stalled(scene: fn()) {
 
     with db.Pool = db.new_pool(), db.Db = test_db.of_scene() {
       db.transaction(tx => {
-        tx.execute("lock table team_member in exclusive mode")
-        for _ in 0..100 { _ = tx.one<Int>("select 1") }
+        tx.execute(lock)
+        while Clock.now() < until { _ = tx.one<Int>("select 1") }
       })
     }
   })
@@ -1682,7 +1683,9 @@ test "a slow change to a program isn't saved after its semester's close has been
     expect director().delete(set_up_summer().run).status() == 204
     expect add_program("spare", all_north, semester: "2026A").status() == 201
     before = director().get("/programs").body
-    with_teams_stalled(() => {
+
+    // Each change to a program writes its team last.
+    while_stalled_by("lock table team_member in exclusive mode", () => {
       replies = tasks.map_index(2, at => {
         if at == 0 {
           wait(500ms)
@@ -1782,6 +1785,41 @@ test "an operator who keeps sending entries that are refused is still shut out" 
 
     expect omar.client.delete("/log/{run}").status() == 401
     expect charged("stars") == "900.00"
+  })
+}
+
+// Each of these requests gets as far as the books, and stops there with its locks and its
+// connection. Forty of them are more than the server has connections for.
+test "a token is replaced at once, however many requests its account has under way" {
+  set_time_limit(5m)
+  (request, count) = (each(0..6), each(1, 40))
+  with_server(() => {
+    Visitors { ann, olga, .. } = set_up_visitors()
+    run = "/log/{log(olga, :observation, "01 20:00", "01 21:00", ["stars"])}"
+    (omar, cloud) = (add_person("omar", :operator), report(:weather, "01 20:00", "05 06:00"))
+    (sender, method, path, body) = match request {
+      0 => (omar, "POST", Text("/log"), cloud)
+      1 => (omar, "PUT", run, cloud)
+      2 => (omar, "DELETE", run, "")
+      3 => (omar, "GET", "/programs", "")
+      4 => (ann, "GET", "/programs/stars/charges", "")
+      else => (ann, "GET", "/nights/2026-12-01", "")
+    }
+
+    while_stalled_by("lock table charge", () => {
+      _ = tasks.map_index(count + 1, at => {
+        if at < count {
+          _ = sender.client.with_timeout(5m).call(method, path, body)
+          return
+        }
+
+        wait(2s)
+        asked = Clock.now()
+        expect director().post("/accounts/{sender.id}/token", "").status() == 201
+        expect sender.client.get("/partners").status() == 401
+        expect Clock.now() - asked < 1s
+      })
+    })
   })
 }
 
