@@ -21,6 +21,7 @@
 15. The record of a close or a reopening never changes or disappears.
 16. I can open every night in which one of my programs is logged, even one that cost it nothing, and no other night.
 17. Each figure that I'm shown for a night is the same as the operators see.
+18. Nothing that an operator or an astronomer sends with their token can stop the director from replacing it.
 
 ## Other rules
 **The log**

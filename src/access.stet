@@ -47,6 +47,8 @@ fn find_bearer(take hash: [u8; 32]) -> auth.LookupResult<Bearer> {
 
 fn account_id(bearer: Bearer) -> Text { "{bearer.account}" }
 
+fn token_replaced() -> error.Error { error.new(401, "That token has been replaced.") }
+
 // Someone whose token still works in the handler's own transaction. `sign_in` runs before the body
 // has arrived, and a token can be ended in between.
 pub check User { pub readonly account: Int, is_staff: Bool }
@@ -54,7 +56,7 @@ pub check User { pub readonly account: Int, is_staff: Bool }
 fn current_user(by: SignedIn<Bearer>, edit tx: Tx) -> User {
   if by.id.token_hash is some(hash)
       and tx.one<Int>("select id from {Accounts.rows()} where token_hash = {hash}") is none {
-    fail error.new(401, "That token has been replaced.")
+    fail token_replaced()
   }
 
   User { account: by.id.account, is_staff: by.role >= Int(Role.operator) }
@@ -87,6 +89,35 @@ pub Director is verbs.Caller<Bearer> {
 }
 
 pub fn Director.staff(self) -> Staff { Staff { user: @user } }
+
+// A director who is replacing a token. The account that's being shut out can tie up every
+// connection that transactions may use, so this one uses no transaction. The pool keeps two
+// connections for single statements.
+pub check Issuer { bearer: Bearer }
+
+pub Issuer is verbs.Caller<Bearer> {
+  checks = ["current token"]  // by `set_token`, which is all that an Issuer can do
+  role = Int(Role.director)
+  fn admit(take by: SignedIn<Bearer>, _: (), edit _tx: verbs.NoDatabase) -> Issuer {
+    Issuer { bearer: by.id }
+  }
+}
+
+// The issuer's own token is checked under a lock, so a director who is being shut out can't issue
+// themselves another.
+pub fn Issuer.set_token(self, account: Int, hash: [u8; 32]) {
+  own = @bearer.token_hash
+  changed = db.execute("""
+    update {Accounts.rows()} set token_hash = {hash}
+    where id = {account} and ({own}::bytea is null or {own} = any(array(
+      select a.token_hash from {Accounts.rows()} a where a.id in ({account}, {@bearer.account})
+      order by a.id for no key update)))
+    """)
+
+  if changed > 0 { return }
+  if own is some(sent) and find_bearer(sent) is :unknown { fail token_replaced() }
+  fail error.not_found()
+}
 
 // ## Tables
 

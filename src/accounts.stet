@@ -7,7 +7,7 @@ import server/http { Created }
 import server/owned
 import server/row
 import server/verbs { Verbs }
-import ./access { Bearer, Director, Role }
+import ./access { Bearer, Director, Issuer, Role }
 import ./names { Name }
 
 pub fn add_routes(edit router: http.Router<Bearer>) {
@@ -15,7 +15,7 @@ pub fn add_routes(edit router: http.Router<Bearer>) {
   router.change("POST /accounts", add_account)
 
   // A token is never stored, so a retry can't be sent the same one. It gets a new one.
-  router.change("POST /accounts/:id/token", replace_token, key: :ignored)
+  router.write("POST /accounts/:id/token", replace_token)
 }
 
 data Account is Json, Row { id: Int, name: Name, role: Role }
@@ -35,8 +35,8 @@ fn add_account(director: Director, edit tx: Tx, new: NewAccount) -> Created<Adde
 }
 
 // The account's last token stops working.
-fn replace_token(director: Director, edit tx: Tx, id: Int) -> http.Response {
+fn replace_token(issuer: Issuer, id: Int) -> http.Response {
   token = auth.new_token()
-  tx.must_change("update {access.accounts(director)} set token_hash = {token.hash} where id = {id}")
+  issuer.set_token(id, token.hash)
   http.json_with_token(201, "token", token)
 }

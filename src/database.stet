@@ -296,5 +296,16 @@ pub Migrations is db.Schema {
         end $$
         """,
     ),
+    // Each write to the log locks its account's keys, and Postgres counts any unique column as a
+    // key unless its index is partial. So with a partial one, a new token needn't wait for those
+    // writes.
+    db.step(
+      "token_is_not_a_key",
+      """
+        alter table account drop constraint account_token_hash_key;
+        create unique index account_token_hash_key on account (token_hash)
+          where token_hash is not null
+        """,
+    ),
   ]
 }

@@ -57,6 +57,9 @@ test "only the director hands out tokens, and a new token ends the last one" {
     expect olga.client.post("/accounts/{olga.id}/token", "").status() == 403
     expect director().post("/accounts/{olga.id}/token", "").status() == 201
     expect olga.client.get("/partners").status() == 401
+    for issuer in [director(), add_person("dan", :director).client] {
+      expect issuer.post("/accounts/99/token", "").status() == 404
+    }
   })
 }
 
@@ -1718,6 +1721,19 @@ test "a director who renews their token as they're shut out stays out" {
     if replies[1].status() != 401 {
       expect with_token("dan", replies[1].text_at("token")).get("/accounts").status() == 401
     }
+  })
+}
+
+test "of two directors who shut each other out at once, just one succeeds" {
+  set_time_limit(5m)
+  with_server(() => {
+    (dan, dee) = (add_person("dan", :director), add_person("dee", :director))
+    (first, second) = race(
+      () => dan.client.post("/accounts/{dee.id}/token", ""),
+      () => dee.client.post("/accounts/{dan.id}/token", ""),
+    )
+
+    expect [first.status(), second.status()].sorted() == [201, 401]
   })
 }
 
