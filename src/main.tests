@@ -1547,6 +1547,52 @@ fn race(first: fn() -> Reply, second: fn() -> Reply) -> (Reply, Reply) {
   (replies[0], replies[1])
 }
 
+test "when a night is added or lengthened as weather is logged there, it has the weather" {
+  set_time_limit(5m)
+  is_new = each(true, false)
+  with_server(() => {
+    olga = set_up_observatory()
+    if not is_new { expect supply([night_of(3, dusk: "22:00")]).status() == 204 }
+    (logged, supplied) = race(
+      () => olga.post("/log", report(:weather, "03 05:00", "03 21:00")),
+      () => supply([night_of(3)]),
+    )
+
+    expect logged.status() == 201 and supplied.status() == 204
+    expect books_of("2026-12-03") == "idle 540, weather 60"
+  })
+}
+
+test "when a program is deleted as it's logged, one of them is refused" {
+  set_time_limit(5m)
+  with_server(() => {
+    olga = set_up_observatory()
+    (logged, deleted) = race(
+      () => olga.post("/log", report(:observation, "01 20:00", "01 21:00", ["stars"])),
+      () => director().delete("/programs/stars"),
+    )
+
+    expect (logged.status() == 201 and is_refused(deleted, "in_use"))
+      or (deleted.status() == 204 and is_refused(logged, "unknown_program"))
+  })
+}
+
+test "a program that's changed twice at once is left as one of them says" {
+  set_time_limit(5m)
+  with_server(() => {
+    Visitors { ann, bob, .. } = set_up_visitors()
+    (first, second) = race(
+      () => director().put("/programs/stars", grant(all_north, [ann.id]).finish()),
+      () => director().put("/programs/stars", grant(all_south, [bob.id]).finish()),
+    )
+
+    expect first.status() == 204 and second.status() == 204
+    shown = director().get("/programs/stars")
+    astronomer = if shown.json_at("shares") == all_north { ann.id } else { bob.id }
+    expect shown.json_at("astronomers") == "[{astronomer}]"
+  })
+}
+
 test "a change that's sent with a close is either in the recorded balances or refused" {
   set_time_limit(5m)
   (change, success, counted) =
@@ -1761,6 +1807,143 @@ test "a correction that's cut short changes both of its nights, or neither" {
     (joint, stars) = (shown.json_at("items.1.charged"), shown.json_at("items.2.charged"))
     expect (joint, stars) == ("90.00", "0.00")
       or ((joint, stars) == ("0.00", "60.00") and reply.end is not :status(204))
+  })
+}
+
+// ## Changes to different nights
+
+// A day of December 2026 and a time of day, as in "01 20:00".
+fn on(day: Int, time_of_day: Str) -> Text { "{day.zero_pad(2)} {time_of_day}" }
+
+fn night_of(day: Int, dusk: Str = "20:00", dawn: Str = "06:00", moonlight: Str = "") -> Text {
+  night("2026-12-{day.zero_pad(2)}", on(day, dusk), on(day + 1, dawn), moonlight)
+}
+
+fn promptly(call: fn() -> Reply) -> Reply {
+  began = Clock.now()
+  reply = call()
+  expect Clock.now() - began < 1s
+  reply
+}
+
+// Keeps adding, correcting and deleting an entry that has one night, and twilight on both sides.
+fn keep_logging(operator: TestClient, day: Int, until: Moment) {
+  entry = report(:observation, on(day, "19:00"), on(day + 1, "07:00"), ["stars"])
+  while Clock.now() < until {
+    path = "/log/{promptly(() => operator.post("/log", entry)).int_at("id")}"
+    expect promptly(() => operator.put(path, entry.replace("observation", "setup"))).status() == 204
+    expect promptly(() => operator.delete(path)).status() == 204
+  }
+}
+
+// The nights of the 1st and the 26th are being logged. Each change comes as near to those as it
+// can.
+test "no change to the log or the almanac fails for another night's entries, or holds them up" {
+  set_time_limit(5m)
+  change = each(0..7)
+  with_server(() => {
+    (olga, omar) = (set_up_observatory().with_timeout(5m), add_person("omar", :operator).client)
+    between = List.filled_by(24, n => n + 2)
+    expect supply([night_of(26)]).status() == 204
+    if change != 6 {
+      expect supply(between.map(day => night_of(day))).status() == 204
+    }
+
+    _ = log(olga, :observation, "02 22:00", "02 23:00", ["stars"])
+    fault = "/log/{log(olga, :fault, "02 06:00", "26 20:00")}"
+    (cloud, days) = (report(:weather, "02 06:00", "26 20:00"), between + [27, 28])
+
+    set_peer("sql", :slow(20ms))
+    until = Clock.now() + 8s
+    _ = tasks.all(
+      () => keep_logging(olga, 1, until),
+      () => keep_logging(omar, 26, until),
+      () => {
+        began = Clock.now()
+        reply = match change {
+          0 => olga.post("/log", cloud)
+          1 => olga.put(fault, cloud)
+          2 => olga.put(fault, report(:fault, "02 06:00", "02 21:00"))
+          3 => olga.delete(fault)
+          4 => supply(days.map(day => night_of(day, "21:00", "05:00")))
+          else => supply(days.map(day => night_of(day, "07:00", "07:00")))
+        }
+
+        expect reply.status() == if change == 0 { 201 } else { 204 }
+        expect began + 2s < Clock.now() < until
+      },
+    )
+  })
+}
+
+test "a change gets its turn at a night that others never stop logging" {
+  set_time_limit(5m)
+  change = each(0..3)
+  with_server(() => {
+    olga = set_up_observatory()
+    set_peer("sql", :slow(10ms))
+    until = Clock.now() + 6s
+    _ = tasks.map_index(7, at => {
+      if at > 0 {
+        while Clock.now() < until {
+          _ = olga.post("/log", report(:weather, "02 21:00", "02 22:00"))
+        }
+
+        return
+      }
+
+      wait(1s)
+      reply = match change {
+        0 => olga.post("/log", report(:fault, "01 20:00", "03 06:00"))
+        1 => supply([night_of(1, "19:00"), night_of(2, "19:00"), night_of(3)])
+        else => close("2026B")
+      }
+
+      expect reply.status() == (if change == 0 { 201 } else { 204 }) and Clock.now() < until
+    })
+  })
+}
+
+const times_of_day: List<Text> = ["04:00", "07:00", "10:00", "18:00", "22:00"]
+
+// Sends any change to the log or the almanac for the first four nights.
+fn change_at_random(olga: TestClient, entries: [Int], edit rng: random.Rng) -> Reply {
+  (day, kind) = (1 + rng.below(4), Kind.all[rng.below(Kind.all.size)])
+  from = on(day, times_of_day[2 + rng.below(3)])
+  to = on(day + 1, times_of_day[rng.below(if kind.is_loss() { 5 } else { 3 })])
+  entry = report(kind, from, to, if kind.is_loss() { [] } else { ["stars"] })
+  path = "/log/{rng.choice(entries) else 0}"
+  match rng.below(6) {
+    0 | 1 => olga.post("/log", entry)
+    2 => olga.put(path, entry)
+    3 => olga.delete(path)
+    else => supply([day, 1 + day % 4].map(date => {
+      night_of(date, ["17:00", "20:00", "23:00"][rng.below(3)], ["03:00", "11:00"][rng.below(2)])
+    }))
+  }
+}
+
+test "whatever is changed at the same time, the books are what the log and the almanac give" {
+  set_time_limit(5m)
+  seed = each(0..12)
+  with_server(() => {
+    olga = set_up_observatory()
+    set_peer("sql", :slow(10ms))
+    for round in 0..8 {
+      listed = json.parse(olga.get("/log").body)
+      entries = listed.at("items").items().map(item => item.at("id").int())
+      _ = tasks.map_index(2 + round % 4, caller => {
+        var rng = random.new(1000 * seed + 10 * round + caller)
+        wait(1ms * rng.below(60))
+        expect change_at_random(olga, entries, edit rng).status() is 201 | 204 | 404 | 409
+      })
+
+      // Supplying the almanac as it stands works every night out again.
+      shown = List.filled_by(4, n => olga.get("/nights/2026-12-0{n + 1}").body)
+      almanac = "/semesters/2026B/almanac"
+      expect director().post(almanac, olga.get(almanac).body).status() == 204
+      expect List.filled_by(4, n => olga.get("/nights/2026-12-0{n + 1}").body) == shown
+    }
   })
 }
 
