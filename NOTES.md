@@ -22,6 +22,7 @@
 16. I can open every night in which one of my programs is logged, even one that cost it nothing, and no other night.
 17. Each figure that I'm shown for a night is the same as the operators see.
 18. Nothing that an operator or an astronomer sends with their token can stop the director from replacing it.
+19. A change to the log or the almanac never fails because someone is logging a night that it doesn't touch.
 
 ## Other rules
 **The log**
@@ -32,6 +33,7 @@
 - An entry that an earlier version left in no night stays in the log, and counts for nothing until a night reaches it. It can be corrected or deleted.
 - Work lasts at most 24 hours, and weather or a fault 366 days. A night has at most 1,000 entries, and a calibration 100 programs.
 - A change to the log or the almanac has five minutes, and rewrites about 10,000 charges a second. One that needs longer gets 503 and changes nothing, so send the almanac in parts, or log or shorten a fault in steps.
+- Changes that touch the same night take turns, and the wait counts toward their five minutes. A change to the log that's still waiting when its token is replaced gets 401. An entry for any other night waits only for a free connection to the database, and for the checks at the end of another's commit.
 - Of two interruptions, the one that started later gets the minutes that both cover. Two can't start in the same minute. An interruption's own setup is logged as part of it.
 - A program can only be logged on a night of its own semester.
 - An overrun isn't refused. The program's `remaining` goes below zero, and its partners are charged in full.
@@ -51,6 +53,7 @@
 **Closing**
 - A date is `missing` if the almanac has no night for it, even if it's still to come. A night is `unlogged` once its dawn has passed, if all of it is idle. One logged minute of any kind is enough.
 - A close is refused with the first that applies of `semester_closed`, `not_over`, `earlier_open` and `gaps_remain`. A semester is over once the date in UTC is past its `last_night` and all of its dawns have passed.
+- A close waits up to five minutes for changes to its semester that are under way, and counts them.
 - While a semester is closed, even a director gets `semester_closed` for adding, correcting or deleting an entry that has or would have a minute in its nights, supplying its almanac, adding or deleting one of its programs, changing one's allocation or shares, or setting up an earlier semester.
 - The exception is a correction to weather or a fault that keeps its kind, and covers exactly the same minutes of every closed night. So its note can change, and an end that's in twilight or an open night can move. Work can't be corrected at all, even in its note.
 - A closed program's title and astronomers can change. Its shares count as the same in any order.

@@ -8,6 +8,7 @@ limits src/main.stet
   // One file says which rows a statement can reach. Plain SQL can reach any.
   only src/access may use server/tables
   only src/books may use src/access.books
+  only src/locks may use src/access.nights_to_lock
   nobody may use db.unchecked
 
   // The library's callers go by a token that was looked up before the request's body arrived, and

@@ -51,15 +51,20 @@ fn token_replaced() -> error.Error { error.new(401, "That token has been replace
 
 // Someone whose token still works in the handler's own transaction. `sign_in` runs before the body
 // has arrived, and a token can be ended in between.
-pub check User { pub readonly account: Int, is_staff: Bool }
+pub check User { pub readonly account: Int, token_hash: [u8; 32]?, is_staff: Bool }
 
-fn current_user(by: SignedIn<Bearer>, edit tx: Tx) -> User {
-  if by.id.token_hash is some(hash)
+pub fn User.check_token(self, edit tx: Tx) {
+  if @token_hash is some(hash)
       and tx.one<Int>("select id from {Accounts.rows()} where token_hash = {hash}") is none {
     fail token_replaced()
   }
+}
 
-  User { account: by.id.account, is_staff: by.role >= Int(Role.operator) }
+fn current_user(by: SignedIn<Bearer>, edit tx: Tx) -> User {
+  Bearer { account, token_hash } = by.id
+  user = User { account, token_hash, is_staff: by.role >= Int(Role.operator) }
+  user.check_token(edit tx)
+  user
 }
 
 pub User is verbs.Caller<Bearer> {
@@ -103,18 +108,12 @@ pub Issuer is verbs.Caller<Bearer> {
   }
 }
 
-// The issuer's own token is checked under a lock, so a director who is being shut out can't issue
-// themselves another.
+// The database's `issue_token` checks the issuer's own token under a lock, so a director who is
+// being shut out can't issue themselves another. As an update with a subquery, the library would
+// run that in a transaction.
 pub fn Issuer.set_token(self, account: Int, hash: [u8; 32]) {
   own = @bearer.token_hash
-  changed = db.execute("""
-    update {Accounts.rows()} set token_hash = {hash}
-    where id = {account} and ({own}::bytea is null or {own} = any(array(
-      select a.token_hash from {Accounts.rows()} a where a.id in ({account}, {@bearer.account})
-      order by a.id for no key update)))
-    """)
-
-  if changed > 0 { return }
+  if db.execute("select 1 where issue_token({own}, {account}, {hash})") > 0 { return }
   if own is some(sent) and find_bearer(sent) is :unknown { fail token_replaced() }
   fail error.not_found()
 }
@@ -210,6 +209,9 @@ pub fn nights(_: User) -> sql.Rows<Nights> { Nights.rows().read_only() }
 pub fn nights_for_staff(_: Staff) -> sql.Rows<Nights> { Nights.rows().read_only() }
 pub fn editable_nights(_: Director) -> Table<Nights> { Nights.rows() }
 
+// Only rows that can be written can be locked. package.stet lets only locks.stet call this.
+pub fn nights_to_lock(_: Staff) -> Table<Nights> { Nights.rows() }
+
 // The nights whose reports they may read. An astronomer's are those that their programs are logged
 // in. A program has a charge in each night that its entries reach, even if that's 0.
 pub fn reported_nights(user: User) -> sql.Rows<Nights> {
@@ -217,6 +219,11 @@ pub fn reported_nights(user: User) -> sql.Rows<Nights> {
 
   nights(user).where("date in (select c.night from {visible_charges(user)} c)")
 }
+
+pub type TimeLocks {}
+TimeLocks is tables.Shared { name = "time_lock" }
+
+pub fn time_locks(_: Staff) -> Table<TimeLocks> { TimeLocks.rows() }
 
 pub type Entries {}
 Entries is tables.Shared { name = "entry" }

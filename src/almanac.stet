@@ -8,6 +8,7 @@ import server/http
 import server/verbs { Verbs }
 import ./access { Bearer, Director, User }
 import ./books
+import ./locks
 import ./minutes { Minute }
 import ./names { Code }
 import ./semesters { max_nights }
@@ -55,7 +56,7 @@ fn show_almanac(user: User, edit tx: Tx, semester: Code) -> Almanac {
 
 // Adds nights, or corrects them. The semester's other nights stay as they are.
 fn supply_almanac(director: Director, edit tx: Tx, semester: Code, almanac: Almanac) {
-  terms = error.found(semesters.find(director.user, edit tx, semester))
+  terms = error.found(semesters.hold(director, edit tx, semester))
   terms.check_open()
   for at, night in almanac.nights {
     if not (terms.first_night <= night.date <= terms.last_night) {
@@ -63,9 +64,12 @@ fn supply_almanac(director: Director, edit tx: Tx, semester: Code, almanac: Alma
     }
   }
 
+  locks.time_of(director, edit tx, almanac.nights)
+
+  // This locks the nights' rows, so they have to be in order.
   _ = tx.insert_all(
     access.editable_nights(director),
-    almanac.nights.map(night => NightRow.of(semester, night)),
+    almanac.nights.map(night => NightRow.of(semester, night)).sorted_by(row => row.date),
     on_conflict: """
       (date) do update
       set dusk = excluded.dusk, dawn = excluded.dawn, moonlight = excluded.moonlight

@@ -9,15 +9,21 @@ import server/http
 import server/owned
 import server/verbs { Verbs }
 import ./access { Bearer, Director }
+import ./books
 import ./gaps
+import ./locks
 import ./names { Code }
 import ./semesters { Semester }
 import ./standings { Balance }
 
 pub fn add_routes(edit router: http.Router<Bearer>) {
   router.query("GET /semesters/:id/closings", list_closings)
-  router.change("POST /semesters/:id/close", close)
   router.change("POST /semesters/:id/reopen", reopen)
+
+  // A close waits for any change that's settling the semester's nights.
+  router.with(http.Options { time_limit: books.time_to_settle }, group => {
+    group.change("POST /semesters/:id/close", close)
+  })
 }
 
 // ## The record
@@ -55,16 +61,18 @@ fn list_closings(
 
 data Consent is Json { accept_gaps: Bool = false }
 
-// This reads all that the balances come from, and each change to that reads `closed`. So if they
-// overlap, the database runs one of them again, and the change is either counted or refused.
+// A change to the semester's figures locks its row or one of its nights before it reads `closed`.
+// This locks all of those, so the change is either counted or refused.
 fn close(director: Director, edit tx: Tx, id: Code, consent: Consent) {
-  now = Clock.now()
-  semester = error.found(semesters.find(director.user, edit tx, id))
+  semester = error.found(semesters.lock(director, edit tx, id))
   semester.check_open()
+  now = Clock.now()
   if not is_over(director, edit tx, semester, now) {
     fail error.conflict("The semester isn't over yet.", code: "not_over")
   }
 
+  locks.nights_of(director, edit tx, id)
+  locks.order_of_semesters(edit tx)
   if semesters.has_open_before(director.user, edit tx, semester) {
     fail error.conflict("An earlier semester is still open.", code: "earlier_open")
   }
@@ -77,7 +85,7 @@ fn close(director: Director, edit tx: Tx, id: Code, consent: Consent) {
   tx.execute("update {access.editable_semesters(director)} set closed = true where id = {id}")
   tx.execute("""
     insert into {access.closings(director)} (semester, action, account, at, balances)
-    values ({id}, 'close', {director.user.account}, {now}, {balances})
+    values ({id}, 'close', {director.user.account}, {Clock.now()}, {balances})
     """)
 }
 
@@ -97,11 +105,12 @@ type Reason = Text where 1 <= it.char_count() <= 2000
 data Grounds is Json { reason: Reason }
 
 fn reopen(director: Director, edit tx: Tx, id: Code, grounds: Grounds) {
-  semester = error.found(semesters.find(director.user, edit tx, id))
+  semester = error.found(semesters.lock(director, edit tx, id))
   if not semester.closed {
     fail error.conflict("The semester is open.", code: "not_closed")
   }
 
+  locks.order_of_semesters(edit tx)
   if semesters.has_closed_after(director.user, edit tx, semester) {
     fail error.conflict("A later semester has to be reopened first.", code: "later_closed")
   }

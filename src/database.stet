@@ -307,5 +307,38 @@ pub Migrations is db.Schema {
           where token_hash is not null
         """,
     ),
+    // A lock on spans of time, for locks.stet. An insert waits for each open transaction that has
+    // inserted some of the same minutes in one of the same lanes. Every row is deleted at once, so
+    // the insert then succeeds. An older build takes no locks, so it mustn't run beside this one.
+    db.step(
+      "create_time_lock",
+      """
+        create unlogged table time_lock (
+          lanes int4range not null,
+          minutes tstzmultirange,
+          exclude using gist (lanes with &&, minutes with &&));
+        create function forget_time_lock() returns trigger language plpgsql as $$ begin
+          delete from time_lock where ctid = new.ctid;
+          return null;
+        end $$;
+        create trigger forget after insert
+          on time_lock for each row execute function forget_time_lock()
+        """,
+    ).block_rollback(),
+    // Returns false if there's no such account, or the issuer's own token has been replaced. Their
+    // hash is null for ADMIN_TOKEN.
+    db.step(
+      "create_issue_token",
+      """
+        create function issue_token(issuer_hash bytea, for_account bigint, new_hash bytea)
+        returns boolean language plpgsql as $$ begin
+          perform from account where token_hash = issuer_hash or id = for_account
+            order by id for no key update;
+          update account set token_hash = new_hash where id = for_account
+            and (issuer_hash is null or exists (select from account where token_hash = issuer_hash));
+          return found;
+        end $$
+        """,
+    ),
   ]
 }

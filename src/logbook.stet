@@ -12,6 +12,7 @@ import ./access { Bearer, Staff }
 import ./books { Reached }
 import ./closed_nights { Event }
 import ./entries { Kind }
+import ./locks
 import ./minutes { Minute, Span, minutes_per_day }
 import ./names { Code }
 
@@ -96,7 +97,7 @@ data Added is Json { id: Int }
 
 fn add_entry(staff: Staff, edit tx: Tx, report: Report) -> Created<Added> {
   span = report.checked_span(Clock.now())
-  nights = nights_to_change(edit tx, none, Event { kind: report.kind, span })
+  nights = nights_to_change(staff, edit tx, none, Event { kind: report.kind, span })
   id = row.required(tx.execute_one<Int>("""
     insert into {access.entries(staff)} (kind, starts_at, ends_at, note, logged_by)
     values ({report.kind}, {span.starts_at}, {span.ends_at}, {report.note}, {staff.user.account})
@@ -110,8 +111,8 @@ fn add_entry(staff: Staff, edit tx: Tx, report: Report) -> Created<Added> {
 
 fn correct_entry(staff: Staff, edit tx: Tx, id: Int, report: Report) {
   span = report.checked_span(Clock.now())
-  before = error.found(tx.one<Event>("select * from {access.entries(staff)} where id = {id}"))
-  nights = nights_to_change(edit tx, before, Event { kind: report.kind, span })
+  before = lock_entry(staff, edit tx, id)
+  nights = nights_to_change(staff, edit tx, before, Event { kind: report.kind, span })
   tx.execute("""
     update {access.entries(staff)}
     set kind = {report.kind}, starts_at = {span.starts_at}, ends_at = {span.ends_at},
@@ -125,15 +126,21 @@ fn correct_entry(staff: Staff, edit tx: Tx, id: Int, report: Report) {
 }
 
 fn delete_entry(staff: Staff, edit tx: Tx, id: Int) {
-  before = error.found(
-    tx.execute_one<Event>("delete from {access.entries(staff)} where id = {id} returning *")
-  )
-  nights = nights_to_change(edit tx, before, none)
+  before = lock_entry(staff, edit tx, id)
+  nights = nights_to_change(staff, edit tx, before, none)
+  tx.execute("delete from {access.entries(staff)} where id = {id}")
   books.settle(edit tx, nights)
 }
 
-// Returns the nights that an entry was in or will be in, or fails if they don't allow the change.
-fn nights_to_change(edit tx: Tx, before: Event?, after: Event?) -> List<Date> {
+fn lock_entry(staff: Staff, edit tx: Tx, id: Int) -> Event {
+  error.found(tx.one<Event>("select * from {access.entries(staff)} where id = {id} for update"))
+}
+
+// Locks and returns the nights that an entry was in or will be in, or fails if they don't allow the
+// change.
+fn nights_to_change(staff: Staff, edit tx: Tx, before: Event?, after: Event?) -> List<Date> {
+  locks.nights_in(staff, edit tx, [before, after].filter_map(event => event?.span))
+
   var nights = List<Reached>()
   if before is some(event) { nights += books.nights_in(edit tx, event.span) }
   if after is some(event) { nights += nights_to_log(edit tx, event.span) }

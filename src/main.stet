@@ -12,9 +12,11 @@ import server/http
 import ./access { Bearer, Role }
 import ./accounts
 import ./almanac
+import ./books
 import ./closings
 import ./database
 import ./gaps
+import ./locks
 import ./logbook
 import ./nights
 import ./partners
@@ -22,6 +24,11 @@ import ./programs
 import ./refusals
 import ./semesters
 import ./standings
+
+// Whatever settles nights has taken its locks first, in the same transaction.
+claim before books.settle(_, _) inside db.change {
+  locks.nights_in returned _ or locks.time_of returned _
+}
 
 fn add_routes(edit router: http.Router<Bearer>) {
   accounts.add_routes(edit router)
@@ -52,9 +59,8 @@ fn main() {
   // Check the settings first, since a migration can't be undone.
   http_config.validate(host)
 
-  // Transactions behave as if they ran one at a time, across all copies of the server. So what a
-  // handler has checked is still true when it commits.
-  var opened = db.open_from_settings(db.all_serializable())
+  // A change has to lock what it relies on, as locks.stet describes.
+  var opened = db.open_from_settings(db.all_read_committed())
   opened.migrate<database.Migrations>()
 
   // Up to four cores serve requests. They share what's created above, and the database's

@@ -1539,6 +1539,9 @@ test "when a night is moved as an entry is logged in it, one of them is refused"
 fn race(first: fn() -> Reply, second: fn() -> Reply) -> (Reply, Reply) {
   delays = each([0ms, 100ms], [0ms, 0ms], [20ms, 0ms], [50ms, 0ms], [100ms, 0ms])
   set_peer("sql", :slow(10ms))
+
+  // Have the server open enough connections first, or the second request would be late by that.
+  _ = tasks.map_index(2, _ => director().get("/partners"))
   replies = simulate(only: [], () => tasks.map_index(2, at => {
     wait(delays[at])
     if at == 0 { first() } else { second() }
@@ -1593,6 +1596,16 @@ test "a program that's changed twice at once is left as one of them says" {
   })
 }
 
+test "a program that's deleted twice at once is found just once" {
+  set_time_limit(5m)
+  with_server(() => {
+    _ = set_up_observatory()
+    (first, second) =
+      race(() => director().delete("/programs/stars"), () => director().delete("/programs/stars"))
+    expect [first.status(), second.status()].sorted() == [204, 404]
+  })
+}
+
 test "a change that's sent with a close is either in the recorded balances or refused" {
   set_time_limit(5m)
   (change, success, counted) =
@@ -1628,6 +1641,7 @@ test "a close that's sent with a reopening, or an earlier semester, leaves them 
     (closed, other) = race(
       () => close("2026"),
       () => {
+        wait(each(0ms, 100ms))
         if is_reopening { reopen("2024") } else { add_semester("2025", "2025-01-01", "2025-12-31") }
       },
     )
@@ -2019,6 +2033,26 @@ test "a token is replaced at once, however many requests its account has under w
         expect Clock.now() - asked < 1s
       })
     })
+  })
+}
+
+test "a change that's still waiting for its night is refused once its token is replaced" {
+  with_server(() => {
+    run = log(set_up_observatory(), :observation, "02 20:00", "03 06:00", ["stars"])
+    omar = add_person("omar", :operator)
+    while_stalled_by("lock table night in exclusive mode", () => {
+      (deleted, replaced) = tasks.all(
+        () => omar.client.delete("/log/{run}"),
+        () => {
+          wait(2s)
+          director().post("/accounts/{omar.id}/token", "")
+        },
+      )
+
+      expect replaced.status() == 201 and deleted.status() == 401
+    })
+
+    expect charged("stars") == "900.00"
   })
 }
 

@@ -14,7 +14,7 @@ import ./access { Bearer, Director, Programs, User }
 import ./entries { Kind }
 import ./minutes { Minute }
 import ./names { Code, Name }
-import ./semesters
+import ./semesters { Semester }
 import ./shares { Share, Shares }
 import ./weights { WeightedMinutes }
 
@@ -111,7 +111,7 @@ data NewProgram is Json { id: Code, grant: format.Flat<Grant> }
 data Added is Json, Row { id: Id<Programs> }
 
 fn add_program(director: Director, edit tx: Tx, semester: Code, new: NewProgram) -> Created<Added> {
-  check_open(director, edit tx, semester)
+  error.found(semesters.hold(director, edit tx, semester)).check_open()
   grant = new.grant.value
   added = row.required(tx.execute_one<Added>("""
     insert into {access.editable_programs(director)} (id, semester, title, allocation)
@@ -123,22 +123,25 @@ fn add_program(director: Director, edit tx: Tx, semester: Code, new: NewProgram)
   Created(added)
 }
 
-data Granted is Row { semester: Code, allocation: WeightedMinutes }
+data Granted { semester: Semester, allocation: WeightedMinutes }
 
-fn find_granted(director: Director, edit tx: Tx, id: Code) -> Granted {
-  error.found(tx.one<Granted>("select * from {access.editable_programs(director)} where id = {id}"))
-}
-
-fn check_open(director: Director, edit tx: Tx, semester: Code) {
-  error.found(semesters.hold(director, edit tx, semester)).check_open()
+// Holds the program's semester, and locks the program in a way that still lets it be logged.
+fn lock_program(director: Director, edit tx: Tx, id: Code) -> Granted {
+  programs = access.editable_programs(director)
+  semester = error.found(tx.one<Code>("select semester from {programs} where id = {id}"))
+  held = error.found(semesters.hold(director, edit tx, semester))
+  allocation = tx.one<WeightedMinutes>(
+    "select allocation from {programs} where id = {id} and semester = {semester} for no key update"
+  )
+  Granted { semester: held, allocation: error.found(allocation) }
 }
 
 // New shares apply to all of the program's charges, including those that it already has.
 fn replace_grant(director: Director, edit tx: Tx, id: Code, grant: Grant) {
-  Granted { semester, allocation } = find_granted(director, edit tx, id)
+  Granted { semester, allocation } = lock_program(director, edit tx, id)
   if grant.allocation != allocation
       or Set.of(grant.shares) != Set.of(shares_of(director.user, edit tx, id)) {
-    check_open(director, edit tx, semester)
+    semester.check_open()
   }
 
   tx.execute("""
@@ -149,7 +152,7 @@ fn replace_grant(director: Director, edit tx: Tx, id: Code, grant: Grant) {
 
   tx.execute("delete from {access.editable_program_shares(director)} where program = {id}")
   tx.execute("delete from {access.editable_teams(director)} where program = {id}")
-  add_shares_and_team(director, edit tx, id, semester, grant)
+  add_shares_and_team(director, edit tx, id, semester.id, grant)
 }
 
 data ProgramShare is Row { program: Text, semester: Text, share: Share }
@@ -167,11 +170,17 @@ fn add_shares_and_team(director: Director, edit tx: Tx, program: Str, semester: 
 }
 
 fn delete_program(director: Director, edit tx: Tx, id: Code) {
-  check_open(director, edit tx, find_granted(director, edit tx, id).semester)
+  lock_program(director, edit tx, id).semester.check_open()
+  in_use = error.conflict("The program is in the log.", code: "in_use")
   if tx.one<Int>("select 1 from {access.logged_programs(director)} where program = {id} limit 1")
       is not none {
-    fail error.conflict("The program is in the log.", code: "in_use")
+    fail in_use
   }
 
-  tx.must_change("delete from {access.editable_programs(director)} where id = {id}")
+  // An entry may have been logged since that.
+  _ = tx.try_execute(
+    "delete from {access.editable_programs(director)} where id = {id}"
+  ) catch error.Error { cause: :foreign_key(_), .. } {
+    fail in_use
+  }
 }

@@ -11,6 +11,7 @@ import server/row
 import server/row_ids { Id }
 import server/verbs { Verbs }
 import ./access { Bearer, Director, Semesters, User }
+import ./locks
 import ./names { Code }
 import ./shares { Share, Shares }
 import ./weights { Weight }
@@ -49,10 +50,16 @@ pub fn find(user: User, edit tx: Tx, id: Str) -> Semester? {
   tx.find<Semester>(access.semesters(user), id)
 }
 
-// Like `find`, but a close has to wait for this transaction. It's for a change that a close doesn't
-// read, such as an allocation, which could otherwise be saved after the close had been answered.
+// Like `find`, but nobody can close, reopen or delete the semester until this transaction ends.
 pub fn hold(director: Director, edit tx: Tx, id: Str) -> Semester? {
   tx.one<Semester>("select * from {access.editable_semesters(director)} where id = {id} for share")
+}
+
+// For a close or a reopening. It waits for all who `hold` the semester.
+pub fn lock(director: Director, edit tx: Tx, id: Str) -> Semester? {
+  tx.one<Semester>(
+    "select * from {access.editable_semesters(director)} where id = {id} for no key update"
+  )
 }
 
 // The earliest semester after this one, even if there's a gap between them.
@@ -105,6 +112,7 @@ data SemesterShare is Row { semester: Code, share: Share }
 
 fn add_semester(director: Director, edit tx: Tx, terms: NewTerms) -> Created<Added> {
   new = terms.semester.value
+  locks.order_of_semesters(edit tx)
   added = row.required(tx.execute_one<Added>("""
     insert into {access.editable_semesters(director)} (id, first_night, last_night, moonless_weight)
     values ({new.id}, {new.first_night}, {new.last_night}, {new.moonless_weight})
