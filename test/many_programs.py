@@ -4,9 +4,10 @@ import os
 import subprocess
 import time
 
-from largest import DAY, at, call, timed, two_servers
+from largest import DAY, TOKEN, at, call, span, timed, two_servers
 
 PARTNERS = [f"partner-{n}" for n in range(10)]
+SHARES = [{"partner": partner, "percent": 10} for partner in PARTNERS]
 SEMESTERS = 30
 FIRST_DAY = -3652  # 2010-01-01
 
@@ -25,10 +26,9 @@ def set_up():
     the almanac then charges them."""
     for partner in PARTNERS:
         call("PUT", f"/partners/{partner}", {"name": partner}, 204)
-    shares = [{"partner": partner, "percent": 10} for partner in PARTNERS]
     for n in range(SEMESTERS):
         first, *_, last = (at(day)[:10] for day in days_of(n))
-        terms = {"first_night": first, "last_night": last, "moonless_weight": 1.5, "shares": shares}
+        terms = {"first_night": first, "last_night": last, "moonless_weight": 1.5, "shares": SHARES}
         call("POST", "/semesters", {"id": f"s{n}", **terms}, 201)
 
     sql("""
@@ -58,6 +58,54 @@ def promptly(*request):
     return reply
 
 
+def rows_read():
+    """Postgres has counted all that a connection read once that has closed."""
+    others = "from pg_stat_activity where datname = current_database() and pid <> pg_backend_pid()"
+    while sql(f"select 1 {others} and backend_type = 'client backend'"):
+        time.sleep(0.05)
+    return int(sql("""
+        select (select sum(seq_tup_read) from pg_stat_user_tables)
+          + (select sum(idx_tup_read) from pg_stat_user_indexes)"""))
+
+
+def every_route():
+    day = days_of(29)[0]
+    night = {"date": at(day)[:10], "dusk": at(day + 1210), "dawn": at(day + 1800), "moonlight": []}
+    entry = {"kind": "setup", "programs": ["s29-0"], **span(day + 1400, day + 1410)}
+    grant = {"title": "A survey", "allocation": 60, "shares": SHARES, "astronomers": [2]}
+    terms = {"first_night": "2030-01-01", "last_night": "2030-01-01", "moonless_weight": 2}
+    shared = [
+        "/partners", "/semesters", "/semesters/s29", "/semesters/s29/almanac", "/programs",
+        "/programs?semester=s29", "/programs/s29-0", "/programs/s29-0/charges", f"/nights/{night['date']}",
+    ]
+    private = ["/accounts", "/log"] + [f"/semesters/s29/{part}" for part in ["gaps", "standings", "closings"]]
+    yield "director", "POST", "/semesters", {"id": "new", "shares": SHARES, **terms}, 201
+    yield "director", "DELETE", "/semesters/new", None, 204
+    yield "director", "POST", "/semesters/s29/programs", {"id": "new", **grant}, 201
+    yield "director", "DELETE", "/programs/new", None, 204
+    yield "director", "PUT", "/programs/s29-0", grant, 204
+    yield "director", "POST", "/semesters/s29/almanac", {"nights": [night]}, 204
+    yield "director", "POST", "/log", entry, 201
+    yield "director", "PUT", "/log/9001", entry, 204
+    yield "director", "DELETE", "/log/9001", None, 204
+    yield "director", "POST", "/semesters/s29/close", {"accept_gaps": True}, 204
+    yield "director", "POST", "/semesters/s29/reopen", {"reason": "A mistake"}, 204
+    yield from (("director", "GET", path) for path in shared + private)
+    yield from (("astronomer", "GET", path) for path in shared)
+
+
+def check_growth(tokens):
+    """A route that reads each row once or twice slows down no faster than the books grow."""
+    tables = ["night", "night_total", "program", "program_share", "entry", "entry_program", "charge"]
+    stored = sum(int(sql(f"select count(*) from {table}")) for table in tables)
+    for role, *request in every_route():
+        before = rows_read()
+        with two_servers():
+            call(*request, token=tokens[role])
+        read = rows_read() - before
+        assert read <= 2 * stored, f"{request[:2]} read {read:,} rows, and the books have {stored:,}"
+
+
 def main():
     with two_servers():
         timed("setting up", set_up)
@@ -67,6 +115,12 @@ def main():
 
         for n in range(SEMESTERS):
             promptly("POST", f"/semesters/s{n}/close", {"accept_gaps": True}, 204)
+
+        call("POST", "/semesters/s29/reopen", {"reason": "To try the other routes"}, 204)
+        call("POST", "/accounts", {"name": "Ann", "role": "astronomer"}, 201)
+        ann = call("POST", "/accounts/2/token", expect=201)["token"]
+
+    check_growth({"director": TOKEN, "astronomer": ann})
 
 
 if __name__ == "__main__":
