@@ -48,6 +48,7 @@
 - The order is for the partners of the next semester, which `priority_for` names. That's the earliest by date of those after the one asked about, even with a gap between them. If there's none, `priority_for` is left out, and the order is for the partners of the semester asked about.
 - Those partners get a `priority` of 1, 2, 3 and on, lowest running balance first, with ties by id. One that's joining for the first time has running figures of 0, and no `this_semester`. One that's coming back has the balance that it left with.
 - Every other partner that has had a share so far comes after them, in the same order, with its figures and no `priority`.
+- The standings and a close take time in proportion to the charges and shares so far. They run out of memory at about 1.7 million shares, such as 17,000 programs that each have 100 partners.
 - Amounts are kept to 0.01. A calibration's odd hundredths go to the first programs by id. A partner's go by largest remainder, and then by id.
 
 **Closing**

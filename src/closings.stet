@@ -21,9 +21,8 @@ pub fn add_routes(edit router: http.Router<Bearer>) {
   router.change("POST /semesters/:id/reopen", reopen)
 
   // A close waits for any change that's settling the semester's nights.
-  router.with(http.Options { time_limit: books.time_to_settle }, group => {
-    group.change("POST /semesters/:id/close", close)
-  })
+  limits = http.Options { time_limit: books.time_to_settle, cpu: standings.cpu_to_divide }
+  router.with(limits, group => group.change("POST /semesters/:id/close", close))
 }
 
 // ## The record

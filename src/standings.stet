@@ -13,8 +13,14 @@ import ./semesters { Semester }
 import ./shares { Shares }
 import ./weights { WeightedMinutes }
 
+// For each route that divides all programs' charges among their partners. With 9,000 programs
+// of 100 partners each, that takes most of the usual 250 ms.
+pub const cpu_to_divide = 3s
+
 pub fn add_routes(edit router: http.Router<Bearer>) {
-  router.query("GET /semesters/:id/standings", show_standings)
+  router.with(http.Options { cpu: cpu_to_divide }, group => {
+    group.query("GET /semesters/:id/standings", show_standings)
+  })
 }
 
 data Figures is Json {
@@ -382,11 +388,13 @@ fn semester_times(
 }
 
 // A row for each program. Its total is divided, and not each charge, so rounding doesn't build up.
+// A charge's program has another collation, in which the shares' index can't be searched.
 fn charged_time(director: Director, edit tx: Tx, nights: CountedNights) -> List<PoolRow> {
   tx.all<PoolRow>("""
     select charge.semester, sum(amount) as amount,
       to_json(array(select json_build_object('partner', partner, 'percent', percent)
-        from {access.editable_program_shares(director)} where program_share.program = charge.program
+        from {access.editable_program_shares(director)}
+        where program_share.program = charge.program collate "default"
         order by partner)) as shares
     from {nights} join {access.audited_charges(director)} on charge.night = night.date
     group by charge.semester, charge.program
