@@ -12,7 +12,7 @@ import ./locks
 import ./minutes { Minute }
 import ./names { Code }
 import ./semesters { max_nights }
-import ./sky { Moonlight, Night }
+import ./sky { CheckedNight, Moonlight, Night }
 
 pub fn add_routes(edit router: http.Router<Bearer>) {
   router.query("GET /semesters/:semester/almanac", show_almanac)
@@ -35,7 +35,7 @@ pub fn NightRow.night(self) -> Night {
   Night { date: @date, dusk: @dusk, dawn: @dawn, moonlight: @moonlight.value }
 }
 
-fn NightRow.of(semester: Code, night: Night) -> NightRow {
+fn NightRow.of(semester: Code, night: CheckedNight) -> NightRow {
   Night { date, dusk, dawn, moonlight } = night
   NightRow { date, semester, dusk, dawn, moonlight: json.AsText(moonlight) }
 }

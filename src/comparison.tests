@@ -24,6 +24,9 @@ type Team = [Bool; 2]
 
 pub data SkyDraft { dusk: Jitter, dawn: Jitter, moonlight: Moonlight }
 
+// One more span of moonlight, which ends within minutes of the limit on one side of its night.
+pub data FarMoon { is_before: Bool, past_limit: Jitter, length: Ticks, position: Part }
+
 // A night, and the terms of the semester that it begins, unless it's in the last night's.
 pub data NightPlan {
   is_in_last_semester: Bool,
@@ -49,6 +52,7 @@ pub type Action =
   | correct(u8, Draft)
   | delete(u8)
   | supply([SkyDraft?; 3])
+  | supply_far_moon(u8, SkyDraft, FarMoon)
   | regrant(u8, Split)
   | change_team(u8, Team)
   | add_or_delete(Later, Split)
@@ -126,6 +130,17 @@ pub fn random_change_of_team(edit rng: random.Rng) -> Action {
   :change_team(u8(rng.below(256)), [rng.below(2) == 0, rng.below(2) == 0])
 }
 
+pub fn random_far_moon(edit rng: random.Rng) -> Action {
+  moon = FarMoon {
+    is_before: rng.below(2) == 0,
+    past_limit: rng.below(5) - 2,
+    length: 1 + rng.below(16),
+    position: rng.below(5),
+  }
+
+  :supply_far_moon(u8(rng.below(256)), random_sky(edit rng), moon)
+}
+
 // ## From drafts to the model's values
 
 // These are out of alphabetical order, so the server has to do any sorting.
@@ -167,6 +182,12 @@ fn SkyDraft.sky(self, night: Int, term: Str) -> Sky {
   }
 }
 
+fn Sky.add_moon(edit self, moon: FarMoon) {
+  reach = 24 * 60 + moon.past_limit
+  rise = if moon.is_before { @dusk - reach } else { @dawn + reach - moon.length }
+  @moonlight.insert(min(moon.position, @moonlight.size), (rise, rise + moon.length))
+}
+
 // ## Requests
 
 type Amount = Decimal(2)
@@ -174,11 +195,11 @@ type Amount = Decimal(2)
 fn amount(hundredths: Int) -> Amount { Amount.units(hundredths) }
 
 // A scene begins just after 09:00.
-fn time_of(tick: Int) -> Text { "2027-03-01T{10 + tick / 60}:{(tick % 60).zero_pad(2)}:00Z" }
-
 fn moment_of(tick: Int) -> Moment {
-  (time.parse(time_of(0)) else panic("that's a time")) + 1m * tick
+  (time.parse("2027-03-01T10:00:00Z") else panic("that's a time")) + 1m * tick
 }
+
+fn time_of(tick: Int) -> Text { time.Timestamp.of(moment_of(tick)).format_fixed(0) }
 
 fn span(from: Int, to: Int) -> json.Writer {
   json.object().put("starts_at", time_of(from)).put("ends_at", time_of(to))
@@ -365,7 +386,7 @@ fn Run.reopen(edit self, at: Int) {
 
 // Moves the model on to `changed` if that's allowed, and expects the server to have done the same.
 fn Run.follow(edit self, changed: Model, reply: Reply, success: Int, is_locked: Bool) {
-  status = if changed.is_ahead_of_time() {
+  status = if changed.is_ahead_of_time() or changed.nights.any(sky => sky.has_stray_moonlight()) {
     400
   } else if changed.is_allowed() and not is_locked {
     success
@@ -385,17 +406,15 @@ fn Run.supply(edit self, drafts: [SkyDraft?; 3]) {
       if of_term == at and drafts[night] is some(draft) { nights.push(draft.sky(night, term.id)) }
     }
 
-    if nights.is_empty() { continue }
-    body = json.object().put("nights", array(nights.map(sky => sky.body()))).finish()
-    kept = @model.nights.filter(sky => nights.all(new => new.date != sky.date))
-    changed = Model { ..@model, nights: (kept + nights).sorted_by(sky => sky.date[..]) }
-    @follow(
-      changed,
-      @director.post("/semesters/{term.id}/almanac", body),
-      204,
-      @model.closed.has(term.id),
-    )
+    if not nights.is_empty() { @post_almanac(term.id, nights) }
   }
+}
+
+fn Run.post_almanac(edit self, term: Str, nights: List<Sky>) {
+  body = json.object().put("nights", array(nights.map(sky => sky.body()))).finish()
+  kept = @model.nights.filter(sky => nights.all(new => new.date != sky.date))
+  changed = Model { ..@model, nights: (kept + nights).sorted_by(sky => sky.date[..]) }
+  @follow(changed, @director.post("/semesters/{term}/almanac", body), 204, @model.closed.has(term))
 }
 
 fn Run.line(self, draft: Draft, id: Int) -> Line {
@@ -444,6 +463,12 @@ fn Run.act(edit self, action: Action) {
       @follow(changed, @operator.delete("/log/{line.id}"), 204, @model.is_locked(line))
     }
     :supply(drafts) => @supply(drafts)
+    :supply_far_moon(pick, draft, moon) => {
+      night = Int(pick) % 3
+      var sky = draft.sky(night, term_ids[@term_of_night[night]])
+      sky.add_moon(moon)
+      @post_almanac(sky.term, [sky])
+    }
     :add_or_delete(later, split) => @add_or_delete(later, split)
     :wait(ticks) => @wait_until(@model.now + ticks)
     :wait_a_day => @wait_until(@model.now + 24 * 60)

@@ -1301,6 +1301,75 @@ test "a closed semester's programs keep their time, but can change their titles 
   })
 }
 
+// ## Slips that would change a charge
+
+// The night of 06-01, with one span of moonlight. Its times are as in "2026-06-01T18:00".
+fn june_first(rise: Str = "2026-06-01T18:00", set: Str = "2026-06-02T07:00") -> Text {
+  moon = json.object().put("starts_at", "{rise}:00Z").put("ends_at", "{set}:00Z")
+  summer_night("06-01", "06-02").replace("[]", "[{moon.finish()}]")
+}
+
+// "stars" observes all of a moonlit night.
+fn set_up_june() {
+  add_partners()
+  expect add_semester("2026B", "2026-06-01", "2026-06-30").status() == 201
+  expect add_program("stars", all_north).status() == 201
+  expect supply([june_first()]).status() == 204
+  run = summer_report(:observation, "06-01 20:00", "06-02 06:00", ["stars"])
+  expect director().post("/log", run).status() == 201
+}
+
+test "a table is refused whole if a night's moonlight is more than 24 hours outside it" {
+  with_server(() => {
+    set_up_june()
+    for mistyped in [
+      june_first("2025-06-01T18:00", "2025-06-02T07:00"),
+      june_first(rise: "2025-06-01T18:00"),
+      june_first("2026-05-31T19:59", "2026-06-03T06:00"),
+      june_first("2026-05-31T20:00", "2026-06-03T06:01"),
+    ] {
+      reply = supply([summer_night("06-02", "06-03"), mistyped])
+      expect reply.status() == 400 and reply.text_at("field") == "nights[1]"
+      expect reply.text_at("error").contains("2026-06-01")
+      expect charged("stars") == "600.00"
+      expect director().get("/semesters/2026B/almanac").json_at("nights") == "[{june_first()}]"
+    }
+
+    expect supply([june_first("2026-05-31T20:00", "2026-06-03T06:00")]).status() == 204
+    expect charged("stars") == "600.00"
+    expect supply([june_first("2026-06-01T08:00", "2026-06-01T15:00")]).status() == 204
+    expect charged("stars") == "900.00"
+  })
+}
+
+test "a night that an earlier version stored with mistyped moonlight keeps working" {
+  stored: Sql = """
+    do $$ begin
+      insert into partner values ('north', 'North');
+      insert into semester values ('2026B', '2026-06-01', '2026-06-30', 1.5);
+      insert into semester_share values ('2026B', 'north', 100);
+      insert into program values ('stars', '2026B', 'A survey', 600);
+      insert into program_share values ('stars', '2026B', 'north', 100);
+      insert into night values ('2026-06-01', '2026B', '2026-06-01T20:00Z', '2026-06-02T06:00Z',
+        '[\{"starts_at": "2025-06-01T18:00:00Z", "ends_at": "2025-06-02T07:00:00Z"}]');
+      insert into entry values (99, 'observation', '2026-06-01T20:00Z', '2026-06-02T06:00Z', '', 1);
+      insert into entry_program values (99, 'stars');
+      insert into charge values ('2026-06-01', '2026B', 99, 'stars', 600, 900);
+      insert into night_total values ('2026-06-01', 'observation', 600, 900);
+    end $$
+    """
+  before_the_limit = database.Migrations.steps[..24]
+  test_db.run(main, before_the_limit, inserts: [stored], () => {
+    expect director().get("/semesters/2026B/almanac").json_at("nights")
+      == "[{june_first("2025-06-01T18:00", "2025-06-02T07:00")}]"
+    expect books_of("2026-06-01") == "observation 600, stars 900.00"
+
+    cloud = summer_report(:weather, "06-01 20:00", "06-01 21:00")
+    expect director().post("/log", cloud).status() == 201 and charged("stars") == "810.00"
+    expect supply([june_first()]).status() == 204 and charged("stars") == "540.00"
+  })
+}
+
 // ## An astronomer's nights
 
 data Visitors { ann: Person, bob: Person, olga: TestClient }
@@ -1464,6 +1533,19 @@ test "the server agrees with a plain model as teams change" {
     actions += List.filled_by(3, _ => comparison.random_action_or_closing(edit rng))
     actions.push(comparison.random_change_of_team(edit rng))
     actions.push(if round < 15 { :wait(2) } else { :wait_a_day })
+  }
+
+  compare_with_model(comparison.random_season(seed), actions)
+}
+
+test "the server agrees with a plain model about slips" {
+  set_time_limit(5m)
+  seed = each(0..4)
+  var rng = random.new(seed)
+  var actions: List<Action> = [:wait(16), :wait(16)]
+  for _ in 0..15 {
+    actions.push(comparison.random_action(edit rng))
+    actions.push(comparison.random_far_moon(edit rng))
   }
 
   compare_with_model(comparison.random_season(seed), actions)

@@ -37,7 +37,11 @@ fn Model.may_be_charged(self, program: Str, sky: Sky) -> Bool {
 
 pub fn Model.is_ahead_of_time(self) -> Bool { @lines.any(line => line.from > @now) }
 
-// Apart from that, the server has to accept just the changes that leave this true.
+pub fn Sky.has_stray_moonlight(self) -> Bool {
+  @moonlight.any(((rise, set)) => rise < @dusk - 24 * 60 or set > @dawn + 24 * 60)
+}
+
+// Apart from those, the server has to accept just the changes that leave this true.
 pub fn Model.is_allowed(self) -> Bool {
   for a in @nights {
     if @nights.any(b => a.date != b.date and a.dusk < b.dawn and b.dusk < a.dawn) { return false }

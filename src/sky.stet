@@ -19,6 +19,14 @@ fn is_plausible(date: Date, dusk: Minute, dawn: Minute) -> Bool {
     and time.days_between(date, time.date(dusk.moment())).abs() <= 1
 }
 
+// Only these can be written to the almanac. An earlier version stored others, which still count.
+pub type CheckedNight = Night where it.moonlight.all(span => is_near(span, it.dusk, it.dawn))
+
+fn is_near(span: Span, dusk: Minute, dawn: Minute) -> Bool {
+  Int(dusk) - Int(span.starts_at) <= minutes_per_day
+    and Int(span.ends_at) - Int(dawn) <= minutes_per_day
+}
+
 pub fn Night.length(self) -> Int { Int(@dawn) - Int(@dusk) }
 
 pub fn Night.cost_of(self, minute: Minute, moonless_weight: Weight) -> WeightedMinutes {
