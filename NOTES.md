@@ -23,6 +23,7 @@
 17. Each figure that I'm shown for a night is the same as the operators see.
 18. Nothing that an operator or an astronomer sends with their token can stop the director from replacing it.
 19. A change to the log or the almanac never fails because someone is logging a night that it doesn't touch.
+20. No night is accepted with moonlight more than 24 hours outside it.
 
 ## Other rules
 **The log**
@@ -74,6 +75,7 @@
 - The director sets each semester's moonless weight, above 1 and up to 10. A minute is moonless or moonlit, as the supplied table says, with no grade for the moon's phase.
 - Shares are percents with two places, so they can't be exact thirds. One of three equal partners gets 33.34.
 - A night lasts at most 24 hours, has at most 10 spans of moonlight, and can't overlap another. Its dusk, in UTC, is on its date or on the day before or after.
+- A night that an earlier version stored with moonlight more than 24 hours outside it still counts as it stands. It can only be supplied again with that mended.
 - A night can't be taken out of the almanac. One that was supplied by mistake is idle time, which moves no balance beyond rounding.
 - A change to the almanac that would leave a log entry in no night is refused with `entry_stranded`, until someone corrects or deletes the entry. So is deleting a semester whose nights are an entry's only ones.
 - A program's partners must have shares of its semester. Changing its shares also redivides what it has already been charged. It has at most 200 astronomers, and can't be deleted while the log names it.

@@ -39,6 +39,8 @@ In production, run the program with `DATABASE_URL` and `ADMIN_TOKEN`, and if you
 
 Amounts are *weighted minutes*: a moonlit minute costs 1, and a moonless one the semester's `moonless_weight`. Here "stars" is charged 555 and has 345 left. The night had 600 usable, so south was entitled to 240. It used 183.75, which is a balance of -56.25, and has priority.
 
+A span of moonlight has to start no earlier than 24 hours before its night's dusk, and end no later than 24 hours after its dawn. Otherwise the whole table gets 400, which names the night. A slip inside that limit isn't caught: moonlight that's dated a day early or late can still be accepted, and make its night moonless.
+
 A partner's `balance` is `used` + `unassigned` − `entitled`, where `unassigned` is its share of the idle time and overhead. So the balances add up to zero, and a night that nobody logged doesn't move them, beyond rounding. Once a later semester is set up, `priority_for` names the next one, and just its partners get a `priority`.
 
 ## Closing a semester

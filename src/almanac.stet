@@ -54,26 +54,41 @@ fn show_almanac(user: User, edit tx: Tx, semester: Code) -> Almanac {
   Almanac { nights: rows.map(row => row.night()) }
 }
 
+fn stray_moonlight(at: Int, dusk: Moment) -> error.Error {
+  refusal = error.bad_request("has moonlight over 24 hours outside the night that begins at {dusk}")
+  error.with_field(refusal, "nights[{at}]")
+}
+
+fn Almanac.checked_nights(self) -> List<CheckedNight> {
+  var checked = List<CheckedNight>()
+  for at, night in @nights {
+    checked.push(CheckedNight.of(night) else fail stray_moonlight(at, night.dusk.moment()))
+  }
+
+  checked
+}
+
 // Adds nights, or corrects them. The semester's other nights stay as they are.
 fn supply_almanac(director: Director, edit tx: Tx, semester: Code, almanac: Almanac) {
+  nights = almanac.checked_nights()
   terms = error.found(semesters.hold(director, edit tx, semester))
   terms.check_open()
-  for at, night in almanac.nights {
+  for at, night in nights {
     if not (terms.first_night <= night.date <= terms.last_night) {
       fail error.conflict("nights[{at}] isn't in the semester.", code: "outside_semester")
     }
   }
 
-  locks.time_of(director, edit tx, almanac.nights)
+  locks.time_of(director, edit tx, nights)
 
   // This locks the nights' rows, so they have to be in order.
   _ = tx.insert_all(
     access.editable_nights(director),
-    almanac.nights.map(night => NightRow.of(semester, night)).sorted_by(row => row.date),
+    nights.map(night => NightRow.of(semester, night)).sorted_by(row => row.date),
     on_conflict: """
       (date) do update
       set dusk = excluded.dusk, dawn = excluded.dawn, moonlight = excluded.moonlight
       """,
   )
-  books.settle(edit tx, almanac.nights.map(night => night.date))
+  books.settle(edit tx, nights.map(night => night.date))
 }
