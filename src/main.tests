@@ -1370,6 +1370,48 @@ test "a night that an earlier version stored with mistyped moonlight keeps worki
   })
 }
 
+fn times_only(kind: Kind, from: Str, to: Str) -> Text {
+  summer_report(kind, from, to).replace(`,"programs":[],"note":""`, "")
+}
+
+test "a correction to setup has to say who pays" {
+  with_server(() => {
+    set_up_june()
+    expect add_program("dust", all_north).status() == 201
+    expect supply([summer_night("06-02", "06-03")]).status() == 204
+    olga = add_person("olga", :operator).client
+    added =
+      olga.post("/log", summer_report(:setup, "06-02 20:00", "06-02 21:00", ["dust"], "Focus"))
+    (path, before) = ("/log/{added.int_at("id")}", olga.get("/log").body)
+
+    overhead = summer_report(:setup, "06-02 20:00", "06-02 20:40")
+    for silent in [
+      times_only(:setup, "06-02 20:00", "06-02 20:40"),
+      overhead.replace("[]", "null"),
+    ] {
+      reply = olga.put(path, silent)
+      expect reply.status() == 400 and reply.text_at("field") == "programs"
+      expect reply.text_at("error").contains("[] for overhead")
+      expect charged("dust") == "90.00" and olga.get("/log").body == before
+    }
+
+    expect olga.put(path, overhead.replace("[]", `["dust"]`)).status() == 204
+    expect charged("dust") == "60.00"
+    expect olga.put(path, overhead).status() == 204
+    expect charged("dust") == "0.00" and books_of("2026-06-02") == "overhead 40, idle 560"
+
+    // A new entry or another kind may leave its programs out, though they can't be null.
+    expect olga.post("/log", times_only(:setup, "06-02 21:00", "06-02 21:10")).status() == 201
+    expect books_of("2026-06-02") == "overhead 50, idle 550"
+    null_cloud = overhead.replace("[]", "null").replace("setup", "weather")
+    for reply in [olga.post("/log", null_cloud), olga.put(path, null_cloud)] {
+      expect reply.status() == 400 and reply.text_at("error") == "programs: is null"
+    }
+
+    expect olga.put(path, times_only(:weather, "06-02 20:00", "06-02 20:40")).status() == 204
+  })
+}
+
 // ## An astronomer's nights
 
 data Visitors { ann: Person, bob: Person, olga: TestClient }
