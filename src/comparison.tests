@@ -59,6 +59,7 @@ pub type Action =
   | wait(Ticks)
   | wait_a_day
   | move_end(u8, Ticks)
+  | correct_without_programs(u8, Activity)
   | close(u8, Bool)
   | reopen(u8)
 
@@ -139,6 +140,10 @@ pub fn random_far_moon(edit rng: random.Rng) -> Action {
   }
 
   :supply_far_moon(u8(rng.below(256)), random_sky(edit rng), moon)
+}
+
+pub fn random_correction_without_programs(edit rng: random.Rng) -> Action {
+  :correct_without_programs(u8(rng.below(256)), Activity.all[rng.below(Activity.all.size)])
 }
 
 // ## From drafts to the model's values
@@ -435,11 +440,18 @@ fn Run.line(self, draft: Draft, id: Int) -> Line {
   Line { id, activity: draft.activity, from, to: from + draft.length, programs }
 }
 
-fn Run.correct(edit self, at: Int, line: Line) {
+fn Run.correct(edit self, at: Int, line: Line, body: Text? = none) {
   var changed = copy @model
   changed.lines[at] = line
   is_locked = not @model.may_correct(@model.lines[at], line)
-  @follow(changed, @operator.put("/log/{line.id}", line.body()), 204, is_locked)
+  @follow(changed, @operator.put("/log/{line.id}", body else line.body()), 204, is_locked)
+}
+
+fn Run.correct_without_programs(edit self, at: Int, activity: Activity) {
+  line = Line { ..@model.lines[at], activity, programs: [] }
+  body = span(line.from, line.to).put("kind", activity.name).finish()
+  if activity.may_be_corrected_without_programs() { return @correct(at, line, body) }
+  expect @operator.put("/log/{line.id}", body).status() == 400
 }
 
 fn Run.act(edit self, action: Action) {
@@ -457,6 +469,9 @@ fn Run.act(edit self, action: Action) {
     :move_end(pick, length) => if not changed.lines.is_empty() {
       at = Int(pick) % changed.lines.size
       @correct(at, Line { ..changed.lines[at], to: changed.lines[at].from + length })
+    }
+    :correct_without_programs(pick, activity) => if not changed.lines.is_empty() {
+      @correct_without_programs(Int(pick) % changed.lines.size, activity)
     }
     :delete(pick) => if not changed.lines.is_empty() {
       line = changed.lines.remove(Int(pick) % changed.lines.size)

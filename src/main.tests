@@ -1588,6 +1588,7 @@ test "the server agrees with a plain model about slips" {
   for _ in 0..15 {
     actions.push(comparison.random_action(edit rng))
     actions.push(comparison.random_far_moon(edit rng))
+    actions.push(comparison.random_correction_without_programs(edit rng))
   }
 
   compare_with_model(comparison.random_season(seed), actions)

@@ -41,6 +41,9 @@ pub fn Sky.has_stray_moonlight(self) -> Bool {
   @moonlight.any(((rise, set)) => rise < @dusk - 24 * 60 or set > @dawn + 24 * 60)
 }
 
+// If anyone could pay for it, a correction has to say who does.
+pub fn Activity.may_be_corrected_without_programs(self) -> Bool { self is :weather | :fault }
+
 // Apart from those, the server has to accept just the changes that leave this true.
 pub fn Model.is_allowed(self) -> Bool {
   for a in @nights {
