@@ -24,6 +24,7 @@
 18. Nothing that an operator or an astronomer sends with their token can stop the director from replacing it.
 19. A change to the log or the almanac never fails because someone is logging a night that it doesn't touch.
 20. No night is accepted with moonlight more than 24 hours outside it.
+21. No correction turns a program's setup into overhead unless it says so.
 
 ## Other rules
 **The log**

@@ -86,6 +86,8 @@ Where entries overlap, the minute goes to the one that's highest here. The last 
 | `setup` | One program. With none, it's `overhead` |
 | `calibration` | The programs that used it, equally |
 
+A correction replaces the whole entry. If its `kind` is `setup`, it has to give `programs`, with `[]` for overhead, or it gets 400. A new entry may leave that out.
+
 ## Shutting a director out
 For anyone else, it's enough to issue a new token and throw it away. But a director was shown every token that they issued, may have added accounts, and may know `ADMIN_TOKEN`. Any director's token that still works would let them undo what you do, so:
 

@@ -109,7 +109,34 @@ fn add_entry(staff: Staff, edit tx: Tx, report: Report) -> Created<Added> {
   Created(Added { id })
 }
 
-fn correct_entry(staff: Staff, edit tx: Tx, id: Int, report: Report) {
+// `programs` is none if it was left out, and some(none) if it was null.
+data Correction is Json {
+  kind: Kind,
+  starts_at: Minute,
+  ends_at: Minute,
+  programs: List<Code>??,
+  note: Note = "",
+}
+
+// Setup with no program is free, so a correction has to ask for that.
+fn Correction.report(self) -> Report {
+  programs: List<Code> = match @programs {
+    some(some(given)) => given
+    _ if @kind is :setup =>
+      fail bad_programs("must be given to correct setup, with [] for overhead")
+    some(none) => fail bad_programs("is null")
+    none => []
+  }
+
+  Report { kind: @kind, starts_at: @starts_at, ends_at: @ends_at, programs, note: @note }
+}
+
+fn bad_programs(take reason: error.Sentence) -> error.Error {
+  error.with_field(error.bad_request(reason), "programs")
+}
+
+fn correct_entry(staff: Staff, edit tx: Tx, id: Int, correction: Correction) {
+  report = correction.report()
   span = report.checked_span(Clock.now())
   before = lock_entry(staff, edit tx, id)
   nights = nights_to_change(staff, edit tx, before, Event { kind: report.kind, span })
