@@ -1,8 +1,5 @@
 # Notes
 
-## Open questions about the spec
-- Should an astronomer see other programs' charges in a night that they shared? The ticket "Let astronomers see how their night went" gives them the report "as operators do", which would name those programs and their amounts. That clashes with rule 7, which the ticket doesn't mention, and none of its cases has a shared night. So rule 7 stands: their `charges` list only their own programs, and the `totals` are the whole night's.
-
 ## What must always hold
 1. Every minute of a night lands in exactly one category.
 2. My program is never charged for a minute that was lost to weather or a fault.
@@ -65,6 +62,7 @@
 
 **An astronomer's nights**
 - A night is their own if an entry of any kind has a minute in it and names a program whose team they're on. That goes by the log and the teams as they now stand, whether or not the night has ended or its semester is closed.
+- Their `charges` list only their own programs. The `totals` are the whole night's, even where they show what one other team's work cost.
 - Any other night gets the same 404 as a date that isn't in the almanac.
 
 **What an astronomer can work out**
