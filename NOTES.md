@@ -81,5 +81,6 @@
 
 **Accounts**
 - An account can't be deleted or given another role. To shut someone out, issue them a new token and throw it away. A director takes more, as README.md says.
+- A new token uses one of the two connections that each copy keeps back from transactions, so `SQL_POOL`, which is 16 unless it's set, should be at least 3.
 - Account 1 has two ways in: `ADMIN_TOKEN`, and any token that was issued for it. Replacing one doesn't end the other.
 - Shutting a director out doesn't end the tokens that they issued, and they were shown each one.

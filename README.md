@@ -11,6 +11,8 @@ It needs Postgres 14 or later. `stet build` writes tmp/main, and the script star
 
 In production, run the program with `DATABASE_URL` and `ADMIN_TOKEN`, and if you need them `HOST`, `PORT` and `HOSTS` (its domain names). Any number of copies can share a database. `ADMIN_TOKEN` signs in the first director.
 
+Copies rely on each other's locks, which a build from before src/locks.stet doesn't take. So stop any such copy before you start this one. It won't start again on that database.
+
 ## One night
     api() { curl -s -X "$1" "127.0.0.1:8080$2" -H "Authorization: Bearer $ADMIN_TOKEN" ${3:+--json "$3"}; echo; }
 
@@ -63,9 +65,9 @@ Each role can also do what's listed above it. Lists are paged by `limit` and `af
 | | `GET /programs?semester=`, `/programs/:id` | `allocation`, `charged` and `remaining`. Astronomers see only their own programs |
 | | `GET /programs/:id/charges` | What each entry cost the program |
 | | `GET /nights/:date` | The night's minutes by category, and its charges by program. Astronomers get only the nights that their programs are logged in, with all of the totals and only their own programs' charges |
-| operator | `POST /log`, `PUT /log/:id`, `DELETE /log/:id`, `GET /log?from=&to=` | The log |
+| operator | `POST /log`, `PUT /log/:id`, `DELETE /log/:id`, `GET /log?from=&to=` | The log. Changes to different nights run side by side, however long they take |
 | | `GET /semesters/:id/gaps` | The dates that are `missing` from the almanac, and the nights that are over and `unlogged` |
-| director | `GET /accounts`, `POST /accounts`, `POST /accounts/:id/token` | A new token ends the last one |
+| director | `GET /accounts`, `POST /accounts`, `POST /accounts/:id/token` | A new token ends the last one, and doesn't wait for that account's requests |
 | | `PUT /partners/:id` | Adds or renames a partner |
 | | `POST /semesters`, `DELETE /semesters/:id` | One that has ever been closed can't be deleted |
 | | `POST /semesters/:id/almanac` | Adds or corrects nights. It can't leave a log entry in no night |
@@ -126,6 +128,8 @@ Two more are proved as long as observations, setup and calibrations don't overla
 - A correction that a closed night allows changes neither the category of any of its minutes nor who pays for it.
 - A close records each partner that has had a share, once and in order of id, and nobody else. From the same totals and charges, the standings show the same running balances.
 
+**Proved, about locks** (src/main.stet): no route settles a night unless it has first called one of the two functions that lock nights for that, in the same transaction. That those lock the right nights, and no others, is only tested.
+
 **Checked by the database at each commit,** whoever writes:
 - Shares add up to 100, a night's minutes add up to its length, and its charges add up to its charged categories. Weather and faults name no program.
 - A night's totals were written after the last change to its entries, their programs, its row of the almanac or its semester's weight. So a route can't forget to settle, or settle too soon. The database doesn't work the figures out itself, so it would accept wrong ones that add up.
@@ -133,11 +137,14 @@ Two more are proved as long as observations, setup and calibrations don't overla
 - No closed semester comes after an open one. Each close and reopening has a record with its account, and a reopening's has a reason. A record can't be changed or deleted.
 - The server never settles a closed night, so a route that forgot to refuse a change to one couldn't commit it. The database doesn't protect a closed semester's programs, or stop figures being written by hand.
 
-**Only tested:** finding a night's entries, storing its totals and charges, who gets an odd hundredth, which nights and semesters count for the standings, finding the next semester and its partners, adding up nights for those and for what a program has left, refusing a new entry that's in no night, the gaps, when a semester may be closed or reopened, refusing changes to a closed semester's almanac and programs, which nights are an astronomer's own, and who may see or do what.
-- The server is compared with a plain model, on each night's books, each program's charges and each semester's standings. That has up to three semesters with generated terms, two later ones that are set up and deleted, and a clock that moves through their nights. It closes and reopens them too, and checks the gaps, the records, and that a closed semester's figures stay as they were. As teams change, it checks which nights two astronomers can open, and that each gets the operators' report without the other programs' charges.
+**Only tested:** finding a night's entries, storing its totals and charges, who gets an odd hundredth, which nights and semesters count for the standings, finding the next semester and its partners, adding up nights for those and for what a program has left, refusing a new entry that's in no night, refusing moonlight that's far from its night or a correction to setup with no `programs`, the gaps, when a semester may be closed or reopened, refusing changes to a closed semester's almanac and programs, which nights are an astronomer's own, and who may see or do what.
+- The server is compared with a plain model, on each night's books, each program's charges and each semester's standings. That has up to three semesters with generated terms, two later ones that are set up and deleted, and a clock that moves through their nights. It closes and reopens them too, and checks the gaps, the records, and that a closed semester's figures stay as they were. As teams change, it checks which nights two astronomers can open, and that each gets the operators' report without the other programs' charges. It also supplies moonlight at the edge of its limit, and sends corrections that leave out `programs`.
+- Each kind of long change runs between two nights that are being logged, and neither holds the other up. Random changes to the same nights are sent together, and have to leave the books that the log and the almanac give.
 - A close is raced against changes to the log, the almanac and programs, which are each either counted or refused. It's also raced against a reopening, another close, and setting up or deleting a semester.
 - An astronomer's report is raced against a correction and a change of team, and is either whole or not found.
 - Other tests race its callers, retry through crashes and lost replies, and search for a request that gets a 500.
 - Each route is tried by each role. Three scenes check that an astronomer's replies are the same whether or not another program exists and has observed on other nights, and whichever program interrupted them or shared their calibration. NOTES.md says what they can still work out.
 - A token that's replaced is refused for a request that had partly arrived, and a director can't renew theirs as they're shut out. One scene replaces `ADMIN_TOKEN` and every account's token, and checks that none that a director knew still works.
+- A token is replaced promptly while its account keeps sending refused entries, or has forty reads or writes stalled in the database.
+- test/long_change.py rewrites 120,000 charges while an operator logs another night. test/many_programs.py, which needs `psql`, gets the standings of 9,000 joint programs, closes their thirty semesters, and counts the rows that routes read there.
 - test/largest.py runs two real copies on the largest almanac, a full night as staff and an astronomer see it, a change of all 100 partners and a close while operators log. slow/busy_year.py, which the gate doesn't run, rewrites a year of 366,000 charges while nobody else writes.
