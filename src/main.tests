@@ -84,7 +84,7 @@ test "someone who is shut out can't finish a request that they had begun" {
     (dan, omar) = (add_person("dan", :director), add_person("omar", :operator))
     expect send_while_shut_out(dan, "POST", "/accounts/{dan.id}/token").status() == 401
 
-    cloud = report(:weather, "01 21:00", "01 22:00")
+    cloud = report(:weather, "12-01 21:00", "12-01 22:00")
     expect send_while_shut_out(omar, "POST", "/log", cloud).status() == 401
     expect olga.get("/log").int_at("items.size") == 0
 
@@ -268,23 +268,28 @@ test "a program needs its semester, its partners and its astronomers" {
 
 // ## The almanac
 
-// A time in UTC, from a day of December 2026 and a time of day, as in "01 20:00".
-fn december(day_and_time: Str) -> Text { "2026-12-{day_and_time.replace(" ", "T")}:00Z" }
-
-fn span(from: Str, to: Str) -> json.Writer {
-  json.object().put("starts_at", december(from)).put("ends_at", december(to))
+// Scenes write a time in UTC as "2027-02-01 20:00", or as "12-01 20:00" if it's in 2026.
+fn utc(written: Str) -> Text {
+  year = if written.count("-") == 1 { "2026-" } else { "" }
+  "{year}{written.words().list().join("T")}:00Z"
 }
 
-fn night(date: Str, dusk: Str, dawn: Str, moonlight: Str = "") -> Text {
+fn span(from: Str, to: Str) -> json.Writer {
+  json.object().put("starts_at", utc(from)).put("ends_at", utc(to))
+}
+
+// A row of the almanac. By default it runs from 20:00 to 06:00 the next day, with no moonlight.
+fn night(date: Str, dusk: Str? = none, dawn: Str? = none, moonlight: [(Str, Str)] = []) -> Text {
+  next_day = time.date(time_at(utc("{date} 00:00")) + 24h)
   json.object()
     .put("date", date)
-    .put("dusk", december(dusk))
-    .put("dawn", december(dawn))
-    .put("moonlight", tree("[{moonlight}]"))
+    .put("dusk", utc(dusk else "{date} 20:00"))
+    .put("dawn", utc(dawn else "{next_day} 06:00"))
+    .raw_list("moonlight", moonlight.map(((rise, set)) => span(rise, set).finish()))
     .finish()
 }
 
-fn almanac_of(nights: [Text]) -> Text { `{"nights":[` + nights.join(",") + "]}" }
+fn almanac_of(nights: [Text]) -> Text { json.object().raw_list("nights", nights).finish() }
 
 fn supply(nights: [Text], semester: Str = "2026B") -> Reply {
   director().post("/semesters/{semester}/almanac", almanac_of(nights))
@@ -292,16 +297,18 @@ fn supply(nights: [Text], semester: Str = "2026B") -> Reply {
 
 // Ten hours, of which the first four are moonlit. That's 240 + 360 × 1.5 = 780 weighted minutes.
 fn first_night() -> Text {
-  night("2026-12-01", "01 20:00", "02 06:00", span("01 13:00", "02 00:00").finish())
+  night("2026-12-01", moonlight: [("12-01 13:00", "12-02 00:00")])
 }
 
 // Ten moonless hours, or 900 weighted minutes.
-fn second_night() -> Text { night("2026-12-02", "02 20:00", "03 06:00") }
+fn second_night() -> Text { night("2026-12-02") }
 
 test "the almanac takes new nights and corrections" {
   with_server(() => {
     set_up_semester()
-    expect supply([second_night(), night("2026-12-01", "01 19:00", "02 05:00")]).status() == 204
+    expect supply([second_night(), night("2026-12-01", dusk: "12-01 19:00", dawn: "12-02 05:00")])
+        .status()
+      == 204
     expect supply([first_night()]).status() == 204
     expect director().get("/semesters/2026B/almanac").json_at("nights")
       == "[{first_night()},{second_night()}]"
@@ -313,15 +320,15 @@ test "an almanac with one bad night is refused whole" {
     set_up_semester()
     expect supply([first_night()], "2030A").status() == 404
     expect is_refused(
-      supply([first_night(), night("2026-12-02", "02 05:59", "02 09:00")]),
+      supply([first_night(), night("2026-12-02", dusk: "12-02 05:59", dawn: "12-02 09:00")]),
       "overlap",
     )
     for bad in [
       first_night(),
-      night("2026-12-02", "02 20:00", "02 20:00"),
-      night("2026-12-02", "02 20:00", "03 20:01"),
-      night("2026-12-02", "12 20:00", "13 06:00"),
-      night("2026-12-02", "02 20:00", "03 06:00", span("03 01:00", "02 23:00").finish()),
+      night("2026-12-02", dawn: "12-02 20:00"),
+      night("2026-12-02", dawn: "12-03 20:01"),
+      night("2026-12-02", dusk: "12-12 20:00", dawn: "12-13 06:00"),
+      night("2026-12-02", moonlight: [("12-03 01:00", "12-02 23:00")]),
     ] {
       expect supply([first_night(), bad]).status() == 400
     }
@@ -344,8 +351,10 @@ fn set_up_observatory(astronomers_of_stars: [Int] = []) -> TestClient {
   add_person("olga", :operator).client
 }
 
-fn report(kind: Kind, from: Str, to: Str, programs: [Str] = []) -> Text {
-  span(from, to).put("kind", kind).put("programs", programs).finish()
+// The body of a new log entry, or of a correction. For one with other fields, start from `span`.
+fn report(kind: Kind, from: Str, to: Str, programs: [Str] = [], note: Str? = none) -> Text {
+  body = span(from, to).put("kind", kind).put("programs", programs)
+  if note is some(text) { body.put("note", text).finish() } else { body.finish() }
 }
 
 fn log(operator: TestClient, kind: Kind, from: Str, to: Str, programs: [Str] = []) -> Int {
@@ -355,13 +364,13 @@ fn log(operator: TestClient, kind: Kind, from: Str, to: Str, programs: [Str] = [
 test "operators keep the log, and astronomers can't reach it" {
   with_server(() => {
     olga = set_up_observatory()
-    flats = log(olga, :calibration, "01 20:00", "01 20:30", ["stars"])
-    cloud = log(olga, :weather, "02 22:00", "02 23:00")
-    corrected = report(:calibration, "01 20:00", "01 20:20", ["stars", "joint"])
+    flats = log(olga, :calibration, "12-01 20:00", "12-01 20:30", ["stars"])
+    cloud = log(olga, :weather, "12-02 22:00", "12-02 23:00")
+    corrected = report(:calibration, "12-01 20:00", "12-01 20:20", ["stars", "joint"])
     expect olga.put("/log/{flats}", corrected).status() == 204
     expect olga.get("/log").json_at("items.0.programs") == `["joint","stars"]`
-    expect olga.get("/log?from={december("01 20:20")}").int_at("items.0.id") == cloud
-    expect olga.get("/log?to={december("02 22:00")}").int_at("items.size") == 1
+    expect olga.get("/log?from={utc("12-01 20:20")}").int_at("items.0.id") == cloud
+    expect olga.get("/log?to={utc("12-02 22:00")}").int_at("items.size") == 1
     expect is_refused(director().delete("/programs/joint"), "in_use")
 
     ann = add_person("ann", :astronomer).client
@@ -375,10 +384,11 @@ test "operators keep the log, and astronomers can't reach it" {
 test "any operator corrects an entry, which then shows who wrote it last" {
   with_server(() => {
     (olga, omar) = (set_up_observatory(), add_person("omar", :operator))
-    cloud = log(olga, :weather, "01 21:00", "01 22:00")
+    cloud = log(olga, :weather, "12-01 21:00", "12-01 22:00")
     expect olga.get("/log").int_at("items.0.logged_by") != omar.id
 
-    corrected = span("01 21:00", "01 21:30").put("kind", "fault").put("note", "The dome stuck")
+    corrected =
+      span("12-01 21:00", "12-01 21:30").put("kind", "fault").put("note", "The dome stuck")
     expect omar.client.put("/log/{cloud}", corrected.finish()).status() == 204
     expect olga.get("/log").int_at("items.0.logged_by") == omar.id
     expect olga.get("/log").text_at("items.0.note") == "The dome stuck"
@@ -388,13 +398,13 @@ test "any operator corrects an entry, which then shows who wrote it last" {
 test "the telescope does one piece of work at a time" {
   with_server(() => {
     olga = set_up_observatory()
-    _ = log(olga, :observation, "01 21:00", "01 22:00", ["stars"])
-    _ = log(olga, :setup, "01 22:00", "01 22:10", ["joint"])
-    _ = log(olga, :interruption, "01 21:30", "01 21:40", ["burst"])
+    _ = log(olga, :observation, "12-01 21:00", "12-01 22:00", ["stars"])
+    _ = log(olga, :setup, "12-01 22:00", "12-01 22:10", ["joint"])
+    _ = log(olga, :interruption, "12-01 21:30", "12-01 21:40", ["burst"])
     for clash in [
-      report(:observation, "01 20:00", "01 21:01", ["joint"]),
-      report(:calibration, "01 22:09", "01 23:00", ["joint"]),
-      report(:interruption, "01 21:30", "01 21:50", ["joint"]),
+      report(:observation, "12-01 20:00", "12-01 21:01", ["joint"]),
+      report(:calibration, "12-01 22:09", "12-01 23:00", ["joint"]),
+      report(:interruption, "12-01 21:30", "12-01 21:50", ["joint"]),
     ] {
       expect is_refused(olga.post("/log", clash), "overlap")
     }
@@ -405,13 +415,13 @@ test "an entry that makes no sense is refused" {
   with_server(() => {
     olga = set_up_observatory()
     for bad in [
-      report(:weather, "01 21:00", "01 22:00", ["stars"]),
-      report(:fault, "01 21:00", "01 22:00", ["stars"]),
-      report(:interruption, "01 21:00", "01 22:00"),
-      report(:observation, "01 21:00", "01 22:00", ["stars", "joint"]),
-      report(:calibration, "01 21:00", "01 22:00", ["stars", "stars"]),
-      report(:setup, "01 21:00", "01 21:00"),
-      report(:observation, "01 21:00", "02 21:01", ["stars"]),
+      report(:weather, "12-01 21:00", "12-01 22:00", ["stars"]),
+      report(:fault, "12-01 21:00", "12-01 22:00", ["stars"]),
+      report(:interruption, "12-01 21:00", "12-01 22:00"),
+      report(:observation, "12-01 21:00", "12-01 22:00", ["stars", "joint"]),
+      report(:calibration, "12-01 21:00", "12-01 22:00", ["stars", "stars"]),
+      report(:setup, "12-01 21:00", "12-01 21:00"),
+      report(:observation, "12-01 21:00", "12-02 21:01", ["stars"]),
       `{"kind":"fault","starts_at":"2026-12-01T21:00:00Z","ends_at":"2027-12-02T21:01:00Z"}`,
       `{"kind":"fault","starts_at":"2026-12-01T21:00:30Z","ends_at":"2026-12-01T22:00:00Z"}`,
       `{"kind":"fault","starts_at":"2027-03-01T21:00:00Z","ends_at":"2027-03-01T22:00:00Z"}`,
@@ -419,7 +429,7 @@ test "an entry that makes no sense is refused" {
       expect olga.post("/log", bad).status() == 400
     }
 
-    unknown = report(:observation, "01 21:00", "01 22:00", ["comets"])
+    unknown = report(:observation, "12-01 21:00", "12-01 22:00", ["comets"])
     expect is_refused(olga.post("/log", unknown), "unknown_program")
     expect olga.get("/log").int_at("items.size") == 0
   })
@@ -434,11 +444,11 @@ test "a weight, a night and its moonlight are refused just past their limits" {
     expect add_semester("2027A", "2027-02-01", "2027-07-31", weight: "10.01").status() == 400
     expect add_semester("2027A", "2027-02-01", "2027-07-31", weight: "10").status() == 201
 
-    moons = List.filled(11, span("01 21:00", "01 22:00").finish())
-    expect supply([night("2026-12-01", "01 20:00", "02 06:00", moons.join(","))]).status() == 400
-    expect supply([night("2026-12-01", "03 00:00", "03 06:00")]).status() == 400
-    expect supply([night("2026-12-03", "01 23:59", "02 06:00")]).status() == 400
-    expect supply([night("2026-12-01", "02 23:59", "03 06:00")]).status() == 204
+    moons = List.filled(11, ("12-01 21:00", "12-01 22:00"))
+    expect supply([night("2026-12-01", moonlight: moons)]).status() == 400
+    expect supply([night("2026-12-01", dusk: "12-03 00:00", dawn: "12-03 06:00")]).status() == 400
+    expect supply([night("2026-12-03", dusk: "12-01 23:59", dawn: "12-02 06:00")]).status() == 400
+    expect supply([night("2026-12-01", dusk: "12-02 23:59", dawn: "12-03 06:00")]).status() == 204
   })
 }
 
@@ -458,7 +468,7 @@ test "a team, a list of shares and a calibration are refused just past their lim
     expect add_program("split", "[{shares.join(",")}]").status() == 400
 
     users = List.filled_by(101, n => "p{n}")
-    flats = span("01 20:00", "01 20:10").put("kind", "calibration").put("programs", users)
+    flats = span("12-01 20:00", "12-01 20:10").put("kind", "calibration").put("programs", users)
     expect olga.post("/log", flats.finish()).status() == 400
   })
 }
@@ -466,9 +476,9 @@ test "a team, a list of shares and a calibration are refused just past their lim
 test "work and a night may each last a whole day, and its last minute counts" {
   with_server(() => {
     olga = set_up_observatory()
-    expect supply([night("2026-12-05", "05 12:00", "06 12:00")]).status() == 204
-    _ = log(olga, :observation, "05 12:00", "06 12:00", ["stars"])
-    _ = log(olga, :fault, "06 11:59", "06 13:00")
+    expect supply([night("2026-12-05", dusk: "12-05 12:00", dawn: "12-06 12:00")]).status() == 204
+    _ = log(olga, :observation, "12-05 12:00", "12-06 12:00", ["stars"])
+    _ = log(olga, :fault, "12-06 11:59", "12-06 13:00")
     expect books_of("2026-12-05") == "observation 1439, fault 1, stars 2158.50"
   })
 }
@@ -480,12 +490,12 @@ test "any change to the log or the almanac is given over a minute to settle its 
     olga = set_up_observatory().with_timeout(5m)
     almanac = List.filled_by(28, n => {
       day = (n + 1).zero_pad(2)
-      night("2026-12-{day}", "{day} 01:00", "{day} 11:00")
+      night("2026-12-{day}", dusk: "12-{day} 01:00", dawn: "12-{day} 11:00")
     })
 
     expect supply(almanac).status() == 204
-    fault = log(olga, :fault, "01 00:00", "29 00:00")
-    cloud = report(:weather, "01 00:00", "29 00:00")
+    fault = log(olga, :fault, "12-01 00:00", "12-29 00:00")
+    cloud = report(:weather, "12-01 00:00", "12-29 00:00")
 
     set_peer("sql", :slow(500ms))
     began = Clock.now()
@@ -526,14 +536,14 @@ fn books_shown_to(reader: TestClient, date: Str) -> Text {
 fn charged(program: Str) -> Text { director().get("/programs/{program}").json_at("charged") }
 
 fn log_busy_night(olga: TestClient) {
-  _ = log(olga, :calibration, "01 19:30", "01 20:10", ["stars", "joint", "burst"])
-  _ = log(olga, :setup, "01 20:10", "01 20:30", ["stars"])
-  _ = log(olga, :interruption, "01 23:30", "02 00:30", ["burst"])
-  _ = log(olga, :observation, "01 20:30", "02 02:00", ["stars"])
-  _ = log(olga, :fault, "02 00:20", "02 01:00")
-  _ = log(olga, :setup, "02 02:00", "02 02:20")
-  _ = log(olga, :observation, "02 02:30", "02 06:30", ["joint"])
-  _ = log(olga, :weather, "02 05:00", "02 07:00")
+  _ = log(olga, :calibration, "12-01 19:30", "12-01 20:10", ["stars", "joint", "burst"])
+  _ = log(olga, :setup, "12-01 20:10", "12-01 20:30", ["stars"])
+  _ = log(olga, :interruption, "12-01 23:30", "12-02 00:30", ["burst"])
+  _ = log(olga, :observation, "12-01 20:30", "12-02 02:00", ["stars"])
+  _ = log(olga, :fault, "12-02 00:20", "12-02 01:00")
+  _ = log(olga, :setup, "12-02 02:00", "12-02 02:20")
+  _ = log(olga, :observation, "12-02 02:30", "12-02 06:30", ["joint"])
+  _ = log(olga, :weather, "12-02 05:00", "12-02 07:00")
 }
 
 test "a busy night's minutes each land in one category" {
@@ -551,15 +561,12 @@ test "a busy night's minutes each land in one category" {
 test "the books follow each correction to the log or the almanac" {
   with_server(() => {
     olga = set_up_observatory()
-    run = log(olga, :observation, "01 20:00", "01 22:00", ["stars"])
-    fault = log(olga, :fault, "01 21:00", "03 21:00")
+    run = log(olga, :observation, "12-01 20:00", "12-01 22:00", ["stars"])
+    fault = log(olga, :fault, "12-01 21:00", "12-03 21:00")
     expect books_of("2026-12-01") == "observation 60, fault 540, stars 60.00"
     expect books_of("2026-12-02") == "fault 600"
 
-    expect supply([
-      night("2026-12-01", "01 20:30", "02 06:00"),
-      night("2026-12-03", "03 20:00", "04 06:00"),
-    ]).status() == 204
+    expect supply([night("2026-12-01", dusk: "12-01 20:30"), night("2026-12-03")]).status() == 204
     expect books_of("2026-12-01") == "observation 30, fault 540, stars 45.00"
     expect books_of("2026-12-03") == "idle 540, fault 60"
 
@@ -567,7 +574,8 @@ test "the books follow each correction to the log or the almanac" {
     expect books_of("2026-12-01") == "observation 90, idle 480, stars 135.00"
     expect books_of("2026-12-03") == "idle 600"
 
-    expect olga.put("/log/{run}", report(:observation, "02 20:00", "02 22:00", ["joint"])).status()
+    expect olga.put("/log/{run}", report(:observation, "12-02 20:00", "12-02 22:00", ["joint"]))
+        .status()
       == 204
     expect books_of("2026-12-01") == "idle 570"
     expect books_of("2026-12-02") == "observation 120, idle 480, joint 180.00"
@@ -577,11 +585,14 @@ test "the books follow each correction to the log or the almanac" {
 test "an entry needs a night in its programs' semester" {
   with_server(() => {
     olga = set_up_observatory()
-    expect is_refused(olga.post("/log", report(:weather, "02 06:00", "02 20:00")), "outside_nights")
+    expect is_refused(
+      olga.post("/log", report(:weather, "12-02 06:00", "12-02 20:00")),
+      "outside_nights",
+    )
 
     expect add_semester("2027A", "2027-02-01", "2027-07-31").status() == 201
     expect add_program("later", all_north, semester: "2027A").status() == 201
-    early = report(:calibration, "01 20:00", "01 21:00", ["stars", "later"])
+    early = report(:calibration, "12-01 20:00", "12-01 21:00", ["stars", "later"])
     expect is_refused(olga.post("/log", early), "wrong_semester")
     expect olga.get("/log").int_at("items.size") == 0
   })
@@ -590,22 +601,25 @@ test "an entry needs a night in its programs' semester" {
 test "a correction to the almanac can't leave an entry in no night" {
   with_server(() => {
     olga = set_up_observatory()
-    run = log(olga, :observation, "01 20:00", "01 21:00", ["stars"])
-    expect is_refused(supply([night("2026-12-01", "01 21:00", "02 06:00")]), "entry_stranded")
-    expect is_refused(supply([night("2026-12-01", "01 12:00", "01 20:00")]), "entry_stranded")
+    run = log(olga, :observation, "12-01 20:00", "12-01 21:00", ["stars"])
+    expect is_refused(supply([night("2026-12-01", dusk: "12-01 21:00")]), "entry_stranded")
+    expect is_refused(
+      supply([night("2026-12-01", dusk: "12-01 12:00", dawn: "12-01 20:00")]),
+      "entry_stranded",
+    )
     expect books_of("2026-12-01") == "observation 60, idle 540, stars 60.00"
 
     // One minute is enough, and it may be another night's.
-    expect supply([night("2026-12-01", "01 20:59", "02 06:00")]).status() == 204
+    expect supply([night("2026-12-01", dusk: "12-01 20:59")]).status() == 204
     expect books_of("2026-12-01") == "observation 1, idle 540, stars 1.50"
     expect supply([
-      night("2026-12-01", "01 21:00", "02 06:00"),
-      night("2026-11-30", "01 12:00", "01 20:30"),
+      night("2026-12-01", dusk: "12-01 21:00"),
+      night("2026-11-30", dusk: "12-01 12:00", dawn: "12-01 20:30"),
     ]).status() == 204
     expect books_of("2026-11-30") == "observation 30, idle 480, stars 45.00"
 
     expect olga.delete("/log/{run}").status() == 204
-    expect supply([night("2026-11-30", "01 12:00", "01 20:00")]).status() == 204
+    expect supply([night("2026-11-30", dusk: "12-01 12:00", dawn: "12-01 20:00")]).status() == 204
   })
 }
 
@@ -613,15 +627,13 @@ test "a semester can't be deleted while an entry is only in its nights" {
   with_server(() => {
     olga = set_up_observatory()
     expect add_semester("2027A", "2027-02-01", "2027-07-31").status() == 201
-    later = `{"date":"2027-02-01","dusk":"2027-02-01T20:00:00Z","dawn":"2027-02-02T06:00:00Z","moonlight":[]}`
-    expect supply([later], "2027A").status() == 204
-    fault = `{"kind":"fault","starts_at":"2027-02-01T21:00:00Z","ends_at":"2027-02-01T22:00:00Z"}`
-    id = olga.post("/log", fault).int_at("id")
+    expect supply([night("2027-02-01")], "2027A").status() == 204
+    id = log(olga, :fault, "2027-02-01 21:00", "2027-02-01 22:00")
     expect is_refused(director().delete("/semesters/2027A"), "entry_stranded")
     expect books_of("2027-02-01") == "idle 540, fault 60"
 
     // Now the fault begins in the semester before, so it still has a night.
-    expect olga.put("/log/{id}", fault.replace("2027-02-01T21", "2026-12-03T05")).status() == 204
+    expect olga.put("/log/{id}", report(:fault, "12-03 05:00", "2027-02-01 22:00")).status() == 204
     expect director().delete("/semesters/2027A").status() == 204
     expect books_of("2026-12-02") == "idle 540, fault 60"
   })
@@ -635,7 +647,7 @@ test "an entry that an earlier version left in no night can still be deleted" {
   first_release = database.Migrations.steps[..14]
   test_db.run(main, first_release, inserts: [stranded], () => {
     olga = set_up_observatory()
-    expect supply([night("2026-12-02", "02 21:00", "03 06:00")]).status() == 204
+    expect supply([night("2026-12-02", dusk: "12-02 21:00")]).status() == 204
     expect olga.delete("/log/1").status() == 204
   })
 }
@@ -661,7 +673,7 @@ test "an astronomer sees what they have left, and what they were charged for" {
       == "[{charges.json_at("items.2")}]"
 
     // The log records what happened, so an overrun isn't refused.
-    _ = log(olga, :observation, "02 20:00", "03 00:00", ["stars"])
+    _ = log(olga, :observation, "12-02 20:00", "12-03 00:00", ["stars"])
     expect ann.client.get("/programs/stars").json_at("remaining") == "-53.33"
   })
 }
@@ -689,7 +701,7 @@ test "priority goes to the partner furthest below its share of usable time" {
   with_server(() => {
     olga = set_up_observatory()
     log_busy_night(olga)
-    _ = log(olga, :weather, "02 20:00", "03 06:00")
+    _ = log(olga, :weather, "12-02 20:00", "12-03 06:00")
 
     // Of 630 usable, north's share is 378 and south's 252. Their halves of "joint" are 114.17 and
     // 114.16. Of 45 that were idle or overhead, they bear 27 and 18.
@@ -709,17 +721,16 @@ test "priority goes to the partner furthest below its share of usable time" {
 test "balances carry into the next semester, whose nights count once they've ended" {
   with_server(() => {
     olga = set_up_observatory()
-    _ = log(olga, :observation, "01 20:00", "02 06:00", ["stars"])
-    _ = log(olga, :observation, "02 20:00", "03 06:00", ["joint"])
+    _ = log(olga, :observation, "12-01 20:00", "12-02 06:00", ["stars"])
+    _ = log(olga, :observation, "12-02 20:00", "12-03 06:00", ["joint"])
     expect priorities("2026B") == "1 south -222.00, 2 north 222.00"
 
     // West takes south's place, and moonless time now counts double.
     new_shares = `[{"partner":"north","percent":25},{"partner":"west","percent":75}]`
     expect add_semester("2027A", "2027-02-01", "2027-07-31", new_shares, "2").status() == 201
     expect add_program("later", all_north, semester: "2027A").status() == 201
-    tonight = `{"date":"2027-02-28","dusk":"2027-03-01T08:00:00Z","dawn":"2027-03-01T12:00:00Z","moonlight":[]}`
-    expect supply([tonight], "2027A").status() == 204
-    run = `{"kind":"observation","starts_at":"2027-03-01T08:00:00Z","ends_at":"2027-03-01T09:00:00Z","programs":["later"]}`
+    expect supply([night_under_way()], "2027A").status() == 204
+    run = report(:observation, "2027-03-01 08:00", "2027-03-01 09:00", ["later"])
     expect olga.post("/log", run).status() == 201
     expect olga.get("/programs/later").json_at("charged") == "120.00"
     expect priorities("2027A") == "1 west 0.00, 2 north 222.00, - south -222.00"
@@ -759,15 +770,15 @@ fn run_readme_night() {
   expect add_program("stars", joint).status() == 201
   expect add_program("burst", all_south).status() == 201
   expect supply([first_night()]).status() == 204
-  _ = log(director(), :calibration, "01 20:00", "01 20:30", ["stars", "burst"])
-  _ = log(director(), :observation, "01 20:30", "02 06:00", ["stars"])
-  _ = log(director(), :interruption, "02 01:00", "02 01:20", ["burst"])
-  _ = log(director(), :weather, "02 04:00", "02 09:00")
+  _ = log(director(), :calibration, "12-01 20:00", "12-01 20:30", ["stars", "burst"])
+  _ = log(director(), :observation, "12-01 20:30", "12-02 06:00", ["stars"])
+  _ = log(director(), :interruption, "12-02 01:00", "12-02 01:20", ["burst"])
+  _ = log(director(), :weather, "12-02 04:00", "12-02 09:00")
 }
 
 fn log_overhead_and_weather() {
-  _ = log(director(), :setup, "02 20:00", "02 21:00")
-  _ = log(director(), :weather, "03 04:20", "03 06:00")
+  _ = log(director(), :setup, "12-02 20:00", "12-02 21:00")
+  _ = log(director(), :weather, "12-03 04:20", "12-03 06:00")
 }
 
 test "idle time and overhead are borne by share, and don't decide who goes first" {
@@ -796,9 +807,9 @@ test "unassigned time is divided to the last hundredth, with idle time and overh
     thirds = `[{"partner":"c","percent":33.33},{"partner":"b","percent":33.33},{"partner":"a","percent":33.34}]`
     expect add_semester("2026B", "2026-08-01", "2027-01-31", thirds).status() == 201
     expect add_program("stars", `[{"partner":"b","percent":100}]`).status() == 201
-    moon = span("01 20:00", "01 21:40").finish()
-    expect supply([night("2026-12-01", "01 20:00", "01 21:40", moon)]).status() == 204
-    _ = log(director(), :observation, "01 20:00", "01 20:01", ["stars"])
+    moon = ("12-01 20:00", "12-01 21:40")
+    expect supply([night("2026-12-01", dawn: "12-01 21:40", moonlight: [moon])]).status() == 204
+    _ = log(director(), :observation, "12-01 20:00", "12-01 20:01", ["stars"])
     divided = figures("2026B")
     expect divided == [
       "1 a 33.34 / 0.00 / 33.00 / -0.34",
@@ -807,7 +818,7 @@ test "unassigned time is divided to the last hundredth, with idle time and overh
     ]
 
     // Divided apart, a minute of overhead and 98 idle ones would give "a" 33.01.
-    _ = log(director(), :setup, "01 20:01", "01 20:02")
+    _ = log(director(), :setup, "12-01 20:01", "12-01 20:02")
     expect figures("2026B") == divided
   })
 }
@@ -886,28 +897,6 @@ test "standings that are read as the next semester is deleted are from before or
 
 // ## Closing a semester
 
-// A time in UTC, from a day of 2026 and a time of day, as in "07-31 20:00".
-fn summer(day_and_time: Str) -> Text { "2026-{day_and_time.replace(" ", "T")}:00Z" }
-
-fn summer_night(evening: Str, morning: Str) -> Text {
-  json.object()
-    .put("date", "2026-{evening}")
-    .put("dusk", summer("{evening} 20:00"))
-    .put("dawn", summer("{morning} 06:00"))
-    .put("moonlight", tree("[]"))
-    .finish()
-}
-
-fn summer_report(kind: Kind, from: Str, to: Str, programs: [Str] = [], note: Str = "") -> Text {
-  json.object()
-    .put("kind", kind)
-    .put("starts_at", summer(from))
-    .put("ends_at", summer(to))
-    .put("programs", programs)
-    .put("note", note)
-    .finish()
-}
-
 // `run` and `fault` are the paths of the two entries.
 data Summer { olga: TestClient, run: Text, fault: Text }
 
@@ -916,15 +905,15 @@ fn set_up_summer() -> Summer {
   add_partners()
   expect add_semester("2026A", "2026-07-29", "2026-07-31").status() == 201
   expect add_semester("2026B", "2026-08-01", "2026-08-02").status() == 201
-  july = [summer_night("07-30", "07-31"), summer_night("07-31", "08-01")]
-  august = [summer_night("08-01", "08-02"), summer_night("08-02", "08-03")]
+  july = [night("2026-07-30"), night("2026-07-31")]
+  august = [night("2026-08-01"), night("2026-08-02")]
   expect supply(july, "2026A").status() == 204 and supply(august, "2026B").status() == 204
   stars = grant(all_north, [], allocation: 900).put("id", "stars").finish()
   expect director().post("/semesters/2026A/programs", stars).status() == 201
 
   olga = add_person("olga", :operator).client
-  run = olga.post("/log", summer_report(:observation, "07-31 20:00", "08-01 02:00", ["stars"]))
-  fault = olga.post("/log", summer_report(:fault, "08-01 04:00", "08-03 06:00"))
+  run = olga.post("/log", report(:observation, "07-31 20:00", "08-01 02:00", ["stars"]))
+  fault = olga.post("/log", report(:fault, "08-01 04:00", "08-03 06:00"))
   Summer { olga, run: "/log/{run.int_at("id")}", fault: "/log/{fault.int_at("id")}" }
 }
 
@@ -939,25 +928,26 @@ test "operators see the dates that have no night, and the nights that nobody log
     expect olga.get("/semesters/2030A/gaps").status() == 404
     expect add_person("ann", :astronomer).client.get("/semesters/2026A/gaps").status() == 403
 
-    expect supply([summer_night("07-29", "07-30")], "2026A").status() == 204
+    expect supply([night("2026-07-29")], "2026A").status() == 204
     expect director().get("/semesters/2026A/gaps").body
       == `{"missing":[],"unlogged":["2026-07-29","2026-07-30"]}`
 
     // This starts at one night's dawn, and has the first minute of the next.
-    expect olga.post("/log", summer_report(:setup, "07-30 06:00", "07-30 20:01")).status() == 201
+    expect olga.post("/log", report(:setup, "07-30 06:00", "07-30 20:01")).status() == 201
     expect olga.get("/semesters/2026A/gaps").json_at("unlogged") == `["2026-07-29"]`
   })
 }
 
-// The clock starts on 2027-03-01, just after 09:00, so this is under way.
-const this_morning: Str =
-  `{"date":"2027-02-28","dusk":"2027-03-01T08:00:00Z","dawn":"2027-03-01T12:00:00Z","moonlight":[]}`
+// The clock starts on 2027-03-01, just after 09:00.
+fn night_under_way() -> Text {
+  night("2027-02-28", dusk: "2027-03-01 08:00", dawn: "2027-03-01 12:00")
+}
 
 test "a night isn't unlogged until its dawn, but a date that's still to come can be missing" {
   with_server(() => {
     add_partners()
     expect add_semester("2027A", "2027-02-27", "2027-03-02").status() == 201
-    expect supply([this_morning], "2027A").status() == 204
+    expect supply([night_under_way()], "2027A").status() == 204
     expect director().get("/semesters/2027A/gaps").body
       == `{"missing":["2027-02-27","2027-03-01","2027-03-02"],"unlogged":[]}`
     wait(3h)
@@ -1012,10 +1002,9 @@ test "either kind of gap stops a close" {
   with_server(() => {
     olga = set_up_summer().olga
     if each(true, false) {
-      expect supply([summer_night("07-29", "07-30")], "2026A").status() == 204
+      expect supply([night("2026-07-29")], "2026A").status() == 204
     } else {
-      expect olga.post("/log", summer_report(:weather, "07-30 20:00", "07-30 21:00")).status()
-        == 201
+      expect olga.post("/log", report(:weather, "07-30 20:00", "07-30 21:00")).status() == 201
     }
 
     expect is_refused(close("2026A", "\{}"), "gaps_remain")
@@ -1027,7 +1016,7 @@ test "a semester isn't over until its last date and all of its dawns have passed
     add_partners()
     expect add_semester("dawn", "2027-02-28", "2027-02-28").status() == 201
     expect add_semester("today", "2027-03-01", "2027-03-01").status() == 201
-    expect supply([this_morning], "dawn").status() == 204
+    expect supply([night_under_way()], "dawn").status() == 204
     expect is_refused(close("today", "\{}"), "not_over")
 
     wait(time_at("2027-03-01T11:59:00Z") - Clock.now())
@@ -1109,7 +1098,7 @@ test "a semester is reopened, corrected and closed again, and the record has eac
   with_server(() => {
     Summer { olga, run, .. } = set_up_summer()
     expect close("2026A").status() == 204 and reopen("2026A").status() == 204
-    shorter = summer_report(:observation, "07-31 20:00", "08-01 00:00", ["stars"])
+    shorter = report(:observation, "07-31 20:00", "08-01 00:00", ["stars"])
     expect olga.put(run, shorter).status() == 204
     expect close("2026A").status() == 204
     expect figures("2026A")[1] == "2 north 972.00 / 360.00 / 756.00 / 144.00"
@@ -1175,19 +1164,19 @@ fn is_closed(reply: Reply) -> Bool { is_refused(reply, "semester_closed") }
 test "nobody adds, corrects or deletes an entry that has a minute in a closed night" {
   with_server(() => {
     Summer { olga, run, .. } = set_up_summer()
-    cloud = olga.post("/log", summer_report(:weather, "08-01 20:00", "08-01 21:00")).int_at("id")
+    cloud = olga.post("/log", report(:weather, "08-01 20:00", "08-01 21:00")).int_at("id")
     expect close("2026A").status() == 204
     (before, log_before) = (july_books(), olga.get("/log").body)
 
-    too_early = summer_report(:weather, "08-01 05:59", "08-01 21:00")
+    too_early = report(:weather, "08-01 05:59", "08-01 21:00")
     for sender in [olga, director()] {
       expect is_closed(sender.post("/log", too_early))
-      expect is_closed(sender.post("/log", too_early.replace("2026-08-01T05", "2025-08-02T05")))
+      expect is_closed(sender.post("/log", report(:weather, "2025-08-02 05:59", "08-01 21:00")))
       expect is_closed(sender.put("/log/{cloud}", too_early))
       for correction in [
-        summer_report(:observation, "07-31 20:00", "08-01 00:00", ["stars"]),
-        summer_report(:observation, "07-31 20:00", "08-01 02:00", ["stars"], note: "Good seeing"),
-        summer_report(:setup, "08-02 20:00", "08-02 21:00"),
+        report(:observation, "07-31 20:00", "08-01 00:00", ["stars"]),
+        report(:observation, "07-31 20:00", "08-01 02:00", ["stars"], note: "Good seeing"),
+        report(:setup, "08-02 20:00", "08-02 21:00"),
       ] {
         expect is_closed(sender.put(run, correction))
       }
@@ -1205,20 +1194,20 @@ test "a fault that runs on past a closed night can be corrected outside it" {
     expect close("2026A").status() == 204
     before = july_books()
     for correction in [
-      summer_report(:fault, "08-01 04:01", "08-03 06:00"),
-      summer_report(:fault, "08-01 03:59", "08-03 06:00"),
-      summer_report(:fault, "08-01 04:00", "08-01 05:59"),
-      summer_report(:fault, "08-01 06:00", "08-03 06:00"),
-      summer_report(:weather, "08-01 04:00", "08-03 06:00"),
+      report(:fault, "08-01 04:01", "08-03 06:00"),
+      report(:fault, "08-01 03:59", "08-03 06:00"),
+      report(:fault, "08-01 04:00", "08-01 05:59"),
+      report(:fault, "08-01 06:00", "08-03 06:00"),
+      report(:weather, "08-01 04:00", "08-03 06:00"),
     ] {
       expect is_closed(olga.put(fault, correction))
     }
 
     expect is_closed(olga.delete(fault))
-    expect olga.put(fault, summer_report(:fault, "08-01 04:00", "08-01 06:00")).status() == 204
+    expect olga.put(fault, report(:fault, "08-01 04:00", "08-01 06:00")).status() == 204
     expect books_of("2026-08-01") == "idle 600"
-    expect olga.put(fault, summer_report(:fault, "08-01 04:00", "08-02 00:00")).status() == 204
-    expect olga.post("/log", summer_report(:weather, "08-01 06:00", "08-01 21:00")).status() == 201
+    expect olga.put(fault, report(:fault, "08-01 04:00", "08-02 00:00")).status() == 204
+    expect olga.post("/log", report(:weather, "08-01 06:00", "08-01 21:00")).status() == 201
     expect books_of("2026-08-01") == "idle 360, weather 60, fault 180"
     expect olga.get("/semesters/2026B/gaps").json_at("unlogged") == `["2026-08-02"]`
     expect july_books() == before and figures("2026A") == july_figures
@@ -1228,15 +1217,15 @@ test "a fault that runs on past a closed night can be corrected outside it" {
 test "weather in closed nights can have a new note, or a new start in twilight" {
   with_server(() => {
     olga = set_up_summer().olga
-    id = olga.post("/log", summer_report(:weather, "07-31 19:00", "07-31 21:00")).int_at("id")
+    id = olga.post("/log", report(:weather, "07-31 19:00", "07-31 21:00")).int_at("id")
     expect close("2026A").status() == 204
     before = july_books()
-    all_day = summer_report(:weather, "07-31 06:00", "07-31 21:00", note: "Fog")
+    all_day = report(:weather, "07-31 06:00", "07-31 21:00", note: "Fog")
     expect olga.put("/log/{id}", all_day).status() == 204
     expect olga.get("/log").text_at("items.0.note") == "Fog"
 
     // This has the same minutes of its own night, and the last minute of the night before.
-    expect is_closed(olga.put("/log/{id}", summer_report(:weather, "07-31 05:59", "07-31 21:00")))
+    expect is_closed(olga.put("/log/{id}", report(:weather, "07-31 05:59", "07-31 21:00")))
     expect july_books() == before
   })
 }
@@ -1246,10 +1235,10 @@ test "a closed semester's almanac can't be supplied, and a later one's can" {
     _ = set_up_summer()
     expect close("2026A").status() == 204
     before = july_books()
-    expect is_closed(supply([summer_night("07-29", "07-30")], "2026A"))
-    expect is_closed(supply([summer_night("07-30", "07-31")], "2026A"))
+    expect is_closed(supply([night("2026-07-29")], "2026A"))
+    expect is_closed(supply([night("2026-07-30")], "2026A"))
     expect is_closed(supply([], "2026A"))
-    expect supply([summer_night("08-01", "08-02").replace("T20", "T21")]).status() == 204
+    expect supply([night("2026-08-01", dusk: "08-01 21:00")]).status() == 204
     expect july_books() == before
   })
 }
@@ -1258,7 +1247,7 @@ test "a closed semester's last night still counts if the clock is put back befor
   with_server(() => {
     add_partners()
     expect add_semester("2027A", "2027-02-28", "2027-02-28").status() == 201
-    expect supply([this_morning], "2027A").status() == 204
+    expect supply([night_under_way()], "2027A").status() == 204
     wait(3h)
     expect close("2027A").status() == 204
     before = standings_for("2027A").body
@@ -1303,10 +1292,8 @@ test "a closed semester's programs keep their time, but can change their titles 
 
 // ## Slips that would change a charge
 
-// The night of 06-01, with one span of moonlight. Its times are as in "2026-06-01T18:00".
-fn june_first(rise: Str = "2026-06-01T18:00", set: Str = "2026-06-02T07:00") -> Text {
-  moon = json.object().put("starts_at", "{rise}:00Z").put("ends_at", "{set}:00Z")
-  summer_night("06-01", "06-02").replace("[]", "[{moon.finish()}]")
+fn june_first(moonrise: Str = "06-01 18:00", moonset: Str = "06-02 07:00") -> Text {
+  night("2026-06-01", moonlight: [(moonrise, moonset)])
 }
 
 // "stars" observes all of a moonlit night.
@@ -1315,7 +1302,7 @@ fn set_up_june() {
   expect add_semester("2026B", "2026-06-01", "2026-06-30").status() == 201
   expect add_program("stars", all_north).status() == 201
   expect supply([june_first()]).status() == 204
-  run = summer_report(:observation, "06-01 20:00", "06-02 06:00", ["stars"])
+  run = report(:observation, "06-01 20:00", "06-02 06:00", ["stars"])
   expect director().post("/log", run).status() == 201
 }
 
@@ -1323,21 +1310,21 @@ test "a table is refused whole if a night's moonlight is more than 24 hours outs
   with_server(() => {
     set_up_june()
     for mistyped in [
-      june_first("2025-06-01T18:00", "2025-06-02T07:00"),
-      june_first(rise: "2025-06-01T18:00"),
-      june_first("2026-05-31T19:59", "2026-06-03T06:00"),
-      june_first("2026-05-31T20:00", "2026-06-03T06:01"),
+      june_first("2025-06-01 18:00", "2025-06-02 07:00"),
+      june_first(moonrise: "2025-06-01 18:00"),
+      june_first("05-31 19:59", "06-03 06:00"),
+      june_first("05-31 20:00", "06-03 06:01"),
     ] {
-      reply = supply([summer_night("06-02", "06-03"), mistyped])
+      reply = supply([night("2026-06-02"), mistyped])
       expect reply.status() == 400 and reply.text_at("field") == "nights[1]"
       expect reply.text_at("error").contains("2026-06-01")
       expect charged("stars") == "600.00"
       expect director().get("/semesters/2026B/almanac").json_at("nights") == "[{june_first()}]"
     }
 
-    expect supply([june_first("2026-05-31T20:00", "2026-06-03T06:00")]).status() == 204
+    expect supply([june_first("05-31 20:00", "06-03 06:00")]).status() == 204
     expect charged("stars") == "600.00"
-    expect supply([june_first("2026-06-01T08:00", "2026-06-01T15:00")]).status() == 204
+    expect supply([june_first("06-01 08:00", "06-01 15:00")]).status() == 204
     expect charged("stars") == "900.00"
   })
 }
@@ -1361,54 +1348,54 @@ test "a night that an earlier version stored with mistyped moonlight keeps worki
   before_the_limit = database.Migrations.steps[..24]
   test_db.run(main, before_the_limit, inserts: [stored], () => {
     expect director().get("/semesters/2026B/almanac").json_at("nights")
-      == "[{june_first("2025-06-01T18:00", "2025-06-02T07:00")}]"
+      == "[{june_first("2025-06-01 18:00", "2025-06-02 07:00")}]"
     expect books_of("2026-06-01") == "observation 600, stars 900.00"
 
-    cloud = summer_report(:weather, "06-01 20:00", "06-01 21:00")
+    cloud = report(:weather, "06-01 20:00", "06-01 21:00")
     expect director().post("/log", cloud).status() == 201 and charged("stars") == "810.00"
     expect supply([june_first()]).status() == 204 and charged("stars") == "540.00"
   })
 }
 
-fn times_only(kind: Kind, from: Str, to: Str) -> Text {
-  summer_report(kind, from, to).replace(`,"programs":[],"note":""`, "")
+fn without_programs(kind: Kind, from: Str, to: Str) -> Text {
+  span(from, to).put("kind", kind).finish()
+}
+
+fn with_null_programs(kind: Kind, from: Str, to: Str) -> Text {
+  span(from, to).put("kind", kind).raw("programs", "null").finish()
 }
 
 test "a correction to setup has to say who pays" {
   with_server(() => {
     set_up_june()
     expect add_program("dust", all_north).status() == 201
-    expect supply([summer_night("06-02", "06-03")]).status() == 204
+    expect supply([night("2026-06-02")]).status() == 204
     olga = add_person("olga", :operator).client
-    added =
-      olga.post("/log", summer_report(:setup, "06-02 20:00", "06-02 21:00", ["dust"], "Focus"))
+    added = olga.post("/log", report(:setup, "06-02 20:00", "06-02 21:00", ["dust"], "Focus"))
     (path, before) = ("/log/{added.int_at("id")}", olga.get("/log").body)
 
-    overhead = summer_report(:setup, "06-02 20:00", "06-02 20:40")
-    for silent in [
-      times_only(:setup, "06-02 20:00", "06-02 20:40"),
-      overhead.replace("[]", "null"),
-    ] {
+    (from, to) = ("06-02 20:00", "06-02 20:40")
+    for silent in [without_programs(:setup, from, to), with_null_programs(:setup, from, to)] {
       reply = olga.put(path, silent)
       expect reply.status() == 400 and reply.text_at("field") == "programs"
       expect reply.text_at("error").contains("[] for overhead")
       expect charged("dust") == "90.00" and olga.get("/log").body == before
     }
 
-    expect olga.put(path, overhead.replace("[]", `["dust"]`)).status() == 204
+    expect olga.put(path, report(:setup, from, to, ["dust"], note: "")).status() == 204
     expect charged("dust") == "60.00"
-    expect olga.put(path, overhead).status() == 204
+    expect olga.put(path, report(:setup, from, to, programs: [])).status() == 204
     expect charged("dust") == "0.00" and books_of("2026-06-02") == "overhead 40, idle 560"
 
     // A new entry or another kind may leave its programs out, though they can't be null.
-    expect olga.post("/log", times_only(:setup, "06-02 21:00", "06-02 21:10")).status() == 201
+    expect olga.post("/log", without_programs(:setup, "06-02 21:00", "06-02 21:10")).status() == 201
     expect books_of("2026-06-02") == "overhead 50, idle 550"
-    null_cloud = overhead.replace("[]", "null").replace("setup", "weather")
+    null_cloud = with_null_programs(:weather, from, to)
     for reply in [olga.post("/log", null_cloud), olga.put(path, null_cloud)] {
       expect reply.status() == 400 and reply.text_at("error") == "programs: is null"
     }
 
-    expect olga.put(path, times_only(:weather, "06-02 20:00", "06-02 20:40")).status() == 204
+    expect olga.put(path, without_programs(:weather, from, to)).status() == 204
   })
 }
 
@@ -1420,12 +1407,8 @@ data Visitors { ann: Person, bob: Person, olga: TestClient }
 fn set_up_visitors() -> Visitors {
   add_partners()
   expect add_semester("2026B", "2026-12-01", "2026-12-05").status() == 201
-  expect supply([
-    first_night(),
-    second_night(),
-    night("2026-12-03", "03 20:00", "04 06:00"),
-    night("2026-12-04", "04 20:00", "05 06:00"),
-  ]).status() == 204
+  expect supply([first_night(), second_night(), night("2026-12-03"), night("2026-12-04")]).status()
+    == 204
 
   (ann, bob) = (add_person("ann", :astronomer), add_person("bob", :astronomer))
   for (id, astronomer) in [("stars", ann.id), ("disks", ann.id), ("dust", bob.id)] {
@@ -1464,18 +1447,18 @@ fn is_hidden_from(reader: Person, date: Str) -> Bool {
 test "an astronomer opens the nights that their programs are logged in, and no others" {
   with_server(() => {
     Visitors { ann, bob, olga } = set_up_visitors()
-    _ = log(olga, :calibration, "01 20:00", "01 20:30", ["stars", "disks"])
-    _ = log(olga, :observation, "01 20:30", "02 06:00", ["stars"])
-    _ = log(olga, :fault, "02 01:00", "02 01:20")
-    _ = log(olga, :weather, "02 04:00", "02 09:00")
+    _ = log(olga, :calibration, "12-01 20:00", "12-01 20:30", ["stars", "disks"])
+    _ = log(olga, :observation, "12-01 20:30", "12-02 06:00", ["stars"])
+    _ = log(olga, :fault, "12-02 01:00", "12-02 01:20")
+    _ = log(olga, :weather, "12-02 04:00", "12-02 09:00")
     first = whole_report(ann, "2026-12-01")
     expect first
       == "observation 430 / 540.00, calibration 30 / 30.00, weather 120 / 180.00, "
         + "fault 20 / 30.00, disks 15.00, stars 555.00"
 
     // Weather takes all of this night, and of the next, which has no program.
-    run = log(olga, :observation, "03 20:00", "04 06:00", ["stars"])
-    _ = log(olga, :weather, "03 20:00", "05 06:00")
+    run = log(olga, :observation, "12-03 20:00", "12-04 06:00", ["stars"])
+    _ = log(olga, :weather, "12-03 20:00", "12-05 06:00")
     clouded_out = "weather 600 / 900.00, stars 0.00"
     expect whole_report(ann, "2026-12-03") == clouded_out
     expect is_hidden_from(ann, "2026-12-04") and olga.get("/nights/2026-12-04").status() == 200
@@ -1483,16 +1466,17 @@ test "an astronomer opens the nights that their programs are logged in, and no o
     expect anonymous().get("/nights/2026-12-01").status() == 401
 
     // One minute of a night is enough, and a correction takes effect at once.
-    both_nights = report(:observation, "04 05:00", "04 20:01", ["stars"])
+    both_nights = report(:observation, "12-04 05:00", "12-04 20:01", ["stars"])
     expect olga.put("/log/{run}", both_nights).status() == 204
     for date in ["2026-12-03", "2026-12-04"] { expect whole_report(ann, date) == clouded_out }
-    expect olga.put("/log/{run}", both_nights.replace("20:01", "20:00")).status() == 204
+    until_dusk = report(:observation, "12-04 05:00", "12-04 20:00", ["stars"])
+    expect olga.put("/log/{run}", until_dusk).status() == 204
     expect is_hidden_from(ann, "2026-12-04") and whole_report(ann, "2026-12-03") == clouded_out
     expect olga.delete("/log/{run}").status() == 204
     expect is_hidden_from(ann, "2026-12-03")
 
     // So does a change of team.
-    _ = log(olga, :setup, "02 20:00", "02 22:00", ["dust"])
+    _ = log(olga, :setup, "12-02 20:00", "12-02 22:00", ["dust"])
     second = "setup 120 / 180.00, idle 480 / 720.00, dust 180.00"
     expect whole_report(bob, "2026-12-02") == second and is_hidden_from(ann, "2026-12-02")
     expect director().put("/programs/dust", grant(halves, [ann.id]).finish()).status() == 204
@@ -1506,9 +1490,9 @@ test "an astronomer opens the nights that their programs are logged in, and no o
 test "in a shared night, an astronomer gets all of the totals and only their own charges" {
   with_server(() => {
     Visitors { ann, bob, olga } = set_up_visitors()
-    _ = log(olga, :calibration, "02 20:00", "02 20:30", ["stars", "dust", "disks"])
-    _ = log(olga, :observation, "02 20:30", "03 06:00", ["stars"])
-    _ = log(olga, :interruption, "02 23:00", "03 00:00", ["dust"])
+    _ = log(olga, :calibration, "12-02 20:00", "12-02 20:30", ["stars", "dust", "disks"])
+    _ = log(olga, :observation, "12-02 20:30", "12-03 06:00", ["stars"])
+    _ = log(olga, :interruption, "12-02 23:00", "12-03 00:00", ["dust"])
 
     totals = "observation 510, interruption 60, calibration 30"
     expect books_shown_to(olga, "2026-12-02") == "{totals}, disks 15.00, dust 105.00, stars 780.00"
@@ -1600,7 +1584,8 @@ test "when two operators log work for the same time at once, only one is charged
   with_server(() => {
     operators = [set_up_observatory(), add_person("omar", :operator).client]
     statuses = tasks.map_index(2, at => {
-      operators[at].post("/log", report(:observation, "01 20:00", "01 21:00", ["stars"])).status()
+      operators[at].post("/log", report(:observation, "12-01 20:00", "12-01 21:00", ["stars"]))
+        .status()
     })
 
     expect statuses.sorted() == [201, 409]
@@ -1612,10 +1597,11 @@ test "work, weather and a new night that are sent at once all reach the books" {
   with_server(() => {
     olga = set_up_observatory()
     statuses = tasks.map_index(4, at => match at {
-      0 => olga.post("/log", report(:observation, "02 20:00", "03 00:00", ["stars"])).status()
-      1 => olga.post("/log", report(:interruption, "02 21:00", "02 22:00", ["burst"])).status()
-      2 => olga.post("/log", report(:weather, "02 23:00", "03 22:00")).status()
-      else => supply([night("2026-12-03", "03 20:00", "04 06:00")]).status()
+      0 => olga.post("/log", report(:observation, "12-02 20:00", "12-03 00:00", ["stars"])).status()
+      1 => olga.post("/log", report(:interruption, "12-02 21:00", "12-02 22:00", ["burst"]))
+        .status()
+      2 => olga.post("/log", report(:weather, "12-02 23:00", "12-03 22:00")).status()
+      else => supply([night("2026-12-03")]).status()
     })
 
     expect statuses == [201, 201, 201, 204]
@@ -1628,14 +1614,15 @@ test "work, weather and a new night that are sent at once all reach the books" {
 test "corrections that are sent at once all reach the books" {
   with_server(() => {
     olga = set_up_observatory()
-    run = log(olga, :observation, "01 20:00", "01 22:00", ["stars"])
-    cloud = log(olga, :weather, "02 20:00", "02 21:00")
+    run = log(olga, :observation, "12-01 20:00", "12-01 22:00", ["stars"])
+    cloud = log(olga, :weather, "12-02 20:00", "12-02 21:00")
     statuses = simulate(only: [], () => tasks.map_index(4, at => match at {
-      0 => olga.put("/log/{run}", report(:observation, "02 20:00", "02 22:00", ["joint"])).status()
+      0 => olga.put("/log/{run}", report(:observation, "12-02 20:00", "12-02 22:00", ["joint"]))
+        .status()
       1 => olga.delete("/log/{cloud}").status()
-      2 => olga.post("/log", report(:fault, "01 21:00", "02 20:30")).status()
+      2 => olga.post("/log", report(:fault, "12-01 21:00", "12-02 20:30")).status()
       else => supply([
-        night("2026-12-02", "02 20:10", "03 06:00", span("02 21:00", "03 09:00").finish()),
+        night("2026-12-02", dusk: "12-02 20:10", moonlight: [("12-02 21:00", "12-03 09:00")]),
       ]).status()
     }))
 
@@ -1649,8 +1636,8 @@ test "when a night is moved as an entry is logged in it, one of them is refused"
   with_server(() => {
     olga = set_up_observatory()
     statuses = simulate(only: [], () => tasks.map_index(2, at => match at {
-      0 => olga.post("/log", report(:observation, "01 20:00", "01 21:00", ["stars"])).status()
-      else => supply([night("2026-12-01", "01 21:00", "02 06:00")]).status()
+      0 => olga.post("/log", report(:observation, "12-01 20:00", "12-01 21:00", ["stars"])).status()
+      else => supply([night("2026-12-01", dusk: "12-01 21:00")]).status()
     }))
 
     expect (statuses, books_of("2026-12-01")) is (
@@ -1680,10 +1667,13 @@ test "when a night is added or lengthened as weather is logged there, it has the
   is_new = each(true, false)
   with_server(() => {
     olga = set_up_observatory()
-    if not is_new { expect supply([night_of(3, dusk: "22:00")]).status() == 204 }
+    if not is_new {
+      expect supply([night("2026-12-03", dusk: "12-03 22:00")]).status() == 204
+    }
+
     (logged, supplied) = race(
-      () => olga.post("/log", report(:weather, "03 05:00", "03 21:00")),
-      () => supply([night_of(3)]),
+      () => olga.post("/log", report(:weather, "12-03 05:00", "12-03 21:00")),
+      () => supply([night("2026-12-03")]),
     )
 
     expect logged.status() == 201 and supplied.status() == 204
@@ -1696,7 +1686,7 @@ test "when a program is deleted as it's logged, one of them is refused" {
   with_server(() => {
     olga = set_up_observatory()
     (logged, deleted) = race(
-      () => olga.post("/log", report(:observation, "01 20:00", "01 21:00", ["stars"])),
+      () => olga.post("/log", report(:observation, "12-01 20:00", "12-01 21:00", ["stars"])),
       () => director().delete("/programs/stars"),
     )
 
@@ -1740,11 +1730,11 @@ test "a change that's sent with a close is either in the recorded balances or re
     (closed, changed) = race(
       () => close("2026A"),
       () => match change {
-        0 => olga.post("/log", summer_report(:observation, "07-30 20:00", "07-30 21:00", ["stars"]))
-        1 => olga.put(run, summer_report(:observation, "07-31 20:00", "08-01 00:00", ["stars"]))
+        0 => olga.post("/log", report(:observation, "07-30 20:00", "07-30 21:00", ["stars"]))
+        1 => olga.put(run, report(:observation, "07-31 20:00", "08-01 00:00", ["stars"]))
         2 => olga.delete(run)
         3 => regrant("stars", all_south, 900)
-        else => supply([summer_night("07-31", "08-01").replace("T20", "T21")], "2026A")
+        else => supply([night("2026-07-31", dusk: "07-31 21:00")], "2026A")
       },
     )
 
@@ -1825,13 +1815,13 @@ test "a night that's read as it stops being an astronomer's own is whole, or els
   is_handover = each(true, false)
   with_server(() => {
     Visitors { ann, bob, olga } = set_up_visitors()
-    run = log(olga, :observation, "02 20:00", "02 22:00", ["stars"])
+    run = log(olga, :observation, "12-02 20:00", "12-02 22:00", ["stars"])
     before = olga.get("/nights/2026-12-02").body
     (changed, shown) = race(
       () => if is_handover {
         director().put("/programs/stars", grant(halves, [bob.id]).finish())
       } else {
-        olga.put("/log/{run}", report(:observation, "02 20:00", "02 23:00", ["dust"]))
+        olga.put("/log/{run}", report(:observation, "12-02 20:00", "12-02 23:00", ["dust"]))
       },
       () => {
         wait(each(0ms, 150ms))
@@ -1926,7 +1916,7 @@ test "an entry that's sent again is charged once, whatever went wrong the first 
   set_time_limit(5m)
   with_server(() => {
     olga = set_up_observatory().with_header("idempotency-key", "k")
-    run = report(:observation, "01 20:00", "01 21:00", ["stars"])
+    run = report(:observation, "12-01 20:00", "12-01 21:00", ["stars"])
     _ = simulate(() => olga.post("/log", run))
     expect becomes_true(5m, () => olga.post("/log", run).end is :status(201))
     expect books_of("2026-12-01") == "observation 60, idle 540, stars 60.00"
@@ -1937,8 +1927,8 @@ test "a correction that's cut short changes both of its nights, or neither" {
   set_time_limit(5m)
   with_server(() => {
     olga = set_up_observatory()
-    run = log(olga, :observation, "01 20:00", "01 21:00", ["stars"])
-    moved = report(:observation, "02 20:00", "02 21:00", ["joint"])
+    run = log(olga, :observation, "12-01 20:00", "12-01 21:00", ["stars"])
+    moved = report(:observation, "12-02 20:00", "12-02 21:00", ["joint"])
     reply = simulate(() => olga.put("/log/{run}", moved))
     expect becomes_true(5m, () => olga.get("/log").end is :status(200))
 
@@ -1951,11 +1941,12 @@ test "a correction that's cut short changes both of its nights, or neither" {
 
 // ## Changes to different nights
 
-// A day of December 2026 and a time of day, as in "01 20:00".
-fn on(day: Int, time_of_day: Str) -> Text { "{day.zero_pad(2)} {time_of_day}" }
+// A time on that day of December.
+fn on(day: Int, time_of_day: Str) -> Text { "12-{day.zero_pad(2)} {time_of_day}" }
 
-fn night_of(day: Int, dusk: Str = "20:00", dawn: Str = "06:00", moonlight: Str = "") -> Text {
-  night("2026-12-{day.zero_pad(2)}", on(day, dusk), on(day + 1, dawn), moonlight)
+// Supplies a night for each of those days of December, with the same times of day.
+fn supply_days(days: [Int], dusk: Str, dawn: Str) -> Reply {
+  supply(days.map(day => night("2026-12-{day.zero_pad(2)}", on(day, dusk), on(day + 1, dawn))))
 }
 
 fn promptly(call: fn() -> Reply) -> Reply {
@@ -1967,10 +1958,12 @@ fn promptly(call: fn() -> Reply) -> Reply {
 
 // Keeps adding, correcting and deleting an entry that has one night, and twilight on both sides.
 fn keep_logging(operator: TestClient, day: Int, until: Moment) {
-  entry = report(:observation, on(day, "19:00"), on(day + 1, "07:00"), ["stars"])
+  (from, to) = (on(day, "19:00"), on(day + 1, "07:00"))
+  entry = report(:observation, from, to, ["stars"])
+  correction = report(:setup, from, to, ["stars"])
   while Clock.now() < until {
     path = "/log/{promptly(() => operator.post("/log", entry)).int_at("id")}"
-    expect promptly(() => operator.put(path, entry.replace("observation", "setup"))).status() == 204
+    expect promptly(() => operator.put(path, correction)).status() == 204
     expect promptly(() => operator.delete(path)).status() == 204
   }
 }
@@ -1983,14 +1976,14 @@ test "no change to the log or the almanac fails for another night's entries, or 
   with_server(() => {
     (olga, omar) = (set_up_observatory().with_timeout(5m), add_person("omar", :operator).client)
     between = List.filled_by(24, n => n + 2)
-    expect supply([night_of(26)]).status() == 204
+    expect supply([night("2026-12-26")]).status() == 204
     if change != 6 {
-      expect supply(between.map(day => night_of(day))).status() == 204
+      expect supply_days(between, "20:00", "06:00").status() == 204
     }
 
-    _ = log(olga, :observation, "02 22:00", "02 23:00", ["stars"])
-    fault = "/log/{log(olga, :fault, "02 06:00", "26 20:00")}"
-    (cloud, days) = (report(:weather, "02 06:00", "26 20:00"), between + [27, 28])
+    _ = log(olga, :observation, "12-02 22:00", "12-02 23:00", ["stars"])
+    fault = "/log/{log(olga, :fault, "12-02 06:00", "12-26 20:00")}"
+    (cloud, days) = (report(:weather, "12-02 06:00", "12-26 20:00"), between + [27, 28])
 
     set_peer("sql", :slow(20ms))
     until = Clock.now() + 8s
@@ -2002,10 +1995,10 @@ test "no change to the log or the almanac fails for another night's entries, or 
         reply = match change {
           0 => olga.post("/log", cloud)
           1 => olga.put(fault, cloud)
-          2 => olga.put(fault, report(:fault, "02 06:00", "02 21:00"))
+          2 => olga.put(fault, report(:fault, "12-02 06:00", "12-02 21:00"))
           3 => olga.delete(fault)
-          4 => supply(days.map(day => night_of(day, "21:00", "05:00")))
-          else => supply(days.map(day => night_of(day, "07:00", "07:00")))
+          4 => supply_days(days, "21:00", "05:00")
+          else => supply_days(days, "07:00", "07:00")
         }
 
         expect reply.status() == if change == 0 { 201 } else { 204 }
@@ -2025,7 +2018,7 @@ test "a change gets its turn at a night that others never stop logging" {
     _ = tasks.map_index(7, at => {
       if at > 0 {
         while Clock.now() < until {
-          _ = olga.post("/log", report(:weather, "02 21:00", "02 22:00"))
+          _ = olga.post("/log", report(:weather, "12-02 21:00", "12-02 22:00"))
         }
 
         return
@@ -2033,8 +2026,12 @@ test "a change gets its turn at a night that others never stop logging" {
 
       wait(1s)
       reply = match change {
-        0 => olga.post("/log", report(:fault, "01 20:00", "03 06:00"))
-        1 => supply([night_of(1, "19:00"), night_of(2, "19:00"), night_of(3)])
+        0 => olga.post("/log", report(:fault, "12-01 20:00", "12-03 06:00"))
+        1 => supply([
+          night("2026-12-01", dusk: "12-01 19:00"),
+          night("2026-12-02", dusk: "12-02 19:00"),
+          night("2026-12-03"),
+        ])
         else => close("2026B")
       }
 
@@ -2057,7 +2054,9 @@ fn change_at_random(olga: TestClient, entries: [Int], edit rng: random.Rng) -> R
     2 => olga.put(path, entry)
     3 => olga.delete(path)
     else => supply([day, 1 + day % 4].map(date => {
-      night_of(date, ["17:00", "20:00", "23:00"][rng.below(3)], ["03:00", "11:00"][rng.below(2)])
+      dusk = on(date, ["17:00", "20:00", "23:00"][rng.below(3)])
+      dawn = on(date + 1, ["03:00", "11:00"][rng.below(2)])
+      night("2026-12-0{date}", dusk, dawn)
     }))
   }
 }
@@ -2095,13 +2094,12 @@ test "an operator who keeps sending entries that are refused is still shut out" 
     add_partners()
     expect add_semester("A", "2026-12-01", "2026-12-02").status() == 201
     expect add_semester("B", "2026-12-03", "2026-12-03").status() == 201
-    expect supply([night("2026-12-01", "01 20:00", "02 06:00"), second_night()], "A").status()
-      == 204
-    expect supply([night("2026-12-03", "03 20:00", "04 06:00")], "B").status() == 204
+    expect supply([night("2026-12-01"), second_night()], "A").status() == 204
+    expect supply([night("2026-12-03")], "B").status() == 204
     expect add_program("stars", all_north, semester: "A").status() == 201
     expect add_program("dust", all_north, semester: "B").status() == 201
     omar = add_person("omar", :operator)
-    run = log(omar.client, :observation, "02 20:00", "03 06:00", ["stars"])
+    run = log(omar.client, :observation, "12-02 20:00", "12-03 06:00", ["stars"])
 
     set_peer("sql", :slow(20ms))
     began = Clock.now()
@@ -2113,7 +2111,7 @@ test "an operator who keeps sending entries that are refused is still shut out" 
         return
       }
 
-      refused = report(:interruption, "01 20:{n.zero_pad(2)}", "02 06:00", ["dust"])
+      refused = report(:interruption, "12-01 20:{n.zero_pad(2)}", "12-02 06:00", ["dust"])
       loop {
         reply = omar.client.post("/log", refused)
         if reply.status() == 401 { break }
@@ -2133,8 +2131,8 @@ test "a token is replaced at once, however many requests its account has under w
   (request, count) = (each(0..6), each(1, 40))
   with_server(() => {
     Visitors { ann, olga, .. } = set_up_visitors()
-    run = "/log/{log(olga, :observation, "01 20:00", "01 21:00", ["stars"])}"
-    (omar, cloud) = (add_person("omar", :operator), report(:weather, "01 20:00", "05 06:00"))
+    run = "/log/{log(olga, :observation, "12-01 20:00", "12-01 21:00", ["stars"])}"
+    (omar, cloud) = (add_person("omar", :operator), report(:weather, "12-01 20:00", "12-05 06:00"))
     (sender, method, path, body) = match request {
       0 => (omar, "POST", Text("/log"), cloud)
       1 => (omar, "PUT", run, cloud)
@@ -2163,7 +2161,7 @@ test "a token is replaced at once, however many requests its account has under w
 
 test "a change that's still waiting for its night is refused once its token is replaced" {
   with_server(() => {
-    run = log(set_up_observatory(), :observation, "02 20:00", "03 06:00", ["stars"])
+    run = log(set_up_observatory(), :observation, "12-02 20:00", "12-03 06:00", ["stars"])
     omar = add_person("omar", :operator)
     while_stalled_by("lock table night in exclusive mode", () => {
       (deleted, replaced) = tasks.all(
@@ -2280,7 +2278,7 @@ test "the database refuses books that were settled before the last change" {
 
 test "the database refuses a correction to a fault that leaves a night's books out of date" {
   with_server(() => {
-    _ = log(set_up_observatory(), :fault, "01 21:00", "01 22:00")
+    _ = log(set_up_observatory(), :fault, "12-01 21:00", "12-01 22:00")
     (first, both) = ([december_1], [december_1, december_2])
     expect_needs_settling("update entry set starts_at = '2026-12-01T21:01Z'", first)
     expect_needs_settling("update entry set ends_at = '2026-12-02T20:01Z'", both)
@@ -2318,7 +2316,7 @@ test "figures that were written by hand stay in a closed night when its fault is
       == "saved"
     expect close("2026A").status() == 204
     before = july_books()
-    expect olga.put(fault, summer_report(:fault, "08-01 04:00", "08-02 00:00")).status() == 204
+    expect olga.put(fault, report(:fault, "08-01 04:00", "08-02 00:00")).status() == 204
     expect july_books() == before
   })
 }
@@ -2358,7 +2356,7 @@ fn send_rarer_bodies(operator: TestClient, name: Str, astronomer: Int, hour: Int
   expect supply([first_night(), second_night()]).status() == 204
   _ = director().get("/accounts?after={director().get("/accounts?limit=1").text_at("next")}")
 
-  (from, to) = ("02 {hour}:00", "02 {hour}:10")
+  (from, to) = ("12-02 {hour}:00", "12-02 {hour}:10")
   programs: [Str] = [name, "{name}-3"]
   _ = log(operator, :weather, from, to)
   _ = log(operator, :fault, from, to)
@@ -2405,8 +2403,8 @@ fn set_up_astronomer(name: Str) -> Customer {
   }
 
   hour = 20 + (access_test.names.find(name) else panic("that's one of the names"))
-  _ = log(operator, :setup, "01 {hour}:00", "01 {hour}:10", [name])
-  _ = log(operator, :observation, "01 {hour}:10", "01 {hour}:50", [name])
+  _ = log(operator, :setup, "12-01 {hour}:00", "12-01 {hour}:10", [name])
+  _ = log(operator, :observation, "12-01 {hour}:10", "12-01 {hour}:50", [name])
   send_rarer_bodies(operator, name, astronomer.id, hour)
   for path in ["/programs", "/programs/{name}/charges"] {
     _ = astronomer.client.get(
@@ -2415,7 +2413,7 @@ fn set_up_astronomer(name: Str) -> Customer {
   }
 
   _ = astronomer.client.get("/programs?semester=2026B")
-  _ = operator.get("/log?from={december("01 20:00")}&to={december("02 06:00")}")
+  _ = operator.get("/log?from={utc("12-01 20:00")}&to={utc("12-02 06:00")}")
   close_old_semesters(2000 + hour)
 
   Customer {
@@ -2452,8 +2450,8 @@ test "each route keeps astronomers apart, and keeps to its roles" {
 test "only the director supplies a night with two spans of moonlight" {
   with_server(() => {
     olga = set_up_observatory()
-    moons = [span("01 13:00", "01 21:00").finish(), span("02 05:00", "02 09:00").finish()].join(",")
-    body = `{"nights":[` + night("2026-12-01", "01 20:00", "02 06:00", moons) + "]}"
+    moons = [("12-01 13:00", "12-01 21:00"), ("12-02 05:00", "12-02 09:00")]
+    body = almanac_of([night("2026-12-01", moonlight: moons)])
     expect anonymous().post("/semesters/2026B/almanac", body).status() == 401
     for other in [olga, add_person("ann", :astronomer).client] {
       expect other.post("/semesters/2026B/almanac", body).status() == 403
@@ -2493,7 +2491,7 @@ data Rivals { ann: Person, bo: Person, olga: TestClient }
 fn set_up_rivals() -> Rivals {
   (ann, bo) = (add_person("ann", :astronomer), add_person("bo", :astronomer))
   olga = set_up_observatory([ann.id])
-  _ = log(olga, :observation, "01 20:00", "02 06:00", ["stars"])
+  _ = log(olga, :observation, "12-01 20:00", "12-02 06:00", ["stars"])
   Rivals { ann, bo, olga }
 }
 
@@ -2503,7 +2501,7 @@ test "an astronomer can't tell that another's program exists, or has observed" {
     Rivals { ann, bo, olga } = set_up_rivals()
     _ = worlds.secretly(owner: bo.client, outsiders: [ann.client, anonymous()], () => {
       added = add_program("rival", halves, [bo.id])
-      _ = log(olga, :observation, "02 20:00", "03 06:00", ["rival"])
+      _ = log(olga, :observation, "12-02 20:00", "12-03 06:00", ["rival"])
       added
     })
 
@@ -2522,8 +2520,8 @@ test "an astronomer can't tell which program interrupted theirs" {
     _ = worlds.secretly_either(
       owner: bo.client,
       outsiders: [ann.client],
-      () => olga.post("/log", report(:interruption, "01 21:00", "01 22:00", ["rival"])),
-      () => olga.post("/log", report(:interruption, "01 21:00", "01 22:00", ["burst"])),
+      () => olga.post("/log", report(:interruption, "12-01 21:00", "12-01 22:00", ["rival"])),
+      () => olga.post("/log", report(:interruption, "12-01 21:00", "12-01 22:00", ["burst"])),
     )
 
     worlds.also_get(["/nights/2026-12-01"])
@@ -2548,7 +2546,7 @@ test "an astronomer can't tell who shared their calibration, or what the operato
 
 fn calibration_with(other: Str) -> Text {
   programs: [Str] = ["stars", other]
-  span("02 20:00", "02 20:10")
+  span("12-02 20:00", "12-02 20:10")
     .put("kind", "calibration")
     .put("programs", programs)
     .put("note", "Flats for {other}")
