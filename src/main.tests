@@ -28,6 +28,18 @@ with Keys, KeyChecks =
 
 fn with_server(scene: fn()) { test_db.run(main, database.Migrations.steps, scene) }
 
+// How many of the migrations each earlier version of the server had.
+table OldVersion         | migrations: Int {
+  first_release          | 14
+  before_closing         | 18
+  before_moonlight_limit | 24
+}
+
+// Starts on a database in which that version has stored some rows, so the server has to upgrade it.
+fn with_server_after(version: OldVersion, stored: Sql, scene: fn()) {
+  test_db.run(main, database.Migrations.steps[..version.migrations], inserts: [stored], scene)
+}
+
 fn with_token(name: Str, token: Str) -> TestClient {
   as_user(name).with_header("authorization", "Bearer {token}")
 }
@@ -483,6 +495,8 @@ test "work and a night may each last a whole day, and its last minute counts" {
   })
 }
 
+type SettlingChange = add_entry | correct_entry | delete_entry | supply_almanac
+
 // Settling a busy year takes about a minute, as in slow/busy_year.py. A slow database stands in for
 // that here.
 test "any change to the log or the almanac is given over a minute to settle its nights" {
@@ -499,15 +513,16 @@ test "any change to the log or the almanac is given over a minute to settle its 
 
     set_peer("sql", :slow(500ms))
     began = Clock.now()
-    change = each(0..4)
+    change = each(SettlingChange.all)
     reply = match change {
-      0 => olga.post("/log", cloud)
-      1 => olga.put("/log/{fault}", cloud)
-      2 => olga.delete("/log/{fault}")
-      else => director().with_timeout(5m).post("/semesters/2026B/almanac", almanac_of(almanac))
+      :add_entry => olga.post("/log", cloud)
+      :correct_entry => olga.put("/log/{fault}", cloud)
+      :delete_entry => olga.delete("/log/{fault}")
+      :supply_almanac =>
+        director().with_timeout(5m).post("/semesters/2026B/almanac", almanac_of(almanac))
     }
 
-    expect reply.status() == if change == 0 { 201 } else { 204 }
+    expect reply.status() == if change is :add_entry { 201 } else { 204 }
     expect Clock.now() - began > 1m
   })
 }
@@ -644,8 +659,7 @@ test "an entry that an earlier version left in no night can still be deleted" {
     insert into entry (kind, starts_at, ends_at, note, logged_by)
     values ('fault', '2026-12-05T21:00Z', '2026-12-05T22:00Z', '', 1)
     """
-  first_release = database.Migrations.steps[..14]
-  test_db.run(main, first_release, inserts: [stranded], () => {
+  with_server_after(:first_release, stranded, () => {
     olga = set_up_observatory()
     expect supply([night("2026-12-02", dusk: "12-02 21:00")]).status() == 204
     expect olga.delete("/log/1").status() == 204
@@ -1142,8 +1156,7 @@ test "a semester that an earlier version stored is open" {
       s as (insert into semester values ('2025', '2025-01-01', '2025-12-31', 2))
     insert into semester_share values ('2025', 'north', 100)
     """
-  before_closing = database.Migrations.steps[..18]
-  test_db.run(main, before_closing, inserts: [stored], () => {
+  with_server_after(:before_closing, stored, () => {
     expect director().get("/semesters/2025").json_at("closed") == "false"
     expect close("2025").status() == 204
   })
@@ -1345,8 +1358,7 @@ test "a night that an earlier version stored with mistyped moonlight keeps worki
       insert into night_total values ('2026-06-01', 'observation', 600, 900);
     end $$
     """
-  before_the_limit = database.Migrations.steps[..24]
-  test_db.run(main, before_the_limit, inserts: [stored], () => {
+  with_server_after(:before_moonlight_limit, stored, () => {
     expect director().get("/semesters/2026B/almanac").json_at("nights")
       == "[{june_first("2025-06-01 18:00", "2025-06-02 07:00")}]"
     expect books_of("2026-06-01") == "observation 600, stars 900.00"
@@ -1721,25 +1733,35 @@ test "a program that's deleted twice at once is found just once" {
   })
 }
 
+// The status that each change gets if it's counted, and the balance that north then has.
+table LateChange | status: Int | north: Int {
+  add_entry      | 201         | 252
+  correct_entry  | 204         | 144
+  delete_entry   | 204         | 0
+  change_shares  | 204         | -324
+  move_night     | 204         | 180
+}
+
 test "a change that's sent with a close is either in the recorded balances or refused" {
   set_time_limit(5m)
-  (change, success, counted) =
-    each((0, 201, 252), (1, 204, 144), (2, 204, 0), (3, 204, -324), (4, 204, 180))
+  change = each(LateChange.all)
   with_server(() => {
     Summer { olga, run, .. } = set_up_summer()
     (closed, changed) = race(
       () => close("2026A"),
       () => match change {
-        0 => olga.post("/log", report(:observation, "07-30 20:00", "07-30 21:00", ["stars"]))
-        1 => olga.put(run, report(:observation, "07-31 20:00", "08-01 00:00", ["stars"]))
-        2 => olga.delete(run)
-        3 => regrant("stars", all_south, 900)
-        else => supply([night("2026-07-31", dusk: "07-31 21:00")], "2026A")
+        :add_entry =>
+          olga.post("/log", report(:observation, "07-30 20:00", "07-30 21:00", ["stars"]))
+        :correct_entry =>
+          olga.put(run, report(:observation, "07-31 20:00", "08-01 00:00", ["stars"]))
+        :delete_entry => olga.delete(run)
+        :change_shares => regrant("stars", all_south, 900)
+        :move_night => supply([night("2026-07-31", dusk: "07-31 21:00")], "2026A")
       },
     )
 
-    expect closed.status() == 204 and (changed.status() == success or is_closed(changed))
-    north = if changed.status() == success { counted } else { 216 }
+    expect closed.status() == 204 and (changed.status() == change.status or is_closed(changed))
+    north = if changed.status() == change.status { change.north } else { 216 }
     expect closings_of("2026A").json_at("items.0.balances") == north_has(north)
     expect priorities("2026A").contains("north {north}.00")
   })
@@ -1854,8 +1876,10 @@ fn while_stalled_by(lock: sql.Statement, scene: fn()) {
   })
 }
 
+type ProgramChange = regrant | add | delete
+
 test "a slow change to a program isn't saved after its semester's close has been answered" {
-  change = each(0..3)
+  change = each(ProgramChange.all)
   with_server(() => {
     // With no charges, the close reads nothing of the programs.
     expect director().delete(set_up_summer().run).status() == 204
@@ -1872,9 +1896,9 @@ test "a slow change to a program isn't saved after its semester's close has been
         }
 
         match change {
-          0 => regrant("stars", all_north, 1000)
-          1 => add_program("late", all_north, [1], semester: "2026A")
-          else => director().delete("/programs/spare")
+          :regrant => regrant("stars", all_north, 1000)
+          :add => add_program("late", all_north, [1], semester: "2026A")
+          :delete => director().delete("/programs/spare")
         }
       })
 
@@ -1968,16 +1992,25 @@ fn keep_logging(operator: TestClient, day: Int, until: Moment) {
   }
 }
 
+type LongChange =
+  | add_entry
+  | change_kind
+  | shorten_entry
+  | delete_entry
+  | shorten_nights
+  | lengthen_nights
+  | add_nights
+
 // The nights of the 1st and the 26th are being logged. Each change comes as near to those as it
 // can.
 test "no change to the log or the almanac fails for another night's entries, or holds them up" {
   set_time_limit(5m)
-  change = each(0..7)
+  change = each(LongChange.all)
   with_server(() => {
     (olga, omar) = (set_up_observatory().with_timeout(5m), add_person("omar", :operator).client)
     between = List.filled_by(24, n => n + 2)
     expect supply([night("2026-12-26")]).status() == 204
-    if change != 6 {
+    if change is not :add_nights {
       expect supply_days(between, "20:00", "06:00").status() == 204
     }
 
@@ -1993,24 +2026,26 @@ test "no change to the log or the almanac fails for another night's entries, or 
       () => {
         began = Clock.now()
         reply = match change {
-          0 => olga.post("/log", cloud)
-          1 => olga.put(fault, cloud)
-          2 => olga.put(fault, report(:fault, "12-02 06:00", "12-02 21:00"))
-          3 => olga.delete(fault)
-          4 => supply_days(days, "21:00", "05:00")
-          else => supply_days(days, "07:00", "07:00")
+          :add_entry => olga.post("/log", cloud)
+          :change_kind => olga.put(fault, cloud)
+          :shorten_entry => olga.put(fault, report(:fault, "12-02 06:00", "12-02 21:00"))
+          :delete_entry => olga.delete(fault)
+          :shorten_nights => supply_days(days, "21:00", "05:00")
+          :lengthen_nights | :add_nights => supply_days(days, "07:00", "07:00")
         }
 
-        expect reply.status() == if change == 0 { 201 } else { 204 }
+        expect reply.status() == if change is :add_entry { 201 } else { 204 }
         expect began + 2s < Clock.now() < until
       },
     )
   })
 }
 
+type WaitingChange = add_entry | supply_almanac | close
+
 test "a change gets its turn at a night that others never stop logging" {
   set_time_limit(5m)
-  change = each(0..3)
+  change = each(WaitingChange.all)
   with_server(() => {
     olga = set_up_observatory()
     set_peer("sql", :slow(10ms))
@@ -2026,16 +2061,17 @@ test "a change gets its turn at a night that others never stop logging" {
 
       wait(1s)
       reply = match change {
-        0 => olga.post("/log", report(:fault, "12-01 20:00", "12-03 06:00"))
-        1 => supply([
+        :add_entry => olga.post("/log", report(:fault, "12-01 20:00", "12-03 06:00"))
+        :supply_almanac => supply([
           night("2026-12-01", dusk: "12-01 19:00"),
           night("2026-12-02", dusk: "12-02 19:00"),
           night("2026-12-03"),
         ])
-        else => close("2026B")
+        :close => close("2026B")
       }
 
-      expect reply.status() == (if change == 0 { 201 } else { 204 }) and Clock.now() < until
+      expect reply.status() == (if change is :add_entry { 201 } else { 204 })
+        and Clock.now() < until
     })
   })
 }
@@ -2124,22 +2160,30 @@ test "an operator who keeps sending entries that are refused is still shut out" 
   })
 }
 
+type StalledRequest =
+  | add_entry
+  | correct_entry
+  | delete_entry
+  | list_programs
+  | list_charges
+  | show_night
+
 // Each of these requests gets as far as the books, and stops there with its locks and its
 // connection. Forty of them are more than the server has connections for.
 test "a token is replaced at once, however many requests its account has under way" {
   set_time_limit(5m)
-  (request, count) = (each(0..6), each(1, 40))
+  (request, count) = (each(StalledRequest.all), each(1, 40))
   with_server(() => {
     Visitors { ann, olga, .. } = set_up_visitors()
     run = "/log/{log(olga, :observation, "12-01 20:00", "12-01 21:00", ["stars"])}"
     (omar, cloud) = (add_person("omar", :operator), report(:weather, "12-01 20:00", "12-05 06:00"))
     (sender, method, path, body) = match request {
-      0 => (omar, "POST", Text("/log"), cloud)
-      1 => (omar, "PUT", run, cloud)
-      2 => (omar, "DELETE", run, "")
-      3 => (omar, "GET", "/programs", "")
-      4 => (ann, "GET", "/programs/stars/charges", "")
-      else => (ann, "GET", "/nights/2026-12-01", "")
+      :add_entry => (omar, "POST", Text("/log"), cloud)
+      :correct_entry => (omar, "PUT", run, cloud)
+      :delete_entry => (omar, "DELETE", run, "")
+      :list_programs => (omar, "GET", "/programs", "")
+      :list_charges => (ann, "GET", "/programs/stars/charges", "")
+      :show_night => (ann, "GET", "/nights/2026-12-01", "")
     }
 
     while_stalled_by("lock table charge", () => {
