@@ -46,10 +46,6 @@ fn with_token(name: Str, token: Str) -> TestClient {
 
 fn director() -> TestClient { with_token("director", admin_token) }
 
-fn tree(text: Str) -> json.Tree {
-  json.parse(text).root().tree() catch e { panic("the test wrote bad JSON: {e}") }
-}
-
 data Person { id: Int, client: TestClient }
 
 fn add_person(name: Str, role: Role) -> Person {
@@ -171,8 +167,8 @@ fn add_semester(
     .put("id", id)
     .put("first_night", first)
     .put("last_night", last)
-    .put("moonless_weight", tree(weight))
-    .put("shares", tree(shares))
+    .raw("moonless_weight", weight)
+    .raw("shares", shares)
   director().post("/semesters", body.finish())
 }
 
@@ -233,7 +229,7 @@ fn grant(
     .put("title", title)
     .put("allocation", allocation)
     .put("astronomers", astronomers)
-    .put("shares", tree(shares))
+    .raw("shares", shares)
 }
 
 fn add_program(id: Str, shares: Str, astronomers: [Int] = [], semester: Str = "2026B") -> Reply {
@@ -292,7 +288,7 @@ fn span(from: Str, to: Str) -> json.Writer {
 
 // A row of the almanac. By default it runs from 20:00 to 06:00 the next day, with no moonlight.
 fn night(date: Str, dusk: Str? = none, dawn: Str? = none, moonlight: [(Str, Str)] = []) -> Text {
-  next_day = time.date(time_at(utc("{date} 00:00")) + 24h)
+  next_day = time.date(time_at("{date} 00:00") + 24h)
   json.object()
     .put("date", date)
     .put("dusk", utc(dusk else "{date} 20:00"))
@@ -471,10 +467,7 @@ test "a team, a list of shares and a calibration are refused just past their lim
     expect add_program("crowd", halves, List.filled(200, 1)).status() == 201
 
     shares = List.filled_by(101, n => {
-      json.object()
-        .put("partner", "p{n}")
-        .put("percent", tree(if n < 2 { "0.5" } else { "1" }))
-        .finish()
+      json.object().put("partner", "p{n}").raw("percent", if n < 2 { "0.5" } else { "1" }).finish()
     })
 
     expect add_program("split", "[{shares.join(",")}]").status() == 400
@@ -529,16 +522,17 @@ test "any change to the log or the almanac is given over a minute to settle its 
 
 // ## The books
 
-// Lists the categories that have minutes, and then the programs' charges, as in "idle 540, stars
-// 60.00".
-fn books_of(date: Str) -> Text { books_shown_to(director(), date) }
-
-fn books_shown_to(reader: TestClient, date: Str) -> Text {
-  shown = json.parse(reader.get("/nights/{date}").body)
+// Lists the totals that aren't zero, and then the programs' charges, as in "setup 120, idle 480,
+// dust 180.00". With `weighted`, each total also has its weighted minutes, as in "setup 120 /
+// 180.00".
+fn books_of(date: Str, reader: TestClient? = none, weighted: Bool = false) -> Text {
+  shown = json.parse((reader else director()).get("/nights/{date}").body)
   var parts = List<Text>()
   for total in shown.at("totals").items() {
-    minutes = total.at("minutes").int()
-    if minutes > 0 { parts.push("{total.at("category").text()} {minutes}") }
+    (minutes, amount) = (total.at("minutes").int(), "{total.at("weighted").json()}")
+    if minutes == 0 and amount == "0.00" { continue }
+    part = "{total.at("category").text()} {minutes}"
+    parts.push(if weighted { "{part} / {amount}" } else { part })
   }
 
   for charge in shown.at("charges").items() {
@@ -702,7 +696,7 @@ fn place_of(standing: json.Node) -> Text {
 
 // Lists the partners with their running balances, as in "1 south -5.00, 2 north 5.00".
 fn priorities(semester: Str) -> Text {
-  shown = json.parse(director().get("/semesters/{semester}/standings").body)
+  shown = json.parse(standings_for(semester).body)
   var parts = List<Text>()
   for standing in shown.at("partners").items() {
     parts.push("{place_of(standing)} {standing.at("running").at("balance").json()}")
@@ -1033,19 +1027,19 @@ test "a semester isn't over until its last date and all of its dawns have passed
     expect supply([night_under_way()], "dawn").status() == 204
     expect is_refused(close("today", "\{}"), "not_over")
 
-    wait(time_at("2027-03-01T11:59:00Z") - Clock.now())
+    wait(time_at("2027-03-01 11:59") - Clock.now())
     expect is_refused(close("dawn"), "not_over")
     wait(1m)
     expect close("dawn").status() == 204
 
-    wait(time_at("2027-03-01T23:59:00Z") - Clock.now())
+    wait(time_at("2027-03-01 23:59") - Clock.now())
     expect is_refused(close("today"), "not_over")
     wait(1m)
     expect close("today").status() == 204
   })
 }
 
-fn time_at(text: Str) -> Moment { time.parse(text) else panic("that's a time") }
+fn time_at(written: Str) -> Moment { time.parse(utc(written)) else panic("that's a time") }
 
 test "a close records who did it, and the balance of each partner that has had a share" {
   with_server(() => {
@@ -1061,12 +1055,12 @@ test "a close records who did it, and the balance of each partner that has had a
     expect dan.client.post("/semesters/2026B/close", "\{}").status() == 204
     shown = closings_of("2026B")
     at = shown.text_at("items.0.at")
-    expect began - 1ms <= time_at(at) <= Clock.now()
+    expect time.parse(at) is some(moment) and began - 1ms <= moment <= Clock.now()
 
     // Zenith has left, and west has yet to join.
     balances = `[{"partner":"Zenith","balance":0.00},` + north_has(216)[1..]
     record = json.object().put("action", "close").put("by", dan.id).put("at", at)
-    expect shown.json_at("items") == "[{record.put("balances", tree(balances)).finish()}]"
+    expect shown.json_at("items") == "[{record.raw("balances", balances).finish()}]"
   })
 }
 
@@ -1126,7 +1120,7 @@ test "a semester is reopened, corrected and closed again, and the record has eac
     ] {
       record =
         json.object().put("action", action).put("by", 1).put("at", shown.text_at("items.{at}.at"))
-      expect shown.json_at("items.{at}") == record.put(field, tree(value)).finish()
+      expect shown.json_at("items.{at}") == record.raw(field, value).finish()
     }
 
     next = director().get("/semesters/2026A/closings?limit=2").text_at("next")
@@ -1430,24 +1424,11 @@ fn set_up_visitors() -> Visitors {
   Visitors { ann, bob, olga: add_person("olga", :operator).client }
 }
 
-// Expects the reader to get just what the director does. Lists the totals that aren't zero, and
-// then the charges, as in "setup 120 / 180.00, idle 480 / 720.00, dust 180.00".
-fn whole_report(reader: Person, date: Str) -> Text {
+// Expects the reader to get just what the director does.
+fn whole_books_of(date: Str, reader: Person) -> Text {
   reply = reader.client.get("/nights/{date}")
   expect reply.status() == 200 and reply.body == director().get("/nights/{date}").body
-
-  shown = json.parse(reply.body)
-  var parts = List<Text>()
-  for total in shown.at("totals").items() {
-    figures = "{total.at("minutes").int()} / {total.at("weighted").json()}"
-    if figures != "0 / 0.00" { parts.push("{total.at("category").text()} {figures}") }
-  }
-
-  for charge in shown.at("charges").items() {
-    parts.push("{charge.at("program").text()} {charge.at("amount").json()}")
-  }
-
-  parts.join(", ")
+  books_of(date, reader.client, weighted: true)
 }
 
 // Whether they get the same 404 as for a date that isn't in the almanac.
@@ -1463,7 +1444,7 @@ test "an astronomer opens the nights that their programs are logged in, and no o
     _ = log(olga, :observation, "12-01 20:30", "12-02 06:00", ["stars"])
     _ = log(olga, :fault, "12-02 01:00", "12-02 01:20")
     _ = log(olga, :weather, "12-02 04:00", "12-02 09:00")
-    first = whole_report(ann, "2026-12-01")
+    first = whole_books_of("2026-12-01", ann)
     expect first
       == "observation 430 / 540.00, calibration 30 / 30.00, weather 120 / 180.00, "
         + "fault 20 / 30.00, disks 15.00, stars 555.00"
@@ -1472,7 +1453,7 @@ test "an astronomer opens the nights that their programs are logged in, and no o
     run = log(olga, :observation, "12-03 20:00", "12-04 06:00", ["stars"])
     _ = log(olga, :weather, "12-03 20:00", "12-05 06:00")
     clouded_out = "weather 600 / 900.00, stars 0.00"
-    expect whole_report(ann, "2026-12-03") == clouded_out
+    expect whole_books_of("2026-12-03", ann) == clouded_out
     expect is_hidden_from(ann, "2026-12-04") and olga.get("/nights/2026-12-04").status() == 200
     for path in ["/log", "/semesters/2026B/gaps"] { expect ann.client.get(path).status() == 403 }
     expect anonymous().get("/nights/2026-12-01").status() == 401
@@ -1480,22 +1461,22 @@ test "an astronomer opens the nights that their programs are logged in, and no o
     // One minute of a night is enough, and a correction takes effect at once.
     both_nights = report(:observation, "12-04 05:00", "12-04 20:01", ["stars"])
     expect olga.put("/log/{run}", both_nights).status() == 204
-    for date in ["2026-12-03", "2026-12-04"] { expect whole_report(ann, date) == clouded_out }
+    for date in ["2026-12-03", "2026-12-04"] { expect whole_books_of(date, ann) == clouded_out }
     until_dusk = report(:observation, "12-04 05:00", "12-04 20:00", ["stars"])
     expect olga.put("/log/{run}", until_dusk).status() == 204
-    expect is_hidden_from(ann, "2026-12-04") and whole_report(ann, "2026-12-03") == clouded_out
+    expect is_hidden_from(ann, "2026-12-04") and whole_books_of("2026-12-03", ann) == clouded_out
     expect olga.delete("/log/{run}").status() == 204
     expect is_hidden_from(ann, "2026-12-03")
 
     // So does a change of team.
     _ = log(olga, :setup, "12-02 20:00", "12-02 22:00", ["dust"])
     second = "setup 120 / 180.00, idle 480 / 720.00, dust 180.00"
-    expect whole_report(bob, "2026-12-02") == second and is_hidden_from(ann, "2026-12-02")
+    expect whole_books_of("2026-12-02", bob) == second and is_hidden_from(ann, "2026-12-02")
     expect director().put("/programs/dust", grant(halves, [ann.id]).finish()).status() == 204
-    expect whole_report(ann, "2026-12-02") == second and is_hidden_from(bob, "2026-12-02")
+    expect whole_books_of("2026-12-02", ann) == second and is_hidden_from(bob, "2026-12-02")
 
     expect close("2026B").status() == 204
-    expect whole_report(ann, "2026-12-01") == first
+    expect whole_books_of("2026-12-01", ann) == first
   })
 }
 
@@ -1507,9 +1488,9 @@ test "in a shared night, an astronomer gets all of the totals and only their own
     _ = log(olga, :interruption, "12-02 23:00", "12-03 00:00", ["dust"])
 
     totals = "observation 510, interruption 60, calibration 30"
-    expect books_shown_to(olga, "2026-12-02") == "{totals}, disks 15.00, dust 105.00, stars 780.00"
-    expect books_shown_to(ann.client, "2026-12-02") == "{totals}, disks 15.00, stars 780.00"
-    expect books_shown_to(bob.client, "2026-12-02") == "{totals}, dust 105.00"
+    expect books_of("2026-12-02", olga) == "{totals}, disks 15.00, dust 105.00, stars 780.00"
+    expect books_of("2026-12-02", ann.client) == "{totals}, disks 15.00, stars 780.00"
+    expect books_of("2026-12-02", bob.client) == "{totals}, dust 105.00"
   })
 }
 
@@ -2409,11 +2390,7 @@ fn send_rarer_bodies(operator: TestClient, name: Str, astronomer: Int, hour: Int
     report(:weather, from, to),
     report(:fault, from, to),
     report(:interruption, from, to, [name]),
-    span(from, to)
-      .put("kind", "calibration")
-      .put("programs", programs)
-      .put("note", "Flats")
-      .finish(),
+    report(:calibration, from, to, programs, note: "Flats"),
   ] {
     expect operator.put("/log/{id}", body).status() == 204
   }
@@ -2426,11 +2403,9 @@ fn close_old_semesters(year: Int) {
   }
 
   expect close("{year}A").status() == 204
-  (dusk, dawn) = ("{year}-07-01T20:00:00Z", "{year}-07-01T23:00:00Z")
-  sky = json.object().put("date", "{year}-07-01").put("dusk", dusk).put("dawn", dawn)
-  expect supply([sky.put("moonlight", tree("[]")).finish()], "{year}B").status() == 204
-  cloud = json.object().put("kind", "weather").put("starts_at", dusk).put("ends_at", dawn)
-  expect director().post("/log", cloud.finish()).status() == 201
+  (dusk, dawn) = ("{year}-07-01 20:00", "{year}-07-01 23:00")
+  expect supply([night("{year}-07-01", dusk, dawn)], "{year}B").status() == 204
+  expect director().post("/log", without_programs(:weather, dusk, dawn)).status() == 201
   expect close("{year}B", "\{}").status() == 204
   expect reopen("{year}B").status() == 204 and close("{year}B").status() == 204
   _ = director().get(
@@ -2572,6 +2547,10 @@ test "an astronomer can't tell which program interrupted theirs" {
   })
 }
 
+fn calibration_with(other: Str) -> Text {
+  report(:calibration, "12-02 20:00", "12-02 20:10", ["stars", other], note: "Flats for {other}")
+}
+
 test "an astronomer can't tell who shared their calibration, or what the operator noted" {
   set_time_limit(5m)
   two_worlds.run(with_server, worlds => {
@@ -2586,13 +2565,4 @@ test "an astronomer can't tell who shared their calibration, or what the operato
 
     worlds.also_get(["/nights/2026-12-02"])
   })
-}
-
-fn calibration_with(other: Str) -> Text {
-  programs: [Str] = ["stars", other]
-  span("12-02 20:00", "12-02 20:10")
-    .put("kind", "calibration")
-    .put("programs", programs)
-    .put("note", "Flats for {other}")
-    .finish()
 }
