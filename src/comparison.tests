@@ -6,6 +6,7 @@ import random
 import time
 import server/scenarios { Reply, TestClient, move_clock, wait }
 import ./model { Activity, Cell, Charge, Grant, Line, Model, Sky, Stake, Tally, Term }
+import ./scenes/helpers/sending { Person }
 
 // ## What's generated
 
@@ -248,14 +249,12 @@ fn Sky.body(self) -> Text {
     .finish()
 }
 
-pub data Astronomer { account: Int, client: TestClient }
-
 // `term_of_night` has the position of each night's semester among the model's terms. `records` has
 // each semester's closings, without their times, and `sealed` its figures when it was last closed.
 data Run {
   director: TestClient,
   operator: TestClient,
-  astronomers: [Astronomer; 2],
+  astronomers: [Person; 2],
   model: Model,
   term_of_night: List<Int>,
   records: Map<Text, List<Text>> = Map(),
@@ -296,7 +295,7 @@ fn Run.post_semester(self, term: Term) {
 }
 
 fn Run.accounts_on(self, team: Team) -> List<Int> {
-  [0, 1].filter(at => team[at]).map(at => @astronomers[at].account)
+  [0, 1].filter(at => team[at]).map(at => @astronomers[at].id)
 }
 
 fn Run.add_semester(edit self, plan: NightPlan, its_dates: [Text]) {
@@ -543,8 +542,8 @@ fn Run.check_night(self, sky: Sky) {
 
   for astronomer in @astronomers {
     reply = astronomer.client.get("/nights/{sky.date}")
-    if @model.is_own_night(astronomer.account, sky) {
-      own = charges.filter(charge => @model.is_on_team(astronomer.account, charge.program))
+    if @model.is_own_night(astronomer.id, sky) {
+      own = charges.filter(charge => @model.is_on_team(astronomer.id, charge.program))
       expect reply.body == shown.body.replace(by_program(charges), by_program(own))
     } else {
       expect reply.status() == 404
@@ -659,7 +658,7 @@ fn Run.check_closing(self, term: Term) {
 pub fn run(
   director: TestClient,
   operator: TestClient,
-  astronomers: [Astronomer; 2],
+  astronomers: [Person; 2],
   season: Season,
   actions: [Action],
 ) {

@@ -1,7 +1,6 @@
 // These tests run the real server beside an empty database, on a simulated network and clock.
 import error
 import json
-import keys { FakeKeys }
 import random
 import sql
 import tasks
@@ -10,49 +9,43 @@ import server/access_test { Customer }
 import server/db { Schema }
 import server/request_search
 import server/scenarios {
-  Reply, TestClient, anonymous, as_user, becomes_true, kill, move_clock, set_peer, start, wait,
+  Reply, TestClient, anonymous, becomes_true, kill, move_clock, set_peer, start, wait,
 }
 import server/test_db
 import server/two_worlds
 import ./books
-import ./comparison { Action, Astronomer, Draft, Season }
+import ./comparison { Action, Draft, Season }
 import ./entries { Kind }
+import ./scenes/helpers/sending {
+  Person, add_partners, add_person, add_program, add_semester, all_north, all_south, almanac_of,
+  close, director, grant, halves, log, night, north_and_west, regrant, reopen, report, sixty_forty,
+  span, supply, time_at, utc, with_token, without_programs,
+}
+import ./scenes/helpers/reading {
+  books_of, charged, closings_of, figures, is_closed, is_hidden_from, is_refused, north_has,
+  priorities, standings_for,
+}
+import ./scenes/helpers/set_ups {
+  Summer, Visitors, first_night, july_books, july_figures, june_first, log_busy_night,
+  night_under_way, second_night, set_up_june, set_up_observatory, set_up_semester, set_up_summer,
+  set_up_visitors,
+}
+import ./scenes/helpers/racing { race, while_stalled_by }
 
-with scenarios
+with main
 
-const admin_token: Str = "the admin's token for tests"
-
-// The test database accepts any client, so its password is empty.
-with Keys, KeyChecks =
-  FakeKeys.with_keys([("DATABASE_URL", "".bytes), ("ADMIN_TOKEN", admin_token.bytes)])
-
-fn with_server(scene: fn()) { test_db.run(main, database.Migrations.steps, scene) }
+pub fn with_server(scene: fn()) { test_db.run(main, database.Migrations.steps, scene) }
 
 // How many of the migrations each earlier version of the server had.
-table OldVersion         | migrations: Int {
+pub table OldVersion     | migrations: Int {
   first_release          | 14
   before_closing         | 18
   before_moonlight_limit | 24
 }
 
 // Starts on a database in which that version has stored some rows, so the server has to upgrade it.
-fn with_server_after(version: OldVersion, stored: Sql, scene: fn()) {
+pub fn with_server_after(version: OldVersion, stored: Sql, scene: fn()) {
   test_db.run(main, database.Migrations.steps[..version.migrations], inserts: [stored], scene)
-}
-
-fn with_token(name: Str, token: Str) -> TestClient {
-  as_user(name).with_header("authorization", "Bearer {token}")
-}
-
-fn director() -> TestClient { with_token("director", admin_token) }
-
-data Person { id: Int, client: TestClient }
-
-fn add_person(name: Str, role: Role) -> Person {
-  body = json.object().put("name", name).put("role", role).finish()
-  id = director().post("/accounts", body).int_at("id")
-  token = director().post("/accounts/{id}/token", "").text_at("token")
-  Person { id, client: with_token(name, token) }
 }
 
 // ## Accounts and partners
@@ -148,34 +141,6 @@ test "the director adds and renames a partner" {
 
 // ## Semesters
 
-const sixty_forty: Str = `[{"partner":"north","percent":60.00},{"partner":"south","percent":40.00}]`
-
-fn add_partners() {
-  for id in ["north", "south", "west"] {
-    expect director().put("/partners/{id}", `{"name":"An institute"}`).status() == 204
-  }
-}
-
-fn add_semester(
-  id: Str,
-  first: Str,
-  last: Str,
-  shares: Str = sixty_forty,
-  weight: Str = "1.5",
-) -> Reply {
-  body = json.object()
-    .put("id", id)
-    .put("first_night", first)
-    .put("last_night", last)
-    .raw("moonless_weight", weight)
-    .raw("shares", shares)
-  director().post("/semesters", body.finish())
-}
-
-fn is_refused(reply: Reply, code: Str) -> Bool {
-  reply.status() == 409 and reply.text_at("code") == code
-}
-
 test "a semester keeps its terms, until it's deleted" {
   with_server(() => {
     add_partners()
@@ -209,33 +174,6 @@ test "a semester with bad terms is refused" {
 }
 
 // ## Programs
-
-const all_north: Str = `[{"partner":"north","percent":100.00}]`
-const all_south: Str = `[{"partner":"south","percent":100.00}]`
-const halves: Str = `[{"partner":"north","percent":50.00},{"partner":"south","percent":50.00}]`
-
-fn set_up_semester() {
-  add_partners()
-  expect add_semester("2026B", "2026-08-01", "2027-01-31").status() == 201
-}
-
-fn grant(
-  shares: Str,
-  astronomers: [Int],
-  allocation: Int = 600,
-  title: Str = "A survey",
-) -> json.Writer {
-  json.object()
-    .put("title", title)
-    .put("allocation", allocation)
-    .put("astronomers", astronomers)
-    .raw("shares", shares)
-}
-
-fn add_program(id: Str, shares: Str, astronomers: [Int] = [], semester: Str = "2026B") -> Reply {
-  director()
-    .post("/semesters/{semester}/programs", grant(shares, astronomers).put("id", id).finish())
-}
 
 test "an astronomer sees a program only while they're on its team" {
   with_server(() => {
@@ -276,41 +214,6 @@ test "a program needs its semester, its partners and its astronomers" {
 
 // ## The almanac
 
-// Scenes write a time in UTC as "2027-02-01 20:00", or as "12-01 20:00" if it's in 2026.
-fn utc(written: Str) -> Text {
-  year = if written.count("-") == 1 { "2026-" } else { "" }
-  "{year}{written.words().list().join("T")}:00Z"
-}
-
-fn span(from: Str, to: Str) -> json.Writer {
-  json.object().put("starts_at", utc(from)).put("ends_at", utc(to))
-}
-
-// A row of the almanac. By default it runs from 20:00 to 06:00 the next day, with no moonlight.
-fn night(date: Str, dusk: Str? = none, dawn: Str? = none, moonlight: [(Str, Str)] = []) -> Text {
-  next_day = time.date(time_at("{date} 00:00") + 24h)
-  json.object()
-    .put("date", date)
-    .put("dusk", utc(dusk else "{date} 20:00"))
-    .put("dawn", utc(dawn else "{next_day} 06:00"))
-    .raw_list("moonlight", moonlight.map(((rise, set)) => span(rise, set).finish()))
-    .finish()
-}
-
-fn almanac_of(nights: [Text]) -> Text { json.object().raw_list("nights", nights).finish() }
-
-fn supply(nights: [Text], semester: Str = "2026B") -> Reply {
-  director().post("/semesters/{semester}/almanac", almanac_of(nights))
-}
-
-// Ten hours, of which the first four are moonlit. That's 240 + 360 × 1.5 = 780 weighted minutes.
-fn first_night() -> Text {
-  night("2026-12-01", moonlight: [("12-01 13:00", "12-02 00:00")])
-}
-
-// Ten moonless hours, or 900 weighted minutes.
-fn second_night() -> Text { night("2026-12-02") }
-
 test "the almanac takes new nights and corrections" {
   with_server(() => {
     set_up_semester()
@@ -348,26 +251,6 @@ test "an almanac with one bad night is refused whole" {
 }
 
 // ## The log
-
-// North has the program "stars", south has "burst", and they share "joint". Returns an operator.
-fn set_up_observatory(astronomers_of_stars: [Int] = []) -> TestClient {
-  set_up_semester()
-  expect add_program("stars", all_north, astronomers_of_stars).status() == 201
-  expect add_program("burst", all_south).status() == 201
-  expect add_program("joint", halves).status() == 201
-  expect supply([first_night(), second_night()]).status() == 204
-  add_person("olga", :operator).client
-}
-
-// The body of a new log entry, or of a correction. For one with other fields, start from `span`.
-fn report(kind: Kind, from: Str, to: Str, programs: [Str] = [], note: Str? = none) -> Text {
-  body = span(from, to).put("kind", kind).put("programs", programs)
-  if note is some(text) { body.put("note", text).finish() } else { body.finish() }
-}
-
-fn log(operator: TestClient, kind: Kind, from: Str, to: Str, programs: [Str] = []) -> Int {
-  operator.post("/log", report(kind, from, to, programs)).int_at("id")
-}
 
 test "operators keep the log, and astronomers can't reach it" {
   with_server(() => {
@@ -522,39 +405,6 @@ test "any change to the log or the almanac is given over a minute to settle its 
 
 // ## The books
 
-// Lists the totals that aren't zero, and then the programs' charges, as in "setup 120, idle 480,
-// dust 180.00". With `weighted`, each total also has its weighted minutes, as in "setup 120 /
-// 180.00".
-fn books_of(date: Str, reader: TestClient? = none, weighted: Bool = false) -> Text {
-  shown = json.parse((reader else director()).get("/nights/{date}").body)
-  var parts = List<Text>()
-  for total in shown.at("totals").items() {
-    (minutes, amount) = (total.at("minutes").int(), "{total.at("weighted").json()}")
-    if minutes == 0 and amount == "0.00" { continue }
-    part = "{total.at("category").text()} {minutes}"
-    parts.push(if weighted { "{part} / {amount}" } else { part })
-  }
-
-  for charge in shown.at("charges").items() {
-    parts.push("{charge.at("program").text()} {charge.at("amount").json()}")
-  }
-
-  parts.join(", ")
-}
-
-fn charged(program: Str) -> Text { director().get("/programs/{program}").json_at("charged") }
-
-fn log_busy_night(olga: TestClient) {
-  _ = log(olga, :calibration, "12-01 19:30", "12-01 20:10", ["stars", "joint", "burst"])
-  _ = log(olga, :setup, "12-01 20:10", "12-01 20:30", ["stars"])
-  _ = log(olga, :interruption, "12-01 23:30", "12-02 00:30", ["burst"])
-  _ = log(olga, :observation, "12-01 20:30", "12-02 02:00", ["stars"])
-  _ = log(olga, :fault, "12-02 00:20", "12-02 01:00")
-  _ = log(olga, :setup, "12-02 02:00", "12-02 02:20")
-  _ = log(olga, :observation, "12-02 02:30", "12-02 06:30", ["joint"])
-  _ = log(olga, :weather, "12-02 05:00", "12-02 07:00")
-}
-
 test "a busy night's minutes each land in one category" {
   with_server(() => {
     olga = set_up_observatory()
@@ -688,23 +538,6 @@ test "an astronomer sees what they have left, and what they were charged for" {
 
 // ## Standings
 
-// A partner's priority and id, as in "1 south", or "- south" if it has no priority.
-fn place_of(standing: json.Node) -> Text {
-  priority = standing.at("priority").opt_int().map(n => "{n}") else "-"
-  "{priority} {standing.at("partner").text()}"
-}
-
-// Lists the partners with their running balances, as in "1 south -5.00, 2 north 5.00".
-fn priorities(semester: Str) -> Text {
-  shown = json.parse(standings_for(semester).body)
-  var parts = List<Text>()
-  for standing in shown.at("partners").items() {
-    parts.push("{place_of(standing)} {standing.at("running").at("balance").json()}")
-  }
-
-  parts.join(", ")
-}
-
 test "priority goes to the partner furthest below its share of usable time" {
   with_server(() => {
     olga = set_up_observatory()
@@ -755,24 +588,8 @@ test "balances carry into the next semester, whose nights count once they've end
   })
 }
 
-fn standings_for(semester: Str) -> Reply { director().get("/semesters/{semester}/standings") }
-
-// Has a line for each partner, as in "1 south 240.00 / 183.75 / 0.00 / -56.25". Those are its
-// priority, and what it was entitled to, what it used, its unassigned time and its balance.
-fn figures(semester: Str, period: Str = "running") -> List<Text> {
-  shown = json.parse(standings_for(semester).body)
-  var lines = List<Text>()
-  for standing in shown.at("partners").items() {
-    amounts = ["entitled", "used", "unassigned", "balance"].map(
-      name => "{standing.at(period).at(name).json()}"
-    )
-    lines.push("{place_of(standing)} {amounts.join(" / ")}")
-  }
-
-  lines
-}
-
-fn run_readme_night() {
+// The night in README.md.
+fn set_up_readme_night() {
   set_up_semester()
   joint = `[{"partner":"north","percent":75},{"partner":"south","percent":25}]`
   expect add_program("stars", joint).status() == 201
@@ -791,7 +608,7 @@ fn log_overhead_and_weather() {
 
 test "idle time and overhead are borne by share, and don't decide who goes first" {
   with_server(() => {
-    run_readme_night()
+    set_up_readme_night()
     expect figures("2026B")
       == ["1 south 240.00 / 183.75 / 0.00 / -56.25", "2 north 360.00 / 416.25 / 0.00 / 56.25"]
 
@@ -831,11 +648,9 @@ test "unassigned time is divided to the last hundredth, with idle time and overh
   })
 }
 
-const north_and_west: Str = `[{"partner":"north","percent":70},{"partner":"west","percent":30}]`
-
 test "the order is for the next semester's partners, as semesters are set up and deleted" {
   with_server(() => {
-    run_readme_night()
+    set_up_readme_night()
     expect not standings_for("2026B").contains("priority_for")
     expect supply([second_night()]).status() == 204
     log_overhead_and_weather()
@@ -873,7 +688,7 @@ test "the order is for the next semester's partners, as semesters are set up and
 
 test "the next semester goes by date, and not by its id or when it was set up" {
   with_server(() => {
-    run_readme_night()
+    set_up_readme_night()
     expect add_semester("a-last", "2029-02-01", "2029-07-31", all_south).status() == 201
     expect add_semester("z-next", "2028-02-01", "2028-02-01", all_north).status() == 201
     expect add_semester("earlier", "2026-02-01", "2026-07-31", north_and_west).status() == 201
@@ -889,7 +704,7 @@ test "the next semester goes by date, and not by its id or when it was set up" {
 
 test "standings that are read as the next semester is deleted are from before or after that" {
   with_server(() => {
-    run_readme_night()
+    set_up_readme_night()
     without_it = standings_for("2026B").body
     expect add_semester("2027A", "2027-02-01", "2027-07-31", north_and_west).status() == 201
     with_it = standings_for("2026B").body
@@ -904,26 +719,6 @@ test "standings that are read as the next semester is deleted are from before or
 }
 
 // ## Closing a semester
-
-// `run` and `fault` are the paths of the two entries.
-data Summer { olga: TestClient, run: Text, fault: Text }
-
-// 2026A has an observation on its last night, and then a fault that runs to the end of 2026B.
-fn set_up_summer() -> Summer {
-  add_partners()
-  expect add_semester("2026A", "2026-07-29", "2026-07-31").status() == 201
-  expect add_semester("2026B", "2026-08-01", "2026-08-02").status() == 201
-  july = [night("2026-07-30"), night("2026-07-31")]
-  august = [night("2026-08-01"), night("2026-08-02")]
-  expect supply(july, "2026A").status() == 204 and supply(august, "2026B").status() == 204
-  stars = grant(all_north, [], allocation: 900).put("id", "stars").finish()
-  expect director().post("/semesters/2026A/programs", stars).status() == 201
-
-  olga = add_person("olga", :operator).client
-  run = olga.post("/log", report(:observation, "07-31 20:00", "08-01 02:00", ["stars"]))
-  fault = olga.post("/log", report(:fault, "08-01 04:00", "08-03 06:00"))
-  Summer { olga, run: "/log/{run.int_at("id")}", fault: "/log/{fault.int_at("id")}" }
-}
 
 const no_gaps: Str = `{"missing":[],"unlogged":[]}`
 
@@ -946,11 +741,6 @@ test "operators see the dates that have no night, and the nights that nobody log
   })
 }
 
-// The clock starts on 2027-03-01, just after 09:00.
-fn night_under_way() -> Text {
-  night("2027-02-28", dusk: "2027-03-01 08:00", dawn: "2027-03-01 12:00")
-}
-
 test "a night isn't unlogged until its dawn, but a date that's still to come can be missing" {
   with_server(() => {
     add_partners()
@@ -962,25 +752,6 @@ test "a night isn't unlogged until its dawn, but a date that's still to come can
     expect director().get("/semesters/2027A/gaps").json_at("unlogged") == `["2027-02-28"]`
   })
 }
-
-fn close(semester: Str, body: Str = `{"accept_gaps":true}`) -> Reply {
-  director().post("/semesters/{semester}/close", body)
-}
-
-fn closings_of(semester: Str) -> Reply { director().get("/semesters/{semester}/closings") }
-
-fn north_has(balance: Int) -> Text {
-  `[{"partner":"north","balance":`
-    + "{balance}.00"
-    + `},{"partner":"south","balance":`
-    + "{-balance}.00"
-    + "}]"
-}
-
-const july_figures: List<Text> = [
-  "1 south 648.00 / 0.00 / 432.00 / -216.00",
-  "2 north 972.00 / 540.00 / 648.00 / 216.00",
-]
 
 test "the director closes semesters in order, and has to accept any gaps" {
   with_server(() => {
@@ -1039,8 +810,6 @@ test "a semester isn't over until its last date and all of its dawns have passed
   })
 }
 
-fn time_at(written: Str) -> Moment { time.parse(utc(written)) else panic("that's a time") }
-
 test "a close records who did it, and the balance of each partner that has had a share" {
   with_server(() => {
     _ = set_up_summer()
@@ -1079,10 +848,6 @@ test "no semester is set up before a closed one, and a closed one isn't deleted"
     expect director().delete("/semesters/2027").status() == 204
     expect director().get("/semesters").int_at("items.size") == 2
   })
-}
-
-fn reopen(semester: Str, reason: Str = "Wrong end time") -> Reply {
-  director().post("/semesters/{semester}/reopen", json.object().put("reason", reason).finish())
 }
 
 test "semesters are reopened latest first, and only with a reason" {
@@ -1157,16 +922,6 @@ test "a semester that an earlier version stored is open" {
 }
 
 // ## While a semester is closed
-
-// All that the server shows of 2026A's figures.
-fn july_books() -> List<Text> {
-  stars = director().get("/programs/stars")
-  paths = ["/nights/2026-07-30", "/nights/2026-07-31", "/programs/stars/charges"]
-  paths.map(path => director().get(path).body)
-    + [stars.json_at("remaining"), stars.json_at("shares"), standings_for("2026A").body]
-}
-
-fn is_closed(reply: Reply) -> Bool { is_refused(reply, "semester_closed") }
 
 test "nobody adds, corrects or deletes an entry that has a minute in a closed night" {
   with_server(() => {
@@ -1263,10 +1018,6 @@ test "a closed semester's last night still counts if the clock is put back befor
   })
 }
 
-fn regrant(id: Str, shares: Str, allocation: Int) -> Reply {
-  director().put("/programs/{id}", grant(shares, [], allocation).finish())
-}
-
 test "a closed semester's programs keep their time, but can change their titles and teams" {
   with_server(() => {
     _ = set_up_summer()
@@ -1298,20 +1049,6 @@ test "a closed semester's programs keep their time, but can change their titles 
 }
 
 // ## Slips that would change a charge
-
-fn june_first(moonrise: Str = "06-01 18:00", moonset: Str = "06-02 07:00") -> Text {
-  night("2026-06-01", moonlight: [(moonrise, moonset)])
-}
-
-// "stars" observes all of a moonlit night.
-fn set_up_june() {
-  add_partners()
-  expect add_semester("2026B", "2026-06-01", "2026-06-30").status() == 201
-  expect add_program("stars", all_north).status() == 201
-  expect supply([june_first()]).status() == 204
-  run = report(:observation, "06-01 20:00", "06-02 06:00", ["stars"])
-  expect director().post("/log", run).status() == 201
-}
 
 test "a table is refused whole if a night's moonlight is more than 24 hours outside it" {
   with_server(() => {
@@ -1363,10 +1100,6 @@ test "a night that an earlier version stored with mistyped moonlight keeps worki
   })
 }
 
-fn without_programs(kind: Kind, from: Str, to: Str) -> Text {
-  span(from, to).put("kind", kind).finish()
-}
-
 fn with_null_programs(kind: Kind, from: Str, to: Str) -> Text {
   span(from, to).put("kind", kind).raw("programs", "null").finish()
 }
@@ -1407,34 +1140,11 @@ test "a correction to setup has to say who pays" {
 
 // ## An astronomer's nights
 
-data Visitors { ann: Person, bob: Person, olga: TestClient }
-
-// The almanac has the first four of five nights. Ann has "stars" and "disks", and Bob has "dust".
-fn set_up_visitors() -> Visitors {
-  add_partners()
-  expect add_semester("2026B", "2026-12-01", "2026-12-05").status() == 201
-  expect supply([first_night(), second_night(), night("2026-12-03"), night("2026-12-04")]).status()
-    == 204
-
-  (ann, bob) = (add_person("ann", :astronomer), add_person("bob", :astronomer))
-  for (id, astronomer) in [("stars", ann.id), ("disks", ann.id), ("dust", bob.id)] {
-    expect add_program(id, halves, [astronomer]).status() == 201
-  }
-
-  Visitors { ann, bob, olga: add_person("olga", :operator).client }
-}
-
 // Expects the reader to get just what the director does.
 fn whole_books_of(date: Str, reader: Person) -> Text {
   reply = reader.client.get("/nights/{date}")
   expect reply.status() == 200 and reply.body == director().get("/nights/{date}").body
   books_of(date, reader.client, weighted: true)
-}
-
-// Whether they get the same 404 as for a date that isn't in the almanac.
-fn is_hidden_from(reader: Person, date: Str) -> Bool {
-  (reply, missing) = (reader.client.get("/nights/{date}"), reader.client.get("/nights/2026-12-05"))
-  reply.status() == 404 and missing.status() == 404 and reply.body == missing.body
 }
 
 test "an astronomer opens the nights that their programs are logged in, and no others" {
@@ -1498,16 +1208,11 @@ test "in a shared night, an astronomer gets all of the totals and only their own
 
 type Actions = List<Action> where it.size <= 10
 
-fn add_astronomer(name: Str) -> Astronomer {
-  Person { id, client } = add_person(name, :astronomer)
-  Astronomer { account: id, client }
-}
-
 fn compare_with_model(season: Season, actions: [Action]) {
   with_server(() => {
     add_partners()
     olga = add_person("olga", :operator).client
-    astronomers = [add_astronomer("ann"), add_astronomer("bob")]
+    astronomers = [add_person("ann", :astronomer), add_person("bob", :astronomer)]
     comparison.run(director(), olga, astronomers, season, actions)
   })
 }
@@ -1638,21 +1343,6 @@ test "when a night is moved as an entry is logged in it, one of them is refused"
       "observation 60, idle 540, stars 60.00",
     ) | ([409, 204], "idle 540")
   })
-}
-
-// Runs both at once on a slow database, where either can finish first. Returns their replies.
-fn race(first: fn() -> Reply, second: fn() -> Reply) -> (Reply, Reply) {
-  delays = each([0ms, 100ms], [0ms, 0ms], [20ms, 0ms], [50ms, 0ms], [100ms, 0ms])
-  set_peer("sql", :slow(10ms))
-
-  // Have the server open enough connections first, or the second request would be late by that.
-  _ = tasks.map_index(2, _ => director().get("/partners"))
-  replies = simulate(only: [], () => tasks.map_index(2, at => {
-    wait(delays[at])
-    if at == 0 { first() } else { second() }
-  }))
-
-  (replies[0], replies[1])
 }
 
 test "when a night is added or lengthened as weather is logged there, it has the weather" {
@@ -1834,26 +1524,6 @@ test "a night that's read as it stops being an astronomer's own is whole, or els
 
     expect changed.status() == 204 and is_hidden_from(ann, "2026-12-02")
     expect shown.body == before or shown.status() == 404
-  })
-}
-
-// Takes the lock before the scene begins, and keeps its transaction busy on a slow database for ten
-// seconds. So a request that needs the lock stops partway, as if it had a lot to do.
-fn while_stalled_by(lock: sql.Statement, scene: fn()) {
-  set_peer("sql", :slow(20ms))
-  until = Clock.now() + 10s
-  _ = tasks.map_index(2, at => {
-    if at == 1 {
-      wait(500ms)
-      return scene()
-    }
-
-    with db.Pool = db.new_pool(), db.Db = test_db.of_scene() {
-      db.transaction(tx => {
-        tx.execute(lock)
-        while Clock.now() < until { _ = tx.one<Int>("select 1") }
-      })
-    }
   })
 }
 
