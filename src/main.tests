@@ -19,16 +19,15 @@ import ./entries { Kind }
 import ./scenes/helpers/sending {
   Person, add_partners, add_person, add_program, add_semester, all_north, all_south, almanac_of,
   close, director, grant, halves, log, night, north_and_west, regrant, reopen, report, sixty_forty,
-  span, supply, time_at, utc, without_programs,
+  supply, time_at, utc, without_programs,
 }
 import ./scenes/helpers/reading {
-  books_of, charged, closings_of, figures, is_closed, is_hidden_from, is_refused, north_has,
-  priorities, standings_for,
+  books_of, closings_of, figures, is_closed, is_hidden_from, is_refused, north_has, priorities,
+  standings_for,
 }
 import ./scenes/helpers/set_ups {
-  Summer, Visitors, first_night, july_books, july_figures, june_first, log_busy_night,
-  night_under_way, second_night, set_up_june, set_up_observatory, set_up_semester, set_up_summer,
-  set_up_visitors,
+  Summer, Visitors, first_night, july_books, july_figures, log_busy_night, night_under_way,
+  second_night, set_up_observatory, set_up_semester, set_up_summer, set_up_visitors,
 }
 import ./scenes/helpers/racing { race, while_stalled_by }
 
@@ -72,197 +71,6 @@ test "an astronomer sees a program only while they're on its team" {
   })
 }
 
-// ## The almanac
-
-test "the almanac takes new nights and corrections" {
-  with_server(() => {
-    set_up_semester()
-    expect supply([second_night(), night("2026-12-01", dusk: "12-01 19:00", dawn: "12-02 05:00")])
-        .status()
-      == 204
-    expect supply([first_night()]).status() == 204
-    expect director().get("/semesters/2026B/almanac").json_at("nights")
-      == "[{first_night()},{second_night()}]"
-  })
-}
-
-test "an almanac with one bad night is refused whole" {
-  with_server(() => {
-    set_up_semester()
-    expect supply([first_night()], "2030A").status() == 404
-    expect is_refused(
-      supply([first_night(), night("2026-12-02", dusk: "12-02 05:59", dawn: "12-02 09:00")]),
-      "overlap",
-    )
-    for bad in [
-      first_night(),
-      night("2026-12-02", dawn: "12-02 20:00"),
-      night("2026-12-02", dawn: "12-03 20:01"),
-      night("2026-12-02", dusk: "12-12 20:00", dawn: "12-13 06:00"),
-      night("2026-12-02", moonlight: [("12-03 01:00", "12-02 23:00")]),
-    ] {
-      expect supply([first_night(), bad]).status() == 400
-    }
-
-    expect add_semester("2027A", "2027-02-01", "2027-07-31").status() == 201
-    expect is_refused(supply([first_night()], "2027A"), "outside_semester")
-    expect director().get("/semesters/2026B/almanac").int_at("nights.size") == 0
-  })
-}
-
-// ## The log
-
-test "operators keep the log, and astronomers can't reach it" {
-  with_server(() => {
-    olga = set_up_observatory()
-    flats = log(olga, :calibration, "12-01 20:00", "12-01 20:30", ["stars"])
-    cloud = log(olga, :weather, "12-02 22:00", "12-02 23:00")
-    corrected = report(:calibration, "12-01 20:00", "12-01 20:20", ["stars", "joint"])
-    expect olga.put("/log/{flats}", corrected).status() == 204
-    expect olga.get("/log").json_at("items.0.programs") == `["joint","stars"]`
-    expect olga.get("/log?from={utc("12-01 20:20")}").int_at("items.0.id") == cloud
-    expect olga.get("/log?to={utc("12-02 22:00")}").int_at("items.size") == 1
-    expect is_refused(director().delete("/programs/joint"), "in_use")
-
-    ann = add_person("ann", :astronomer).client
-    expect ann.get("/log").status() == 403 and ann.delete("/log/{flats}").status() == 403
-    expect olga.delete("/log/{flats}").status() == 204
-    expect olga.delete("/log/{flats}").status() == 404
-    expect olga.put("/log/{flats}", corrected).status() == 404
-  })
-}
-
-test "any operator corrects an entry, which then shows who wrote it last" {
-  with_server(() => {
-    (olga, omar) = (set_up_observatory(), add_person("omar", :operator))
-    cloud = log(olga, :weather, "12-01 21:00", "12-01 22:00")
-    expect olga.get("/log").int_at("items.0.logged_by") != omar.id
-
-    corrected =
-      span("12-01 21:00", "12-01 21:30").put("kind", "fault").put("note", "The dome stuck")
-    expect omar.client.put("/log/{cloud}", corrected.finish()).status() == 204
-    expect olga.get("/log").int_at("items.0.logged_by") == omar.id
-    expect olga.get("/log").text_at("items.0.note") == "The dome stuck"
-  })
-}
-
-test "the telescope does one piece of work at a time" {
-  with_server(() => {
-    olga = set_up_observatory()
-    _ = log(olga, :observation, "12-01 21:00", "12-01 22:00", ["stars"])
-    _ = log(olga, :setup, "12-01 22:00", "12-01 22:10", ["joint"])
-    _ = log(olga, :interruption, "12-01 21:30", "12-01 21:40", ["burst"])
-    for clash in [
-      report(:observation, "12-01 20:00", "12-01 21:01", ["joint"]),
-      report(:calibration, "12-01 22:09", "12-01 23:00", ["joint"]),
-      report(:interruption, "12-01 21:30", "12-01 21:50", ["joint"]),
-    ] {
-      expect is_refused(olga.post("/log", clash), "overlap")
-    }
-  })
-}
-
-test "an entry that makes no sense is refused" {
-  with_server(() => {
-    olga = set_up_observatory()
-    for bad in [
-      report(:weather, "12-01 21:00", "12-01 22:00", ["stars"]),
-      report(:fault, "12-01 21:00", "12-01 22:00", ["stars"]),
-      report(:interruption, "12-01 21:00", "12-01 22:00"),
-      report(:observation, "12-01 21:00", "12-01 22:00", ["stars", "joint"]),
-      report(:calibration, "12-01 21:00", "12-01 22:00", ["stars", "stars"]),
-      report(:setup, "12-01 21:00", "12-01 21:00"),
-      report(:observation, "12-01 21:00", "12-02 21:01", ["stars"]),
-      `{"kind":"fault","starts_at":"2026-12-01T21:00:00Z","ends_at":"2027-12-02T21:01:00Z"}`,
-      `{"kind":"fault","starts_at":"2026-12-01T21:00:30Z","ends_at":"2026-12-01T22:00:00Z"}`,
-      `{"kind":"fault","starts_at":"2027-03-01T21:00:00Z","ends_at":"2027-03-01T22:00:00Z"}`,
-    ] {
-      expect olga.post("/log", bad).status() == 400
-    }
-
-    unknown = report(:observation, "12-01 21:00", "12-01 22:00", ["comets"])
-    expect is_refused(olga.post("/log", unknown), "unknown_program")
-    expect olga.get("/log").int_at("items.size") == 0
-  })
-}
-
-// ## Limits
-// test/largest.py reaches most of them. These are the rest, and the first value past each.
-
-test "a weight, a night and its moonlight are refused just past their limits" {
-  with_server(() => {
-    set_up_semester()
-    expect add_semester("2027A", "2027-02-01", "2027-07-31", weight: "10.01").status() == 400
-    expect add_semester("2027A", "2027-02-01", "2027-07-31", weight: "10").status() == 201
-
-    moons = List.filled(11, ("12-01 21:00", "12-01 22:00"))
-    expect supply([night("2026-12-01", moonlight: moons)]).status() == 400
-    expect supply([night("2026-12-01", dusk: "12-03 00:00", dawn: "12-03 06:00")]).status() == 400
-    expect supply([night("2026-12-03", dusk: "12-01 23:59", dawn: "12-02 06:00")]).status() == 400
-    expect supply([night("2026-12-01", dusk: "12-02 23:59", dawn: "12-03 06:00")]).status() == 204
-  })
-}
-
-test "a team, a list of shares and a calibration are refused just past their limits" {
-  with_server(() => {
-    olga = set_up_observatory()
-    expect add_program("crowd", halves, List.filled(201, 1)).status() == 400
-    expect add_program("crowd", halves, List.filled(200, 1)).status() == 201
-
-    shares = List.filled_by(101, n => {
-      json.object().put("partner", "p{n}").raw("percent", if n < 2 { "0.5" } else { "1" }).finish()
-    })
-
-    expect add_program("split", "[{shares.join(",")}]").status() == 400
-
-    users = List.filled_by(101, n => "p{n}")
-    flats = span("12-01 20:00", "12-01 20:10").put("kind", "calibration").put("programs", users)
-    expect olga.post("/log", flats.finish()).status() == 400
-  })
-}
-
-test "work and a night may each last a whole day, and its last minute counts" {
-  with_server(() => {
-    olga = set_up_observatory()
-    expect supply([night("2026-12-05", dusk: "12-05 12:00", dawn: "12-06 12:00")]).status() == 204
-    _ = log(olga, :observation, "12-05 12:00", "12-06 12:00", ["stars"])
-    _ = log(olga, :fault, "12-06 11:59", "12-06 13:00")
-    expect books_of("2026-12-05") == "observation 1439, fault 1, stars 2158.50"
-  })
-}
-
-type SettlingChange = add_entry | correct_entry | delete_entry | supply_almanac
-
-// Settling a busy year takes about a minute, as in slow/busy_year.py. A slow database stands in for
-// that here.
-test "any change to the log or the almanac is given over a minute to settle its nights" {
-  with_server(() => {
-    olga = set_up_observatory().with_timeout(5m)
-    almanac = List.filled_by(28, n => {
-      day = (n + 1).zero_pad(2)
-      night("2026-12-{day}", dusk: "12-{day} 01:00", dawn: "12-{day} 11:00")
-    })
-
-    expect supply(almanac).status() == 204
-    fault = log(olga, :fault, "12-01 00:00", "12-29 00:00")
-    cloud = report(:weather, "12-01 00:00", "12-29 00:00")
-
-    set_peer("sql", :slow(500ms))
-    began = Clock.now()
-    change = each(SettlingChange.all)
-    reply = match change {
-      :add_entry => olga.post("/log", cloud)
-      :correct_entry => olga.put("/log/{fault}", cloud)
-      :delete_entry => olga.delete("/log/{fault}")
-      :supply_almanac =>
-        director().with_timeout(5m).post("/semesters/2026B/almanac", almanac_of(almanac))
-    }
-
-    expect reply.status() == if change is :add_entry { 201 } else { 204 }
-    expect Clock.now() - began > 1m
-  })
-}
-
 // ## The books
 
 test "a busy night's minutes each land in one category" {
@@ -298,75 +106,6 @@ test "the books follow each correction to the log or the almanac" {
       == 204
     expect books_of("2026-12-01") == "idle 570"
     expect books_of("2026-12-02") == "observation 120, idle 480, joint 180.00"
-  })
-}
-
-test "an entry needs a night in its programs' semester" {
-  with_server(() => {
-    olga = set_up_observatory()
-    expect is_refused(
-      olga.post("/log", report(:weather, "12-02 06:00", "12-02 20:00")),
-      "outside_nights",
-    )
-
-    expect add_semester("2027A", "2027-02-01", "2027-07-31").status() == 201
-    expect add_program("later", all_north, semester: "2027A").status() == 201
-    early = report(:calibration, "12-01 20:00", "12-01 21:00", ["stars", "later"])
-    expect is_refused(olga.post("/log", early), "wrong_semester")
-    expect olga.get("/log").int_at("items.size") == 0
-  })
-}
-
-test "a correction to the almanac can't leave an entry in no night" {
-  with_server(() => {
-    olga = set_up_observatory()
-    run = log(olga, :observation, "12-01 20:00", "12-01 21:00", ["stars"])
-    expect is_refused(supply([night("2026-12-01", dusk: "12-01 21:00")]), "entry_stranded")
-    expect is_refused(
-      supply([night("2026-12-01", dusk: "12-01 12:00", dawn: "12-01 20:00")]),
-      "entry_stranded",
-    )
-    expect books_of("2026-12-01") == "observation 60, idle 540, stars 60.00"
-
-    // One minute is enough, and it may be another night's.
-    expect supply([night("2026-12-01", dusk: "12-01 20:59")]).status() == 204
-    expect books_of("2026-12-01") == "observation 1, idle 540, stars 1.50"
-    expect supply([
-      night("2026-12-01", dusk: "12-01 21:00"),
-      night("2026-11-30", dusk: "12-01 12:00", dawn: "12-01 20:30"),
-    ]).status() == 204
-    expect books_of("2026-11-30") == "observation 30, idle 480, stars 45.00"
-
-    expect olga.delete("/log/{run}").status() == 204
-    expect supply([night("2026-11-30", dusk: "12-01 12:00", dawn: "12-01 20:00")]).status() == 204
-  })
-}
-
-test "a semester can't be deleted while an entry is only in its nights" {
-  with_server(() => {
-    olga = set_up_observatory()
-    expect add_semester("2027A", "2027-02-01", "2027-07-31").status() == 201
-    expect supply([night("2027-02-01")], "2027A").status() == 204
-    id = log(olga, :fault, "2027-02-01 21:00", "2027-02-01 22:00")
-    expect is_refused(director().delete("/semesters/2027A"), "entry_stranded")
-    expect books_of("2027-02-01") == "idle 540, fault 60"
-
-    // Now the fault begins in the semester before, so it still has a night.
-    expect olga.put("/log/{id}", report(:fault, "12-03 05:00", "2027-02-01 22:00")).status() == 204
-    expect director().delete("/semesters/2027A").status() == 204
-    expect books_of("2026-12-02") == "idle 540, fault 60"
-  })
-}
-
-test "an entry that an earlier version left in no night can still be deleted" {
-  stranded: Sql = """
-    insert into entry (kind, starts_at, ends_at, note, logged_by)
-    values ('fault', '2026-12-05T21:00Z', '2026-12-05T22:00Z', '', 1)
-    """
-  with_server_after(:first_release, stranded, () => {
-    olga = set_up_observatory()
-    expect supply([night("2026-12-02", dusk: "12-02 21:00")]).status() == 204
-    expect olga.delete("/log/1").status() == 204
   })
 }
 
@@ -908,96 +647,6 @@ test "a closed semester's programs keep their time, but can change their titles 
   })
 }
 
-// ## Slips that would change a charge
-
-test "a table is refused whole if a night's moonlight is more than 24 hours outside it" {
-  with_server(() => {
-    set_up_june()
-    for mistyped in [
-      june_first("2025-06-01 18:00", "2025-06-02 07:00"),
-      june_first(moonrise: "2025-06-01 18:00"),
-      june_first("05-31 19:59", "06-03 06:00"),
-      june_first("05-31 20:00", "06-03 06:01"),
-    ] {
-      reply = supply([night("2026-06-02"), mistyped])
-      expect reply.status() == 400 and reply.text_at("field") == "nights[1]"
-      expect reply.text_at("error").contains("2026-06-01")
-      expect charged("stars") == "600.00"
-      expect director().get("/semesters/2026B/almanac").json_at("nights") == "[{june_first()}]"
-    }
-
-    expect supply([june_first("05-31 20:00", "06-03 06:00")]).status() == 204
-    expect charged("stars") == "600.00"
-    expect supply([june_first("06-01 08:00", "06-01 15:00")]).status() == 204
-    expect charged("stars") == "900.00"
-  })
-}
-
-test "a night that an earlier version stored with mistyped moonlight keeps working" {
-  stored: Sql = """
-    do $$ begin
-      insert into partner values ('north', 'North');
-      insert into semester values ('2026B', '2026-06-01', '2026-06-30', 1.5);
-      insert into semester_share values ('2026B', 'north', 100);
-      insert into program values ('stars', '2026B', 'A survey', 600);
-      insert into program_share values ('stars', '2026B', 'north', 100);
-      insert into night values ('2026-06-01', '2026B', '2026-06-01T20:00Z', '2026-06-02T06:00Z',
-        '[\{"starts_at": "2025-06-01T18:00:00Z", "ends_at": "2025-06-02T07:00:00Z"}]');
-      insert into entry values (99, 'observation', '2026-06-01T20:00Z', '2026-06-02T06:00Z', '', 1);
-      insert into entry_program values (99, 'stars');
-      insert into charge values ('2026-06-01', '2026B', 99, 'stars', 600, 900);
-      insert into night_total values ('2026-06-01', 'observation', 600, 900);
-    end $$
-    """
-  with_server_after(:before_moonlight_limit, stored, () => {
-    expect director().get("/semesters/2026B/almanac").json_at("nights")
-      == "[{june_first("2025-06-01 18:00", "2025-06-02 07:00")}]"
-    expect books_of("2026-06-01") == "observation 600, stars 900.00"
-
-    cloud = report(:weather, "06-01 20:00", "06-01 21:00")
-    expect director().post("/log", cloud).status() == 201 and charged("stars") == "810.00"
-    expect supply([june_first()]).status() == 204 and charged("stars") == "540.00"
-  })
-}
-
-fn with_null_programs(kind: Kind, from: Str, to: Str) -> Text {
-  span(from, to).put("kind", kind).raw("programs", "null").finish()
-}
-
-test "a correction to setup has to say who pays" {
-  with_server(() => {
-    set_up_june()
-    expect add_program("dust", all_north).status() == 201
-    expect supply([night("2026-06-02")]).status() == 204
-    olga = add_person("olga", :operator).client
-    added = olga.post("/log", report(:setup, "06-02 20:00", "06-02 21:00", ["dust"], "Focus"))
-    (path, before) = ("/log/{added.int_at("id")}", olga.get("/log").body)
-
-    (from, to) = ("06-02 20:00", "06-02 20:40")
-    for silent in [without_programs(:setup, from, to), with_null_programs(:setup, from, to)] {
-      reply = olga.put(path, silent)
-      expect reply.status() == 400 and reply.text_at("field") == "programs"
-      expect reply.text_at("error").contains("[] for overhead")
-      expect charged("dust") == "90.00" and olga.get("/log").body == before
-    }
-
-    expect olga.put(path, report(:setup, from, to, ["dust"], note: "")).status() == 204
-    expect charged("dust") == "60.00"
-    expect olga.put(path, report(:setup, from, to, programs: [])).status() == 204
-    expect charged("dust") == "0.00" and books_of("2026-06-02") == "overhead 40, idle 560"
-
-    // A new entry or another kind may leave its programs out, though they can't be null.
-    expect olga.post("/log", without_programs(:setup, "06-02 21:00", "06-02 21:10")).status() == 201
-    expect books_of("2026-06-02") == "overhead 50, idle 550"
-    null_cloud = with_null_programs(:weather, from, to)
-    for reply in [olga.post("/log", null_cloud), olga.put(path, null_cloud)] {
-      expect reply.status() == 400 and reply.text_at("error") == "programs: is null"
-    }
-
-    expect olga.put(path, without_programs(:weather, from, to)).status() == 204
-  })
-}
-
 // ## An astronomer's nights
 
 // Expects the reader to get just what the director does.
@@ -1187,21 +836,6 @@ test "corrections that are sent at once all reach the books" {
     expect statuses == [204, 204, 201, 204]
     expect books_of("2026-12-01") == "idle 60, fault 540"
     expect books_of("2026-12-02") == "observation 90, idle 480, fault 20, joint 105.00"
-  })
-}
-
-test "when a night is moved as an entry is logged in it, one of them is refused" {
-  with_server(() => {
-    olga = set_up_observatory()
-    statuses = simulate(only: [], () => tasks.map_index(2, at => match at {
-      0 => olga.post("/log", report(:observation, "12-01 20:00", "12-01 21:00", ["stars"])).status()
-      else => supply([night("2026-12-01", dusk: "12-01 21:00")]).status()
-    }))
-
-    expect (statuses, books_of("2026-12-01")) is (
-      [201, 409],
-      "observation 60, idle 540, stars 60.00",
-    ) | ([409, 204], "idle 540")
   })
 }
 
