@@ -1,10 +1,11 @@
 // Where a night's minutes go, and who pays for them, through corrections and retries (rules 1 to 4
 // and 6 in NOTES.md).
+import json
 import server/scenarios { becomes_true }
 import /src/main { with_server }
 import ./helpers/sending { director, log, night, report, supply }
-import ./helpers/reading { books_of }
-import ./helpers/set_ups { log_busy_night, set_up_observatory }
+import ./helpers/reading { books_of, charged }
+import ./helpers/set_ups { log_busy_night, set_up_dark_june, set_up_observatory }
 
 with main
 
@@ -17,6 +18,29 @@ test "a busy night's minutes each land in one category" {
       == "observation 390, interruption 50, setup 20, calibration 10, overhead 20, idle 10, "
         + "weather 60, fault 40, burst 63.34, joint 228.33, stars 293.33"
     expect olga.get("/nights/2026-12-03").status() == 404
+  })
+}
+
+test "moonlight that overlaps counts once, and an entry's times may have any offsets" {
+  with_server(() => {
+    set_up_dark_june()
+    moons = [("06-01 21:00", "06-01 23:00"), ("06-01 20:00", "06-01 22:00")]
+    moonlit = night("2026-06-01", moonlight: moons)
+    expect supply([moonlit], "A").status() == 204
+    expect director().get("/semesters/A/almanac").json_at("nights.0") == moonlit
+
+    run = json.object()
+      .put("kind", "observation")
+      .put("starts_at", "2026-06-01T10:00:00-10:00")
+      .put("ends_at", "2026-06-02T05:45:00+05:45")
+      .put("programs", ["stars"])
+    expect director().post("/log", run.finish()).status() == 201
+    shown = director().get("/log")
+    expect shown.text_at("items.0.starts_at") == "2026-06-01T20:00:00Z"
+    expect shown.text_at("items.0.ends_at") == "2026-06-02T00:00:00Z"
+
+    // It has 180 moonlit minutes, and 60 moonless ones.
+    expect charged("stars") == "270.00"
   })
 }
 

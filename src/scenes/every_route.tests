@@ -128,6 +128,13 @@ test "only the director supplies a night with two spans of moonlight" {
   })
 }
 
+test "the health check needs no token" {
+  with_server(() => {
+    reply = anonymous().get("/healthz")
+    expect reply.status() == 200 and reply.body == "ok"
+  })
+}
+
 // ## Any request at all
 
 // The search sends its requests as `people`, and only staff can write.

@@ -2,11 +2,11 @@
 import /src/entries { Kind }
 import /src/main { with_server }
 import ./helpers/sending {
-  add_person, add_program, add_semester, all_north, director, log, night, report, span, supply, utc,
-  without_programs,
+  add_person, add_program, add_semester, all_north, close, director, log, night, report, span,
+  supply, utc, without_programs,
 }
-import ./helpers/reading { books_of, charged, is_refused }
-import ./helpers/set_ups { set_up_june, set_up_observatory }
+import ./helpers/reading { books_of, charged, is_bad_field, is_refused }
+import ./helpers/set_ups { set_up_dark_june, set_up_moonlit_june, set_up_observatory }
 
 with main
 
@@ -108,7 +108,7 @@ fn with_null_programs(kind: Kind, from: Str, to: Str) -> Text {
 
 test "a correction to setup has to say who pays" {
   with_server(() => {
-    set_up_june()
+    set_up_moonlit_june()
     expect add_program("dust", all_north).status() == 201
     expect supply([night("2026-06-02")]).status() == 204
     olga = add_person("olga", :operator).client
@@ -118,7 +118,7 @@ test "a correction to setup has to say who pays" {
     (from, to) = ("06-02 20:00", "06-02 20:40")
     for silent in [without_programs(:setup, from, to), with_null_programs(:setup, from, to)] {
       reply = olga.put(path, silent)
-      expect reply.status() == 400 and reply.text_at("field") == "programs"
+      expect is_bad_field(reply, "programs")
       expect reply.text_at("error").contains("[] for overhead")
       expect charged("dust") == "90.00" and olga.get("/log").body == before
     }
@@ -137,5 +137,38 @@ test "a correction to setup has to say who pays" {
     }
 
     expect olga.put(path, without_programs(:weather, from, to)).status() == 204
+  })
+}
+
+test "a correction that doesn't say who pays is refused before its entry is looked for" {
+  with_server(() => {
+    set_up_dark_june()
+    expect close("A").status() == 204
+    (from, to) = ("06-01 20:00", "06-01 21:00")
+    expect is_bad_field(director().put("/log/999", without_programs(:setup, from, to)), "programs")
+    expect director().put("/log/999", report(:setup, from, to, programs: [])).status() == 404
+  })
+}
+
+test "a note has up to 2,000 characters, and a correction that leaves it out erases it" {
+  with_server(() => {
+    set_up_dark_june()
+    olga = add_person("olga", :operator).client
+    (from, to, longest) = ("06-01 20:00", "06-01 21:00", "é".repeat(2000))
+    too_long = report(:observation, from, to, ["stars"], note: "é".repeat(2001))
+    expect is_bad_field(olga.post("/log", too_long), "note")
+    added = olga.post("/log", report(:observation, from, to, ["stars"], note: longest))
+    expect added.status() == 201 and charged("stars") == "90.00"
+
+    path = "/log/{added.int_at("id")}"
+    expect is_bad_field(olga.put(path, too_long), "note")
+    null_note =
+      span(from, to).put("kind", "observation").put("programs", ["stars"]).raw("note", "null")
+    refused = olga.put(path, null_note.finish())
+    expect refused.status() == 400 and refused.text_at("error") == "note: is null"
+    expect olga.get("/log").text_at("items.0.note") == longest
+
+    expect olga.put(path, report(:observation, from, to, ["stars"])).status() == 204
+    expect olga.get("/log").text_at("items.0.note") == "" and charged("stars") == "90.00"
   })
 }

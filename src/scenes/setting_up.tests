@@ -1,11 +1,14 @@
 // Setting up partners, semesters and programs.
+import json
 import /src/main { with_server }
 import ./helpers/sending {
-  add_partners, add_person, add_program, add_semester, all_north, all_south, director, grant,
-  report, sixty_forty,
+  add_partners, add_person, add_program, add_semester, all_north, all_south, director, grant, log,
+  regrant, report, sixty_forty,
 }
-import ./helpers/reading { is_refused }
-import ./helpers/set_ups { Visitors, set_up_observatory, set_up_semester, set_up_visitors }
+import ./helpers/reading { is_bad_field, is_refused }
+import ./helpers/set_ups {
+  Visitors, set_up_dark_june, set_up_observatory, set_up_semester, set_up_visitors,
+}
 import ./helpers/racing { race }
 
 with main
@@ -54,6 +57,25 @@ test "a semester with bad terms is refused" {
   })
 }
 
+test "a new semester is open, and its terms can't say whether it's closed" {
+  with_server(() => {
+    set_up_dark_june()
+    terms = json.object()
+      .put("id", "B")
+      .put("first_night", "2026-07-01")
+      .put("last_night", "2026-07-02")
+      .raw("moonless_weight", "1.5")
+      .raw("shares", sixty_forty)
+      .put("closed", each(true, false))
+    reply = director().post("/semesters", terms.finish())
+    expect is_bad_field(reply, "closed") and reply.text_at("code") == "unknown_name"
+    expect director().get("/semesters/B").status() == 404
+
+    expect add_semester("B", "2026-07-01", "2026-07-02").status() == 201
+    expect director().get("/semesters/B").json_at("closed") == "false"
+  })
+}
+
 // ## Programs
 
 test "a program needs its semester, its partners and its astronomers" {
@@ -68,6 +90,21 @@ test "a program needs its semester, its partners and its astronomers" {
     expect is_refused(director().delete("/semesters/2026B"), "in_use")
     expect director().delete("/programs/stars").status() == 204
     expect director().delete("/semesters/2026B").status() == 204
+  })
+}
+
+test "an allocation is from 0 to 10,000,000, even if that's less than has been charged" {
+  with_server(() => {
+    set_up_dark_june()
+    _ = log(director(), :observation, "06-01 20:00", "06-01 21:00", ["stars"])
+    expect regrant("stars", all_north, 10_000_000).status() == 204
+    expect director().get("/programs/stars").json_at("remaining") == "9999910.00"
+    expect regrant("stars", all_north, 0).status() == 204
+    expect director().get("/programs/stars").json_at("remaining") == "-90.00"
+
+    expect is_bad_field(regrant("stars", all_north, -0.01), "allocation")
+    expect is_bad_field(regrant("stars", all_north, 10_000_000.01), "allocation")
+    expect director().get("/programs/stars").json_at("remaining") == "-90.00"
   })
 }
 

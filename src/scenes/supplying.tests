@@ -3,10 +3,11 @@
 import sql
 import tasks
 import /src/main { with_server, with_server_after }
-import ./helpers/sending { add_semester, director, log, night, report, supply }
-import ./helpers/reading { books_of, charged, is_refused }
+import ./helpers/sending { add_semester, close, director, log, night, report, supply }
+import ./helpers/reading { books_of, charged, is_bad_field, is_closed, is_refused }
 import ./helpers/set_ups {
-  first_night, june_first, second_night, set_up_june, set_up_observatory, set_up_semester,
+  first_night, june_first, second_night, set_up_dark_june, set_up_moonlit_june, set_up_observatory,
+  set_up_semester,
 }
 
 with main
@@ -121,7 +122,7 @@ test "an entry that an earlier version left in no night can still be deleted" {
 
 test "a table is refused whole if a night's moonlight is more than 24 hours outside it" {
   with_server(() => {
-    set_up_june()
+    set_up_moonlit_june()
     for mistyped in [
       june_first("2025-06-01 18:00", "2025-06-02 07:00"),
       june_first(moonrise: "2025-06-01 18:00"),
@@ -129,7 +130,7 @@ test "a table is refused whole if a night's moonlight is more than 24 hours outs
       june_first("05-31 20:00", "06-03 06:01"),
     ] {
       reply = supply([night("2026-06-02"), mistyped])
-      expect reply.status() == 400 and reply.text_at("field") == "nights[1]"
+      expect is_bad_field(reply, "nights[1]")
       expect reply.text_at("error").contains("2026-06-01")
       expect charged("stars") == "600.00"
       expect director().get("/semesters/2026B/almanac").json_at("nights") == "[{june_first()}]"
@@ -139,6 +140,20 @@ test "a table is refused whole if a night's moonlight is more than 24 hours outs
     expect charged("stars") == "600.00"
     expect supply([june_first("06-01 08:00", "06-01 15:00")]).status() == 204
     expect charged("stars") == "900.00"
+  })
+}
+
+test "mistyped moonlight is refused before its semester is found to be closed or missing" {
+  with_server(() => {
+    set_up_dark_june()
+    expect close("A").status() == 204
+    mistyped = june_first("2025-06-01 20:00", "2025-06-01 23:00")
+    for semester in ["A", "Z"] {
+      expect is_bad_field(supply([mistyped], semester), "nights[0]")
+    }
+
+    expect is_closed(supply([night("2026-06-01")], "A"))
+    expect supply([night("2026-06-01")], "Z").status() == 404
   })
 }
 

@@ -3,6 +3,10 @@ import json
 import server/scenarios { Reply, TestClient }
 import ./sending { Person, director }
 
+pub fn is_bad_field(reply: Reply, field: Str) -> Bool {
+  reply.status() == 400 and reply.text_at("field") == field
+}
+
 pub fn is_refused(reply: Reply, code: Str) -> Bool {
   reply.status() == 409 and reply.text_at("code") == code
 }

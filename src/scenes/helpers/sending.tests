@@ -5,6 +5,7 @@ import server/scenarios { Reply, TestClient, as_user }
 import /src/access { Role }
 import /src/entries { Kind }
 import /src/main { admin_token }
+import /src/weights { WeightedMinutes }
 
 // ## Callers
 
@@ -81,7 +82,7 @@ pub fn reopen(semester: Str, reason: Str = "Wrong end time") -> Reply {
 pub fn grant(
   shares: Str,
   astronomers: [Int],
-  allocation: Int = 600,
+  allocation: WeightedMinutes = 600,
   title: Str = "A survey",
 ) -> json.Writer {
   json.object()
@@ -101,7 +102,7 @@ pub fn add_program(
     .post("/semesters/{semester}/programs", grant(shares, astronomers).put("id", id).finish())
 }
 
-pub fn regrant(id: Str, shares: Str, allocation: Int) -> Reply {
+pub fn regrant(id: Str, shares: Str, allocation: WeightedMinutes) -> Reply {
   director().put("/programs/{id}", grant(shares, [], allocation).finish())
 }
 

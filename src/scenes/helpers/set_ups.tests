@@ -96,20 +96,28 @@ pub fn july_books() -> List<Text> {
     + [stars.json_at("remaining"), stars.json_at("shares"), standings_for("2026A").body]
 }
 
-// ## June: one moonlit night
+// ## June: one semester, with the program "stars"
 
 pub fn june_first(moonrise: Str = "06-01 18:00", moonset: Str = "06-02 07:00") -> Text {
   night("2026-06-01", moonlight: [(moonrise, moonset)])
 }
 
 // "stars" observes all of a moonlit night.
-pub fn set_up_june() {
+pub fn set_up_moonlit_june() {
   add_partners()
   expect add_semester("2026B", "2026-06-01", "2026-06-30").status() == 201
   expect add_program("stars", all_north).status() == 201
   expect supply([june_first()]).status() == 204
   run = report(:observation, "06-01 20:00", "06-02 06:00", ["stars"])
   expect director().post("/log", run).status() == 201
+}
+
+// Semester A has the nights of 06-01 and 06-02, with no moonlight and nothing logged.
+pub fn set_up_dark_june() {
+  add_partners()
+  expect add_semester("A", "2026-06-01", "2026-06-02").status() == 201
+  expect add_program("stars", all_north, semester: "A").status() == 201
+  expect supply([night("2026-06-01"), night("2026-06-02")], "A").status() == 204
 }
 
 // ## Tonight
