@@ -71,10 +71,10 @@ fn Almanac.checked_nights(self) -> List<CheckedNight> {
 // Adds nights, or corrects them. The semester's other nights stay as they are.
 fn supply_almanac(director: Director, edit tx: Tx, semester: Code, almanac: Almanac) {
   nights = almanac.checked_nights()
-  terms = error.found(semesters.hold(director, edit tx, semester))
-  terms.check_open()
+  held = error.found(semesters.hold(director, edit tx, semester))
+  held.check_open()
   for at, night in nights {
-    if not (terms.first_night <= night.date <= terms.last_night) {
+    if not (held.first_night() <= night.date <= held.last_night()) {
       fail error.conflict("nights[{at}] isn't in the semester.", code: "outside_semester")
     }
   }

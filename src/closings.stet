@@ -89,9 +89,9 @@ fn close(director: Director, edit tx: Tx, id: Code, consent: Consent) {
 }
 
 fn is_over(director: Director, edit tx: Tx, semester: Semester, now: Moment) -> Bool {
-  time.date(now) > semester.last_night
+  time.date(now) > semester.last_night()
     and tx.one<Int>("""
-      select 1 from {access.nights(director.user)} where semester = {semester.id} and dawn > {now}
+      select 1 from {access.nights(director.user)} where semester = {semester.id()} and dawn > {now}
       limit 1
       """)
       is none

@@ -152,7 +152,7 @@ fn replace_grant(director: Director, edit tx: Tx, id: Code, grant: Grant) {
 
   tx.execute("delete from {access.editable_program_shares(director)} where program = {id}")
   tx.execute("delete from {access.editable_teams(director)} where program = {id}")
-  add_shares_and_team(director, edit tx, id, semester.id, grant)
+  add_shares_and_team(director, edit tx, id, semester.id(), grant)
 }
 
 data ProgramShare is Row { program: Text, semester: Text, share: Share }

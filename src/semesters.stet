@@ -25,20 +25,18 @@ pub fn add_routes(edit router: http.Router<Bearer>) {
 
 pub const max_nights = 366
 
-pub data Semester {
-  id: Code,
-  first_night: Date,
-  last_night: Date,
-  moonless_weight: Weight,
-  closed: Bool,
-}
+// These never change once the semester is set up, and nor do its shares.
+data Terms { id: Code, first_night: Date, last_night: Date, moonless_weight: Weight }
   where 0 <= time.days_between(first_night, last_night) < max_nights,
     "must have from 1 to 366 nights"
 
+pub type Semester { terms: format.Flat<Terms>, pub closed: Bool }
 pub Semester is Json
 pub Semester is Row
 
-data Terms is Json { semester: format.Flat<Semester>, shares: Shares }
+pub fn Semester.id(self) -> Code { @terms.value.id }
+pub fn Semester.first_night(self) -> Date { @terms.value.first_night }
+pub fn Semester.last_night(self) -> Date { @terms.value.last_night }
 
 pub fn Semester.check_open(self) {
   if @closed {
@@ -65,14 +63,14 @@ pub fn lock(director: Director, edit tx: Tx, id: Str) -> Semester? {
 // The earliest semester after this one, even if there's a gap between them.
 pub fn next_after(user: User, edit tx: Tx, semester: Semester) -> Code? {
   tx.one<Code>("""
-    select id from {access.semesters(user)} where first_night > {semester.last_night}
+    select id from {access.semesters(user)} where first_night > {semester.last_night()}
     order by first_night limit 1
     """)
 }
 
 pub fn has_open_before(user: User, edit tx: Tx, semester: Semester) -> Bool {
   tx.one<Int>("""
-    select 1 from {access.semesters(user)} where first_night < {semester.first_night} and not closed
+    select 1 from {access.semesters(user)} where first_night < {semester.first_night()} and not closed
     limit 1
     """)
     is not none
@@ -80,7 +78,7 @@ pub fn has_open_before(user: User, edit tx: Tx, semester: Semester) -> Bool {
 
 pub fn has_closed_after(user: User, edit tx: Tx, semester: Semester) -> Bool {
   tx.one<Int>("""
-    select 1 from {access.semesters(user)} where first_night > {semester.last_night} and closed
+    select 1 from {access.semesters(user)} where first_night > {semester.last_night()} and closed
     limit 1
     """)
     is not none
@@ -97,31 +95,29 @@ fn list_semesters(user: User, edit tx: Tx, paging: owned.Wanted<100>) -> Page<Se
   tx.page<Semester>(access.semesters(user), "first_night, id", paging.page())
 }
 
-fn show_semester(user: User, edit tx: Tx, id: Code) -> Terms {
+data WithShares is Json { semester: format.Flat<Semester>, shares: Shares }
+
+fn show_semester(user: User, edit tx: Tx, id: Code) -> WithShares {
   semester = error.found(find(user, edit tx, id))
-  Terms { semester: format.Flat(semester), shares: shares_of(user, edit tx, id) }
+  WithShares { semester: format.Flat(semester), shares: shares_of(user, edit tx, id) }
 }
 
-data NewSemester is Json { id: Code, first_night: Date, last_night: Date, moonless_weight: Weight }
-  where 0 <= time.days_between(first_night, last_night) < max_nights,
-    "must have from 1 to 366 nights"
-
-data NewTerms is Json { semester: format.Flat<NewSemester>, shares: Shares }
+data NewSemester is Json { terms: format.Flat<Terms>, shares: Shares }
 data Added is Json, Row { id: Id<Semesters> }
 data SemesterShare is Row { semester: Code, share: Share }
 
-fn add_semester(director: Director, edit tx: Tx, terms: NewTerms) -> Created<Added> {
-  new = terms.semester.value
+fn add_semester(director: Director, edit tx: Tx, new: NewSemester) -> Created<Added> {
+  terms = new.terms.value
   locks.order_of_semesters(edit tx)
   added = row.required(tx.execute_one<Added>("""
     insert into {access.editable_semesters(director)} (id, first_night, last_night, moonless_weight)
-    values ({new.id}, {new.first_night}, {new.last_night}, {new.moonless_weight})
+    values ({terms.id}, {terms.first_night}, {terms.last_night}, {terms.moonless_weight})
     returning id
     """))
 
   _ = tx.insert_all(
     access.editable_semester_shares(director),
-    terms.shares.map(share => SemesterShare { semester: new.id, share }),
+    new.shares.map(share => SemesterShare { semester: terms.id, share }),
   )
   Created(added)
 }

@@ -298,7 +298,7 @@ fn list_standings(ranked: [Account], latest: [Account], contenders: Set<Code>) -
 type CountedNights = sql.Rows<access.Nights>
 
 fn nights_through(director: Director, semester: Semester) -> CountedNights {
-  access.nights(director.user).where("date <= {semester.last_night}")
+  access.nights(director.user).where("date <= {semester.last_night()}")
 }
 
 // Only nights that have ended count, or the rest of the almanac would look like idle time. A closed
@@ -383,7 +383,7 @@ fn semester_times(
           as unassigned
       from {nights} join {access.audited_totals(director)} on night_total.night = night.date
       where night.semester = semester.id and category = any({usable_categories})) sums
-    where first_night <= {through.first_night}
+    where first_night <= {through.first_night()}
     """)
 }
 
