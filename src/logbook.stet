@@ -60,23 +60,31 @@ fn list_entries(
 
 type Note = Text where it.char_count() <= 2000
 
-data Report is Json {
+// What an operator sends for an entry. `programs` is none if it was left out.
+data Report<Programs> {
   kind: Kind,
   starts_at: Minute,
   ends_at: Minute,
-  programs: List<Code> = [],
+  programs: Programs?,
   note: Note = "",
 }
 
-// Returns the time that the report covers, or fails with what's wrong with it.
-fn Report.checked_span(self, now: Moment) -> Span {
-  (kind, count) = (@kind, @programs.size)
+Report<Programs: Json> is Json { null_is_none = false }
+
+type NewEntry = Report<List<Code>>
+
+// This lets a null through, so that `corrected_programs` can say what to send instead.
+type Correction = Report<List<Code>?>
+
+// Returns the time that the report covers, or fails with what's wrong with it or its programs.
+fn Report.checked_span(self, programs: [Code], now: Moment) -> Span {
+  (kind, count) = (@kind, programs.size)
   error.check(count >= kind.least_programs, "An entry for {kind} needs a program.")
   error.check(
     count <= kind.most_programs,
     "An entry for {kind} has too many programs. The most is {kind.most_programs}.",
   )
-  error.check(Set.of(@programs).size == count, "An entry can't name a program twice.")
+  error.check(Set.of(programs).size == count, "An entry can't name a program twice.")
 
   if @ends_at <= @starts_at { fail error.bad_request("An entry must end after it starts.") }
   span = Span { starts_at: @starts_at, ends_at: @ends_at }
@@ -95,8 +103,9 @@ fn Report.checked_span(self, now: Moment) -> Span {
 
 data Added is Json { id: Int }
 
-fn add_entry(staff: Staff, edit tx: Tx, report: Report) -> Created<Added> {
-  span = report.checked_span(Clock.now())
+fn add_entry(staff: Staff, edit tx: Tx, report: NewEntry) -> Created<Added> {
+  programs = report.programs else []
+  span = report.checked_span(programs, Clock.now())
   nights = nights_to_change(staff, edit tx, none, Event { kind: report.kind, span })
   id = row.required(tx.execute_one<Int>("""
     insert into {access.entries(staff)} (kind, starts_at, ends_at, note, logged_by)
@@ -104,40 +113,29 @@ fn add_entry(staff: Staff, edit tx: Tx, report: Report) -> Created<Added> {
     returning id
     """))
 
-  add_programs(staff, edit tx, id, report.programs)
+  add_programs(staff, edit tx, id, programs)
   books.settle(edit tx, nights)
   Created(Added { id })
 }
 
-// `programs` is none if it was left out, and some(none) if it was null.
-data Correction is Json {
-  kind: Kind,
-  starts_at: Minute,
-  ends_at: Minute,
-  programs: List<Code>??,
-  note: Note = "",
-}
-
 // Setup with no program is free, so a correction has to ask for that.
-fn Correction.report(self) -> Report {
-  programs: List<Code> = match @programs {
+fn corrected_programs(report: Correction) -> List<Code> {
+  match report.programs {
     some(some(given)) => given
-    _ if @kind is :setup =>
+    _ if report.kind is :setup =>
       fail bad_programs("must be given to correct setup, with [] for overhead")
     some(none) => fail bad_programs("is null")
     none => []
   }
-
-  Report { kind: @kind, starts_at: @starts_at, ends_at: @ends_at, programs, note: @note }
 }
 
 fn bad_programs(take reason: error.Sentence) -> error.Error {
   error.with_field(error.bad_request(reason), "programs")
 }
 
-fn correct_entry(staff: Staff, edit tx: Tx, id: Int, correction: Correction) {
-  report = correction.report()
-  span = report.checked_span(Clock.now())
+fn correct_entry(staff: Staff, edit tx: Tx, id: Int, report: Correction) {
+  programs = corrected_programs(report)
+  span = report.checked_span(programs, Clock.now())
   before = lock_entry(staff, edit tx, id)
   nights = nights_to_change(staff, edit tx, before, Event { kind: report.kind, span })
   tx.execute("""
@@ -148,7 +146,7 @@ fn correct_entry(staff: Staff, edit tx: Tx, id: Int, correction: Correction) {
     """)
 
   tx.execute("delete from {access.entry_programs(staff)} where entry = {id}")
-  add_programs(staff, edit tx, id, report.programs)
+  add_programs(staff, edit tx, id, programs)
   books.settle(edit tx, nights)
 }
 

@@ -70,6 +70,14 @@ test "an entry that makes no sense is refused" {
   })
 }
 
+test "an entry with several bad fields is refused for the first" {
+  with_server(() => {
+    body = span("06-01 20:00", "06-01 21:00").put("kind", "nap").put("programs", 7).finish()
+    expect is_bad_field(director().post("/log", body), "kind")
+    expect is_bad_field(director().put("/log/1", body), "kind")
+  })
+}
+
 test "an entry needs a night in its programs' semester" {
   with_server(() => {
     olga = set_up_observatory()
