@@ -1,43 +1,21 @@
 // The supplied tables of twilight and moonlight.
 import error
 import json { Json }
-import sql { Row }
-import time { Date }
 import server/db { Tx }
 import server/http
 import server/verbs { Verbs }
 import ./access { Bearer, Director, User }
 import ./books
 import ./locks
-import ./minutes { Minute }
 import ./names { Code }
 import ./semesters { max_nights }
-import ./sky { CheckedNight, Moonlight, Night }
+import ./sky { CheckedNight, Night, NightRow }
 
 pub fn add_routes(edit router: http.Router<Bearer>) {
   router.query("GET /semesters/:semester/almanac", show_almanac)
   router.with(http.Options { max_body: 1 << 20, time_limit: books.time_to_settle }, group => {
     group.change("POST /semesters/:semester/almanac", supply_almanac)
   })
-}
-
-pub data NightRow {
-  date: Date,
-  semester: Code,
-  dusk: Minute,
-  dawn: Minute,
-  moonlight: json.AsText<Moonlight>,
-}
-
-pub NightRow is Row { keyed_by = ["date"] }
-
-pub fn NightRow.night(self) -> Night {
-  Night { date: @date, dusk: @dusk, dawn: @dawn, moonlight: @moonlight.value }
-}
-
-fn NightRow.of(semester: Code, night: CheckedNight) -> NightRow {
-  Night { date, dusk, dawn, moonlight } = night
-  NightRow { date, semester, dusk, dawn, moonlight: json.AsText(moonlight) }
 }
 
 type Nights = List<Night>

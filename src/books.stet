@@ -5,16 +5,15 @@
 // Overlaps are tested with < and >, and not with ranges. A range would be read through a GiST
 // index, where a serializable transaction can miss a conflict.
 import error
-import json
 import sql { Row }
 import time { Date }
 import server/db { Tx }
 import ./access
 import ./entries { Entry }
 import ./ledger { Bill, Total }
-import ./minutes { Minute, Span }
+import ./minutes { Span }
 import ./names { Code }
-import ./sky { Moonlight, Night }
+import ./sky { Night, NightRow }
 import ./weights { Weight, WeightedMinutes }
 
 const max_entries_per_night = 1000
@@ -38,26 +37,19 @@ pub fn nights_in(edit tx: Tx, span: Span) -> List<Reached> {
     """)
 }
 
-data Terms is Row {
-  date: Date,
-  dusk: Minute,
-  dawn: Minute,
-  moonlight: json.AsText<Moonlight>,
-  semester: Code,
-  moonless_weight: Weight,
-}
+data WeightedNight is Row { row: NightRow, moonless_weight: Weight }
 
 // A closed night is never worked out again. So if a change has made the database delete its
 // totals, that change can't commit.
 pub fn settle(edit tx: Tx, dates: [Date]) {
   books = access.books()
-  nights = tx.all<Terms>("""
+  nights = tx.all<WeightedNight>("""
     select date, dusk, dawn, moonlight, semester, moonless_weight
     from {books.nights} join {books.semesters} on semester.id = night.semester
     where date = any({dates}::date[]) and not closed order by date
     """)
 
-  for terms in nights { settle_night(edit tx, terms) }
+  for night in nights { settle_night(edit tx, night.row, night.moonless_weight) }
 }
 
 data Logged is Row { id: Int, entry: Entry }
@@ -90,13 +82,13 @@ data Charge is Row {
   amount: WeightedMinutes,
 }
 
-fn settle_night(edit tx: Tx, terms: Terms) {
-  Terms { date, dusk, dawn, moonlight, semester, moonless_weight } = terms
-  night = Night { date, dusk, dawn, moonlight: moonlight.value }
+fn settle_night(edit tx: Tx, row: NightRow, moonless_weight: Weight) {
+  night = row.night()
   log = log_of(edit tx, night)
   settled = ledger.account_for(night, moonless_weight, log.map(logged => logged.entry))
-  store_totals(edit tx, date, settled.totals)
-  store_charges(edit tx, date, Set.of(charges_of(date, semester, log, settled.bills)))
+  store_totals(edit tx, night.date, settled.totals)
+  charges = charges_of(night.date, row.semester, log, settled.bills)
+  store_charges(edit tx, night.date, Set.of(charges))
 }
 
 // Whether the charge is what the bill asks of the entry's program at position `payer`.

@@ -27,7 +27,7 @@ pub fn add_routes(edit router: http.Router<Bearer>) {
 
 // ## Reading
 
-data Logged is Json, Row {
+data ShownEntry is Json, Row {
   id: Int,
   kind: Kind,
   starts_at: Minute,
@@ -44,8 +44,8 @@ fn list_entries(
   edit tx: Tx,
   filter: Filter,
   paging: owned.Wanted<100>,
-) -> Page<Logged> {
-  var rows: sql.Rows<Logged> = """
+) -> Page<ShownEntry> {
+  var rows: sql.Rows<ShownEntry> = """
     select id, kind, starts_at, ends_at, note, logged_by, array(
       select program from {access.entry_programs(staff)} where entry_program.entry = entry.id
       order by program) as programs
@@ -53,7 +53,7 @@ fn list_entries(
     """
   if filter.from is some(from) { rows = rows.where("ends_at > {from}") }
   if filter.to is some(to) { rows = rows.where("starts_at < {to}") }
-  tx.page<Logged>(rows, "starts_at, id", paging.page())
+  tx.page<ShownEntry>(rows, "starts_at, id", paging.page())
 }
 
 // ## Writing

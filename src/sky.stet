@@ -1,7 +1,9 @@
 // One row of the almanac: when a night is dark, and when the moon is up.
 import json { Json }
+import sql { Row }
 import time { Date }
 import ./minutes { Minute, Span, minutes_per_day }
+import ./names { Code }
 import ./weights { Weight, WeightedMinutes }
 
 pub type Moonlight = List<Span> where it.size <= 10, "must have at most 10 spans"
@@ -37,4 +39,24 @@ pub fn Night.cost_of(self, minute: Minute, moonless_weight: Weight) -> WeightedM
   }
 
   if @moonlight.any(span => span.covers(minute)) { 1 } else { moonless_weight }
+}
+
+// A night as it's stored.
+pub data NightRow {
+  date: Date,
+  semester: Code,
+  dusk: Minute,
+  dawn: Minute,
+  moonlight: json.AsText<Moonlight>,
+}
+
+pub NightRow is Row { keyed_by = ["date"] }
+
+pub fn NightRow.night(self) -> Night {
+  Night { date: @date, dusk: @dusk, dawn: @dawn, moonlight: @moonlight.value }
+}
+
+pub fn NightRow.of(semester: Code, night: CheckedNight) -> NightRow {
+  Night { date, dusk, dawn, moonlight } = night
+  NightRow { date, semester, dusk, dawn, moonlight: json.AsText(moonlight) }
 }
