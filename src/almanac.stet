@@ -57,7 +57,7 @@ fn supply_almanac(director: Director, edit tx: Tx, semester: Code, almanac: Alma
     }
   }
 
-  locks.time_of(director, edit tx, nights)
+  locks.lock_time_for_almanac(director, edit tx, nights)
 
   // This locks the nights' rows, so they have to be in order.
   _ = tx.insert_all(

@@ -2,8 +2,7 @@
 // touches in its own transaction, and that works them out again from the start. The database
 // deletes a touched night's totals, and won't commit without them, so that can't be forgotten.
 //
-// Overlaps are tested with < and >, and not with ranges. A range would be read through a GiST
-// index, where a serializable transaction can miss a conflict.
+// Whoever settles a night has to have locked it first, as locks.stet describes.
 import error
 import sql { Row }
 import time { Date }
@@ -11,7 +10,6 @@ import server/db { Tx }
 import ./access
 import ./entries { Entry }
 import ./ledger { Bill, Total }
-import ./minutes { Span }
 import ./names { Code }
 import ./sky { Night, NightRow }
 import ./weights { Weight, WeightedMinutes }
@@ -21,21 +19,6 @@ const max_entries_per_night = 1000
 // For each route that settles. A long fault or a new almanac can change every charge of a year,
 // which takes about a minute if its nights are full.
 pub const time_to_settle = 5m
-
-// A night, from dusk to dawn, and whether its semester is closed.
-pub data Reached { date: Date, span: Span, closed: Bool }
-Reached is Row
-
-// Returns the nights that have a minute in the span.
-pub fn nights_in(edit tx: Tx, span: Span) -> List<Reached> {
-  books = access.books()
-  tx.all<Reached>("""
-    select date, dusk as starts_at, dawn as ends_at, closed
-    from {books.nights} join {books.semesters} on semester.id = night.semester
-    where dusk < {span.ends_at} and dawn > {span.starts_at}
-      and dusk > {span.starts_at.moment() - 24h}
-    """)
-}
 
 data WeightedNight is Row { row: NightRow, moonless_weight: Weight }
 

@@ -70,8 +70,8 @@ fn close(director: Director, edit tx: Tx, id: Code, consent: Consent) {
     fail error.conflict("The semester isn't over yet.", code: "not_over")
   }
 
-  locks.nights_of(director, edit tx, id)
-  locks.order_of_semesters(edit tx)
+  locks.lock_nights_of_semester(director, edit tx, id)
+  locks.lock_order_of_semesters(edit tx)
   if semesters.has_open_before(director.user, edit tx, semester) {
     fail error.conflict("An earlier semester is still open.", code: "earlier_open")
   }
@@ -109,7 +109,7 @@ fn reopen(director: Director, edit tx: Tx, id: Code, grounds: Grounds) {
     fail error.conflict("The semester is open.", code: "not_closed")
   }
 
-  locks.order_of_semesters(edit tx)
+  locks.lock_order_of_semesters(edit tx)
   if semesters.has_closed_after(director.user, edit tx, semester) {
     fail error.conflict("A later semester has to be reopened first.", code: "later_closed")
   }

@@ -9,7 +9,7 @@ import server/owned
 import server/row
 import server/verbs { Verbs }
 import ./access { Bearer, Staff }
-import ./books { Reached }
+import ./books
 import ./closed_nights { Event }
 import ./entries { Kind }
 import ./locks
@@ -164,26 +164,19 @@ fn lock_entry(staff: Staff, edit tx: Tx, id: Int) -> Event {
 // Locks and returns the nights that an entry was in or will be in, or fails if they don't allow the
 // change.
 fn nights_to_change(staff: Staff, edit tx: Tx, before: Event?, after: Event?) -> List<Date> {
-  locks.nights_in(staff, edit tx, [before, after].filter_map(event => event?.span))
+  spans = [before, after].filter_map(event => event?.span)
+  nights = locks.lock_nights_and_recheck_token(staff, edit tx, spans)
 
-  var nights = List<Reached>()
-  if before is some(event) { nights += books.nights_in(edit tx, event.span) }
-  if after is some(event) { nights += nights_to_log(edit tx, event.span) }
+  // An entry that's in no night would count for nothing, so its date is probably wrong.
+  if after is some(event) and not nights.any(night => night.span.overlaps(event.span)) {
+    fail error.conflict("The almanac has no night at that time.", code: "outside_nights")
+  }
+
   if nights.any(night => night.closed and not closed_nights.allows(night.span, before, after)) {
     fail error.conflict("That would change a closed semester's log.", code: "semester_closed")
   }
 
   nights.map(night => night.date)
-}
-
-// An entry that's in no night would count for nothing, so its date is probably wrong.
-fn nights_to_log(edit tx: Tx, span: Span) -> List<Reached> {
-  nights = books.nights_in(edit tx, span)
-  if nights.is_empty() {
-    fail error.conflict("The almanac has no night at that time.", code: "outside_nights")
-  }
-
-  nights
 }
 
 data EntryProgram is Row { entry: Int, program: Code }

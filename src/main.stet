@@ -27,7 +27,7 @@ import ./standings
 
 // Whatever settles nights has taken its locks first, in the same transaction.
 claim before books.settle(_, _) inside db.change {
-  locks.nights_in returned _ or locks.time_of returned _
+  locks.lock_nights_and_recheck_token returned _ or locks.lock_time_for_almanac returned _
 }
 
 fn add_routes(edit router: http.Router<Bearer>) {

@@ -33,4 +33,8 @@ pub Span is Row
 
 pub fn Span.covers(self, minute: Minute) -> Bool { @starts_at <= minute < @ends_at }
 
+pub fn Span.overlaps(self, other: Span) -> Bool {
+  @starts_at < other.ends_at and other.starts_at < @ends_at
+}
+
 pub fn Span.length(self) -> Int { Int(@ends_at) - Int(@starts_at) }

@@ -108,7 +108,7 @@ data SemesterShare is Row { semester: Code, share: Share }
 
 fn add_semester(director: Director, edit tx: Tx, new: NewSemester) -> Created<Added> {
   terms = new.terms.value
-  locks.order_of_semesters(edit tx)
+  locks.lock_order_of_semesters(edit tx)
   added = row.required(tx.execute_one<Added>("""
     insert into {access.editable_semesters(director)} (id, first_night, last_night, moonless_weight)
     values ({terms.id}, {terms.first_night}, {terms.last_night}, {terms.moonless_weight})

@@ -110,6 +110,16 @@ test "any operator corrects an entry, which then shows who wrote it last" {
   })
 }
 
+test "a correction can't move an entry out of its night and into twilight" {
+  with_server(() => {
+    olga = set_up_observatory()
+    cloud = log(olga, :weather, "12-01 21:00", "12-01 22:00")
+    for (from, to) in [("12-01 19:00", "12-01 20:00"), ("12-02 06:00", "12-02 07:00")] {
+      expect is_refused(olga.put("/log/{cloud}", report(:weather, from, to)), "outside_nights")
+    }
+  })
+}
+
 fn with_null_programs(kind: Kind, from: Str, to: Str) -> Text {
   span(from, to).put("kind", kind).raw("programs", "null").finish()
 }
