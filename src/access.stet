@@ -1,5 +1,9 @@
 // Which rows a caller may reach. A statement takes each table from one of these functions, and each
-// function asks for the caller that it's meant for. callers.stet says who those are.
+// function asks for the caller that it's meant for. callers.stet says who those are. The names
+// follow one pattern, and a director can pass their `user` or `staff()` where less is asked for:
+// - A plain name, such as `nights`, reads every row.
+// - `visible_…` reads every row for staff, and only an astronomer's own for them.
+// - `editable_…` is for statements that write or lock rows.
 part callers
 
 import sql
@@ -11,7 +15,8 @@ pub type Table<T> = sql.Writable<T, sql.Everyone>
 pub type Accounts {}
 Accounts is tables.Shared { name = "account" }
 
-pub fn accounts(_: Director) -> Table<Accounts> { Accounts.rows() }
+pub fn accounts(_: Director) -> sql.Rows<Accounts> { Accounts.rows().read_only() }
+pub fn editable_accounts(_: Director) -> Table<Accounts> { Accounts.rows() }
 
 pub type Partners {}
 Partners is tables.Shared { name = "partner" }
@@ -40,7 +45,8 @@ pub fn editable_semester_shares(_: Director) -> Table<SemesterShares> { Semester
 pub type Closings {}
 Closings is tables.Shared { name = "closing" }
 
-pub fn closings(_: Director) -> Table<Closings> { Closings.rows() }
+pub fn closings(_: Director) -> sql.Rows<Closings> { Closings.rows().read_only() }
+pub fn editable_closings(_: Director) -> Table<Closings> { Closings.rows() }
 
 pub type Programs {}
 
@@ -70,6 +76,8 @@ pub type ProgramShares {}
 ProgramShares is tables.Shared { name = "program_share" }
 
 pub fn visible_program_shares(user: User) -> sql.Rows<ProgramShares> {
+  if user.is_staff { return ProgramShares.rows().read_only() }
+
   ProgramShares.rows().where("program in (select p.id from {visible_programs(user)} p)").read_only()
 }
 
@@ -92,15 +100,15 @@ Nights is tables.Shared {
 }
 
 pub fn nights(_: User) -> sql.Rows<Nights> { Nights.rows().read_only() }
-pub fn nights_for_staff(_: Staff) -> sql.Rows<Nights> { Nights.rows().read_only() }
 pub fn editable_nights(_: Director) -> Table<Nights> { Nights.rows() }
 
-// Only rows that can be written can be locked. package.stet lets only locks.stet call this.
+// An operator has to lock nights, and only rows that can be written can be locked. package.stet
+// lets only locks.stet call this.
 pub fn nights_to_lock(_: Staff) -> Table<Nights> { Nights.rows() }
 
 // The nights whose reports they may read. An astronomer's are those that their programs are logged
 // in. A program has a charge in each night that its entries reach, even if that's 0.
-pub fn reported_nights(user: User) -> sql.Rows<Nights> {
+pub fn visible_nights(user: User) -> sql.Rows<Nights> {
   if user.is_staff { return nights(user) }
 
   nights(user).where("date in (select c.night from {visible_charges(user)} c)")
@@ -109,33 +117,31 @@ pub fn reported_nights(user: User) -> sql.Rows<Nights> {
 pub type TimeLocks {}
 TimeLocks is tables.Shared { name = "time_lock" }
 
-pub fn time_locks(_: Staff) -> Table<TimeLocks> { TimeLocks.rows() }
+pub fn editable_time_locks(_: Staff) -> Table<TimeLocks> { TimeLocks.rows() }
 
 pub type Entries {}
 Entries is tables.Shared { name = "entry" }
 
-pub fn entries(_: Staff) -> Table<Entries> { Entries.rows() }
+pub fn entries(_: Staff) -> sql.Rows<Entries> { Entries.rows().read_only() }
+pub fn editable_entries(_: Staff) -> Table<Entries> { Entries.rows() }
 
 pub type EntryPrograms {}
 EntryPrograms is tables.Shared { name = "entry_program" }
 
-pub fn entry_programs(_: Staff) -> Table<EntryPrograms> { EntryPrograms.rows() }
-pub fn logged_programs(_: Director) -> sql.Rows<EntryPrograms> { EntryPrograms.rows().read_only() }
+pub fn entry_programs(_: Staff) -> sql.Rows<EntryPrograms> { EntryPrograms.rows().read_only() }
+pub fn editable_entry_programs(_: Staff) -> Table<EntryPrograms> { EntryPrograms.rows() }
 
 pub type NightTotals {}
 NightTotals is tables.Shared { name = "night_total" }
 
 pub fn night_totals(_: Staff) -> sql.Rows<NightTotals> { NightTotals.rows().read_only() }
-pub fn audited_totals(_: Director) -> sql.Rows<NightTotals> { NightTotals.rows().read_only() }
 
 pub fn visible_totals(user: User) -> sql.Rows<NightTotals> {
-  NightTotals.rows().where("night in (select n.date from {reported_nights(user)} n)").read_only()
+  NightTotals.rows().where("night in (select n.date from {visible_nights(user)} n)").read_only()
 }
 
 pub type Charges {}
 Charges is tables.Shared { name = "charge" }
-
-pub fn audited_charges(_: Director) -> sql.Rows<Charges> { Charges.rows().read_only() }
 
 pub fn visible_charges(user: User) -> sql.Rows<Charges> {
   if user.is_staff { return Charges.rows().read_only() }
@@ -144,7 +150,7 @@ pub fn visible_charges(user: User) -> sql.Rows<Charges> {
 }
 
 // The log's entries that those charges are for.
-pub fn charged_entries(user: User) -> sql.Rows<Entries> {
+pub fn visible_charged_entries(user: User) -> sql.Rows<Entries> {
   Entries.rows().where("id in (select c.entry from {visible_charges(user)} c)").read_only()
 }
 

@@ -29,7 +29,7 @@ data Added is Json, Row { id: Int }
 
 fn add_account(director: Director, edit tx: Tx, new: NewAccount) -> Created<Added> {
   Created(row.required(tx.execute_one<Added>("""
-    insert into {access.accounts(director)} (name, role) values ({new.name}, {new.role})
+    insert into {access.editable_accounts(director)} (name, role) values ({new.name}, {new.role})
     returning *
     """)))
 }

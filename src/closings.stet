@@ -83,7 +83,7 @@ fn close(director: Director, edit tx: Tx, id: Code, consent: Consent) {
   balances = json.AsText(standings.final_balances(director, edit tx, semester))
   tx.execute("update {access.editable_semesters(director)} set closed = true where id = {id}")
   tx.execute("""
-    insert into {access.closings(director)} (semester, action, account, at, balances)
+    insert into {access.editable_closings(director)} (semester, action, account, at, balances)
     values ({id}, 'close', {director.user.account}, {Clock.now()}, {balances})
     """)
 }
@@ -116,7 +116,7 @@ fn reopen(director: Director, edit tx: Tx, id: Code, grounds: Grounds) {
 
   tx.execute("update {access.editable_semesters(director)} set closed = false where id = {id}")
   tx.execute("""
-    insert into {access.closings(director)} (semester, action, account, at, reason)
+    insert into {access.editable_closings(director)} (semester, action, account, at, reason)
     values ({id}, 'reopen', {director.user.account}, {Clock.now()}, {grounds.reason})
     """)
 }

@@ -25,7 +25,7 @@ fn show_gaps(staff: Staff, edit tx: Tx, id: Code) -> Gaps {
 
 // A minute is idle just if no entry has it, so this needn't search the log.
 pub fn gaps_in(staff: Staff, edit tx: Tx, semester: Semester, now: Moment) -> Gaps {
-  nights = access.nights_for_staff(staff).where("semester = {semester.id()}")
+  nights = access.nights(staff.user).where("semester = {semester.id()}")
   supplied = Set.of(tx.all<Date>("select date from {nights}"))
   dates = semester.first_night().through(semester.last_night())
   Gaps {

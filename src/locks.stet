@@ -40,7 +40,7 @@ fn minutes_of(spans: [Span]) -> sql.Fragment<Minutes> {
 // other here.
 fn lock_time_for_log(staff: Staff, edit tx: Tx, spans: [Span]) {
   tx.execute("""
-    insert into {access.time_locks(staff)} (lanes, minutes)
+    insert into {access.editable_time_locks(staff)} (lanes, minutes)
     values (int4range(pg_backend_pid(), pg_backend_pid(), '[]'), {minutes_of(spans)})
     on conflict do nothing
     """)
@@ -56,7 +56,7 @@ pub fn lock_time_for_almanac(director: Director, edit tx: Tx, nights: [Night]) {
 
   minutes =
     minutes_of(stored + nights.map(night => Span { starts_at: night.dusk, ends_at: night.dawn }))
-  time_locks = access.time_locks(director.staff())
+  time_locks = access.editable_time_locks(director.staff())
 
   // The second insert has no `on conflict`, so that later changes to the log wait behind it. Two
   // almanacs that waited that way would deadlock, so they first take turns in their own lane.

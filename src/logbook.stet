@@ -108,7 +108,7 @@ fn add_entry(staff: Staff, edit tx: Tx, report: NewEntry) -> Created<Added> {
   span = report.checked_span(programs, Clock.now())
   nights = nights_to_change(staff, edit tx, none, Event { kind: report.kind, span })
   id = row.required(tx.execute_one<Int>("""
-    insert into {access.entries(staff)} (kind, starts_at, ends_at, note, logged_by)
+    insert into {access.editable_entries(staff)} (kind, starts_at, ends_at, note, logged_by)
     values ({report.kind}, {span.starts_at}, {span.ends_at}, {report.note}, {staff.user.account})
     returning id
     """))
@@ -139,13 +139,13 @@ fn correct_entry(staff: Staff, edit tx: Tx, id: Int, report: Correction) {
   before = lock_entry(staff, edit tx, id)
   nights = nights_to_change(staff, edit tx, before, Event { kind: report.kind, span })
   tx.execute("""
-    update {access.entries(staff)}
+    update {access.editable_entries(staff)}
     set kind = {report.kind}, starts_at = {span.starts_at}, ends_at = {span.ends_at},
       note = {report.note}, logged_by = {staff.user.account}
     where id = {id}
     """)
 
-  tx.execute("delete from {access.entry_programs(staff)} where entry = {id}")
+  tx.execute("delete from {access.editable_entry_programs(staff)} where entry = {id}")
   add_programs(staff, edit tx, id, programs)
   books.settle(edit tx, nights)
 }
@@ -153,12 +153,13 @@ fn correct_entry(staff: Staff, edit tx: Tx, id: Int, report: Correction) {
 fn delete_entry(staff: Staff, edit tx: Tx, id: Int) {
   before = lock_entry(staff, edit tx, id)
   nights = nights_to_change(staff, edit tx, before, none)
-  tx.execute("delete from {access.entries(staff)} where id = {id}")
+  tx.execute("delete from {access.editable_entries(staff)} where id = {id}")
   books.settle(edit tx, nights)
 }
 
 fn lock_entry(staff: Staff, edit tx: Tx, id: Int) -> Event {
-  error.found(tx.one<Event>("select * from {access.entries(staff)} where id = {id} for update"))
+  rows = access.editable_entries(staff)
+  error.found(tx.one<Event>("select * from {rows} where id = {id} for update"))
 }
 
 // Locks and returns the nights that an entry was in or will be in, or fails if they don't allow the
@@ -183,5 +184,5 @@ data EntryProgram is Row { entry: Int, program: Code }
 
 fn add_programs(staff: Staff, edit tx: Tx, entry: Int, programs: [Code]) {
   rows = programs.map(program => EntryProgram { entry, program })
-  _ = tx.insert_all(access.entry_programs(staff), rows)
+  _ = tx.insert_all(access.editable_entry_programs(staff), rows)
 }

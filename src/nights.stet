@@ -28,7 +28,7 @@ data NightReport is Json {
 
 // An astronomer gets the whole night's totals, but only their own programs' charges.
 fn show_night(user: User, edit tx: Tx, date: Date) -> NightReport {
-  heading = tx.one<Heading>("select * from {access.reported_nights(user)} where date = {date}")
+  heading = tx.one<Heading>("select * from {access.visible_nights(user)} where date = {date}")
   totals = tx.all<Total>("select * from {access.visible_totals(user)} where night = {date}")
   NightReport {
     heading: format.Flat(error.found(heading)),

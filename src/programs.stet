@@ -94,7 +94,8 @@ fn list_charges(user: User, edit tx: Tx, id: Code, paging: owned.Wanted<100>) ->
   _ = error.found(tx.one<Text>("select id from {access.visible_programs(user)} where id = {id}"))
   rows: sql.Rows<Charge> = """
     select night, charge.entry, kind, starts_at, ends_at, minutes, amount
-    from {access.visible_charges(user)} join {access.charged_entries(user)} on entry.id = charge.entry
+    from {access.visible_charges(user)}
+      join {access.visible_charged_entries(user)} on entry.id = charge.entry
     where program = {id}
     """
   tx.page<Charge>(rows, "night, starts_at, entry", paging.page())
@@ -172,10 +173,8 @@ fn add_shares_and_team(director: Director, edit tx: Tx, program: Str, semester: 
 fn delete_program(director: Director, edit tx: Tx, id: Code) {
   lock_program(director, edit tx, id).semester.check_open()
   in_use = error.conflict("The program is in the log.", code: "in_use")
-  if tx.one<Int>("select 1 from {access.logged_programs(director)} where program = {id} limit 1")
-      is not none {
-    fail in_use
-  }
+  logged = access.entry_programs(director.staff())
+  if tx.one<Int>("select 1 from {logged} where program = {id} limit 1") is not none { fail in_use }
 
   // An entry may have been logged since that.
   _ = tx.try_execute(

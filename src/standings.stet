@@ -381,7 +381,7 @@ fn semester_times(
       select coalesce(sum(weighted), 0) as usable,
         coalesce(sum(weighted) filter (where category = any({unassigned_categories})), 0)
           as unassigned
-      from {nights} join {access.audited_totals(director)} on night_total.night = night.date
+      from {nights} join {access.night_totals(director.staff())} on night_total.night = night.date
       where night.semester = semester.id and category = any({usable_categories})) sums
     where first_night <= {through.first_night()}
     """)
@@ -393,10 +393,10 @@ fn charged_time(director: Director, edit tx: Tx, nights: CountedNights) -> List<
   tx.all<PoolRow>("""
     select charge.semester, sum(amount) as amount,
       to_json(array(select json_build_object('partner', partner, 'percent', percent)
-        from {access.editable_program_shares(director)}
+        from {access.visible_program_shares(director.user)}
         where program_share.program = charge.program collate "default"
         order by partner)) as shares
-    from {nights} join {access.audited_charges(director)} on charge.night = night.date
+    from {nights} join {access.visible_charges(director.user)} on charge.night = night.date
     group by charge.semester, charge.program
     """)
 }
@@ -404,7 +404,7 @@ fn charged_time(director: Director, edit tx: Tx, nights: CountedNights) -> List<
 fn totals_of(director: Director, edit tx: Tx, semester: Str, nights: CountedNights) -> List<Total> {
   totals = tx.all<Total>("""
     select category, sum(minutes) as minutes, sum(weighted) as weighted
-    from {nights} join {access.audited_totals(director)} on night_total.night = night.date
+    from {nights} join {access.night_totals(director.staff())} on night_total.night = night.date
     where night.semester = {semester} group by category
     """)
   totals.sorted_by(total => Int(total.category))
