@@ -82,9 +82,9 @@ fn add_parts(edit totals: Map<Code, WeightedMinutes>, pool: Pool) {
   }
 }
 
-// A partner is entitled to its share of the usable time. `unassigned` is its share of the idle time
-// and overhead, which are usable but are charged to no program.
-pub data Account {
+// A partner's figures. It's entitled to its share of the usable time. `unassigned` is its share of
+// the idle time and overhead, which are usable but are charged to no program.
+pub data Tally {
   partner: Code,
   entitled: WeightedMinutes,
   used: WeightedMinutes,
@@ -92,10 +92,10 @@ pub data Account {
 }
 
 // This is positive for a surplus, and negative if the partner is owed time.
-pub fn Account.balance(self) -> WeightedMinutes { @used + @unassigned - @entitled }
+pub fn Tally.balance(self) -> WeightedMinutes { @used + @unassigned - @entitled }
 
-spec fn owed(account: Account) -> Int {
-  account.entitled.units - account.used.units - account.unassigned.units
+spec fn owed(tally: Tally) -> Int {
+  tally.entitled.units - tally.used.units - tally.unassigned.units
 }
 
 // `charged` has a pool for each program, and the others have one for each semester.
@@ -107,9 +107,9 @@ pub spec fn takes_part(partner: Str, pools: Pools) -> Bool {
     or has_share(partner, pools.unassigned)
 }
 
-pub spec fn lists_each_once(accounts: [Account]) -> Bool {
-  every later in 0..accounts.size {
-    every earlier in 0..later { accounts[earlier].partner != accounts[later].partner }
+pub spec fn lists_each_once(tallies: [Tally]) -> Bool {
+  every later in 0..tallies.size {
+    every earlier in 0..later { tallies[earlier].partner != tallies[later].partner }
   }
 }
 
@@ -118,36 +118,34 @@ pub spec fn part_of(partner: Code, pools: [Pool]) -> WeightedMinutes {
   divide_all(pools).get(partner) else 0
 }
 
-// Each of `also` gets an account too, which is empty if it has no share of the pools.
-pub fn accounts_of(pools: Pools, also: Set<Code> = Set()) -> List<Account> {
-  claim every account in result {
-    account.entitled == part_of(account.partner, pools.usable)
-      and account.used == part_of(account.partner, pools.charged)
-      and account.unassigned == part_of(account.partner, pools.unassigned)
+// Each of `also` gets a tally too, which is empty if it has no share of the pools.
+pub fn tallies_of(pools: Pools, also: Set<Code> = Set()) -> List<Tally> {
+  claim every tally in result {
+    tally.entitled == part_of(tally.partner, pools.usable)
+      and tally.used == part_of(tally.partner, pools.charged)
+      and tally.unassigned == part_of(tally.partner, pools.unassigned)
   }
 
   // Nobody who has a share is left out.
   claim every partner: Code {
     if takes_part(partner, pools) or also.has(partner) {
-      result.any(account => account.partner == partner)
+      result.any(tally => tally.partner == partner)
     }
   }
 
   // Nobody else is listed, and nobody twice.
-  claim every account in result {
-    takes_part(account.partner, pools) or also.has(account.partner)
-  }
+  claim every tally in result { takes_part(tally.partner, pools) or also.has(tally.partner) }
 
   claim lists_each_once(result)
 
-  // The accounts have all of the time, and each has its own part.
-  claim result.sum(account => account.entitled) == pools.usable.sum(pool => pool.amount)
-  claim result.sum(account => account.used) == pools.charged.sum(pool => pool.amount)
-  claim result.sum(account => account.unassigned) == pools.unassigned.sum(pool => pool.amount)
-  claim every account in result {
-    is_its_part(account.entitled, account.partner, pools.usable)
-      and is_its_part(account.used, account.partner, pools.charged)
-      and is_its_part(account.unassigned, account.partner, pools.unassigned)
+  // The tallies have all of the time, and each has its own part.
+  claim result.sum(tally => tally.entitled) == pools.usable.sum(pool => pool.amount)
+  claim result.sum(tally => tally.used) == pools.charged.sum(pool => pool.amount)
+  claim result.sum(tally => tally.unassigned) == pools.unassigned.sum(pool => pool.amount)
+  claim every tally in result {
+    is_its_part(tally.entitled, tally.partner, pools.usable)
+      and is_its_part(tally.used, tally.partner, pools.charged)
+      and is_its_part(tally.unassigned, tally.partner, pools.unassigned)
   }
 
   entitled = divide_all(pools.usable)
@@ -163,7 +161,7 @@ pub fn accounts_of(pools: Pools, also: Set<Code> = Set()) -> List<Account> {
     partners.has(partner) == (takes_part(partner, pools) or also.has(partner))
   }
 
-  partners.map(partner => Account {
+  partners.map(partner => Tally {
     partner,
     entitled: entitled.get(partner) else 0,
     used: used.get(partner) else 0,
@@ -172,8 +170,8 @@ pub fn accounts_of(pools: Pools, also: Set<Code> = Set()) -> List<Account> {
 }
 
 // The contenders are the partners that the order is for. They come before all the others.
-pub fn by_priority(accounts: [Account], contenders: Set<Code>) -> List<Account> {
-  claim is_permutation(result, accounts)
+pub fn by_priority(tallies: [Tally], contenders: Set<Code>) -> List<Tally> {
+  claim is_permutation(result, tallies)
   claim every later in 0..result.size {
     every earlier in 0..later {
       if contenders.has(result[later].partner) { contenders.has(result[earlier].partner) }
@@ -190,10 +188,10 @@ pub fn by_priority(accounts: [Account], contenders: Set<Code>) -> List<Account> 
     }
   }
 
-  claim if lists_each_once(accounts) { lists_each_once(result) }
+  claim if lists_each_once(tallies) { lists_each_once(result) }
 
-  accounts.sorted_by(
-    account => (not contenders.has(account.partner), account.balance(), account.partner[..])
+  tallies.sorted_by(
+    tally => (not contenders.has(tally.partner), tally.balance(), tally.partner[..])
   )
 }
 
@@ -227,20 +225,16 @@ proof fn sum_of_listed(partners: [Code], totals: Map<Code, WeightedMinutes>) {
   }
 }
 
-// The partner's balance in hundredths, or 0 if it has no account.
-pub spec fn balance_in(accounts: [Account], partner: Str) -> Int {
-  if accounts.first_where(each => each.partner == partner) is some(account) {
-    -owed(account)
-  } else {
-    0
-  }
+// The partner's balance in hundredths, or 0 if it has no tally.
+pub spec fn balance_in(tallies: [Tally], partner: Str) -> Int {
+  if tallies.first_where(each => each.partner == partner) is some(tally) { -owed(tally) } else { 0 }
 }
 
 // Looking up every partner in a shorter list finds each of its balances once.
-pub proof fn sum_of_found(all: [Account], part: [Account]) {
+pub proof fn sum_of_found(all: [Tally], part: [Tally]) {
   require lists_each_once(all), lists_each_once(part)
-  require every account in part { all.any(each => each.partner == account.partner) }
-  claim all.sum(each => balance_in(part, each.partner)) == part.sum(account => -owed(account))
+  require every tally in part { all.any(each => each.partner == tally.partner) }
+  claim all.sum(each => balance_in(part, each.partner)) == part.sum(tally => -owed(tally))
 
   last = part.last() else return
   rest = part[..part.size - 1]
@@ -252,7 +246,7 @@ pub proof fn sum_of_found(all: [Account], part: [Account]) {
   }
 }
 
-proof fn sum_of_one(all: [Account], one: Account) {
+proof fn sum_of_one(all: [Tally], one: Tally) {
   require lists_each_once(all)
   claim all.sum(each => if each.partner == one.partner { -owed(one) } else { 0 })
     == if all.any(each => each.partner == one.partner) { -owed(one) } else { 0 }

@@ -6,7 +6,7 @@ import server/db { Tx }
 import server/http
 import server/verbs { Verbs }
 import ./access { Bearer, Director }
-import ./balances { Account, Pool, Pools, is_its_part, part_of, takes_part }
+import ./balances { Tally, Pool, Pools, is_its_part, part_of, takes_part }
 import ./ledger { Category, Total }
 import ./names { Code }
 import ./semesters { Semester }
@@ -30,9 +30,9 @@ data Figures is Json {
   balance: WeightedMinutes,
 }
 
-fn Figures.of(account: Account) -> Figures {
-  Account { entitled, used, unassigned, .. } = account
-  Figures { entitled, used, unassigned, balance: account.balance() }
+fn Figures.of(tally: Tally) -> Figures {
+  Tally { entitled, used, unassigned, .. } = tally
+  Figures { entitled, used, unassigned, balance: tally.balance() }
 }
 
 // `running` adds up this semester and all earlier ones. A partner that has no share of this
@@ -88,8 +88,8 @@ fn balances_of(rows: PoolRows) -> List<Balance> {
         - part_of(each.partner, rows.pools().usable)
   }
 
-  balances.accounts_of(rows.pools())
-    .map(account => Balance { partner: account.partner, balance: account.balance() })
+  balances.tallies_of(rows.pools())
+    .map(tally => Balance { partner: tally.partner, balance: tally.balance() })
     .sorted_by(each => each.partner[..])
 }
 
@@ -191,10 +191,10 @@ fn standings_of(rows: PoolRows, semester: Str, contenders: Set<Code>) -> List<St
     }
   }
 
-  running = balances.accounts_of(rows.pools(), also: contenders)
-  latest = balances.accounts_of(rows.pools(only: semester))
+  running = balances.tallies_of(rows.pools(), also: contenders)
+  latest = balances.tallies_of(rows.pools(only: semester))
   ranked = balances.by_priority(running, contenders)
-  prove every account in latest { ranked.any(each => each.partner == account.partner) }
+  prove every tally in latest { ranked.any(each => each.partner == tally.partner) }
   proof balances.sum_of_found(ranked, latest)
 
   prove every partner: Code {
@@ -239,14 +239,14 @@ pub proof fn record_agrees_with_standings(rows: PoolRows, semester: Str, contend
   }
 }
 
-spec fn shows(figures: Figures, account: Account) -> Bool {
-  figures.entitled == account.entitled
-    and figures.used == account.used
-    and figures.unassigned == account.unassigned
-    and figures.balance == account.used + account.unassigned - account.entitled
+spec fn shows(figures: Figures, tally: Tally) -> Bool {
+  figures.entitled == tally.entitled
+    and figures.used == tally.used
+    and figures.unassigned == tally.unassigned
+    and figures.balance == tally.used + tally.unassigned - tally.entitled
 }
 
-fn list_standings(ranked: [Account], latest: [Account], contenders: Set<Code>) -> List<Standing> {
+fn list_standings(ranked: [Tally], latest: [Tally], contenders: Set<Code>) -> List<Standing> {
   claim result.size == ranked.size
   claim every at in 0..ranked.size { result[at].partner == ranked[at].partner }
   claim every at in 0..ranked.size { shows(result[at].running, ranked[at]) }
@@ -260,11 +260,9 @@ fn list_standings(ranked: [Account], latest: [Account], contenders: Set<Code>) -
 
   claim every standing in result {
     if standing.this_semester is some(figures) {
-      any account in latest {
-        account.partner == standing.partner and shows(figures, account)
-      }
+      any tally in latest { tally.partner == standing.partner and shows(figures, tally) }
     } else {
-      every account in latest { account.partner != standing.partner }
+      every tally in latest { tally.partner != standing.partner }
     }
   }
 
@@ -275,7 +273,7 @@ fn list_standings(ranked: [Account], latest: [Account], contenders: Set<Code>) -
     == ranked.sum(each => balances.balance_in(latest, each.partner))
 
   var partners = List<Standing>()
-  for at, account in ranked {
+  for at, tally in ranked {
     invariant partners.sum(each => each.running.entitled) == ranked[..at].sum(each => each.entitled)
     invariant partners.sum(each => each.running.used) == ranked[..at].sum(each => each.used)
     invariant partners.sum(each => each.running.unassigned)
@@ -283,11 +281,11 @@ fn list_standings(ranked: [Account], latest: [Account], contenders: Set<Code>) -
     invariant partners.sum(each => balance_this_semester(each))
       == ranked[..at].sum(each => balances.balance_in(latest, each.partner))
 
-    in_latest = latest.first_where(each => each.partner == account.partner)
+    in_latest = latest.first_where(each => each.partner == tally.partner)
     partners.push(Standing {
-      priority: if contenders.has(account.partner) { at + 1 } else { none },
-      partner: account.partner,
-      running: Figures.of(account),
+      priority: if contenders.has(tally.partner) { at + 1 } else { none },
+      partner: tally.partner,
+      running: Figures.of(tally),
       this_semester: in_latest.map(each => Figures.of(each)),
     })
   }
