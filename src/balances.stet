@@ -1,10 +1,8 @@
-// Each partner's surplus or deficit, and the order of priority that follows from those.
+// Divides pools of time among the partners, for each one's surplus or deficit, and sorts by those.
 import ./names { Code }
-import ./shares { Share, Shares }
+import ./shares { Share }
+import ./time_pools { Pool, Pools }
 import ./weights { WeightedMinutes }
-
-// An amount of time, and the partners that it's divided among.
-pub data Pool { amount: WeightedMinutes, shares: Shares }
 
 // How far `got` is from the partner's exact percent of the pools, in millionths of a minute.
 spec fn rounding_error(got: WeightedMinutes, partner: Str, pools: [Pool]) -> Int {
@@ -97,9 +95,6 @@ pub fn Tally.balance(self) -> WeightedMinutes { @used + @unassigned - @entitled 
 spec fn owed(tally: Tally) -> Int {
   tally.entitled.units - tally.used.units - tally.unassigned.units
 }
-
-// `charged` has a pool for each program, and the others have one for each semester.
-pub data Pools { usable: List<Pool>, charged: List<Pool>, unassigned: List<Pool> }
 
 pub spec fn takes_part(partner: Str, pools: Pools) -> Bool {
   has_share(partner, pools.usable)

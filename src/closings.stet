@@ -13,8 +13,9 @@ import ./books
 import ./gaps
 import ./locks
 import ./names { Code }
+import ./ranking { Balance }
 import ./semesters { Semester }
-import ./standings { Balance }
+import ./standings
 
 pub fn add_routes(edit router: http.Router<Bearer>) {
   router.query("GET /semesters/:id/closings", list_closings)
