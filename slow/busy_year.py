@@ -8,7 +8,9 @@ import pathlib
 import sys
 
 sys.path.insert(0, str(pathlib.Path(__file__).parent.parent / "test"))
-from largest import DAY, PROGRAMS, call, log, set_up, timed, two_servers
+from harness import (
+    DAY, PARTNERS, PROGRAMS, call, largest_almanac, log, set_up_2020, supply, timed, two_servers,
+)
 
 
 def log_a_year():
@@ -23,7 +25,8 @@ def charged():
 
 
 with two_servers():
-    set_up()
+    set_up_2020(PARTNERS, weight=2)
+    supply("2020", largest_almanac())
     fault = log("fault", 0, 366 * DAY)["id"]
     timed("logging the year", log_a_year)
     assert charged() == {0}

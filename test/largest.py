@@ -1,102 +1,16 @@
 #!/usr/bin/env python3
 """Runs two copies of the built server on one database, with racing operators and the largest inputs."""
-import contextlib
-import datetime
-import json
-import os
-import subprocess
 import time
-import urllib.error
-import urllib.request
 from concurrent.futures import ThreadPoolExecutor
-from decimal import Decimal
 
-TOKEN = "a-token-for-this-script-only"
-PORTS = [int(os.environ["PORT"]), int(os.environ["PORT"]) + 1]
-START = datetime.datetime(2020, 1, 1)
-DAY = 1440
-PARTNERS = [f"partner-{n}" for n in range(100)]
-PROGRAMS = [f"program-{n}" for n in range(100)]
-SHARES = [{"partner": partner, "percent": 1} for partner in PARTNERS]
-
-
-def send(method, path, body=None, copy=0, timeout=60, token=TOKEN):
-    request = urllib.request.Request(
-        f"http://127.0.0.1:{PORTS[copy]}{path}",
-        method=method,
-        data=None if body is None else json.dumps(body).encode(),
-        headers={"authorization": f"Bearer {token}", "content-type": "application/json"},
-    )
-    try:
-        reply = urllib.request.urlopen(request, timeout=timeout)
-    except urllib.error.HTTPError as refusal:
-        reply = refusal
-    text = reply.read()
-    return reply.status, json.loads(text, parse_float=Decimal) if text else None
-
-
-def call(method, path, body=None, expect=200, **options):
-    status, reply = send(method, path, body, **options)
-    assert status == expect, (method, path, status, reply)
-    return reply
-
-
-def timed(what, action):
-    began = time.monotonic()
-    result = action()
-    print(f"{what}: {time.monotonic() - began:.2f} s", flush=True)
-    return result
-
-
-def at(minute):
-    return (START + datetime.timedelta(minutes=minute)).isoformat() + "Z"
-
-
-def span(start, end):
-    return {"starts_at": at(start), "ends_at": at(end)}
-
-
-def log(kind, start, end, programs=(), **options):
-    entry = {"kind": kind, "programs": list(programs), **span(start, end)}
-    return call("POST", "/log", entry, **{"expect": 201, **options})
+from harness import (
+    DAY, PARTNERS, PROGRAMS, add_partners, add_person, add_semester, call, date_of, grant,
+    largest_almanac, log, send, set_up_2020, span, supply, timed, two_servers,
+)
 
 
 def minutes_of(report):
     return {total["category"]: total["minutes"] for total in report["totals"] if total["minutes"]}
-
-
-def wait_until_up(copy):
-    for _ in range(600):
-        try:
-            return call("GET", "/partners", copy=copy)
-        except OSError:
-            time.sleep(0.1)
-    raise TimeoutError("the server didn't start")
-
-
-def supply_almanac(length=DAY, expect=204):
-    """366 nights of 24 hours. Each has ten moonlit hours, so it's worth 600 + 840 * 2 = 2280."""
-    nights = [
-        {
-            "date": at(day)[:10],
-            "dusk": at(day),
-            "dawn": at(day + length),
-            "moonlight": [span(day + 120 * n, day + 120 * n + 60) for n in range(10)],
-        }
-        for day in range(0, 366 * DAY, DAY)
-    ]
-    return call("POST", "/semesters/2020/almanac", {"nights": nights}, expect)
-
-
-def set_up():
-    for partner in PARTNERS:
-        call("PUT", f"/partners/{partner}", {"name": partner}, 204)
-    terms = {"first_night": "2020-01-01", "last_night": "2020-12-31", "moonless_weight": 2}
-    call("POST", "/semesters", {"id": "2020", "shares": SHARES, **terms}, 201)
-    for program in PROGRAMS:
-        grant = {"title": program, "allocation": 600, "shares": SHARES, "astronomers": [1]}
-        call("POST", "/semesters/2020/programs", {"id": program, **grant}, 201)
-    timed("the largest almanac", supply_almanac)
 
 
 def race():
@@ -122,14 +36,12 @@ def fill_a_night():
 
 def show_astronomer_the_fullest_night():
     """They join the hundred programs' teams in turn, and are shown one more charge each time."""
-    account = call("POST", "/accounts", {"name": "Ann", "role": "astronomer"}, 201)["id"]
-    token = call("POST", f"/accounts/{account}/token", expect=201)["token"]
+    account, token = add_person("Ann", "astronomer")
     path = "/nights/2020-01-02"
     whole = call("GET", path)
     call("GET", path, expect=404, token=token)
     for count, program in enumerate(sorted(PROGRAMS), 1):
-        grant = {"title": program, "allocation": 600, "shares": SHARES, "astronomers": [1, account]}
-        call("PUT", f"/programs/{program}", grant, 204)
+        call("PUT", f"/programs/{program}", grant(PARTNERS, [1, account]), 204)
         assert call("GET", path, copy=1, token=token) == {**whole, "charges": whole["charges"][:count]}
 
     assert timed("an astronomer's fullest night", lambda: call("GET", path, token=token)) == whole
@@ -154,11 +66,8 @@ def replace_every_partner():
     """The next semester has a hundred new partners, so all of this one's are leaving."""
     before = call("GET", "/semesters/2020/standings")["partners"]
     joining = sorted(f"joining-{n}" for n in range(100))
-    for partner in joining:
-        call("PUT", f"/partners/{partner}", {"name": partner}, 204)
-    shares = [{"partner": partner, "percent": 1} for partner in joining]
-    terms = {"first_night": "2021-01-01", "last_night": "2021-12-31", "moonless_weight": 2}
-    call("POST", "/semesters", {"id": "2021", "shares": shares, **terms}, 201)
+    add_partners(joining)
+    add_semester("2021", "2021-01-01", "2021-12-31", joining, weight=2)
 
     standings = timed("the longest order", lambda: call("GET", "/semesters/2020/standings"))
     assert standings["priority_for"] == "2021"
@@ -171,9 +80,9 @@ def replace_every_partner():
 
 def shorten_every_night():
     """The fullest night's last entry is in its 1000th minute."""
-    assert supply_almanac(999, expect=409)["code"] == "entry_stranded"
+    assert supply("2020", largest_almanac(999), expect=409)["code"] == "entry_stranded"
     assert minutes_of(call("GET", "/nights/2020-12-31")) == {"idle": DAY}
-    supply_almanac(1000)
+    supply("2020", largest_almanac(1000))
     assert minutes_of(call("GET", "/nights/2020-01-02")) == {"calibration": 1000}
 
 
@@ -194,7 +103,7 @@ def close_while_logging():
         time.sleep(0.5)
         call("POST", "/semesters/2020/close", {"accept_gaps": True}, 204)
         for day, minutes in enumerate(logged, 2):
-            assert minutes_of(call("GET", f"/nights/{at(day * DAY)[:10]}")).get("observation", 0) == minutes
+            assert minutes_of(call("GET", f"/nights/{date_of(day * DAY)}")).get("observation", 0) == minutes
 
     shown = call("GET", "/semesters/2020/standings")["partners"]
     balances = {each["partner"]: each["running"]["balance"] for each in shown}
@@ -205,7 +114,7 @@ def close_while_logging():
 def close_the_longest_semester():
     """Its last 360 nights are under one fault, which runs on into the next year."""
     gaps = timed("the most unlogged nights", lambda: call("GET", "/semesters/2020/gaps"))
-    assert gaps == {"missing": [], "unlogged": [at(day * DAY)[:10] for day in range(2, 366)]}
+    assert gaps == {"missing": [], "unlogged": [date_of(day * DAY) for day in range(2, 366)]}
     assert len(call("GET", "/semesters/2021/gaps")["missing"]) == 365
     fault = f"/log/{log('fault', 6 * DAY, 372 * DAY)['id']}"
     timed("closing while operators log", close_while_logging)
@@ -215,7 +124,7 @@ def close_the_longest_semester():
     timed("ending the fault", lambda: call("PUT", fault, {"kind": "fault", **span(6 * DAY, last_dawn)}, 204))
     too_short = {"kind": "fault", **span(6 * DAY, last_dawn - 1)}
     assert call("PUT", fault, too_short, 409)["code"] == "semester_closed"
-    assert supply_almanac(expect=409)["code"] == "semester_closed"
+    assert supply("2020", largest_almanac(), expect=409)["code"] == "semester_closed"
     assert call("GET", "/semesters/2020/standings") == before
 
     for _ in range(50):
@@ -225,35 +134,16 @@ def close_the_longest_semester():
     assert [each["action"] for each in page["items"]] == ["close", "reopen"] * 50 and page["next"]
 
 
-@contextlib.contextmanager
-def two_servers():
-    servers = [
-        subprocess.Popen(
-            [os.environ["PROGRAM"]],
-            env={**os.environ, "PORT": str(port), "ADMIN_TOKEN": TOKEN},
-            stderr=open(f"server-{port}.log", "w"),
-        )
-        for port in PORTS
-    ]
-    try:
-        for copy in range(2):
-            wait_until_up(copy)
-        yield
-    finally:
-        for server in servers:
-            server.terminate()
-            server.wait()
-
-
 def main():
     with two_servers():
-        set_up()
+        set_up_2020(PARTNERS, weight=2)
+        timed("the largest almanac", lambda: supply("2020", largest_almanac()))
         timed("racing operators", race)
         fault = timed("the longest fault", lambda: log("fault", 0, 366 * DAY))
         assert minutes_of(call("GET", "/nights/2020-12-31")) == {"fault": DAY}
         call("DELETE", f"/log/{fault['id']}", expect=204)
         timed("the fullest night", fill_a_night)
-        timed("the largest almanac again", supply_almanac)
+        timed("the largest almanac again", lambda: supply("2020", largest_almanac()))
         show_astronomer_the_fullest_night()
         check_standings()
         replace_every_partner()
@@ -264,5 +154,4 @@ def main():
         close_the_longest_semester()
 
 
-if __name__ == "__main__":
-    main()
+main()

@@ -4,23 +4,9 @@ import itertools
 import time
 from concurrent.futures import ThreadPoolExecutor
 
-from largest import DAY, PROGRAMS, at, call, log, span, timed, two_servers
+from harness import DAY, PROGRAMS, add_person, call, log, night, set_up_2020, supply, timed, two_servers
 
-SHARES = [{"partner": "north", "percent": 100}]
 DUSKS = [day * DAY + 20 * 60 for day in range(365)]
-
-
-def supply(dusks, moonlit_minutes=0):
-    nights = [
-        {
-            "date": at(dusk)[:10],
-            "dusk": at(dusk),
-            "dawn": at(dusk + 600),
-            "moonlight": [span(dusk, dusk + moonlit_minutes)] if moonlit_minutes else [],
-        }
-        for dusk in dusks
-    ]
-    call("POST", "/semesters/2020/almanac", {"nights": nights}, 204, timeout=360)
 
 
 def calibrate(dusk):
@@ -29,13 +15,8 @@ def calibrate(dusk):
 
 
 def set_up():
-    call("PUT", "/partners/north", {"name": "North"}, 204)
-    terms = {"first_night": "2020-01-01", "last_night": "2020-12-30", "moonless_weight": 1.5}
-    call("POST", "/semesters", {"id": "2020", "shares": SHARES, **terms}, 201)
-    for program in PROGRAMS:
-        grant = {"title": program, "allocation": 600, "shares": SHARES, "astronomers": []}
-        call("POST", "/semesters/2020/programs", {"id": program, **grant}, 201)
-    supply(DUSKS)
+    set_up_2020(["north"], weight=1.5)
+    supply("2020", [night(dusk, dusk + 600) for dusk in DUSKS], timeout=360)
     for dusk in DUSKS[:300]:
         calibrate(dusk)
 
@@ -46,8 +27,7 @@ def charged():
 
 def main():
     set_up()
-    account = call("POST", "/accounts", {"name": "Olga", "role": "operator"}, 201)["id"]
-    token = call("POST", f"/accounts/{account}/token", expect=201)["token"]
+    _, token = add_person("Olga", "operator")
     minutes = itertools.count(DUSKS[-1])
 
     def while_logging(what, change):
@@ -69,7 +49,8 @@ def main():
     assert charged() == 0
     while_logging("deleting it", lambda: call("DELETE", f"/log/{fault['id']}", expect=204, timeout=360))
     assert charged() == 180
-    while_logging("the almanac", lambda: supply(DUSKS[:300], moonlit_minutes=180))
+    moonlit = [night(dusk, dusk + 600, [(dusk, dusk + 180)]) for dusk in DUSKS[:300]]
+    while_logging("the almanac", lambda: supply("2020", moonlit, timeout=360))
     assert charged() == 120
 
 

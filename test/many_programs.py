@@ -4,10 +4,12 @@ import os
 import subprocess
 import time
 
-from largest import DAY, TOKEN, at, call, span, timed, two_servers
+from harness import (
+    DAY, TOKEN, add_partners, add_person, add_semester, call, date_of, grant, night, span, supply,
+    terms, timed, two_servers,
+)
 
 PARTNERS = [f"partner-{n}" for n in range(10)]
-SHARES = [{"partner": partner, "percent": 10} for partner in PARTNERS]
 SEMESTERS = 30
 FIRST_DAY = -3652  # 2010-01-01
 
@@ -24,12 +26,10 @@ def days_of(semester):
 def set_up():
     """Programs and entries go straight into the database, which saves 18,000 requests. Supplying
     the almanac then charges them."""
-    for partner in PARTNERS:
-        call("PUT", f"/partners/{partner}", {"name": partner}, 204)
+    add_partners(PARTNERS)
     for n in range(SEMESTERS):
-        first, *_, last = (at(day)[:10] for day in days_of(n))
-        terms = {"first_night": first, "last_night": last, "moonless_weight": 1.5, "shares": SHARES}
-        call("POST", "/semesters", {"id": f"s{n}", **terms}, 201)
+        first, *_, last = days_of(n)
+        add_semester(f"s{n}", date_of(first), date_of(last), PARTNERS, weight=1.5)
 
     sql("""
         create temp table run as
@@ -42,11 +42,7 @@ def set_up():
         insert into entry_program select entry, program from run""")
 
     for n in range(SEMESTERS):
-        nights = [
-            {"date": at(day)[:10], "dusk": at(day + 1200), "dawn": at(day + 1800), "moonlight": []}
-            for day in days_of(n)
-        ]
-        call("POST", f"/semesters/s{n}/almanac", {"nights": nights}, 204)
+        supply(f"s{n}", [night(day + 1200, day + 1800) for day in days_of(n)])
 
 
 def promptly(*request):
@@ -70,21 +66,19 @@ def rows_read():
 
 def every_route():
     day = days_of(29)[0]
-    night = {"date": at(day)[:10], "dusk": at(day + 1210), "dawn": at(day + 1800), "moonlight": []}
     entry = {"kind": "setup", "programs": ["s29-0"], **span(day + 1400, day + 1410)}
-    grant = {"title": "A survey", "allocation": 60, "shares": SHARES, "astronomers": [2]}
-    terms = {"first_night": "2030-01-01", "last_night": "2030-01-01", "moonless_weight": 2}
+    granted = grant(PARTNERS, [2], allocation=60)
     shared = [
         "/partners", "/semesters", "/semesters/s29", "/semesters/s29/almanac", "/programs",
-        "/programs?semester=s29", "/programs/s29-0", "/programs/s29-0/charges", f"/nights/{night['date']}",
+        "/programs?semester=s29", "/programs/s29-0", "/programs/s29-0/charges", f"/nights/{date_of(day)}",
     ]
     private = ["/accounts", "/log"] + [f"/semesters/s29/{part}" for part in ["gaps", "standings", "closings"]]
-    yield "director", "POST", "/semesters", {"id": "new", "shares": SHARES, **terms}, 201
+    yield "director", "POST", "/semesters", terms("new", "2030-01-01", "2030-01-01", PARTNERS, weight=2), 201
     yield "director", "DELETE", "/semesters/new", None, 204
-    yield "director", "POST", "/semesters/s29/programs", {"id": "new", **grant}, 201
+    yield "director", "POST", "/semesters/s29/programs", {"id": "new", **granted}, 201
     yield "director", "DELETE", "/programs/new", None, 204
-    yield "director", "PUT", "/programs/s29-0", grant, 204
-    yield "director", "POST", "/semesters/s29/almanac", {"nights": [night]}, 204
+    yield "director", "PUT", "/programs/s29-0", granted, 204
+    yield "director", "POST", "/semesters/s29/almanac", {"nights": [night(day + 1210, day + 1800)]}, 204
     yield "director", "POST", "/log", entry, 201
     yield "director", "PUT", "/log/9001", entry, 204
     yield "director", "DELETE", "/log/9001", None, 204
@@ -117,11 +111,9 @@ def main():
             promptly("POST", f"/semesters/s{n}/close", {"accept_gaps": True}, 204)
 
         call("POST", "/semesters/s29/reopen", {"reason": "To try the other routes"}, 204)
-        call("POST", "/accounts", {"name": "Ann", "role": "astronomer"}, 201)
-        ann = call("POST", "/accounts/2/token", expect=201)["token"]
+        _, ann = add_person("Ann", "astronomer")
 
     check_growth({"director": TOKEN, "astronomer": ann})
 
 
-if __name__ == "__main__":
-    main()
+main()
